@@ -1,0 +1,59 @@
+# Notes
+
+## Open questions about the spec
+
+1. **How much may a student learn at hand-in?** The spec shows wrongly merged and split lives after
+   hand-in, and also hides the solution until the exercise closes. Any true marking gives some of
+   the solution away, and a perfect mark gives away all of the grouping. So handing in is final,
+   and until the close a student is told only their counts of pairs, which of *their own* people
+   mix several lives, and which share a life. They aren't told the lives' names, the tutor's notes,
+   or which entry is the odd one out. A tutor who fears that an early finisher (or a second
+   account) will tell the others can keep all marks back until the close.
+2. **What is a mark?** The spec says to compare pairs. Most pairs are rightly apart, so counting
+   those would give about 80% to someone who did nothing. The mark is therefore the pairs that both
+   the student and the tutor put together, out of the pairs that either did, rounded down.
+3. **What is impossible, apart from birth years that don't overlap?** We also warn of two baptisms,
+   and of two entries in one year's census. Two marriages are allowed, since widows remarried.
+
+## Rules that always hold
+
+### Who may do what
+- Anyone may create an account, and is then a student. Only an admin makes someone a tutor.
+- Only a tutor starts a class, and only that tutor changes it or its exercises. Other tutors and
+  admins have no more access to it than a stranger has.
+- A student joins a class only by themselves, with its code. Only its tutor removes them, and a
+  tutor is never a student of their own class.
+- Someone outside a class sees nothing of it.
+
+### What stays hidden
+- Students see nothing of an exercise while it's a draft.
+- The tutor's solution (the lives, whom each entry describes, and the tutor's notes) is hidden from
+  students until the exercise closes, apart from what question 1 allows.
+- The order in which the tutor wrote the entries gives nothing away. Students get them by date.
+- A student's work is hidden from classmates until the exercise closes. After that, classmates see
+  it only if it was handed in.
+
+### Entries and people
+- Each entry belongs to at most one person.
+- A person's possible birth years are the overlap of all their entries' years.
+- No entry has someone born after it was written.
+- An impossible person always gets a warning, which names two entries that can't both be theirs.
+  A possible person never gets one.
+- An exercise opens only if the tutor's own lives are all possible.
+- While an exercise is open or closed, its entries and its solution don't change.
+- A closed exercise never opens again, since its solution is out.
+
+### Work and marks
+- Only a student changes their own work, and only while they're in the class and the exercise is
+  open. Nothing is accepted from the closing time on.
+- Work that has been handed in never changes, and nobody's work is ever deleted.
+- Marking compares only which pairs of entries are together. Names, letters and order don't count.
+- A student gets 100% exactly when they grouped the entries as the tutor did.
+
+## Other rules that a user would notice
+
+- A warning doesn't stop a move or a hand-in.
+- An entry that's left unsorted is marked as a person by itself.
+- Work that wasn't handed in by the close is marked for its author and the tutor, but is left out
+  of the class's results.
+- The tutor can look at any of their students' work at any time.
