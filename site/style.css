@@ -1,0 +1,37 @@
+@import "stet/look";
+
+/* Bottle green on warm paper, as in a parish register. */
+@palette { color: #1f6146; gray: warm }
+
+:root {
+  --font-heading: "Iowan Old Style", "Palatino Linotype", Palatino, Georgia, "Liberation Serif", serif;
+  --font-size: 16px;
+  --radius: 8px;
+  --background: light-dark(#faf7f0, #171614);
+}
+
+.brand { font-family: var(--font-heading); font-size: 1.2rem }
+h1 { font-size: 2rem }
+h2 { font-size: 1.35rem }
+
+/* Signing in */
+.welcome {
+  display: grid;
+  grid-template-columns: repeat(auto-fit, minmax(min(100%, 22rem), 1fr));
+  gap: 3rem;
+  place-content: center;
+  align-items: center;
+  max-width: 66rem;
+  min-height: 100dvh;
+  margin-inline: auto;
+  padding: 2rem 1.25rem;
+}
+.welcome h1 { font-size: clamp(2.25rem, 5vw, 3.25rem); line-height: 1.1 }
+.lede { font-size: 1.125rem; color: var(--muted-foreground) }
+.sign-in { width: 100%; max-width: 24rem; margin-inline: auto }
+.signed-out { visibility: hidden }
+.sign-in-again { width: 26rem; border: 0; background: none; box-shadow: none }
+.sign-in-again[open] { display: grid; gap: 1rem }
+.sign-in-again > .row { order: -1 }
+.sign-in-again::backdrop { background: var(--background) }
+fieldset[name=code] { display: contents }

@@ -1,0 +1,20 @@
+// Each account has one role, which is saved as its rank (`user.role`). An export that takes `Staff`
+// in place of `User` refuses anyone whose rank is below a tutor's.
+import calls
+
+pub type Role = student | tutor | admin
+
+// The gap is for roles that you add later, since a saved rank can't change its meaning.
+pub table Role.rank(self) -> Int {
+  :student => 0
+  :tutor   => 1
+  :admin   => 5
+}
+
+pub fn with_rank(rank: Int) -> Role {
+  Role.all.filter(role => role.rank() <= rank).max_by(role => role.rank()) else :student
+}
+
+pub fn check_at_least(rank: Int, least: Role) {
+  if rank < least.rank() { fail calls.forbidden("You aren't allowed to do that.") }
+}

@@ -1,0 +1,34 @@
+// These tests break each rule on purpose. The mutations never do, so nothing else would notice if a
+// rule were weakened or removed.
+import server/saved_state
+import ./state { Class }
+
+// Nora and Owen are tutors, and Nora has a class.
+fn sample_state() -> State {
+  var sample = State {}
+  sample.classes.insert("class", class_of("nora"))
+  sample
+}
+
+fn class_of(tutor_id: Str) -> Class { Class { title: "Evening class", tutor_id } }
+
+fn is_allowed(user_id: Str, before: State = sample_state(), make_edit: fn(edit State)) -> Bool {
+  role: Role = if user_id is "nora" | "owen" { :tutor } else { :student }
+  var after = copy before, tx = saved_state.fake_tx(user_id, Moment.epoch(), role.rank())
+  make_edit(edit after)
+  saved_state.run_rules(before, after, edit tx)
+  tx.broken_rule is none
+}
+
+test "only a tutor or an admin can set someone else's name" {
+  expect is_allowed(each("ann", "nora"), db => db.names.put("ann", "Ann"))
+  expect not is_allowed("bo", db => db.names.put("ann", "Ann"))
+}
+
+test "only a tutor has a class, and only they change it" {
+  expect is_allowed("owen", db => db.classes.put("new", class_of("owen")))
+  expect not is_allowed("ann", db => db.classes.put("new", class_of("ann")))
+  expect not is_allowed("owen", db => db.classes.put("new", class_of("nora")))
+  expect not is_allowed("owen", db => db.classes.put("class", class_of("owen")))
+  expect not is_allowed("owen", db => db.classes.remove("class"))
+}

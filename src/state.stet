@@ -1,0 +1,57 @@
+// What the server saves. rules.stet has the rules that every change follows, and access.stet says
+// who may see what.
+import server/members
+import server/saved_state
+import server/store
+import ./roles { Role }
+import ./rules
+
+// A form shows the message that follows each `where`.
+pub type UserName = Text
+  where not it.is_blank() and it.char_count() <= 100, "Enter a name of up to 100 characters."
+
+pub type Title = Text
+  where not it.is_blank() and it.char_count() <= 100, "Enter a title of up to 100 characters."
+
+pub data Class { title: Title, tutor_id: Text }
+
+pub data ClassIndexes { tutor: store.Index<Text> }
+
+pub ClassIndexes is store.Indexes<Text, Class> {
+  fn add_keys(edit self, _id: Text, class: Class) { @tutor.add(class.tutor_id) }
+}
+
+pub type State {
+  // By user id. Show these to others, and not email addresses.
+  pub names: store.Table<Text, UserName> = store.Table(),
+  pub classes: store.Table<Text, Class, store.InMemory, ClassIndexes> = store.Table(),  // by id
+}
+
+pub State is store.Tables
+
+pub const database = saved_state.Database<State>.new()
+
+// Users sign in with an email address that they've shown is theirs. Their session is in a cookie.
+pub const store_options: saved_state.Options = saved_state.Options {
+  members: members.Options {
+    token_transport: :cookie,
+    names: :confirmed_emails,
+    top_role: Role.admin.rank(),  // So that an admin who leaves can be removed by another.
+  },
+}
+
+pub State is saved_state.Stored {
+  keeps_members = true
+  keeps_jobs = true
+  staff_role = Role.tutor.rank()  // The lowest rank for an export that takes `Staff`.
+
+  // This runs after every change, whichever mutation, job or sign-up made it. If a rule is broken,
+  // nothing is saved.
+  fn rules(before: State, after: State, edit tx: saved_state.Tx) {
+    // A new table won't compile until it's listed here, as a reminder to give it a rule.
+    State { names: _, classes: _ } = after
+
+    rules.keep_names(before, after, edit tx)
+    rules.keep_classes(before, after, edit tx)
+  }
+}
