@@ -35,3 +35,10 @@ h2 { font-size: 1.35rem }
 .sign-in-again > .row { order: -1 }
 .sign-in-again::backdrop { background: var(--background) }
 fieldset[name=code] { display: contents }
+
+/* Classes */
+.form-dialog { width: 40rem }
+.form-dialog h2 { margin-bottom: 1rem }
+.classes h2 a { color: inherit }
+.join-code { display: grid; gap: 0.5rem; justify-items: center; text-align: center }
+.join-code code { font-size: 1.75rem; letter-spacing: 0.08em; background: none }

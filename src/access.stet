@@ -1,11 +1,68 @@
 // Who may see and do what. Queries and mutations get their rows from these functions, and don't
 // test the user themselves.
+import calls
 import server/backend { User }
 import ./roles { Role }
-import ./state { State }
+import ./state { Class, State }
 
-// The ids of the classes that the user teaches. A tutor who has been demoted teaches none.
-pub fn class_ids(db: State, user: User) -> List<Text> {
-  if user.role < Role.tutor.rank() { return [] }
-  db.classes.all_with_key(it => it.tutor, user.id).keys()
+// ## Classes
+
+pub type Part = tutor | student
+
+// Someone who belongs to a class. Only this module can make one, so nothing can skip the test.
+pub check Member {
+  pub readonly user_id: Text,
+  pub readonly part: Part,
+  pub readonly class_id: Text,
+  pub readonly class: Class,
+}
+
+// A tutor who has been demoted no longer teaches their classes.
+fn part_in(db: State, user: User, class_id: Str) -> Part? {
+  class = try db.classes.get(class_id)
+  if class.tutor_id == user.id {
+    if user.role >= Role.tutor.rank() { :tutor } else { none }
+  } else {
+    if db.enrollments.has((class_id, user.id)) { :student } else { none }
+  }
+}
+
+// A stranger gets the same answer whether or not there's such a class.
+pub fn member(db: State, user: User, class_id: Str) -> Member {
+  (some(class), some(part)) = (db.classes.get(class_id), part_in(db, user, class_id))
+    else fail calls.not_found("That isn't in any of your classes.")
+  Member { user_id: user.id, part, class_id, class }
+}
+
+pub fn tutor(db: State, user: User, class_id: Str) -> Member {
+  found = member(db, user, class_id)
+  found.check_is_tutor()
+  found
+}
+
+pub fn Member.check_is_tutor(self) {
+  if @part is not :tutor { fail calls.forbidden("Only the class's tutor can do that.") }
+}
+
+// The user's place in each of their classes, with the newest class first.
+pub fn memberships(db: State, user: User) -> List<Member> {
+  taught = db.classes.all_with_key(it => it.tutor, user.id).keys()
+  attended = db.enrollments.all_with_key(it => it.student, user.id).keys().map(key => key.0)
+  ids = (taught + attended).sorted().reversed()
+  ids.filter(id => part_in(db, user, id) is not none).map(id => member(db, user, id))
+}
+
+// Knowing a class's code is what lets a student in.
+pub fn class_to_join(db: State, user: User, code: Str) -> Text {
+  (id, class) = db.classes.find(it => it.code, code)
+    else fail calls.invalid("No class has that code. Check it with your tutor.", field: "code")
+  if class.tutor_id == user.id {
+    fail calls.invalid("That's your own class, so you can't be a student in it.", field: "code")
+  }
+
+  id
+}
+
+pub fn student_ids(db: State, viewer: Member) -> List<Text> {
+  db.enrollments.all().under(viewer.class_id).keys().map(key => key.1)
 }

@@ -2,6 +2,7 @@ import server/access_test { Customer }
 import server/scenarios { anonymous }
 import server/two_worlds
 import ./account { joined, signed_in }
+import ./classes { new_classroom }
 import ./main { play }
 import ./people { invited }
 
@@ -12,6 +13,9 @@ test "each route keeps users apart" with scenarios {
   access_test.run(play, set_up_users, [
     :shared("/_calls/account/join"),
     :shared("/_calls/reset/*"),
+    :shared("/_calls/people/*"),  // Tutors look after all of the center's accounts.
+    // Whoever is handed a code is meant to get in, even a leaver. classes.tests covers this.
+    :untested("/_calls/classes/join"),
   ])
 }
 
@@ -37,18 +41,26 @@ const only_for_admins = """
   /_calls/people/set_disabled
   """
 
-// This is called for each of two users, on one server. If the test can't make an export work, it
+const only_for_tutors = """
+  /_calls/people/* /_calls/classes/* except /_calls/classes/mine /_calls/classes/one
+  /_calls/classes/join
+  """
+
+// This is called for each of two classes, on one server. If the test can't make an export work, it
 // prints a line to add here, and a release waits for that.
 fn set_up_users(name: Str) -> Customer {
-  (user, signed_out, admin) = (joined(name), joined("old-{name}"), signed_in("admin"))
+  (room, signed_out, admin) = (new_classroom(name), joined("old-{name}"), signed_in("admin"))
   expect signed_out.post("/_calls/sign_out", "").status() == 204
-  ((clerk, _), (leaver, leaver_id)) =
-    (invited("clerk-{name}", :tutor), invited("left-{name}", :tutor))
+  (student, leaver) = (room.enroll("student-{name}"), room.enroll("left-{name}"))
+  removal = Server.classes.remove_student(room.id, room.id_of("left-{name}"))
   Customer {
-    people: [user],
-    staff: [copy admin, copy clerk],  // They may see every user's data.
-    staff_only: ["/_calls/people/*", "/_calls/classes/start"],
-    refused: [(signed_out, "/_calls/account/my_name"), (clerk, only_for_admins)],
-    leavers: [(leaver, admin.new_call(Server.people.set_disabled(leaver_id, true)))],
+    people: [copy room.tutor, copy student],
+    refused: [
+      (signed_out, "/_calls/account/my_name"),
+      (copy room.tutor, only_for_admins),
+      (student, only_for_tutors),
+    ],
+    staff: [admin],
+    leavers: [(leaver, room.tutor.new_call(removal))],
   }
 }

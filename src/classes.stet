@@ -1,21 +1,99 @@
-// A tutor's classes.
-import server/backend { Staff, Tx, User }
+// Classes, and who is in them.
+import calls { Edit }
+import unicode
+import server/backend { After, Staff, Tx, User }
 import ./access
-import ./state { Class, State }
+import ./access { Member }
+import ./account
+import ./join_code
+import ./state { Class, Enrollment, State }
 
 pub type Title = state.Title
 
-pub data ListedClass { key id: Text, title: Text }
+pub data ListedClass { key id: Text, title: Title, tutor: Text, is_mine: Bool }
+pub data Student { key id: Text, name: Text }
 
-// Gives the newest first.
+// Only the tutor sees the code and the students.
+pub data Register { code: Text, students: List<Student> }
+pub data ClassPage { class: ListedClass, register: Register? }
+
 export query mine(user: User, db: State) -> List<ListedClass> {
-  access.class_ids(db, user).sorted().reversed().filter_map(id => {
-    some(ListedClass { id, title: (try db.classes.get(id)).title })
-  })
+  access.memberships(db, user).map(viewer => listed(db, viewer))
 }
 
-export mutation start(_: Staff, edit db: State, edit tx: Tx, title: Title) -> Text {
-  id = tx.new_id()
-  db.classes.insert(id, Class { title, tutor_id: tx.user_id })
+export query one(user: User, db: State, id: Text) -> ClassPage {
+  viewer = access.member(db, user, id)
+  register = Register { code: join_code.show(viewer.class.code), students: students(db, viewer) }
+  ClassPage {
+    class: listed(db, viewer),
+    register: if viewer.part is :tutor { register } else { none },
+  }
+}
+
+fn listed(db: State, viewer: Member) -> ListedClass {
+  ListedClass {
+    id: viewer.class_id,
+    title: viewer.class.title,
+    tutor: account.name_of(db, viewer.class.tutor_id),
+    is_mine: viewer.part is :tutor,
+  }
+}
+
+// The class's students, in order of name.
+pub fn students(db: State, viewer: Member) -> List<Student> {
+  access.student_ids(db, viewer)
+    .map(id => Student { id, name: account.name_of(db, id) })
+    .sorted_by(student => unicode.name_key(student.name))
+}
+
+// A transaction can't draw a random code, so this draws it first, and `save` is the transaction.
+export mutation start(_: Staff, title: Title) -> After<NewClass, Text> {
+  After(NewClass { title, code: join_code.draw() })
+}
+
+data NewClass { title: Title, code: Text }
+
+NewClass is backend.Change {
+  fn save(self, _: Staff, edit db: State, edit tx: Tx) -> Text {
+    id = tx.new_id()
+    db.classes.insert(id, Class { title: @title, tutor_id: tx.user_id, code: @code })
+    id
+  }
+}
+
+export mutation rename(user: User, edit db: State, id: Text, title: Edit<Title>) -> Title {
+  class = access.tutor(db, user, id).class
+  new_title = title.over(class.title)
+  db.classes.put(id, Class { ..class, title: new_title })
+  new_title
+}
+
+// The old code stops working, and those who have used it stay in the class.
+export mutation change_code(_: User, id: Text) -> After<NewCode, ()> {
+  After(NewCode { class_id: id, code: join_code.draw() })
+}
+
+data NewCode { class_id: Text, code: Text }
+
+NewCode is backend.Change {
+  fn save(self, user: User, edit db: State, edit _tx: Tx) {
+    class = access.tutor(db, user, @class_id).class
+    db.classes.put(@class_id, Class { ..class, code: @code })
+  }
+}
+
+// Returns the class's id. Joining twice does no harm.
+export mutation join(user: User, edit db: State, edit tx: Tx, code: Text) -> Text {
+  id = access.class_to_join(db, user, join_code.read(code))
+  if not db.enrollments.has((id, user.id)) {
+    db.enrollments.insert((id, user.id), Enrollment { since: tx.now })
+  }
+
   id
+}
+
+// Their work is kept, so that leaving and joining again doesn't give a second try.
+export mutation remove_student(user: User, edit db: State, id: Text, student_id: Text) {
+  _ = access.tutor(db, user, id)
+  db.enrollments.remove((id, student_id))
 }

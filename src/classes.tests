@@ -1,26 +1,98 @@
 import test_tabs { css, open_tab }
-import server/scenarios
-import ./account { join_by_form, joined }
+import server/scenarios { TestClient, becomes_true }
+import ./account { join_by_form, joined, signed_in }
 import ./main { play }
 import ./people { invited }
 
-test "a tutor starts classes, and sees the newest first" with scenarios, test_tabs {
+// A tutor and their class, for scenes to begin with.
+pub data Classroom { tutor: TestClient, id: Text }
+
+pub fn new_classroom(tutor_name: Str = "Nora") -> Classroom {
+  (tutor, _) = invited(tutor_name, :tutor)
+  Classroom { id: tutor.send(Server.classes.start("{tutor_name}'s class")), tutor }
+}
+
+pub fn Classroom.register(self) -> Register {
+  @tutor.send(Server.classes.one(@id)).register else panic("the tutor sees it")
+}
+
+// Has a new student join with the code.
+pub fn Classroom.enroll(self, name: Str) -> TestClient {
+  student = joined(name)
+  _ = student.send(Server.classes.join(@register().code))
+  student
+}
+
+pub fn Classroom.id_of(self, name: Str) -> Text {
+  (@register().students.first_where(student => student.name == name) else panic("not listed")).id
+}
+
+test "a tutor starts classes, renames one, and sees the newest first" with scenarios, test_tabs {
   play(() => {
-    tab = invited("nora", :tutor).0.open_tab("/")
-    for title in ["Autumn evenings", "Spring mornings"] {
-      tab.type("Name of the class", title)
-      tab.click("Start a class")
+    tab = invited("Nora", :tutor).0.open_tab("/")
+    for title in ["Autumn evenings", "Spring"] {
+      tab.click("Classes")
+      tab.type("Name of a new class", title)
+      tab.click("Start the class")
     }
 
+    tab.click("Rename")
+    tab.type("Name of the class", "Spring mornings")
+    tab.click("Save")
+    tab.click("Classes")
     expect tab.texts(css(".classes h2")) == ["Spring mornings", "Autumn evenings"]
   })
 }
 
-test "a student can't start a class" with scenarios, test_tabs {
+test "a student joins with the code on the tutor's screen" with scenarios, test_tabs {
   play(() => {
-    tab = open_tab("/")
+    room = new_classroom()
+    _ = room.enroll("Bo")
+    (desk, tab) = (room.tutor.open_tab("/classes/{room.id}"), open_tab("/"))
     join_by_form(tab, "ann")
-    expect tab.is_visible("Your classes") and not tab.is_visible("Start a class")
-    expect joined("bo").send(Server.classes.start("Mine")) fails e and e.kind is :forbidden
+    expect not tab.is_visible("Start the class")
+    tab.type("Class code", "ABCD-2345")
+    tab.click("Join the class")
+    expect tab.is_visible("No class has that code. Check it with your tutor.")
+
+    tab.type("Class code", desk.texts(css(".join-code code"))[0].lower_ascii())
+    tab.click("Join the class")
+    expect tab.is_visible("Taught by Nora") and not tab.is_visible("Students")
+    expect becomes_true(15s, () => desk.texts(css(".students li > div")) == ["ann", "Bo"])
+  })
+}
+
+test "a student who is removed stays out once the code has changed" with scenarios, test_tabs {
+  play(() => {
+    room = new_classroom()
+    (ann, bo, old_code) = (room.enroll("Ann"), room.enroll("Bo"), room.register().code)
+    desk = room.tutor.open_tab("/classes/{room.id}")
+    desk.click("Remove Ann")
+    desk.click("Remove")
+    desk.click("Change the code")
+    desk.click("Change it")
+    expect ann.send(Server.classes.join(old_code)) fails e and e.kind is :invalid
+    expect ann.send(Server.classes.one(room.id)) fails e and e.kind is :not_found
+    expect bo.send(Server.classes.mine()).size == 1
+  })
+}
+
+test "only its own tutor manages a class, and only while they're a tutor" with scenarios {
+  play(() => {
+    room = new_classroom()
+    (ann, admin) = (room.enroll("Ann"), signed_in("admin"))
+    ann_id = room.id_of("Ann")
+    expect ann.send(Server.classes.start("Mine")) fails e and e.kind is :forbidden
+    expect ann.send(Server.classes.one(room.id)).register is none
+    expect room.tutor.send(Server.classes.join(room.register().code)) fails e and e.kind is :invalid
+
+    nora = admin.send(Server.people.list()).first_where(it => it.name == "Nora") else never
+    admin.send(Server.people.set_role(nora.id, :student))
+    expect room.tutor.send(Server.classes.mine()).is_empty()
+    for other in [ann, admin, copy room.tutor] {
+      expect other.send(Server.classes.change_code(room.id)) fails _
+      expect other.send(Server.classes.remove_student(room.id, ann_id)) fails _
+      expect other.send(Server.classes.rename(room.id, Edit.of("Nora's class", "Mine"))) fails _
+    }
   })
 }

@@ -1,16 +1,21 @@
 // These tests break each rule on purpose. The mutations never do, so nothing else would notice if a
 // rule were weakened or removed.
 import server/saved_state
-import ./state { Class }
+import ./state { Class, Enrollment }
 
-// Nora and Owen are tutors, and Nora has a class.
+// Nora and Owen are tutors, and Nora has a class that Ann is in.
 fn sample_state() -> State {
   var sample = State {}
   sample.classes.insert("class", class_of("nora"))
+  enroll(edit sample, "ann")
   sample
 }
 
-fn class_of(tutor_id: Str) -> Class { Class { title: "Evening class", tutor_id } }
+fn class_of(tutor_id: Str) -> Class { Class { title: "Evening class", tutor_id, code: tutor_id } }
+
+fn enroll(edit db: State, student_id: Str) {
+  db.enrollments.put(("class", student_id), Enrollment { since: Moment.epoch() })
+}
 
 fn is_allowed(user_id: Str, before: State = sample_state(), make_edit: fn(edit State)) -> Bool {
   role: Role = if user_id is "nora" | "owen" { :tutor } else { :student }
@@ -28,7 +33,15 @@ test "only a tutor or an admin can set someone else's name" {
 test "only a tutor has a class, and only they change it" {
   expect is_allowed("owen", db => db.classes.put("new", class_of("owen")))
   expect not is_allowed("ann", db => db.classes.put("new", class_of("ann")))
-  expect not is_allowed("owen", db => db.classes.put("new", class_of("nora")))
+  expect not is_allowed("owen", db => db.classes.put("new", class_of("pat")))
   expect not is_allowed("owen", db => db.classes.put("class", class_of("owen")))
   expect not is_allowed("owen", db => db.classes.remove("class"))
+}
+
+test "a student joins by themselves, and only the tutor removes them" {
+  expect is_allowed("bo", db => enroll(edit db, "bo"))
+  expect not is_allowed(each("ann", "nora"), db => enroll(edit db, "bo"))
+  expect not is_allowed("nora", db => enroll(edit db, "nora"))
+  expect is_allowed("nora", db => db.enrollments.remove(("class", "ann")))
+  expect not is_allowed(each("bo", "owen"), db => db.enrollments.remove(("class", "ann")))
 }

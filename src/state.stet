@@ -13,18 +13,34 @@ pub type UserName = Text
 pub type Title = Text
   where not it.is_blank() and it.char_count() <= 100, "Enter a title of up to 100 characters."
 
-pub data Class { title: Title, tutor_id: Text }
+// `code` is what students join with.
+pub data Class { title: Title, tutor_id: Text, code: Text }
 
-pub data ClassIndexes { tutor: store.Index<Text> }
+pub data ClassIndexes { tutor: store.Index<Text>, code: store.Index<Text> }
 
 pub ClassIndexes is store.Indexes<Text, Class> {
-  fn add_keys(edit self, _id: Text, class: Class) { @tutor.add(class.tutor_id) }
+  fn add_keys(edit self, _id: Text, class: Class) {
+    @tutor.add(class.tutor_id)
+    @code.add_unique(class.code)
+  }
+}
+
+pub data Enrollment { since: Moment }
+
+pub data EnrollmentIndexes { student: store.Index<Text> }
+
+pub EnrollmentIndexes is store.Indexes<(Text, Text), Enrollment> {
+  fn add_keys(edit self, key: (Text, Text), _enrollment: Enrollment) { @student.add(key.1) }
 }
 
 pub type State {
   // By user id. Show these to others, and not email addresses.
   pub names: store.Table<Text, UserName> = store.Table(),
   pub classes: store.Table<Text, Class, store.InMemory, ClassIndexes> = store.Table(),  // by id
+
+  // By the ids of the class and the student.
+  pub enrollments: store.Table<(Text, Text), Enrollment, store.InMemory, EnrollmentIndexes> =
+    store.Table(),
 }
 
 pub State is store.Tables
@@ -46,12 +62,26 @@ pub State is saved_state.Stored {
   staff_role = Role.tutor.rank()  // The lowest rank for an export that takes `Staff`.
 
   // This runs after every change, whichever mutation, job or sign-up made it. If a rule is broken,
-  // nothing is saved.
+  // nothing is saved. `proved require` also has the prover show that no change can break it.
   fn rules(before: State, after: State, edit tx: saved_state.Tx) {
     // A new table won't compile until it's listed here, as a reminder to give it a rule.
-    State { names: _, classes: _ } = after
+    State { names: _, classes: _, enrollments: _ } = after
 
-    rules.keep_names(before, after, edit tx)
-    rules.keep_classes(before, after, edit tx)
+    tx.guard_rule(
+      "only a tutor or an admin can set someone else's name",
+      rules.names_are_kept(before, after, tx),
+    )
+
+    kept_classes = tx.keeps_rule(
+      "only a tutor has a class, and only they change it",
+      rules.classes_are_their_tutors(before, after, tx),
+    )
+    proved require kept_classes
+
+    kept_enrollments = tx.keeps_rule(
+      "a student joins by themselves, and only the tutor removes them",
+      rules.students_join_by_themselves(before, after, tx),
+    )
+    proved require kept_enrollments
   }
 }

@@ -1,6 +1,7 @@
 // The first screen lists the classes that someone teaches or attends.
+import router
 import ../../src/account
-import ../../src/classes
+import ../../src/classes { ListedClass }
 import ./layout { Field, Shell }
 
 view HomeScreen() at "/" in Shell {
@@ -9,22 +10,62 @@ view HomeScreen() at "/" in Shell {
 
   <main class="flow">
     <h1>"Your classes"</h1>
-    <ul class="classes">
-      for class in @my_classes { <li class="card"><h2>{class.title}</h2></li> }
-    </ul>
-    if @is_tutor { <StartClassForm/> }
+    <div class="columns">
+      <div class="wide stack classes">
+        if @my_classes.is_empty() {
+          <p class="empty">
+            if @is_tutor {
+              "Start a class, and you'll get a code to give to your students."
+            } else {
+              "You aren't in a class yet. Ask your tutor for its code."
+            }
+          </p>
+        }
+        for class in @my_classes { <ClassCard class={class}/> }
+      </div>
+      <div class="stack">
+        if @is_tutor { <StartClassForm/> }
+        <JoinClassForm/>
+      </div>
+    </div>
   </main>
+}
+
+view ClassCard(class: ListedClass) {
+  <article class="card stack">
+    <hgroup>
+      <h2><a href="/classes/{class.id}">{class.title}</a></h2>
+      <p>
+        if class.is_mine { "You teach this class" } else { "Taught by {class.tutor}" }
+      </p>
+    </hgroup>
+  </article>
 }
 
 view StartClassForm() {
   <form
     class="card"
     on.submit={
-      _ = await Server.classes.start(form)
+      id = await Server.classes.start(form)
       form.reset()
+      router.push("/classes/{id}")
     }
   >
-    <Field label="Name of the class" name="title" required autocomplete="off"/>
-    <footer><button>"Start a class"</button></footer>
+    <Field label="Name of a new class" name="title" required autocomplete="off"/>
+    <button class="primary">"Start the class"</button>
+  </form>
+}
+
+view JoinClassForm() {
+  <form
+    class="card"
+    on.submit={
+      id = await Server.classes.join(form)
+      form.reset()
+      router.push("/classes/{id}")
+    }
+  >
+    <Field label="Class code" name="code" placeholder="ABCD-2345" required autocomplete="off"/>
+    <button>"Join the class"</button>
   </form>
 }

@@ -1,0 +1,86 @@
+// One class. Its tutor also sees its code and its students.
+import avatar { Avatar }
+import editing { Draft }
+import icons { Icon }
+import widgets/dialog
+import ../../src/classes { ListedClass, Register, Student }
+import ./layout { Field, FormDialog, SaveOrCancel, Shell }
+
+view ClassScreen(id: Text) at "/classes/{id}" in Shell {
+  live page = await Server.classes.one(id)
+  var is_renaming = false
+
+  <title>{@page.class.title}</title>
+  <main class="flow">
+    <header>
+      <hgroup><h1>{@page.class.title}</h1><p>"Taught by {@page.class.tutor}"</p></hgroup>
+      if @page.class.is_mine {
+        <button class="ghost" on.click={@is_renaming = true}>"Rename"</button>
+      }
+    </header>
+    <div class="columns">
+      if @page.register is some(register) { <RegisterPanel class_id={id} register={register}/> }
+    </div>
+  </main>
+  if @is_renaming {
+    <RenameDialog class={@page.class} on.close={@is_renaming = false}/>
+  }
+}
+
+view RenameDialog(class: ListedClass, on.close) {
+  var draft = Draft.of(class.title)
+
+  <FormDialog title="Rename the class" on.close={on.close()}>
+    <form
+      edits={edit @draft}
+      key={class.id}
+      on.submit={
+        await Server.classes.rename(class.id, form)
+        on.close()
+      }
+    >
+      <Field label="Name of the class" value={edit @draft} required autofocus/>
+      <SaveOrCancel on.cancel={on.close()}/>
+    </form>
+  </FormDialog>
+}
+
+view RegisterPanel(class_id: Str, register: Register) {
+  fn change_code() {
+    detail = "The old one will stop working. Students who have joined stay in the class."
+    if await dialog.confirm("Change the class code?", detail: detail, accept: "Change it") {
+      await Server.classes.change_code(class_id)
+    }
+  }
+
+  <section>
+    <h2>"Students"</h2>
+    <div class="card join-code">
+      <p class="muted">"They create an account, and then join with this code."</p>
+      <code>{register.code}</code>
+      <button class="link" on.click={await change_code()}>"Change the code"</button>
+    </div>
+    if register.students.is_empty() { <p class="empty">"Nobody has joined yet."</p> }
+    <ul class="list students" tabindex="-1">
+      for student in register.students { <StudentRow class_id={class_id} student={student}/> }
+    </ul>
+  </section>
+}
+
+view StudentRow(class_id: Str, student: Student) {
+  fn remove() {
+    question = "Remove {student.name} from the class?"
+    detail = "Their work is kept. They can join again unless you change the code."
+    if await dialog.confirm(question, detail: detail, accept: "Remove", is_destructive: true) {
+      await Server.classes.remove_student(class_id, student.id)
+    }
+  }
+
+  <li>
+    <Avatar name={student.name}/>
+    <div>{student.name}</div>
+    <button class="ghost icon" aria-label="Remove {student.name}" on.click={await remove()}>
+      <Icon name={icons.user_minus}/>
+    </button>
+  </li>
+}
