@@ -1,0 +1,42 @@
+import ./records
+import ./records { Kind, Record, Year }
+
+pub fn record(kind: Kind, year: Year, earliest: Year, latest: Year) -> Record {
+  Record { kind, year, name: "Mary", place: "", details: "", born: Years { earliest, latest } }
+}
+
+fn born(written: [Record]) -> Text? { birth_years(records.numbered(written))?.text() }
+
+fn warnings(written: [Record]) -> List<Text> {
+  clashes(records.numbered(written)).map(clash => clash.text())
+}
+
+test "each entry narrows the years of birth" {
+  (wedding, census) = (record(:marriage, 1880, 1850, 1859), record(:census, 1901, 1856, 1862))
+  expect born([]) is none
+  expect born([wedding]) == "1850–1859"
+  expect born([census, wedding]) == "1856–1859"
+  expect born([census, record(:baptism, 1859, 1859, 1859), wedding]) == "1859"
+}
+
+test "ranges that share one year fit, and ranges that only touch don't" {
+  wedding = record(:marriage, 1880, 1850, 1859)
+  expect warnings([wedding, record(:census, 1901, 1859, 1862)]) == []
+  expect born([wedding, record(:census, 1901, 1860, 1862)]) is none
+  expect warnings([record(:census, 1901, 1860, 1862), record(:census, 1911, 1855, 1865), wedding])
+    == ["No year of birth fits. Entry 3 needs 1859 or earlier, and entry 1 needs 1860 or later."]
+}
+
+test "someone can marry twice and be in two censuses" {
+  expect warnings([record(:marriage, 1880, 1850, 1859), record(:marriage, 1880, 1850, 1859)]) == []
+  expect warnings([record(:census, 1901, 1850, 1859), record(:census, 1911, 1850, 1859)]) == []
+}
+
+test "nobody is baptized twice, or counted twice in one census" {
+  census = record(:census, 1901, 1850, 1859)
+  baptisms = [record(:baptism, 1858, 1857, 1858), record(:baptism, 1859, 1858, 1859)]
+  expect warnings([census, baptisms[0], census, baptisms[1]]) == [
+    "Entries 2 and 4 are both baptisms, and nobody is baptized twice.",
+    "Entries 1 and 3 are both in the 1901 census, which counts everyone once.",
+  ]
+}

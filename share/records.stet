@@ -1,0 +1,33 @@
+// What a baptism, a marriage or a census entry says. A form shows the message after each `where`.
+
+pub type Year = Int where 1600 <= it <= 2000, "Enter a year from 1600 to 2000."
+
+pub type Name = Text
+  where not it.is_blank() and it.char_count() <= 80, "Enter a name of up to 80 characters."
+
+pub type Place = Text where it.char_count() <= 80, "Keep the place to 80 characters."
+pub type Note = Text where it.char_count() <= 600, "Keep this to 600 characters."
+
+// Both ends are included.
+pub data Years { earliest: Year, latest: Year }
+  where earliest <= latest, "The earliest year of birth can't be after the latest."
+
+pub fn Years.text(self) -> Text {
+  if @earliest == @latest { "{@earliest}" } else { "{@earliest}–{@latest}" }
+}
+
+pub table Kind | label: Str {
+  baptism      | "Baptism"
+  marriage     | "Marriage"
+  census       | "Census"
+}
+
+pub data Record { kind: Kind, year: Year, name: Name, place: Place, details: Note, born: Years }
+  where born.latest <= year, "Nobody can be born after the entry about them was written."
+
+// A record with the number that the class knows it by. Numbers start at 1.
+pub data Entry { key number: Int, record: Record }
+
+pub fn numbered(records: [Record]) -> List<Entry> {
+  List.filled_by(records.size, i => Entry { number: i + 1, record: records[i] })
+}
