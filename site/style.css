@@ -42,3 +42,10 @@ fieldset[name=code] { display: contents }
 .classes h2 a { color: inherit }
 .join-code { display: grid; gap: 0.5rem; justify-items: center; text-align: center }
 .join-code code { font-size: 1.75rem; letter-spacing: 0.08em; background: none }
+.exercises a { font-family: var(--font-heading); font-size: 1.15rem; font-weight: 600 }
+
+/* An exercise's screens use the window's whole width. */
+.desk { display: grid; grid-template-columns: minmax(0, 1fr); gap: 1.25rem; align-content: start; width: 100%; max-width: 100rem; margin-inline: auto; padding: 1.25rem clamp(1rem, 3vw, 2rem) 3rem }
+.exercise-header { display: flex; flex-wrap: wrap; gap: 0.75rem; align-items: end; justify-content: space-between }
+.back { display: inline-flex; gap: 0.25rem; align-items: center; font-size: 0.875rem; color: var(--muted-foreground); text-decoration: none }
+.introduction { max-width: 62rem; white-space: pre-line; color: var(--muted-foreground) }

@@ -3,7 +3,7 @@
 import calls
 import server/backend { User }
 import ./roles { Role }
-import ./state { Class, State }
+import ./state { Class, Exercise, State }
 
 // ## Classes
 
@@ -27,10 +27,12 @@ fn part_in(db: State, user: User, class_id: Str) -> Part? {
   }
 }
 
-// A stranger gets the same answer whether or not there's such a class.
+// A stranger gets this whether or not there's such a class or exercise.
+const not_theirs = "That isn't in any of your classes."
+
 pub fn member(db: State, user: User, class_id: Str) -> Member {
-  (some(class), some(part)) = (db.classes.get(class_id), part_in(db, user, class_id))
-    else fail calls.not_found("That isn't in any of your classes.")
+  (some(class), some(part)) =
+    (db.classes.get(class_id), part_in(db, user, class_id)) else fail calls.not_found(not_theirs)
   Member { user_id: user.id, part, class_id, class }
 }
 
@@ -65,4 +67,41 @@ pub fn class_to_join(db: State, user: User, code: Str) -> Text {
 
 pub fn student_ids(db: State, viewer: Member) -> List<Text> {
   db.enrollments.all().under(viewer.class_id).keys().map(key => key.1)
+}
+
+// ## Exercises
+
+// An exercise, and a member of its class who may see it.
+pub check Visit {
+  pub readonly member: Member,
+  pub readonly id: Text,
+  pub readonly exercise: Exercise,
+}
+
+pub fn Visit.is_tutor(self) -> Bool { @member.part is :tutor }
+
+fn Member.may_see(self, exercise: Exercise) -> Bool {
+  @part is :tutor or exercise.stage is not :draft
+}
+
+pub fn visit(db: State, user: User, id: Str) -> Visit {
+  exercise = db.exercises.get(id) else fail calls.not_found(not_theirs)
+  viewer = member(db, user, exercise.class_id)
+  if not viewer.may_see(exercise) { fail calls.not_found(not_theirs) }
+  Visit { member: viewer, id, exercise }
+}
+
+pub fn tutors_visit(db: State, user: User, id: Str) -> Visit {
+  found = visit(db, user, id)
+  found.member.check_is_tutor()
+  found
+}
+
+// All of a class's exercises that the viewer may see, newest first.
+pub fn visits(db: State, viewer: Member) -> List<Visit> {
+  ids = db.exercises.all_with_key(it => it.class, viewer.class_id).keys()
+  ids.sorted().reversed().filter_map(id => {
+    exercise = try db.exercises.get(id)
+    if viewer.may_see(exercise) { Visit { member: viewer, id, exercise } } else { none }
+  })
 }

@@ -42,8 +42,8 @@ const only_for_admins = """
   """
 
 const only_for_tutors = """
-  /_calls/people/* /_calls/classes/* except /_calls/classes/mine /_calls/classes/one
-  /_calls/classes/join
+  /_calls/people/* /_calls/classes/* /_calls/exercises/* except /_calls/classes/mine /_calls/classes/one
+  /_calls/classes/join /_calls/exercises/overview
   """
 
 // This is called for each of two classes, on one server. If the test can't make an export work, it

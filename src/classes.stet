@@ -5,12 +5,20 @@ import server/backend { After, Staff, Tx, User }
 import ./access
 import ./access { Member }
 import ./account
+import ./exercises { ListedExercise }
 import ./join_code
 import ./state { Class, Enrollment, State }
 
 pub type Title = state.Title
 
-pub data ListedClass { key id: Text, title: Title, tutor: Text, is_mine: Bool }
+pub data ListedClass {
+  key id: Text,
+  title: Title,
+  tutor: Text,
+  is_mine: Bool,
+  exercises: List<ListedExercise>,
+}
+
 pub data Student { key id: Text, name: Text }
 
 // Only the tutor sees the code and the students.
@@ -36,6 +44,7 @@ fn listed(db: State, viewer: Member) -> ListedClass {
     title: viewer.class.title,
     tutor: account.name_of(db, viewer.class.tutor_id),
     is_mine: viewer.part is :tutor,
+    exercises: exercises.listed(db, viewer),
   }
 }
 

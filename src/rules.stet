@@ -24,3 +24,16 @@ pub fn students_join_by_themselves(before: State, after: State, tx: Tx) -> Bool 
     student_id == tx.user_id and student_id != class.tutor_id
   })
 }
+
+fn teaches(db: State, tx: Tx, class_id: Str) -> Bool {
+  db.classes.get(class_id)?.tutor_id == tx.user_id and tx.role >= Role.tutor.rank()
+}
+
+pub fn exercises_are_their_tutors(before: State, after: State, tx: Tx) -> Bool {
+  after.exercises.all_changes(before.exercises, (_, was, now) => match (was, now) {
+    (some(previous), some(next)) =>
+      next.class_id == previous.class_id and teaches(before, tx, previous.class_id)
+    (some(only), none) | (none, some(only)) => teaches(before, tx, only.class_id)
+    (none, none) => true
+  })
+}

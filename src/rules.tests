@@ -1,17 +1,22 @@
 // These tests break each rule on purpose. The mutations never do, so nothing else would notice if a
 // rule were weakened or removed.
 import server/saved_state
-import ./state { Class, Enrollment }
+import ./state { Class, Details, Enrollment, Exercise }
 
-// Nora and Owen are tutors, and Nora has a class that Ann is in.
+// Nora and Owen are tutors, and Nora has a class that Ann is in, and a draft for it.
 fn sample_state() -> State {
   var sample = State {}
   sample.classes.insert("class", class_of("nora"))
   enroll(edit sample, "ann")
+  sample.exercises.insert("marys", draft_for("class"))
   sample
 }
 
 fn class_of(tutor_id: Str) -> Class { Class { title: "Evening class", tutor_id, code: tutor_id } }
+
+fn draft_for(class_id: Str) -> Exercise {
+  Exercise { class_id, details: Details { title: "Marys" } }
+}
 
 fn enroll(edit db: State, student_id: Str) {
   db.enrollments.put(("class", student_id), Enrollment { since: Moment.epoch() })
@@ -44,4 +49,11 @@ test "a student joins by themselves, and only the tutor removes them" {
   expect not is_allowed("nora", db => enroll(edit db, "nora"))
   expect is_allowed("nora", db => db.enrollments.remove(("class", "ann")))
   expect not is_allowed(each("bo", "owen"), db => db.enrollments.remove(("class", "ann")))
+}
+
+test "only a class's tutor changes its exercises" {
+  user = each("nora", "owen", "ann")
+  expect is_allowed(user, db => db.exercises.put("new", draft_for("class"))) == (user == "nora")
+  expect is_allowed(user, db => db.exercises.remove("marys")) == (user == "nora")
+  expect not is_allowed(user, db => db.exercises.put("marys", draft_for("another")))
 }

@@ -33,6 +33,24 @@ pub EnrollmentIndexes is store.Indexes<(Text, Text), Enrollment> {
   fn add_keys(edit self, key: (Text, Text), _enrollment: Enrollment) { @student.add(key.1) }
 }
 
+pub type Introduction = Text
+  where it.char_count() <= 2_000, "Keep the introduction to 2,000 characters."
+
+// What a tutor may change at any stage.
+pub data Details { title: Title, introduction: Introduction = "", closes_at: Moment? = none }
+
+pub fn Details.is_overdue(self, now: Moment) -> Bool { @closes_at is some(at) and at <= now }
+
+pub type Stage = draft | open | closed
+
+pub data Exercise { class_id: Text, details: Details, stage: Stage = :draft }
+
+pub data ExerciseIndexes { class: store.Index<Text> }
+
+pub ExerciseIndexes is store.Indexes<Text, Exercise> {
+  fn add_keys(edit self, _id: Text, exercise: Exercise) { @class.add(exercise.class_id) }
+}
+
 pub type State {
   // By user id. Show these to others, and not email addresses.
   pub names: store.Table<Text, UserName> = store.Table(),
@@ -41,6 +59,8 @@ pub type State {
   // By the ids of the class and the student.
   pub enrollments: store.Table<(Text, Text), Enrollment, store.InMemory, EnrollmentIndexes> =
     store.Table(),
+
+  pub exercises: store.Table<Text, Exercise, store.InMemory, ExerciseIndexes> = store.Table(),
 }
 
 pub State is store.Tables
@@ -65,7 +85,7 @@ pub State is saved_state.Stored {
   // nothing is saved. `proved require` also has the prover show that no change can break it.
   fn rules(before: State, after: State, edit tx: saved_state.Tx) {
     // A new table won't compile until it's listed here, as a reminder to give it a rule.
-    State { names: _, classes: _, enrollments: _ } = after
+    State { names: _, classes: _, enrollments: _, exercises: _ } = after
 
     tx.guard_rule(
       "only a tutor or an admin can set someone else's name",
@@ -83,5 +103,11 @@ pub State is saved_state.Stored {
       rules.students_join_by_themselves(before, after, tx),
     )
     proved require kept_enrollments
+
+    kept_exercises = tx.keeps_rule(
+      "only a class's tutor changes its exercises",
+      rules.exercises_are_their_tutors(before, after, tx),
+    )
+    proved require kept_exercises
   }
 }

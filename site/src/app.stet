@@ -8,6 +8,7 @@ import ./class_screen
 import ./home_screen
 import ./people_screen
 import ./reset_screens
+import ./solution_screen
 import ./welcome { Welcome }
 
 // The page's settings, which an ordinary app leaves as they are.

@@ -2,8 +2,11 @@
 import avatar { Avatar }
 import editing { Draft }
 import icons { Icon }
+import router
 import widgets/dialog
 import ../../src/classes { ListedClass, Register, Student }
+import ../../src/exercises
+import ./exercise_list { ExerciseList }
 import ./layout { Field, FormDialog, SaveOrCancel, Shell }
 
 view ClassScreen(id: Text) at "/classes/{id}" in Shell {
@@ -19,6 +22,11 @@ view ClassScreen(id: Text) at "/classes/{id}" in Shell {
       }
     </header>
     <div class="columns">
+      <section class="wide">
+        <h2>"Exercises"</h2>
+        <ExerciseList class={@page.class}/>
+        if @page.class.is_mine { <NewExerciseForm class_id={id}/> }
+      </section>
       if @page.register is some(register) { <RegisterPanel class_id={id} register={register}/> }
     </div>
   </main>
@@ -43,6 +51,20 @@ view RenameDialog(class: ListedClass, on.close) {
       <SaveOrCancel on.cancel={on.close()}/>
     </form>
   </FormDialog>
+}
+
+view NewExerciseForm(class_id: Str) {
+  <form
+    class="card"
+    on.submit={
+      id = await Server.exercises.create(class_id, form)
+      form.reset()
+      router.push("/exercises/{id}/solution")
+    }
+  >
+    <Field label="Title of a new exercise" name="title" required autocomplete="off"/>
+    <footer><button class="primary">"Write it"</button></footer>
+  </form>
 }
 
 view RegisterPanel(class_id: Str, register: Register) {

@@ -2,6 +2,7 @@
 import router
 import ../../src/account
 import ../../src/classes { ListedClass }
+import ./exercise_list { ExerciseList }
 import ./layout { Field, Shell }
 
 view HomeScreen() at "/" in Shell {
@@ -39,6 +40,7 @@ view ClassCard(class: ListedClass) {
         if class.is_mine { "You teach this class" } else { "Taught by {class.tutor}" }
       </p>
     </hgroup>
+    <ExerciseList class={class}/>
   </article>
 }
 

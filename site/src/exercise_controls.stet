@@ -1,0 +1,73 @@
+// What a tutor does to an exercise as a whole.
+import calls
+import editing { Draft }
+import icons { Icon }
+import router
+import widgets/dialog
+import widgets/menus
+import ../../src/exercises { Overview }
+import ./layout { Field, FormDialog, SaveOrCancel }
+
+pub view TutorControls(exercise: Overview) {
+  live decision = calls.deciding_on(exercise.details)
+  var is_editing = false
+
+  action delete() {
+    skip if running
+
+    detail = "Its lives and entries go with it."
+    if await dialog.confirm(
+      "Delete this draft?",
+      detail: detail,
+      accept: "Delete",
+      is_destructive: true,
+    ) {
+      await Server.exercises.delete(exercise.id, @decision.seen)
+      router.replace("/classes/{exercise.class_id}")
+    }
+  }
+
+  <div class="row">
+    <button class="ghost" on.click={@is_editing = true}>
+      <Icon name={icons.settings_2}/>"Details"
+    </button>
+    <menus.Menu aria-label="More" class="ghost icon">
+      view label() { <Icon name={icons.ellipsis}/> }
+      if exercise.stage is :draft {
+        <menus.MenuItem on.click={delete()}>"Delete this draft"</menus.MenuItem>
+      }
+    </menus.Menu>
+  </div>
+  if @is_editing {
+    <DetailsDialog exercise={exercise} on.close={@is_editing = false}/>
+  }
+}
+
+view DetailsDialog(exercise: Overview, on.close) {
+  var draft = Draft.of(exercise.details)
+
+  <FormDialog title="The exercise's details" on.close={on.close()}>
+    <form
+      edits={edit @draft}
+      key={exercise.id}
+      on.submit={
+        await Server.exercises.update(exercise.id, form)
+        on.close()
+      }
+    >
+      <Field label="Title" value={edit @draft.title} required autofocus/>
+      <div>
+        <label>
+          "Introduction" <textarea rows="3" value={edit @draft.introduction}></textarea>
+        </label>
+      </div>
+      if exercise.stage is not :closed {
+        <div>
+          <Field label="Closes by itself at" type="datetime-local" value={edit @draft.closes_at}/>
+          <small class="muted">"Leave this blank to close it yourself."</small>
+        </div>
+      }
+      <SaveOrCancel on.cancel={on.close()}/>
+    </form>
+  </FormDialog>
+}

@@ -1,0 +1,77 @@
+// An exercise's details, and its way from a draft to closed.
+import calls { Edit, Seen }
+import server/backend { Now, Tx, User }
+import ./access
+import ./access { Member }
+import ./state { Details, Exercise, Stage, State, Title }
+
+pub data ListedExercise { key id: Text, title: Text, stage: Stage, closes_at: Moment? }
+
+// What each of an exercise's screens has at its top.
+pub data Overview {
+  id: Text,
+  class_id: Text,
+  class_title: Text,
+  is_mine: Bool,
+  details: Details,
+  stage: Stage,
+}
+
+// The exercises that the viewer may see, newest first.
+pub fn listed(db: State, viewer: Member) -> List<ListedExercise> {
+  access.visits(db, viewer).map(visit => ListedExercise {
+    id: visit.id,
+    title: visit.exercise.details.title,
+    stage: visit.exercise.stage,
+    closes_at: visit.exercise.details.closes_at,
+  })
+}
+
+export query overview(user: User, db: State, id: Text) -> Overview {
+  visit = access.visit(db, user, id)
+  Overview {
+    id,
+    class_id: visit.member.class_id,
+    class_title: visit.member.class.title,
+    is_mine: visit.is_tutor(),
+    details: visit.exercise.details,
+    stage: visit.exercise.stage,
+  }
+}
+
+export mutation create(
+  user: User,
+  edit db: State,
+  edit tx: Tx,
+  class_id: Text,
+  title: Title,
+) -> Text {
+  _ = access.tutor(db, user, class_id)
+  id = tx.new_id()
+  db.exercises.insert(id, Exercise { class_id, details: Details { title } })
+  id
+}
+
+export mutation update(
+  user: User,
+  edit db: State,
+  now: Now,
+  id: Text,
+  change: Edit<Details>,
+) -> Details {
+  exercise = access.tutors_visit(db, user, id).exercise
+  details = change.over(exercise.details)
+  if details.closes_at != exercise.details.closes_at and details.is_overdue(now) {
+    fail calls.invalid("That time has already passed.", field: "closes_at")
+  }
+
+  db.exercises.put(id, Exercise { ..exercise, details })
+  details
+}
+
+export mutation delete(user: User, edit db: State, id: Text, seen: Seen<Details>) {
+  exercise = access.tutors_visit(db, user, id).exercise
+  if exercise.stage is not :draft { fail calls.invalid("Only a draft can be deleted.") }
+  seen.check_unchanged(exercise.details)
+  db.exercises.remove(id)
+}

@@ -1,0 +1,40 @@
+import test_tabs { css }
+import server/scenarios
+import ./classes { new_classroom }
+import ./main { play }
+
+test "a tutor drafts an exercise, edits its details and deletes it" with scenarios, test_tabs {
+  play(() => {
+    room = new_classroom()
+    tab = room.tutor.open_tab("/classes/{room.id}")
+    tab.type("Title of a new exercise", "Bridgets")
+    tab.click("Write it")
+    tab.click("Details")
+    tab.type("Title", "The Bridgets of Bantry")
+    tab.type("Introduction", "How many are there?")
+    tab.type("Closes by itself at", "2027-02-01T18:00")
+    tab.click("Save")
+    expect tab.is_visible("That time has already passed.")
+    tab.type("Closes by itself at", "2027-03-08T18:00")
+    tab.click("Save")
+    expect tab.texts(css("h1")) == ["The Bridgets of Bantry"]
+    expect tab.is_visible("How many are there?")
+
+    tab.click("More")
+    tab.click("Delete this draft")
+    tab.click("Delete")
+    expect tab.address() == "/classes/{room.id}" and tab.count(css(".exercises li")) == 0
+  })
+}
+
+test "a student can't see a draft, or write one" with scenarios {
+  play(() => {
+    room = new_classroom()
+    ann = room.enroll("Ann")
+    id = room.tutor.send(Server.exercises.create(room.id, "Bridgets"))
+    expect room.tutor.send(Server.classes.one(room.id)).class.exercises.size == 1
+    expect ann.send(Server.classes.one(room.id)).class.exercises.is_empty()
+    expect ann.send(Server.exercises.overview(id)) fails e and e.kind is :not_found
+    expect ann.send(Server.exercises.create(room.id, "Mine")) fails e and e.kind is :forbidden
+  })
+}
