@@ -31,3 +31,9 @@ pub data Entry { key number: Int, record: Record }
 pub fn numbered(records: [Record]) -> List<Entry> {
   List.filled_by(records.size, i => Entry { number: i + 1, record: records[i] })
 }
+
+// `owners` says whom each record belongs to, if anyone. Pass none for the entries that are
+// nobody's.
+pub fn owned_by(records: [Record], owners: [Int?], owner: Int?) -> List<Entry> {
+  numbered(records).filter(entry => owners[entry.number - 1] == owner)
+}

@@ -2,6 +2,8 @@
 // test the user themselves.
 import calls
 import server/backend { User }
+import server/private_rows
+import ../share/solution { Solution }
 import ./roles { Role }
 import ./state { Class, Exercise, State }
 
@@ -104,4 +106,33 @@ pub fn visits(db: State, viewer: Member) -> List<Visit> {
     exercise = try db.exercises.get(id)
     if viewer.may_see(exercise) { Visit { member: viewer, id, exercise } } else { none }
   })
+}
+
+// ## Solutions
+
+pub fn solution(db: State, visit: Visit) -> Solution {
+  claim if succeeds {
+    visit.member.part == :tutor or visit.exercise.stage == :closed
+  }
+
+  if not visit.is_tutor() and visit.exercise.stage is not :closed {
+    fail calls.forbidden("The solution is hidden until the exercise closes.")
+  }
+
+  unseal_solution(db, visit)
+}
+
+// The solution, for its tutor to change.
+pub fn draft(db: State, user: User, id: Str) -> Solution {
+  found = tutors_visit(db, user, id)
+  if found.exercise.stage is not :draft {
+    fail calls.invalid("This exercise has been opened, so its entries can't be changed.")
+  }
+
+  solution(db, found)
+}
+
+fn unseal_solution(db: State, visit: Visit) -> Solution {
+  stored = db.solutions.get(visit.id) else panic("every exercise has a solution")
+  stored.read(private_rows.read_as(stored.owner)) else panic("it's read as its owner")
 }

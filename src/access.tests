@@ -42,7 +42,8 @@ const only_for_admins = """
   """
 
 const only_for_tutors = """
-  /_calls/people/* /_calls/classes/* /_calls/exercises/* except /_calls/classes/mine /_calls/classes/one
+  /_calls/people/* /_calls/classes/* /_calls/exercises/* /_calls/writing/*
+  except /_calls/classes/mine /_calls/classes/one
   /_calls/classes/join /_calls/exercises/overview
   """
 

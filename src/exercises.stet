@@ -1,6 +1,8 @@
 // An exercise's details, and its way from a draft to closed.
 import calls { Edit, Seen }
 import server/backend { Now, Tx, User }
+import server/private_rows { Private }
+import ../share/solution { Solution }
 import ./access
 import ./access { Member }
 import ./state { Details, Exercise, Stage, State, Title }
@@ -49,6 +51,7 @@ export mutation create(
   _ = access.tutor(db, user, class_id)
   id = tx.new_id()
   db.exercises.insert(id, Exercise { class_id, details: Details { title } })
+  db.solutions.insert(id, Private(user.id, Solution {}))
   id
 }
 
@@ -74,4 +77,5 @@ export mutation delete(user: User, edit db: State, id: Text, seen: Seen<Details>
   if exercise.stage is not :draft { fail calls.invalid("Only a draft can be deleted.") }
   seen.check_unchanged(exercise.details)
   db.exercises.remove(id)
+  db.solutions.remove(id)
 }

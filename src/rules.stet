@@ -37,3 +37,12 @@ pub fn exercises_are_their_tutors(before: State, after: State, tx: Tx) -> Bool {
     (none, none) => true
   })
 }
+
+pub fn solutions_change_in_drafts(before: State, after: State, tx: Tx) -> Bool {
+  after.solutions.all_changes(before.solutions, (id, _, solution) => {
+    exercise = (before.exercises.get(id) else after.exercises.get(id)) else return false
+    exercise.stage is :draft
+      and teaches(before, tx, exercise.class_id)
+      and (solution is none or solution?.owner == tx.user_id)
+  })
+}

@@ -1,7 +1,9 @@
 // These tests break each rule on purpose. The mutations never do, so nothing else would notice if a
 // rule were weakened or removed.
+import server/private_rows { Private }
 import server/saved_state
-import ./state { Class, Details, Enrollment, Exercise }
+import ../share/solution { Solution }
+import ./state { Class, Details, Enrollment, Exercise, Stage }
 
 // Nora and Owen are tutors, and Nora has a class that Ann is in, and a draft for it.
 fn sample_state() -> State {
@@ -10,6 +12,16 @@ fn sample_state() -> State {
   enroll(edit sample, "ann")
   sample.exercises.insert("marys", draft_for("class"))
   sample
+}
+
+fn at_stage(stage: Stage) -> State {
+  var sample = sample_state()
+  set_stage(edit sample, stage)
+  sample
+}
+
+fn set_stage(edit db: State, stage: Stage) {
+  _ = db.exercises.update("marys", exercise => { exercise.stage = stage })
 }
 
 fn class_of(tutor_id: Str) -> Class { Class { title: "Evening class", tutor_id, code: tutor_id } }
@@ -56,4 +68,14 @@ test "only a class's tutor changes its exercises" {
   expect is_allowed(user, db => db.exercises.put("new", draft_for("class"))) == (user == "nora")
   expect is_allowed(user, db => db.exercises.remove("marys")) == (user == "nora")
   expect not is_allowed(user, db => db.exercises.put("marys", draft_for("another")))
+}
+
+test "only its tutor changes a solution, and only in a draft" {
+  (user, stage) = (each("nora", "owen", "ann"), each(Stage.all))
+  expect is_allowed(
+    user,
+    at_stage(stage),
+    db => db.solutions.put("marys", Private(user, Solution {})),
+  ) == (user == "nora" and stage is :draft)
+  expect not is_allowed("nora", db => db.solutions.put("marys", Private("ann", Solution {})))
 }

@@ -1,8 +1,10 @@
 // What the server saves. rules.stet has the rules that every change follows, and access.stet says
 // who may see what.
 import server/members
+import server/private_rows { Private }
 import server/saved_state
 import server/store
+import ../share/solution { Solution }
 import ./roles { Role }
 import ./rules
 
@@ -61,6 +63,9 @@ pub type State {
     store.Table(),
 
   pub exercises: store.Table<Text, Exercise, store.InMemory, ExerciseIndexes> = store.Table(),
+
+  // By the exercise's id. Each belongs to the tutor.
+  pub solutions: store.Table<Text, Private<Solution>> = store.Table(),
 }
 
 pub State is store.Tables
@@ -85,7 +90,7 @@ pub State is saved_state.Stored {
   // nothing is saved. `proved require` also has the prover show that no change can break it.
   fn rules(before: State, after: State, edit tx: saved_state.Tx) {
     // A new table won't compile until it's listed here, as a reminder to give it a rule.
-    State { names: _, classes: _, enrollments: _, exercises: _ } = after
+    State { names: _, classes: _, enrollments: _, exercises: _, solutions: _ } = after
 
     tx.guard_rule(
       "only a tutor or an admin can set someone else's name",
@@ -109,5 +114,11 @@ pub State is saved_state.Stored {
       rules.exercises_are_their_tutors(before, after, tx),
     )
     proved require kept_exercises
+
+    kept_solutions = tx.keeps_rule(
+      "only its tutor changes a solution, and only in a draft",
+      rules.solutions_change_in_drafts(before, after, tx),
+    )
+    proved require kept_solutions
   }
 }

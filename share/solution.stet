@@ -1,0 +1,70 @@
+// What a tutor writes: some lives, and entries that each describe one of them.
+import ./lifespan
+import ./records { Entry, Name, Note, Record }
+
+// More than this won't fit on a screen, or into an evening.
+pub const max_entries = 60
+
+pub data Portrait { name: Name, story: Note = "" }
+pub data Life { key id: Int, portrait: Portrait }
+
+// A record, whom it really describes, and how a student could have told.
+pub data Answer { record: Record, life_id: Int, clue: Note = "" }
+pub data Written { key id: Int, answer: Answer }
+
+// The entries are in the order that students get them in. Ids are never used again.
+pub data Solution { lives: List<Life> = [], entries: List<Written> = [], next_id: Int = 1 }
+
+pub fn Solution.records(self) -> List<Record> { @entries.map(written => written.answer.record) }
+
+// The life that each entry describes.
+pub fn Solution.owners(self) -> List<Int?> { @entries.map(written => some(written.answer.life_id)) }
+
+pub fn Solution.entries_of(self, life_id: Int) -> List<Entry> {
+  records.owned_by(@records(), @owners(), life_id)
+}
+
+pub fn Solution.has_life(self, id: Int) -> Bool { @lives.any(life => life.id == id) }
+
+pub fn Solution.add_life(edit self, portrait: Portrait) -> Int {
+  @lives.push(Life { id: @next_id, portrait })
+  @next_id += 1
+  @next_id - 1
+}
+
+pub fn Solution.remove_life(edit self, id: Int) {
+  @lives.retain(life => life.id != id)
+  @entries.retain(written => written.answer.life_id != id)
+}
+
+pub fn Solution.add_entry(edit self, answer: Answer) {
+  @put_entry(@next_id, answer)
+  @next_id += 1
+}
+
+// A tutor tends to write one life at a time, so the order of writing would give the solution away.
+// The entries are therefore sorted by date, and then by the rest of what a student can see.
+pub fn Solution.put_entry(edit self, id: Int, answer: Answer) {
+  @remove_entry(id)
+  @entries.push(Written { id, answer })
+  @entries.sort_by(written => sort_key(written.answer.record))
+}
+
+fn sort_key(record: Record) -> (Int, Int, List<Text>, Int, Int) {
+  Record { kind, year, name, place, details, born } = record
+  (year, Int(kind), [place, name, details], born.earliest, born.latest)
+}
+
+pub fn Solution.remove_entry(edit self, id: Int) { @entries.retain(written => written.id != id) }
+
+// Says why students can't be set this yet, or returns none if they can.
+pub fn Solution.problem(self) -> Text? {
+  // Nobody is warned against the right answer.
+  claim if result is none {
+    every life in @lives { lifespan.is_possible(@entries_of(life.id)) }
+  }
+
+  if @entries.size < 2 { return "Write at least two entries." }
+  impossible = try @lives.first_where(life => not lifespan.clashes(@entries_of(life.id)).is_empty())
+  "The entries for “{impossible.portrait.name}” can't all be one person's."
+}
