@@ -1,10 +1,15 @@
+import calls { Edit, Seen }
 import server/access_test { Customer }
 import server/scenarios { anonymous }
 import server/two_worlds
 import ./account { joined, signed_in }
-import ./classes { new_classroom }
+import ../share/lifespan { record }
+import ../share/solution { Answer, Portrait }
+import ./classes { Classroom, new_classroom }
 import ./main { play }
 import ./people { invited }
+import ./exercises
+import ./writing
 
 // This fails if a user can see or change what's another's, or use what's only for staff. It finds
 // each export by itself.
@@ -53,6 +58,7 @@ fn set_up_users(name: Str) -> Customer {
   (room, signed_out, admin) = (new_classroom(name), joined("old-{name}"), signed_in("admin"))
   expect signed_out.post("/_calls/sign_out", "").status() == 204
   (student, leaver) = (room.enroll("student-{name}"), room.enroll("left-{name}"))
+  write_a_draft(room, name)
   removal = Server.classes.remove_student(room.id, room.id_of("left-{name}"))
   Customer {
     people: [copy room.tutor, copy student],
@@ -64,4 +70,17 @@ fn set_up_users(name: Str) -> Customer {
     staff: [admin],
     leavers: [(leaver, room.tutor.new_call(removal))],
   }
+}
+
+// The test can't make up a valid entry, so this shows it one of each call that takes one.
+fn write_a_draft(room: Classroom, name: Str) {
+  id = room.tutor.send(Server.exercises.create(room.id, "{name}'s draft"))
+  life_id = room.tutor.send(Server.writing.add_life(id, Portrait { name: "{name}'s Mary" }))
+  answer = Answer { record: record(:census, 1901, 1850, 1855), life_id, clue: "{name}'s clue" }
+  for _ in 0..2 { room.tutor.send(Server.writing.add_entry(id, answer)) }
+  [kept, dropped] = room.tutor.send(Server.writing.read(id)).entries else never
+  _ = room.tutor.send(Server.writing.update_entry(id, kept.id, Edit.of(answer, answer)))
+  room.tutor.send(Server.writing.remove_entry(id, Seen.of(dropped)))
+  spare_id = room.tutor.send(Server.writing.add_life(id, Portrait { name: "{name}'s spare" }))
+  room.tutor.send(Server.writing.remove_life(id, spare_id, Seen.of([])))
 }

@@ -5,6 +5,7 @@ import server/private_rows { Private }
 import ../share/solution { Solution }
 import ./access
 import ./access { Member }
+import ./sample
 import ./state { Details, Exercise, Stage, State, Title }
 
 pub data ListedExercise { key id: Text, title: Text, stage: Stage, closes_at: Moment? }
@@ -41,6 +42,7 @@ export query overview(user: User, db: State, id: Text) -> Overview {
   }
 }
 
+// Each of these three returns the new draft's id.
 export mutation create(
   user: User,
   edit db: State,
@@ -48,10 +50,33 @@ export mutation create(
   class_id: Text,
   title: Title,
 ) -> Text {
+  add_draft(user, edit db, edit tx, class_id, Details { title }, Solution {})
+}
+
+export mutation create_sample(user: User, edit db: State, edit tx: Tx, class_id: Text) -> Text {
+  add_draft(user, edit db, edit tx, class_id, sample.details, sample.solution())
+}
+
+// For setting an exercise again, or to another class. Students' work isn't copied.
+export mutation copy_to(user: User, edit db: State, edit tx: Tx, id: Text, class_id: Text) -> Text {
+  visit = access.tutors_visit(db, user, id)
+  details = Details { ..visit.exercise.details, closes_at: none }
+  solution = access.solution(db, visit)
+  add_draft(user, edit db, edit tx, class_id, details, solution)
+}
+
+fn add_draft(
+  user: User,
+  edit db: State,
+  edit tx: Tx,
+  class_id: Str,
+  details: Details,
+  solution: Solution,
+) -> Text {
   _ = access.tutor(db, user, class_id)
   id = tx.new_id()
-  db.exercises.insert(id, Exercise { class_id, details: Details { title } })
-  db.solutions.insert(id, Private(user.id, Solution {}))
+  db.exercises.insert(id, Exercise { class_id, details })
+  db.solutions.insert(id, Private(user.id, solution))
   id
 }
 

@@ -2,6 +2,7 @@ import test_tabs { css }
 import server/scenarios
 import ./classes { new_classroom }
 import ./main { play }
+import ./writing
 
 test "a tutor drafts an exercise, edits its details and deletes it" with scenarios, test_tabs {
   play(() => {
@@ -36,5 +37,22 @@ test "a student can't see a draft, or write one" with scenarios {
     expect ann.send(Server.classes.one(room.id)).class.exercises.is_empty()
     expect ann.send(Server.exercises.overview(id)) fails e and e.kind is :not_found
     expect ann.send(Server.exercises.create(room.id, "Mine")) fails e and e.kind is :forbidden
+  })
+}
+
+test "a tutor starts from the sample, and copies it to another class" with scenarios, test_tabs {
+  play(() => {
+    (room, owens) = (new_classroom(), new_classroom("Owen"))
+    spring = room.tutor.send(Server.classes.start("Spring"))
+    tab = room.tutor.open_tab("/classes/{room.id}")
+    tab.click("Start from the sample")
+    tab.click("More")
+    tab.click("Copy to Spring")
+    expect tab.texts(css(".back")) == ["Spring"]
+
+    copied = room.tutor.send(Server.classes.one(spring)).class.exercises[0].id
+    expect room.tutor.send(Server.writing.read(copied)).entries.size == 16
+    expect room.tutor.send(Server.exercises.copy_to(copied, owens.id)) fails _
+    expect owens.tutor.send(Server.exercises.copy_to(copied, owens.id)) fails _
   })
 }

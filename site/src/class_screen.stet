@@ -63,7 +63,18 @@ view NewExerciseForm(class_id: Str) {
     }
   >
     <Field label="Title of a new exercise" name="title" required autocomplete="off"/>
-    <footer><button class="primary">"Write it"</button></footer>
+    <footer>
+      <button class="primary">"Write it"</button>
+      <button
+        type="button"
+        on.click={
+          id = await Server.exercises.create_sample(class_id)
+          router.push("/exercises/{id}/solution")
+        }
+      >
+        "Start from the sample"
+      </button>
+    </footer>
   </form>
 }
 

@@ -5,12 +5,23 @@ import icons { Icon }
 import router
 import widgets/dialog
 import widgets/menus
+import widgets/toasts
+import ../../src/classes { ListedClass }
 import ../../src/exercises { Overview }
 import ./layout { Field, FormDialog, SaveOrCancel }
 
 pub view TutorControls(exercise: Overview) {
   live decision = calls.deciding_on(exercise.details)
+  live my_classes = Server.classes.mine()
   var is_editing = false
+
+  action copy_to(class: ListedClass) {
+    skip if running
+
+    id = await Server.exercises.copy_to(exercise.id, class.id)
+    toasts.show("This is the copy, a draft in {class.title}.")
+    router.push("/exercises/{id}/solution")
+  }
 
   action delete() {
     skip if running
@@ -33,6 +44,9 @@ pub view TutorControls(exercise: Overview) {
     </button>
     <menus.Menu aria-label="More" class="ghost icon">
       view label() { <Icon name={icons.ellipsis}/> }
+      for class in (@my_classes else []) if class.is_mine {
+        <menus.MenuItem on.click={copy_to(class)}>"Copy to {class.title}"</menus.MenuItem>
+      }
       if exercise.stage is :draft {
         <menus.MenuItem on.click={delete()}>"Delete this draft"</menus.MenuItem>
       }
