@@ -25,6 +25,12 @@ pub table Kind | label: Str {
 pub data Record { kind: Kind, year: Year, name: Name, place: Place, details: Note, born: Years }
   where born.latest <= year, "Nobody can be born after the entry about them was written."
 
+// The age that they reach in the record's year.
+pub fn Record.age_text(self) -> Text {
+  (least, most) = (@year - @born.latest, @year - @born.earliest)
+  if least == most { "{least}" } else { "{least} to {most}" }
+}
+
 // A record with the number that the class knows it by. Numbers start at 1.
 pub data Entry { key number: Int, record: Record }
 

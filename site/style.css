@@ -1,4 +1,5 @@
 @import "stet/look";
+@import "./cards.css";
 
 /* Bottle green on warm paper, as in a parish register. */
 @palette { color: #1f6146; gray: warm }
@@ -8,11 +9,13 @@
   --font-size: 16px;
   --radius: 8px;
   --background: light-dark(#faf7f0, #171614);
+  --ledger: light-dark(#f1ebdd, #211f1c);
+  --slip: light-dark(#fffefb, #2c2a26);
 }
 
 .brand { font-family: var(--font-heading); font-size: 1.2rem }
 h1 { font-size: 2rem }
-h2 { font-size: 1.35rem }
+h2 { font-family: var(--font-heading); font-size: 1.4rem }
 
 /* Signing in */
 .welcome {
@@ -39,6 +42,8 @@ fieldset[name=code] { display: contents }
 /* Classes */
 .form-dialog { width: 40rem }
 .form-dialog h2 { margin-bottom: 1rem }
+.side-by-side { display: grid; grid-template-columns: 1fr 1fr; gap: 1rem; align-items: start }
+.private { padding: 0.75rem 1rem 1rem; border: 1px dashed var(--input); border-radius: var(--radius) }
 .classes h2 a { color: inherit }
 .join-code { display: grid; gap: 0.5rem; justify-items: center; text-align: center }
 .join-code code { font-size: 1.75rem; letter-spacing: 0.08em; background: none }

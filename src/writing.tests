@@ -1,3 +1,4 @@
+import test_tabs { BrowserTab, css }
 import server/scenarios
 import ../share/lifespan { record }
 import ./classes { Classroom, new_classroom }
@@ -57,5 +58,70 @@ test "neither a student nor another tutor can read or write a draft" with scenar
       expect other.send(Server.writing.add_entry(id, census_for(weaver))) fails e
         and e.kind is :not_found
     }
+  })
+}
+
+// ## Through the page
+
+fn type_years(tab: BrowserTab, year: Int, earliest: Int, latest: Int) {
+  tab.type("Year of the record", "{year}")
+  tab.type("Earliest year of birth", "{earliest}")
+  tab.type("Latest year of birth", "{latest}")
+}
+
+test "a tutor writes a life and its entries, and is told of mistakes" with scenarios, test_tabs {
+  play(() => {
+    room = new_classroom()
+    (id, _) = draft_with_a_life(room)
+    tab = room.tutor.open_tab("/exercises/{id}/solution")
+    tab.click("Add an entry for The weaver")
+    tab.type("Kind of record", "census")
+    tab.type("Name as written", "Bridget Walsh")
+    type_years(tab, 1901, 1860, 1850)
+    tab.click("Save")
+    expect tab.has_text(css("dialog"), "The earliest year of birth can't be after the latest.")
+    type_years(tab, 1901, 1850, 1902)
+    tab.click("Save")
+    expect tab.has_text(css("dialog"), "Nobody can be born after the entry about them was written.")
+    type_years(tab, 1901, 1850, 1855)
+    expect tab.is_visible("That makes them 46 to 51 in 1901.")
+    tab.click("Save")
+
+    tab.click("Add an entry for The weaver")
+    expect tab.value("Name as written") == "Bridget Walsh"
+    type_years(tab, 1857, 1856, 1857)
+    tab.click("Save")
+    expect tab.texts(css(".kind")) == ["Baptism 1857", "Census 1901"]
+    expect tab.texts(css(".born")) == ["No possible year of birth"]
+    expect tab.texts(css(".tally"))
+      == ["2 entries in 1 life. The entries for “The weaver” can't all be one person's."]
+
+    tab.click("Add a life")
+    tab.type("What you call them", "Her cousin")
+    tab.click("Save")
+    tab.click("Edit entry 1")
+    tab.type("Whom it describes", "Her cousin")
+    tab.click("Save")
+    expect tab.texts(css(".born")) == ["Born 1850–1855", "Born 1856–1857"]
+  })
+}
+
+test "a tutor renames and deletes lives and entries" with scenarios, test_tabs {
+  play(() => {
+    room = new_classroom()
+    id = room.tutor.send(Server.exercises.create_sample(room.id))
+    tab = room.tutor.open_tab("/exercises/{id}/solution")
+    tab.click("Delete Mary of Gortnagree")
+    expect tab.is_visible("Delete Mary of Gortnagree, and 5 entries?")
+    tab.click("Delete")
+    tab.click("Delete entry 1")
+    tab.click("Delete")
+    tab.click("Edit Mary the dressmaker")
+    tab.type("What you call them", "Máire")
+    tab.click("Save")
+    expect tab.texts(css(".person h3"))[0] == "Máire"
+    expect tab.texts(css(".born"))
+      == ["Born 1852–1856", "Born 1857", "Born 1859–1860", "Born 1874–1878"]
+    expect tab.has_text(css(".tally"), "10 entries in 4 lives.")
   })
 }

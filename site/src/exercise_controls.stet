@@ -8,7 +8,7 @@ import widgets/menus
 import widgets/toasts
 import ../../src/classes { ListedClass }
 import ../../src/exercises { Overview }
-import ./layout { Field, FormDialog, SaveOrCancel }
+import ./layout { Field, FormDialog, SaveOrCancel, TextArea }
 
 pub view TutorControls(exercise: Overview) {
   live decision = calls.deciding_on(exercise.details)
@@ -70,11 +70,7 @@ view DetailsDialog(exercise: Overview, on.close) {
       }
     >
       <Field label="Title" value={edit @draft.title} required autofocus/>
-      <div>
-        <label>
-          "Introduction" <textarea rows="3" value={edit @draft.introduction}></textarea>
-        </label>
-      </div>
+      <TextArea label="Introduction" value={edit @draft.introduction}/>
       if exercise.stage is not :closed {
         <div>
           <Field label="Closes by itself at" type="datetime-local" value={edit @draft.closes_at}/>

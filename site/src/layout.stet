@@ -61,6 +61,10 @@ pub view Shell(children: view()) in Layout {
 // the div.
 pub view Field(label: Str, ...input) {<div><label>{label} <input .../></label></div>}
 
+pub view TextArea(label: Str, ...textarea) {
+  <div><label>{label} <textarea rows="2" ...></textarea></label></div>
+}
+
 // A click outside doesn't close this, since it may hold a lot of typing.
 pub view FormDialog(title: Str, on.close, children: view()) {
   <dialog.AlertDialog class="form-dialog" role="dialog" aria-label={title} on.close={on.close()}>

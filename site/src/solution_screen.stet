@@ -1,13 +1,161 @@
-// Where a tutor writes an exercise.
+// An exercise's true lives. The tutor writes them here, and students read them after the close.
+import calls
+import icons { Icon }
+import widgets/dialog
+import ../../share/records { Entry }
+import ../../share/solution { Life, Solution, Written }
 import ../../src/exercises
+import ../../src/writing
+import ./cards { EntryCard, PersonSummary }
 import ./exercise_header { ExerciseHeader, Introduction }
 import ./layout { Shell }
+import ./solution_forms { EditEntry, EditLife, NewEntry, NewLife }
+import ./timeline { Scale }
+
+type OpenForm = new_life | life(id: Int) | new_entry(life_id: Int) | entry(id: Int)
 
 view SolutionScreen(id: Text) at "/exercises/{id}/solution" in Shell {
   live exercise = await Server.exercises.overview(id)
+  live page = await Server.writing.read(id)
+  live solution = Solution { lives: @page.lives, entries: @page.entries }
+  live may_edit = @exercise.stage is :draft
+  var open_form: OpenForm? = none
 
   <main class="desk">
     <ExerciseHeader exercise={@exercise}/>
     <Introduction exercise={@exercise}/>
+    if @may_edit {
+      <div class="row">
+        <button on.click={@open_form = :new_life}>
+          <Icon name={icons.user_plus}/>"Add a life"
+        </button>
+        <p class="muted tally">
+          "{@page.entries.size.with_noun("entry", "entries")} in {@page.lives.size.with_noun("life", "lives")}. "
+          {@page.problem else "Students will get the entries by date, and not see whose they are."}
+        </p>
+      </div>
+    }
+    if @page.lives.is_empty() {
+      <p class="empty">
+        "Begin with the truth: add a life for each person who shares the name. Then write the baptisms, marriages and census entries that they left behind."
+      </p>
+    }
+    <div class="people">
+      for life in @page.lives {
+        <LifeColumn
+          id={id}
+          solution={@solution}
+          life={life}
+          may_edit={@may_edit}
+          on.open={@open_form = value}
+        />
+      }
+    </div>
   </main>
+  if @may_edit and @open_form is some(form_kind) {
+    <Form id={id} solution={@solution} open={form_kind} on.close={@open_form = none}/>
+  }
+}
+
+view Form(id: Str, solution: Solution, open: OpenForm, on.close) {
+  match open {
+    :new_life => <NewLife id={id} on.close={on.close()}/>
+    :life(life_id) => if solution.lives.first_where(it => it.id == life_id) is some(life) {
+      <EditLife id={id} life={life} on.close={on.close()}/>
+    }
+    :new_entry(life_id) => <NewEntry
+      id={id}
+      solution={solution}
+      life_id={life_id}
+      on.close={on.close()}
+    />
+    :entry(entry_id) => if solution.entries.first_where(it => it.id == entry_id) is some(written) {
+      <EditEntry id={id} lives={solution.lives} written={written} on.close={on.close()}/>
+    }
+  }
+}
+
+view LifeColumn(id: Str, solution: Solution, life: Life, may_edit: Bool, on.open: OpenForm) {
+  live name = life.portrait.name
+  live entries = solution.entries_of(life.id)
+  live scale = timeline.scale_for(solution.records())
+  live decision = calls.deciding_on(solution.entries.filter(it => it.answer.life_id == life.id))
+
+  fn delete() {
+    question = "Delete {@name}, and {@entries.size.with_noun("entry", "entries")}?"
+    if await dialog.confirm(question, accept: "Delete", is_destructive: true) {
+      await Server.writing.remove_life(id, life.id, @decision.seen)
+    }
+  }
+
+  <section class="person" aria-label={@name} tabindex="-1">
+    <PersonSummary name={@name} note={life.portrait.story} entries={@entries} scale={@scale}>
+      view buttons() {
+        if may_edit {
+          <EditAndDelete what={@name} on.edit={on.open(:life(life.id))} on.delete={await delete()}/>
+        }
+      }
+    </PersonSummary>
+    for entry in @entries key solution.entries[entry.number - 1].id {
+      written = solution.entries[entry.number - 1]
+      <WrittenCard
+        id={id}
+        entry={entry}
+        written={written}
+        among={@entries}
+        scale={@scale}
+        may_edit={may_edit}
+        on.edit={on.open(:entry(written.id))}
+      />
+    }
+    if may_edit {
+      <button
+        class="ghost"
+        aria-label="Add an entry for {@name}"
+        on.click={on.open(:new_entry(life.id))}
+      >
+        <Icon name={icons.plus}/>
+        "Add an entry"
+      </button>
+    }
+  </section>
+}
+
+view WrittenCard(
+  id: Str,
+  entry: Entry,
+  written: Written,
+  among: [Entry],
+  scale: Scale,
+  may_edit: Bool,
+  on.edit,
+) {
+  live decision = calls.deciding_on(written)
+
+  fn delete() {
+    question = "Delete this {entry.record.kind.name} entry of {entry.record.year}?"
+    if await dialog.confirm(question, accept: "Delete", is_destructive: true) {
+      await Server.writing.remove_entry(id, @decision.seen)
+    }
+  }
+
+  <EntryCard entry={entry} among={among} scale={scale}>
+    view buttons() {
+      if may_edit {
+        <EditAndDelete what="entry {entry.number}" on.edit={on.edit()} on.delete={await delete()}/>
+      }
+    }
+    if not written.answer.clue.is_blank() {
+      <p class="clue"><Icon name={icons.lightbulb}/>{written.answer.clue}</p>
+    }
+  </EntryCard>
+}
+
+view EditAndDelete(what: Str, on.edit, on.delete) {
+  <button class="ghost icon small" aria-label="Edit {what}" on.click={on.edit()}>
+    <Icon name={icons.pencil}/>
+  </button>
+  <button class="ghost icon small" aria-label="Delete {what}" on.click={await on.delete()}>
+    <Icon name={icons.trash_2}/>
+  </button>
 }
