@@ -47,7 +47,7 @@ const only_for_admins = """
   """
 
 const only_for_tutors = """
-  /_calls/people/* /_calls/classes/* /_calls/exercises/* /_calls/writing/*
+  /_calls/people/* /_calls/classes/* /_calls/exercises/* /_calls/writing/* /_calls/stages/*
   except /_calls/classes/mine /_calls/classes/one
   /_calls/classes/join /_calls/exercises/overview
   """

@@ -1,4 +1,4 @@
-// An exercise's details, and its way from a draft to closed.
+// Listing, making and deleting exercises, and changing their details.
 import calls { Edit, Seen }
 import server/backend { Now, Tx, User }
 import server/private_rows { Private }

@@ -18,7 +18,7 @@ import ./routes
 import ./state { database }
 
 // Nothing can look inside a solution but through these, which claim whom they let see it.
-claim never uses private_rows.read_as except [access.solution]
+claim never uses private_rows.read_as except [access.solution, state.State.rules]
 
 fn main() {
   system.private_file_modes()  // so that this machine's other users can't read what it saves

@@ -1,12 +1,14 @@
 // The server's routes.
 import server/backend
 import server/http
+import server/jobs
 import ./account
 import ./account_mail
 import ./classes
 import ./exercises
 import ./people
 import ./reset
+import ./stages
 import ./state { database }
 import ./writing
 
@@ -24,10 +26,14 @@ pub fn add(edit router: backend.Router) {
   exercises.add_routes(edit router)
   people.add_routes(edit router)
   reset.add_routes(edit router)
+  stages.add_routes(edit router)
   writing.add_routes(edit router)
   backend.add_sign_out(edit router, database)
   router.background(() => account_mail.send_codes(database))
   router.background(() => account_mail.send_links(database))
+  router.background(
+    () => jobs.when_due(database, db => db.exercises.times(it => it.closes), stages.close_when_due)
+  )
 }
 
 // Says who sent each request.

@@ -1,8 +1,9 @@
 // The rules that every change to the saved data has to keep. Each function says whether a change
 // from `before` to `after` does, and `State.rules` in state.stet enforces them all.
+import server/private_rows
 import server/saved_state { Tx }
 import ./roles { Role }
-import ./state { State }
+import ./state { Exercise, State }
 
 pub fn names_are_kept(before: State, after: State, tx: Tx) -> Bool {
   tx.role >= Role.tutor.rank()
@@ -31,10 +32,30 @@ fn teaches(db: State, tx: Tx, class_id: Str) -> Bool {
 
 pub fn exercises_are_their_tutors(before: State, after: State, tx: Tx) -> Bool {
   after.exercises.all_changes(before.exercises, (_, was, now) => match (was, now) {
-    (some(previous), some(next)) =>
-      next.class_id == previous.class_id and teaches(before, tx, previous.class_id)
+    (some(previous), some(next)) => (next.class_id == previous.class_id
+        and teaches(before, tx, previous.class_id))
+      or (previous.is_due(tx.now) and next == Exercise { ..previous, stage: :closed })
     (some(only), none) | (none, some(only)) => teaches(before, tx, only.class_id)
     (none, none) => true
+  })
+}
+
+pub fn stages_are_in_order(before: State, after: State) -> Bool {
+  after.exercises.all_changes(before.exercises, (_, was, now) => match (was?.stage, now?.stage) {
+    (none | some(:draft), none | some(:draft)) | (some(:draft), some(:open)) => true
+    (some(:open), some(:draft)) => true
+    (some(:open), some(:open)) | (some(:open | :closed), some(:closed)) =>
+      was?.records == now?.records
+    else => false
+  })
+}
+
+pub fn openings_are_sound(before: State, after: State) -> Bool {
+  after.exercises.all_changes(before.exercises, (id, was, now) => {
+    if was?.stage != :draft or now?.stage != :open { return true }
+    stored = after.solutions.get(id) else return false
+    solution = stored.read(private_rows.read_as(stored.owner)) else return false
+    now?.records == solution.records() and solution.problem() is none
   })
 }
 

@@ -3,21 +3,27 @@
 import server/private_rows { Private }
 import server/saved_state
 import ../share/solution { Solution }
+import ./sample
 import ./state { Class, Details, Enrollment, Exercise, Stage }
 
 // Nora and Owen are tutors, and Nora has a class that Ann is in, and a draft for it.
 fn sample_state() -> State {
-  var sample = State {}
-  sample.classes.insert("class", class_of("nora"))
-  enroll(edit sample, "ann")
-  sample.exercises.insert("marys", draft_for("class"))
-  sample
+  var db = State {}
+  db.classes.insert("class", class_of("nora"))
+  enroll(edit db, "ann")
+  db.exercises.insert("marys", Exercise {
+    ..draft_for("class"),
+    records: sample.solution().records(),
+  })
+
+  db.solutions.insert("marys", Private("nora", sample.solution()))
+  db
 }
 
 fn at_stage(stage: Stage) -> State {
-  var sample = sample_state()
-  set_stage(edit sample, stage)
-  sample
+  var db = sample_state()
+  set_stage(edit db, stage)
+  db
 }
 
 fn set_stage(edit db: State, stage: Stage) {
@@ -78,4 +84,39 @@ test "only its tutor changes a solution, and only in a draft" {
     db => db.solutions.put("marys", Private(user, Solution {})),
   ) == (user == "nora" and stage is :draft)
   expect not is_allowed("nora", db => db.solutions.put("marys", Private("ann", Solution {})))
+}
+
+test "without its tutor, an exercise closes only at its time" {
+  var before = at_stage(:open)
+  delay = each(0s, 1ms)
+  _ = before.exercises.update("marys", it => { it.details.closes_at = Moment.epoch() + delay })
+  expect is_allowed("", before, db => set_stage(edit db, :closed)) == (delay == 0s)
+  expect not is_allowed("", before, db => set_stage(edit db, :draft))
+}
+
+test "an exercise keeps its entries once it's open, and stays closed once it has closed" {
+  expect is_allowed("nora", at_stage(:open), db => set_stage(edit db, each(Stage.all)))
+  expect not is_allowed("nora", at_stage(:closed), db => set_stage(edit db, each(:draft, :open)))
+  expect not is_allowed("nora", at_stage(:draft), db => set_stage(edit db, :closed))
+
+  opened = at_stage(each(:open, :closed))
+  expect not is_allowed("nora", opened, db => db.exercises.remove("marys"))
+  expect not is_allowed("nora", opened, db => reverse_records(edit db))
+}
+
+fn reverse_records(edit db: State) { _ = db.exercises.update("marys", it => it.records.reverse()) }
+
+test "an exercise opens with its solution's entries, and only if those lives are possible" {
+  expect is_allowed("nora", db => set_stage(edit db, :open))
+  expect not is_allowed("nora", db => {
+    set_stage(edit db, :open)
+    reverse_records(edit db)
+  })
+
+  var one_life = sample.solution()
+  for edit written in one_life.entries { written.answer.life_id = 1 }
+  expect not is_allowed("nora", db => {
+    set_stage(edit db, :open)
+    db.solutions.put("marys", Private("nora", one_life))
+  })
 }

@@ -4,6 +4,7 @@ import server/members
 import server/private_rows { Private }
 import server/saved_state
 import server/store
+import ../share/records { Record }
 import ../share/solution { Solution }
 import ./roles { Role }
 import ./rules
@@ -45,12 +46,23 @@ pub fn Details.is_overdue(self, now: Moment) -> Bool { @closes_at is some(at) an
 
 pub type Stage = draft | open | closed
 
-pub data Exercise { class_id: Text, details: Details, stage: Stage = :draft }
+// `records` is empty in a draft.
+pub data Exercise {
+  class_id: Text,
+  details: Details,
+  stage: Stage = :draft,
+  records: List<Record> = [],
+}
 
-pub data ExerciseIndexes { class: store.Index<Text> }
+pub fn Exercise.is_due(self, now: Moment) -> Bool { @stage is :open and @details.is_overdue(now) }
+
+pub data ExerciseIndexes { class: store.Index<Text>, closes: store.Due }
 
 pub ExerciseIndexes is store.Indexes<Text, Exercise> {
-  fn add_keys(edit self, _id: Text, exercise: Exercise) { @class.add(exercise.class_id) }
+  fn add_keys(edit self, _id: Text, exercise: Exercise) {
+    @class.add(exercise.class_id)
+    if exercise.stage is :open { @closes.add(exercise.details.closes_at) }
+  }
 }
 
 pub type State {
@@ -110,10 +122,22 @@ pub State is saved_state.Stored {
     proved require kept_enrollments
 
     kept_exercises = tx.keeps_rule(
-      "only a class's tutor changes its exercises",
+      "only a class's tutor changes its exercises, unless one closes at its time",
       rules.exercises_are_their_tutors(before, after, tx),
     )
     proved require kept_exercises
+
+    kept_stages = tx.keeps_rule(
+      "an exercise keeps its entries once it's open, and stays closed once it has closed",
+      rules.stages_are_in_order(before, after),
+    )
+    proved require kept_stages
+
+    kept_openings = tx.keeps_rule(
+      "an exercise opens with its solution's entries, and only if those lives are possible",
+      rules.openings_are_sound(before, after),
+    )
+    proved require kept_openings
 
     kept_solutions = tx.keeps_rule(
       "only its tutor changes a solution, and only in a draft",

@@ -8,6 +8,7 @@ import widgets/menus
 import widgets/toasts
 import ../../src/classes { ListedClass }
 import ../../src/exercises { Overview }
+import ../../src/stages
 import ./layout { Field, FormDialog, SaveOrCancel, TextArea }
 
 pub view TutorControls(exercise: Overview) {
@@ -42,10 +43,16 @@ pub view TutorControls(exercise: Overview) {
     <button class="ghost" on.click={@is_editing = true}>
       <Icon name={icons.settings_2}/>"Details"
     </button>
+    <StageButton exercise={exercise}/>
     <menus.Menu aria-label="More" class="ghost icon">
       view label() { <Icon name={icons.ellipsis}/> }
       for class in (@my_classes else []) if class.is_mine {
         <menus.MenuItem on.click={copy_to(class)}>"Copy to {class.title}"</menus.MenuItem>
+      }
+      if exercise.stage is :open {
+        <menus.MenuItem on.click={await Server.stages.take_back(exercise.id)}>
+          "Take back to a draft"
+        </menus.MenuItem>
       }
       if exercise.stage is :draft {
         <menus.MenuItem on.click={delete()}>"Delete this draft"</menus.MenuItem>
@@ -54,6 +61,28 @@ pub view TutorControls(exercise: Overview) {
   </div>
   if @is_editing {
     <DetailsDialog exercise={exercise} on.close={@is_editing = false}/>
+  }
+}
+
+view StageButton(exercise: Overview) {
+  fn open() {
+    detail = "Students will see the entries. Once one of them has begun, you can't change any."
+    if await dialog.confirm("Open this exercise?", detail: detail, accept: "Open it") {
+      await Server.stages.open(exercise.id)
+    }
+  }
+
+  fn close() {
+    detail = "Nobody can hand in after that. The class will see your solution and each other's work, so it can't be opened again."
+    if await dialog.confirm("Close this exercise?", detail: detail, accept: "Close it") {
+      await Server.stages.close(exercise.id)
+    }
+  }
+
+  if exercise.stage is :draft {
+    <button class="primary" on.click={await open()}>"Open to the class"</button>
+  } else if exercise.stage is :open {
+    <button class="primary" on.click={await close()}>"Close the exercise"</button>
   }
 }
 

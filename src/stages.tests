@@ -1,0 +1,104 @@
+import calls { Edit, Seen }
+import test_tabs { css }
+import server/scenarios { becomes_true, kill, start, wait }
+import ../share/lifespan { record }
+import ../share/solution { Answer, Portrait }
+import ./classes { Classroom, new_classroom }
+import ./exercises
+import ./main { play }
+import ./state { Details, Stage }
+import ./writing
+
+// Opens the sample, and returns its id. Its lives have the entries 1, 5, 7, 12 and 15; 2, 9 and 13;
+// 3; 4, 6, 11 and 16; and 8, 10 and 14.
+pub fn open_sample(room: Classroom) -> Text {
+  id = room.tutor.send(Server.exercises.create_sample(room.id))
+  room.tutor.send(Server.stages.open(id))
+  id
+}
+
+pub fn change_details(room: Classroom, id: Str, change: fn(edit Details)) {
+  seen = room.tutor.send(Server.exercises.overview(id)).details
+  var changed = copy seen
+  change(edit changed)
+  _ = room.tutor.send(Server.exercises.update(id, Edit.of(seen, changed)))
+}
+
+fn stage_of(room: Classroom, id: Str) -> Stage {
+  room.tutor.send(Server.exercises.overview(id)).stage
+}
+
+test "students see an exercise when it opens, and its solution when it closes"
+    with scenarios, test_tabs {
+  play(() => {
+    room = new_classroom()
+    id = room.tutor.send(Server.exercises.create_sample(room.id))
+    (desk, tab) =
+      (room.tutor.open_tab("/exercises/{id}/solution"), room.enroll("Ann").open_tab("/"))
+    expect tab.is_visible("There are no exercises yet.")
+    desk.click("Open to the class")
+    desk.click("Open it")
+    expect not desk.is_visible("Add a life") and not desk.is_visible("Edit entry 1")
+    expect becomes_true(15s, () => tab.texts(css(".exercises .badge")) == ["Open"])
+
+    tab.visit("/exercises/{id}/solution")
+    expect tab.is_visible("The solution is hidden until the exercise closes.")
+    desk.click("Close the exercise")
+    desk.click("Close it")
+    tab.reload()
+    expect tab.count(css(".person")) == 5 and not tab.is_visible("Details")
+  })
+}
+
+test "an exercise doesn't open while a life is impossible, or its time has passed" with scenarios {
+  play(() => {
+    room = new_classroom()
+    id = room.tutor.send(Server.exercises.create_sample(room.id))
+    change_details(room, id, details => { details.closes_at = Clock.now() + 1h })
+    wait(2h)
+    expect room.tutor.send(Server.stages.open(id)) fails e and e.message.contains("time has passed")
+
+    baptism = Answer { record: record(:baptism, 1851, 1851, 1851), life_id: 1 }
+    room.tutor.send(Server.writing.add_entry(id, baptism))
+    expect room.tutor.send(Server.stages.open(id)) fails e
+      and e.message.contains("Mary of Gortnagree")
+    expect room.tutor.send(Server.stages.close(id)) fails e and e.kind is :invalid
+  })
+}
+
+test "an open exercise can't be edited or deleted until it's taken back" with scenarios {
+  play(() => {
+    room = new_classroom()
+    (id, ann) = (open_sample(room), room.enroll("Ann"))
+    adding = Server.writing.add_life(id, Portrait { name: "Another" })
+    details = ann.send(Server.exercises.overview(id)).details
+    expect room.tutor.send(adding) fails e and e.message.contains("has been opened")
+    expect room.tutor.send(Server.exercises.delete(id, Seen.of(details))) fails e
+      and e.kind is :invalid
+    expect ann.send(Server.stages.close(id)) fails e and e.kind is :forbidden
+    expect ann.send(Server.stages.take_back(id)) fails e and e.kind is :forbidden
+
+    room.tutor.send(Server.stages.take_back(id))
+    _ = room.tutor.send(adding)
+    expect ann.send(Server.exercises.overview(id)) fails e and e.kind is :not_found
+  })
+}
+
+test "an exercise closes for good at its time, even if the server was down then" with scenarios {
+  play(() => {
+    room = new_classroom()
+    id = open_sample(room)
+    change_details(room, id, details => { details.closes_at = Clock.now() + 1h })
+    wait(59m)
+    expect stage_of(room, id) is :open
+    is_down = each(false, true)
+    if is_down { kill() }
+    wait(2m)
+    if is_down { start([]) }
+    expect becomes_true(5s, () => stage_of(room, id) is :closed)
+
+    change_details(room, id, details => { details.closes_at = none })
+    expect room.tutor.send(Server.stages.open(id)) fails e and e.kind is :invalid
+    expect room.tutor.send(Server.stages.take_back(id)) fails e and e.kind is :invalid
+  })
+}
