@@ -4,6 +4,7 @@ import calls
 import server/backend { User }
 import server/private_rows
 import ../share/solution { Solution }
+import ../share/sorting { Sorting }
 import ./roles { Role }
 import ./state { Class, Exercise, State }
 
@@ -135,4 +136,50 @@ pub fn draft(db: State, user: User, id: Str) -> Solution {
 fn unseal_solution(db: State, visit: Visit) -> Solution {
   stored = db.solutions.get(visit.id) else panic("every exercise has a solution")
   stored.read(private_rows.read_as(stored.owner)) else panic("it's read as its owner")
+}
+
+// ## Students' work
+
+pub fn handed_in_at(db: State, visit: Visit, student_id: Str) -> Moment? {
+  db.works.get((visit.id, student_id))?.handed_in_at
+}
+
+// Work that hasn't been begun is blank.
+pub fn sorting(db: State, visit: Visit, student_id: Str) -> Sorting {
+  claim if succeeds and visit.member.part == :student and student_id != visit.member.user_id {
+    visit.exercise.stage == :closed
+      and db.works.row((visit.id, student_id))?.handed_in_at is not none
+  }
+
+  if not visit.is_tutor() and student_id != visit.member.user_id {
+    if visit.exercise.stage is not :closed {
+      fail calls.forbidden("Your classmates' work is hidden until the exercise closes.")
+    }
+
+    if handed_in_at(db, visit, student_id) is none {
+      fail calls.not_found("That wasn't handed in.")
+    }
+  }
+
+  if not db.enrollments.has((visit.member.class_id, student_id)) {
+    fail calls.not_found("That student isn't in this class.")
+  }
+
+  work = db.works.get((visit.id, student_id)) else return Sorting.blank(visit.exercise.records.size)
+  work.sorting.read(private_rows.read_as(student_id)) else panic("work belongs to its student")
+}
+
+// The user's own sorting, if they may still change it.
+pub fn sorting_to_change(db: State, user: User, now: Moment, id: Str) -> Sorting {
+  found = visit(db, user, id)
+  if found.is_tutor() { fail calls.forbidden("Only a student's sorting is saved.") }
+  if handed_in_at(db, found, user.id) is not none {
+    fail calls.invalid("You've handed this in, so it can't be changed.")
+  }
+
+  if found.exercise.stage is not :open or found.exercise.is_due(now) {
+    fail calls.invalid("This exercise has closed, so your work can't be changed or handed in.")
+  }
+
+  sorting(db, found, user.id)
 }

@@ -1,12 +1,15 @@
 import calls { Edit, Seen }
 import server/access_test { Customer }
-import server/scenarios { anonymous }
+import server/scenarios { TestClient, anonymous }
 import server/two_worlds
 import ./account { joined, signed_in }
 import ../share/lifespan { record }
 import ../share/solution { Answer, Portrait }
+import ../share/sorting { Notes }
 import ./classes { Classroom, new_classroom }
 import ./main { play }
+import ./stages { open_sample }
+import ./work
 import ./people { invited }
 import ./exercises
 import ./writing
@@ -59,6 +62,7 @@ fn set_up_users(name: Str) -> Customer {
   expect signed_out.post("/_calls/sign_out", "").status() == 204
   (student, leaver) = (room.enroll("student-{name}"), room.enroll("left-{name}"))
   write_a_draft(room, name)
+  begin_sorting(student, open_sample(room), name)
   removal = Server.classes.remove_student(room.id, room.id_of("left-{name}"))
   Customer {
     people: [copy room.tutor, copy student],
@@ -83,4 +87,11 @@ fn write_a_draft(room: Classroom, name: Str) {
   room.tutor.send(Server.writing.remove_entry(id, Seen.of(dropped)))
   spare_id = room.tutor.send(Server.writing.add_life(id, Portrait { name: "{name}'s spare" }))
   room.tutor.send(Server.writing.remove_life(id, spare_id, Seen.of([])))
+}
+
+fn begin_sorting(student: TestClient, id: Str, name: Str) {
+  work.sort(student, id, [[1], [2], [3]])
+  _ = student.send(Server.work.describe(id, 1, Edit.of(Notes {}, Notes { name })))
+  last = student.send(Server.work.mine(id)).sorting.people[2]
+  student.send(Server.work.remove_person(id, Seen.of(last)))
 }

@@ -10,6 +10,7 @@ import ./people
 import ./reset
 import ./stages
 import ./state { database }
+import ./work
 import ./writing
 
 // To keep one user from filling the server, add `calls_per_tenant` (`stet doc OVERLOAD`).
@@ -27,6 +28,7 @@ pub fn add(edit router: backend.Router) {
   people.add_routes(edit router)
   reset.add_routes(edit router)
   stages.add_routes(edit router)
+  work.add_routes(edit router)
   writing.add_routes(edit router)
   backend.add_sign_out(edit router, database)
   router.background(() => account_mail.send_codes(database))

@@ -41,9 +41,9 @@ pub fn exercises_are_their_tutors(before: State, after: State, tx: Tx) -> Bool {
 }
 
 pub fn stages_are_in_order(before: State, after: State) -> Bool {
-  after.exercises.all_changes(before.exercises, (_, was, now) => match (was?.stage, now?.stage) {
+  after.exercises.all_changes(before.exercises, (id, was, now) => match (was?.stage, now?.stage) {
     (none | some(:draft), none | some(:draft)) | (some(:draft), some(:open)) => true
-    (some(:open), some(:draft)) => true
+    (some(:open), some(:draft)) => after.works.count_under(id) == 0
     (some(:open), some(:open)) | (some(:open | :closed), some(:closed)) =>
       was?.records == now?.records
     else => false
@@ -66,4 +66,22 @@ pub fn solutions_change_in_drafts(before: State, after: State, tx: Tx) -> Bool {
       and teaches(before, tx, exercise.class_id)
       and (solution is none or solution?.owner == tx.user_id)
   })
+}
+
+pub fn work_is_its_students(before: State, after: State, tx: Tx) -> Bool {
+  after.works.all_changes(before.works, ((exercise_id, student_id), _, work) => {
+    exercise = after.exercises.get(exercise_id) else return false
+    student_id == tx.user_id
+      and work?.sorting.owner == student_id
+      and before.enrollments.has((exercise.class_id, student_id))
+      and exercise.stage is :open
+      and not (exercise.details.closes_at is some(at) and tx.now >= at)
+  })
+}
+
+pub fn hand_ins_are_final(before: State, after: State) -> Bool {
+  after.works.all_changes(
+    before.works,
+    (_, was, now) => now is not none and was?.handed_in_at is none,
+  )
 }

@@ -3,8 +3,9 @@
 import server/private_rows { Private }
 import server/saved_state
 import ../share/solution { Solution }
+import ../share/sorting { Sorting }
 import ./sample
-import ./state { Class, Details, Enrollment, Exercise, Stage }
+import ./state { Class, Details, Enrollment, Exercise, Stage, Work }
 
 // Nora and Owen are tutors, and Nora has a class that Ann is in, and a draft for it.
 fn sample_state() -> State {
@@ -119,4 +120,32 @@ test "an exercise opens with its solution's entries, and only if those lives are
     set_stage(edit db, :open)
     db.solutions.put("marys", Private("nora", one_life))
   })
+}
+
+fn put_work(edit db: State, student_id: Str, handed_in_at: Moment? = none) {
+  work = Work { sorting: Private(student_id, Sorting.blank(16)), handed_in_at }
+  db.works.put(("marys", student_id), work)
+}
+
+test "only a student changes their work, and only while the exercise is open to them" {
+  (user, stage) = (each("ann", "bo", "nora"), each(Stage.all))
+  expect is_allowed(user, at_stage(stage), db => put_work(edit db, each("ann", user)))
+    == (user == "ann" and stage is :open)
+}
+
+test "work is refused from the closing time on, even if the exercise hasn't been closed yet" {
+  var before = at_stage(:open)
+  delay = each(0s, 1ms)
+  _ = before.exercises.update("marys", it => { it.details.closes_at = Moment.epoch() + delay })
+  expect is_allowed("ann", before, db => put_work(edit db, "ann")) == (delay == 1ms)
+}
+
+test "work is never deleted, and never changes once it's handed in" {
+  var before = at_stage(:open)
+  put_work(edit before, "ann")
+  expect is_allowed("ann", before, db => put_work(edit db, "ann", Moment.epoch()))
+  expect not is_allowed(each("ann", "nora"), before, db => db.works.remove(("marys", "ann")))
+  expect not is_allowed("nora", before, db => set_stage(edit db, :draft))
+  put_work(edit before, "ann", Moment.epoch())
+  expect not is_allowed("ann", before, db => put_work(edit db, "ann"))
 }

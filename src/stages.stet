@@ -26,6 +26,10 @@ export mutation open(user: User, edit db: State, now: Now, id: Text) {
 export mutation take_back(user: User, edit db: State, id: Text) {
   exercise = access.tutors_visit(db, user, id).exercise
   if exercise.stage is :closed { fail calls.invalid("It has closed. Make a copy instead.") }
+  if db.works.count_under(id) > 0 {
+    fail calls.invalid("A student has begun, so it can't be taken back. Make a copy instead.")
+  }
+
   db.exercises.put(id, Exercise { ..exercise, stage: :draft, records: [] })
 }
 

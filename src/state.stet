@@ -6,6 +6,7 @@ import server/saved_state
 import server/store
 import ../share/records { Record }
 import ../share/solution { Solution }
+import ../share/sorting { Sorting }
 import ./roles { Role }
 import ./rules
 
@@ -65,6 +66,8 @@ pub ExerciseIndexes is store.Indexes<Text, Exercise> {
   }
 }
 
+pub data Work { sorting: Private<Sorting>, handed_in_at: Moment? = none }
+
 pub type State {
   // By user id. Show these to others, and not email addresses.
   pub names: store.Table<Text, UserName> = store.Table(),
@@ -78,6 +81,9 @@ pub type State {
 
   // By the exercise's id. Each belongs to the tutor.
   pub solutions: store.Table<Text, Private<Solution>> = store.Table(),
+
+  // By the ids of the exercise and the student. There's none until the student's first move.
+  pub works: store.Table<(Text, Text), Work> = store.Table(),
 }
 
 pub State is store.Tables
@@ -102,7 +108,7 @@ pub State is saved_state.Stored {
   // nothing is saved. `proved require` also has the prover show that no change can break it.
   fn rules(before: State, after: State, edit tx: saved_state.Tx) {
     // A new table won't compile until it's listed here, as a reminder to give it a rule.
-    State { names: _, classes: _, enrollments: _, exercises: _, solutions: _ } = after
+    State { names: _, classes: _, enrollments: _, exercises: _, solutions: _, works: _ } = after
 
     tx.guard_rule(
       "only a tutor or an admin can set someone else's name",
@@ -144,5 +150,17 @@ pub State is saved_state.Stored {
       rules.solutions_change_in_drafts(before, after, tx),
     )
     proved require kept_solutions
+
+    kept_work = tx.keeps_rule(
+      "only a student changes their work, and only while the exercise is open to them",
+      rules.work_is_its_students(before, after, tx),
+    )
+    proved require kept_work
+
+    kept_hand_ins = tx.keeps_rule(
+      "work is never deleted, and never changes once it's handed in",
+      rules.hand_ins_are_final(before, after),
+    )
+    proved require kept_hand_ins
   }
 }

@@ -105,7 +105,7 @@ view LifeColumn(id: Str, solution: Solution, life: Life, may_edit: Bool, on.open
         among={@entries}
         scale={@scale}
         may_edit={may_edit}
-        on.edit={on.open(:entry(written.id))}
+        on.edit={on.open(:entry(value))}
       />
     }
     if may_edit {
@@ -128,7 +128,7 @@ view WrittenCard(
   among: [Entry],
   scale: Scale,
   may_edit: Bool,
-  on.edit,
+  on.edit: Int,
 ) {
   live decision = calls.deciding_on(written)
 
@@ -142,7 +142,11 @@ view WrittenCard(
   <EntryCard entry={entry} among={among} scale={scale}>
     view buttons() {
       if may_edit {
-        <EditAndDelete what="entry {entry.number}" on.edit={on.edit()} on.delete={await delete()}/>
+        <EditAndDelete
+          what="entry {entry.number}"
+          on.edit={on.edit(written.id)}
+          on.delete={await delete()}
+        />
       }
     }
     if not written.answer.clue.is_blank() {

@@ -1,0 +1,72 @@
+// A student sorts an exercise's entries. Each move is saved as it's made.
+import calls { Edit, Seen }
+import server/backend { Now, User }
+import server/private_rows { Private }
+import ../share/records { Record }
+import ../share/sorting { Notes, Person, Sorting }
+import ./access
+import ./state { State, Work }
+
+// Each entry can be a person, with some to spare for those who have only notes.
+const max_people = 100
+
+pub data WorkPage { records: List<Record>, sorting: Sorting }
+
+// A tutor gets a blank sorting to try out, even of a draft. Theirs is never saved.
+export query mine(user: User, db: State, id: Text) -> WorkPage {
+  visit = access.visit(db, user, id)
+  if visit.is_tutor() {
+    records = access.solution(db, visit).records()
+    return WorkPage { sorting: Sorting.blank(records.size), records }
+  }
+
+  WorkPage { records: visit.exercise.records, sorting: access.sorting(db, visit, user.id) }
+}
+
+// Gives the entry with this number to a person, or to nobody.
+export mutation place(
+  user: User,
+  edit db: State,
+  now: Now,
+  id: Text,
+  number: Int,
+  person_id: Int?,
+) {
+  var sorting = access.sorting_to_change(db, user, now, id)
+  if not 1 <= number <= sorting.owners.size { fail calls.invalid("There's no such entry.") }
+  sorting.place(number, person_id)
+  if sorting.people.size > max_people {
+    fail calls.invalid("That's too many people. Remove some who have no entries.")
+  }
+
+  save(edit db, user, id, sorting)
+}
+
+export mutation describe(
+  user: User,
+  edit db: State,
+  now: Now,
+  id: Text,
+  person_id: Int,
+  change: Edit<Notes>,
+) -> Notes {
+  var sorting = access.sorting_to_change(db, user, now, id)
+  at = sorting.people.find_where(person => person.id == person_id)
+    else fail calls.invalid("You've removed that person.")
+  notes = change.over(sorting.people[at].notes)
+  sorting.people[at].notes = notes
+  save(edit db, user, id, sorting)
+  notes
+}
+
+export mutation remove_person(user: User, edit db: State, now: Now, id: Text, seen: Seen<Person>) {
+  var sorting = access.sorting_to_change(db, user, now, id)
+  person = sorting.people.first_where(it => it.id == seen.value.id) else return
+  seen.check_unchanged(person)
+  sorting.remove_person(seen.value.id)
+  save(edit db, user, id, sorting)
+}
+
+fn save(edit db: State, user: User, id: Str, sorting: Sorting) {
+  db.works.put((id, user.id), Work { sorting: Private(user.id, sorting) })
+}
