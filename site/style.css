@@ -1,5 +1,6 @@
 @import "stet/look";
 @import "./cards.css";
+@import "./board.css";
 
 /* Bottle green on warm paper, as in a parish register. */
 @palette { color: #1f6146; gray: warm }
@@ -51,6 +52,10 @@ fieldset[name=code] { display: contents }
 
 /* An exercise's screens use the window's whole width. */
 .desk { display: grid; grid-template-columns: minmax(0, 1fr); gap: 1.25rem; align-content: start; width: 100%; max-width: 100rem; margin-inline: auto; padding: 1.25rem clamp(1rem, 3vw, 2rem) 3rem }
+.shell:has(.desk) > header { padding-inline: max(clamp(1rem, 3vw, 2rem), 50% - 48rem) }
 .exercise-header { display: flex; flex-wrap: wrap; gap: 0.75rem; align-items: end; justify-content: space-between }
 .back { display: inline-flex; gap: 0.25rem; align-items: center; font-size: 0.875rem; color: var(--muted-foreground); text-decoration: none }
 .introduction { max-width: 62rem; white-space: pre-line; color: var(--muted-foreground) }
+.sections { display: flex; gap: 1.5rem; border-bottom: 1px solid var(--border) }
+.sections a { margin-bottom: -1px; padding-block: 0.4rem; border-bottom: 2px solid transparent; color: var(--muted-foreground); text-decoration: none }
+.sections a[aria-current] { border-color: var(--primary); font-weight: 600; color: var(--foreground) }

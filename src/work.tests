@@ -1,8 +1,10 @@
 import tasks
+import test_tabs { BrowserTab, css }
 import server/scenarios { TestClient, kill, start, wait }
 import ./classes { new_classroom }
 import ./main { play }
 import ./stages { change_details, open_sample }
+import ./exercises
 
 // Makes a person of each group of entry numbers. Their ids count from 1.
 pub fn sort(student: TestClient, id: Str, groups: List<List<Int>>) {
@@ -73,5 +75,131 @@ test "a student can't pile up people without end" with scenarios {
     }
 
     expect ann.send(Server.work.place(id, 1, 100)) fails e and e.message.contains("too many people")
+  })
+}
+
+// ## Through the page
+
+fn move(tab: BrowserTab, number: Int, to: Str) {
+  tab.click("Give entry {number} to")
+  tab.click(css("[role=menuitem]", showing: to))
+}
+
+fn numbers_in(tab: BrowserTab, column: Str) -> Text {
+  tab.texts(css("section[aria-label='{column}'] .entry-number")).join(" ")
+}
+
+test "each move narrows a person's years, and an impossible one is warned of"
+    with scenarios, test_tabs {
+  play(() => {
+    room = new_classroom()
+    tab = room.enroll("Ann").open_tab("/exercises/{open_sample(room)}")
+    move(tab, 6, "Someone new")
+    expect tab.texts(css(".born")) == ["Born 1845–1861"]
+    move(tab, 11, "born 1857–1861")
+    move(tab, 3, "born 1857")
+    expect tab.texts(css(".born")) == ["Born 1857"] and tab.count(css(".warning-line")) == 0
+
+    move(tab, 16, "can't fit")
+    expect tab.texts(css(".born")) == ["No possible year of birth"]
+    expect tab.texts(css(".warning-line"))
+      == ["No year of birth fits. Entry 3 needs 1857 or earlier, and entry 16 needs 1858 or later."]
+    expect tab.texts(css(".clashing .entry-number")) == ["3", "16"]
+
+    move(tab, 3, "Someone new")
+    move(tab, 11, "Back to the unsorted")
+    tab.reload()
+    expect tab.texts(css(".born")) == ["Born 1858–1861", "Born 1857"]
+    expect numbers_in(tab, "Person A") == "6 16" and numbers_in(tab, "Person B") == "3"
+    expect numbers_in(tab, "Unsorted") == "1 2 4 5 7 8 9 10 11 12 13 14 15"
+    expect tab.is_visible("3 of 16 sorted, into 2 people")
+  })
+}
+
+test "the bars are drawn to scale" with scenarios, test_tabs {
+  play(() => {
+    room = new_classroom()
+    (id, ann) = (open_sample(room), room.enroll("Ann"))
+    sort(ann, id, [[5, 12]])
+    tab = ann.open_tab("/exercises/{id}")
+
+    // The scale is the 50 years from 1830, so a year is 2% of it.
+    expect tab.texts(css(".tick")) == ["1830", "1840", "1850", "1860", "1870"]
+    expect tab.attribute(css(".person .marriage .bar"), "style") == "left: 10%; width: 38%;"
+    expect tab.attribute(css(".ruler .overlap"), "style") == "left: 40%; width: 8%;"
+  })
+}
+
+test "an entry can be dragged to someone new, to a person, and back" with scenarios, test_tabs {
+  play(() => {
+    room = new_classroom()
+    tab = room.enroll("Ann").open_tab("/exercises/{open_sample(room)}")
+    tab.drag(css("[aria-label='Entry 1'] .written"), css(".new-person ul"))
+    tab.drag(css("[aria-label='Entry 2'] .written"), css(".person h3"))
+    expect numbers_in(tab, "Person A") == "1 2" and tab.count(css(".warning-line")) == 2
+    tab.drag(css("[aria-label='Entry 1'] .written"), css("[aria-label='Entry 3'] .written"))
+    tab.reload()
+    expect numbers_in(tab, "Person A") == "2" and tab.count(css(".person")) == 1
+  })
+}
+
+test "a student names a person, and then removes them" with scenarios, test_tabs {
+  play(() => {
+    room = new_classroom()
+    (id, ann) = (open_sample(room), room.enroll("Ann"))
+    sort(ann, id, [[1, 5], [2]])
+    tab = ann.open_tab("/exercises/{id}")
+    tab.click("Edit Person A")
+    tab.type("What you call them", "Denis's daughter")
+    tab.type("Your reasoning", "The father is the same.")
+    tab.click("Save")
+    expect tab.is_visible("The father is the same.")
+    tab.click("Delete Denis's daughter")
+    tab.click("Remove")
+    expect tab.texts(css(".person h3")) == ["Person B"]
+      and tab.is_visible("1 of 16 sorted, into 1 person")
+  })
+}
+
+test "moves show at once, and are saved in order whatever the network does"
+    with scenarios, test_tabs {
+  play(() => {
+    room = new_classroom()
+    (id, ann) = (open_sample(room), room.enroll("Ann"))
+    tab = ann.open_tab("/exercises/{id}")
+    tab.set_network(each(:lost_request(1), :lost_reply(1), :late_request(5s), :repeat(5s)))
+    move(tab, 1, "Someone new")
+    move(tab, 5, "Person A")
+    move(tab, 1, "Back to the unsorted")
+    expect numbers_in(tab, "Person A") == "5"
+    wait(45s)
+    expect numbers_in(tab, "Person A") == "5" and tab.is_visible("Saved as you go")
+    expect ann.send(Server.work.mine(id)).sorting.sorted_count() == 1
+  })
+}
+
+test "a move that can't be saved goes back, and the student is told" with scenarios, test_tabs {
+  play(() => {
+    room = new_classroom()
+    tab = room.enroll("Ann").open_tab("/exercises/{open_sample(room)}")
+    tab.set_network(:offline)
+    move(tab, 1, "Someone new")
+    expect tab.count(css(".person")) == 1 and tab.is_visible("Saving…")
+    wait(1m)
+    expect tab.count(css(".person")) == 0
+      and tab.has_text(css("body"), "The server can't be reached")
+  })
+}
+
+test "a tutor tries out a draft, and nothing is saved" with scenarios, test_tabs {
+  play(() => {
+    room = new_classroom()
+    id = room.tutor.send(Server.exercises.create_sample(room.id))
+    tab = room.tutor.open_tab("/exercises/{id}/solution")
+    tab.click("Try it out")
+    move(tab, 2, "Someone new")
+    expect tab.texts(css(".born")) == ["Born 1853–1854"]
+    tab.reload()
+    expect tab.count(css(".person")) == 0
   })
 }

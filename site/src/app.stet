@@ -10,6 +10,7 @@ import ./people_screen
 import ./reset_screens
 import ./solution_screen
 import ./welcome { Welcome }
+import ./work_screen
 
 // The page's settings, which an ordinary app leaves as they are.
 const config = site.Config {}

@@ -64,3 +64,12 @@ pub view PersonSummary(name: Str, note: Str, entries: [Entry], scale: Scale, but
     }
   </div>
 }
+
+pub view EditAndDelete(what: Str, on.edit, on.delete) {
+  <button class="ghost icon small" aria-label="Edit {what}" on.click={on.edit()}>
+    <Icon name={icons.pencil}/>
+  </button>
+  <button class="ghost icon small" aria-label="Delete {what}" on.click={await on.delete()}>
+    <Icon name={icons.trash_2}/>
+  </button>
+}

@@ -1,5 +1,6 @@
 // The top of each of an exercise's screens.
 import icons { Icon }
+import router
 import ../../src/exercises { Overview }
 import ./exercise_controls { TutorControls }
 import ./exercise_list { StageBadge }
@@ -19,6 +20,23 @@ pub view ExerciseHeader(exercise: Overview) {
     </div>
     if exercise.is_mine { <TutorControls exercise={exercise}/> }
   </header>
+  if exercise.is_mine or exercise.stage is :closed {
+    <nav class="sections" aria-label="This exercise">
+      <SectionLink section={none} href="/exercises/{exercise.id}">
+        if exercise.is_mine { "Try it out" } else { "Your work" }
+      </SectionLink>
+      <SectionLink section="solution" href="/exercises/{exercise.id}/solution">
+        "The true lives"
+      </SectionLink>
+    </nav>
+  }
+}
+
+// `section` is what follows the exercise's id in the address.
+view SectionLink(section: Str?, children: view(), ...a) {
+  <a aria-current={if router.segments().get(2) == section { "page" }} ...>
+    children()
+  </a>
 }
 
 pub view Introduction(exercise: Overview) {

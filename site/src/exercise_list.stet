@@ -1,6 +1,7 @@
 // A class's exercises, as the first screen and the class's own list them.
 import locale
 import ../../src/classes { ListedClass }
+import ../../src/exercises { ListedExercise }
 import ../../src/state { Stage }
 
 pub view ExerciseList(class: ListedClass) {
@@ -9,12 +10,17 @@ pub view ExerciseList(class: ListedClass) {
     for exercise in class.exercises {
       <li>
         <div>
-          <a href="/exercises/{exercise.id}/solution">{exercise.title}</a>
+          <a href={address(class, exercise)}>{exercise.title}</a>
         </div>
         <StageBadge stage={exercise.stage} closes_at={exercise.closes_at}/>
       </li>
     }
   </ul>
+}
+
+// Leads to the screen that someone most likely wants.
+fn address(class: ListedClass, exercise: ListedExercise) -> Href {
+  if class.is_mine { "/exercises/{exercise.id}/solution" } else { "/exercises/{exercise.id}" }
 }
 
 pub view StageBadge(stage: Stage, closes_at: Moment?) {

@@ -6,11 +6,11 @@ import ../../share/records { Entry }
 import ../../share/solution { Life, Solution, Written }
 import ../../src/exercises
 import ../../src/writing
-import ./cards { EntryCard, PersonSummary }
+import ./cards { EditAndDelete, EntryCard, PersonSummary }
 import ./exercise_header { ExerciseHeader, Introduction }
 import ./layout { Shell }
 import ./solution_forms { EditEntry, EditLife, NewEntry, NewLife }
-import ./timeline { Scale }
+import ./timeline
 
 type OpenForm = new_life | life(id: Int) | new_entry(life_id: Int) | entry(id: Int)
 
@@ -79,7 +79,8 @@ view LifeColumn(id: Str, solution: Solution, life: Life, may_edit: Bool, on.open
   live name = life.portrait.name
   live entries = solution.entries_of(life.id)
   live scale = timeline.scale_for(solution.records())
-  live decision = calls.deciding_on(solution.entries.filter(it => it.answer.life_id == life.id))
+  live its_entries = solution.entries.filter(it => it.answer.life_id == life.id)
+  live decision = calls.deciding_on(@its_entries)
 
   fn delete() {
     question = "Delete {@name}, and {@entries.size.with_noun("entry", "entries")}?"
@@ -96,16 +97,13 @@ view LifeColumn(id: Str, solution: Solution, life: Life, may_edit: Bool, on.open
         }
       }
     </PersonSummary>
-    for entry in @entries key solution.entries[entry.number - 1].id {
-      written = solution.entries[entry.number - 1]
+    for written in @its_entries {
       <WrittenCard
         id={id}
-        entry={entry}
+        solution={solution}
         written={written}
-        among={@entries}
-        scale={@scale}
         may_edit={may_edit}
-        on.edit={on.open(:entry(value))}
+        on.edit={on.open(:entry(written.id))}
       />
     }
     if may_edit {
@@ -121,45 +119,30 @@ view LifeColumn(id: Str, solution: Solution, life: Life, may_edit: Bool, on.open
   </section>
 }
 
-view WrittenCard(
-  id: Str,
-  entry: Entry,
-  written: Written,
-  among: [Entry],
-  scale: Scale,
-  may_edit: Bool,
-  on.edit: Int,
-) {
+view WrittenCard(id: Str, solution: Solution, written: Written, may_edit: Bool, on.edit) {
+  live record = written.answer.record
+  live number = (solution.entries.find(written) else 0) + 1
   live decision = calls.deciding_on(written)
 
   fn delete() {
-    question = "Delete this {entry.record.kind.name} entry of {entry.record.year}?"
+    question = "Delete this {@record.kind.name} entry of {@record.year}?"
     if await dialog.confirm(question, accept: "Delete", is_destructive: true) {
       await Server.writing.remove_entry(id, @decision.seen)
     }
   }
 
-  <EntryCard entry={entry} among={among} scale={scale}>
+  <EntryCard
+    entry={Entry { number: @number, record: @record }}
+    among={solution.entries_of(written.answer.life_id)}
+    scale={timeline.scale_for(solution.records())}
+  >
     view buttons() {
       if may_edit {
-        <EditAndDelete
-          what="entry {entry.number}"
-          on.edit={on.edit(written.id)}
-          on.delete={await delete()}
-        />
+        <EditAndDelete what="entry {@number}" on.edit={on.edit()} on.delete={await delete()}/>
       }
     }
     if not written.answer.clue.is_blank() {
       <p class="clue"><Icon name={icons.lightbulb}/>{written.answer.clue}</p>
     }
   </EntryCard>
-}
-
-view EditAndDelete(what: Str, on.edit, on.delete) {
-  <button class="ghost icon small" aria-label="Edit {what}" on.click={on.edit()}>
-    <Icon name={icons.pencil}/>
-  </button>
-  <button class="ghost icon small" aria-label="Delete {what}" on.click={await on.delete()}>
-    <Icon name={icons.trash_2}/>
-  </button>
 }
