@@ -1,0 +1,121 @@
+// Tells a student which lives they merged or split. Until an exercise closes, that's said only in
+// terms of their own people.
+import ../share/solution { Solution }
+import ../share/sorting { Person, Sorting }
+import ./marking { Tally }
+
+// A mistake in words, and the student's people that it's about.
+pub data Finding { text: Text, person_ids: List<Int> }
+
+// `true_lives` names each entry's life. It's empty while the solution is hidden.
+pub data Feedback {
+  tally: Tally,
+  percent: Int,
+  merged: List<Finding>,
+  split: List<Finding>,
+  true_lives: List<Text> = [],
+}
+
+// This isn't given the lives' names or the tutor's notes, so it can't give them away.
+pub fn sealed(sorting: Sorting, truth: [Int?]) -> Feedback {
+  merged = merges(sorting, truth).map(((person, life_ids)) => Finding {
+    text: "{person.name()} is really {life_ids.size} different people.",
+    person_ids: [person.id],
+  })
+
+  split = splits(sorting, truth).map(it => {
+    it.finding("One life", it.people.map(person => person.name()))
+  })
+
+  // They're sorted, since their own order would say which life has the earliest entry.
+  marked(sorting, truth, merged, split.sorted_by(finding => finding.text))
+}
+
+pub fn revealed(sorting: Sorting, solution: Solution) -> Feedback {
+  truth = solution.owners()
+  merged = merges(sorting, truth).map(((person, life_ids)) => {
+    parts = life_ids.map(id => "{solution.name_of(id)} ({shared(sorting, truth, person.id, id)})")
+    Finding { text: "{person.name()} merges {in_words(parts)}.", person_ids: [person.id] }
+  })
+
+  split = splits(sorting, truth).map(it => {
+    parts =
+      it.people.map(person => "{person.name()} ({shared(sorting, truth, person.id, it.life_id)})")
+    it.finding(solution.name_of(it.life_id), parts)
+  })
+
+  true_lives = solution.entries.map(written => solution.name_of(written.answer.life_id))
+  Feedback { ..marked(sorting, truth, merged, split), true_lives }
+}
+
+fn marked(sorting: Sorting, truth: [Int?], merged: [Finding], split: [Finding]) -> Feedback {
+  tally = marking.tally(sorting.owners, truth)
+  Feedback { tally, percent: tally.percent(), merged, split }
+}
+
+// ## Finding the mistakes
+
+// The numbers of the entries that the student gave to `owner`, and that describe this life.
+fn numbers(sorting: Sorting, truth: [Int?], owner: Int?, life_id: Int) -> List<Int> {
+  var found = List<Int>()
+  for i, its_owner in sorting.owners {
+    if its_owner == owner and truth[i] == life_id { found.push(i + 1) }
+  }
+
+  found
+}
+
+fn life_ids(truth: [Int?]) -> List<Int> {
+  var ids = List<Int>()
+  for owner in truth {
+    if owner is some(id) and not ids.has(id) { ids.push(id) }
+  }
+
+  ids
+}
+
+// Each person who has entries of several lives, with those lives.
+fn merges(sorting: Sorting, truth: [Int?]) -> List<(Person, List<Int>)> {
+  sorting.people.filter_map(person => {
+    ids = life_ids(truth).filter(id => not numbers(sorting, truth, person.id, id).is_empty())
+    if ids.size > 1 { (person, ids) } else { none }
+  })
+}
+
+// A life whose entries are in several places. `unsorted` has entries' numbers.
+data Split { life_id: Int, people: List<Person>, unsorted: List<Int> }
+
+fn splits(sorting: Sorting, truth: [Int?]) -> List<Split> {
+  life_ids(truth).filter_map(life_id => {
+    people = sorting.people.filter(it => not numbers(sorting, truth, it.id, life_id).is_empty())
+    unsorted = numbers(sorting, truth, none, life_id)
+    if people.size + unsorted.size > 1 { Split { life_id, people, unsorted } } else { none }
+  })
+}
+
+// ## Putting them into words
+
+// `named` says what to call each of the people.
+fn Split.finding(self, life: Str, named: List<Text>) -> Finding {
+  unsorted = "unsorted {entries_in_words(@unsorted)}"
+  parts = if @unsorted.is_empty() { named } else { named + [unsorted] }
+  Finding {
+    text: "{life} is split between {in_words(parts)}.",
+    person_ids: @people.map(it => it.id),
+  }
+}
+
+fn shared(sorting: Sorting, truth: [Int?], person_id: Int, life_id: Int) -> Text {
+  entries_in_words(numbers(sorting, truth, person_id, life_id))
+}
+
+fn entries_in_words(listed: [Int]) -> Text {
+  noun = if listed.size == 1 { "entry" } else { "entries" }
+  "{noun} {in_words(listed.map(number => "{number}"))}"
+}
+
+// Gives "a, b and c".
+fn in_words(parts: [Text]) -> Text {
+  if parts.size < 2 { return parts.join("") }
+  "{parts[..parts.size - 1].join(", ")} and {parts[parts.size - 1]}"
+}
