@@ -27,7 +27,8 @@ pub fn Solution.entries_of(self, life_id: Int) -> List<Entry> {
 pub fn Solution.has_life(self, id: Int) -> Bool { @lives.any(life => life.id == id) }
 
 pub fn Solution.name_of(self, life_id: Int) -> Text {
-  @lives.first_where(life => life.id == life_id)?.portrait.name else panic("an entry's life is there")
+  @lives.first_where(life => life.id == life_id)?.portrait.name
+    else panic("an entry's life is there")
 }
 
 pub fn Solution.add_life(edit self, portrait: Portrait) -> Int {

@@ -59,3 +59,14 @@ fieldset[name=code] { display: contents }
 .sections { display: flex; gap: 1.5rem; border-bottom: 1px solid var(--border) }
 .sections a { margin-bottom: -1px; padding-block: 0.4rem; border-bottom: 2px solid transparent; color: var(--muted-foreground); text-decoration: none }
 .sections a[aria-current] { border-color: var(--primary); font-weight: 600; color: var(--foreground) }
+
+/* Marks */
+.marks { display: grid; grid-template-columns: repeat(auto-fit, minmax(min(100%, 17rem), 1fr)); gap: 1.5rem 3rem }
+.score strong { font-family: var(--font-heading); font-size: 3.5rem; line-height: 1; color: var(--primary-text) }
+.score dl { display: grid; grid-template-columns: 1fr auto; gap: 0.15rem; max-width: 19rem; margin-block: 0.5rem }
+.score dt { color: inherit }
+.score dd { margin: 0; text-align: end; font-weight: 600 }
+.findings ul { display: grid; gap: 0.4rem; margin: 0; padding-left: 1.1rem; list-style: disc; overflow-wrap: anywhere }
+.perfect { display: flex; gap: 0.75rem; align-items: center; font-family: var(--font-heading); font-size: 1.5rem; color: var(--primary-text) }
+.summary .badge { margin-left: 0.25rem }
+.true-life { padding-top: 0.4rem; font-size: 0.875rem; color: var(--primary-text) }

@@ -5,6 +5,7 @@ import server/backend { User }
 import server/private_rows
 import ../share/solution { Solution }
 import ../share/sorting { Sorting }
+import ./feedback { Feedback }
 import ./roles { Role }
 import ./state { Class, Exercise, State }
 
@@ -182,4 +183,30 @@ pub fn sorting_to_change(db: State, user: User, now: Moment, id: Str) -> Sorting
   }
 
   sorting(db, found, user.id)
+}
+
+// ## Marks
+
+// Returns none if the viewer has to wait for them.
+pub fn feedback_on(db: State, visit: Visit, student_id: Str) -> Feedback? {
+  // Before the close, a student only gets marks for their own final answer, and no life is named.
+  claim if succeeds and visit.member.part == :student and visit.exercise.stage != :closed {
+    if result is some(given) {
+      student_id == visit.member.user_id
+        and db.works.row((visit.id, student_id))?.handed_in_at is not none
+        and not visit.exercise.details.holds_marks
+        and given.true_lives.is_empty()
+    }
+  }
+
+  answer = sorting(db, visit, student_id)
+  if visit.is_tutor() or visit.exercise.stage is :closed {
+    return feedback.revealed(answer, solution(db, visit))
+  }
+
+  if handed_in_at(db, visit, student_id) is none or visit.exercise.details.holds_marks {
+    return none
+  }
+
+  feedback.sealed(answer, unseal_solution(db, visit).owners())
 }

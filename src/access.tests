@@ -7,6 +7,7 @@ import ../share/lifespan { record }
 import ../share/solution { Answer, Portrait }
 import ../share/sorting { Notes }
 import ./classes { Classroom, new_classroom }
+import ./hand_in { sort_and_submit }
 import ./main { play }
 import ./stages { open_sample }
 import ./work
@@ -63,6 +64,7 @@ fn set_up_users(name: Str) -> Customer {
   (student, leaver) = (room.enroll("student-{name}"), room.enroll("left-{name}"))
   write_a_draft(room, name)
   begin_sorting(student, open_sample(room), name)
+  sort_and_submit(student, open_sample(room), [[1, 2]])
   removal = Server.classes.remove_student(room.id, room.id_of("left-{name}"))
   Customer {
     people: [copy room.tutor, copy student],

@@ -19,7 +19,12 @@ import ./state { database }
 
 // Nothing can look inside a solution or a student's work except the rules, which send nothing,
 // and these functions, which claim whom they let see it.
-claim never uses private_rows.read_as except [access.solution, access.sorting, state.State.rules]
+claim never uses private_rows.read_as except [
+  access.solution,
+  access.sorting,
+  access.feedback_on,
+  state.State.rules,
+]
 
 fn main() {
   system.private_file_modes()  // so that this machine's other users can't read what it saves

@@ -6,6 +6,7 @@ import ./account
 import ./account_mail
 import ./classes
 import ./exercises
+import ./hand_in
 import ./people
 import ./reset
 import ./stages
@@ -25,6 +26,7 @@ pub fn add(edit router: backend.Router) {
   account.add_routes(edit router)
   classes.add_routes(edit router)
   exercises.add_routes(edit router)
+  hand_in.add_routes(edit router)
   people.add_routes(edit router)
   reset.add_routes(edit router)
   stages.add_routes(edit router)

@@ -40,8 +40,13 @@ pub EnrollmentIndexes is store.Indexes<(Text, Text), Enrollment> {
 pub type Introduction = Text
   where it.char_count() <= 2_000, "Keep the introduction to 2,000 characters."
 
-// What a tutor may change at any stage.
-pub data Details { title: Title, introduction: Introduction = "", closes_at: Moment? = none }
+// What a tutor may change at any stage. With `holds_marks`, students get none until the close.
+pub data Details {
+  title: Title,
+  introduction: Introduction = "",
+  closes_at: Moment? = none,
+  holds_marks: Bool = false,
+}
 
 pub fn Details.is_overdue(self, now: Moment) -> Bool { @closes_at is some(at) and at <= now }
 

@@ -4,23 +4,36 @@ import server/backend { Now, User }
 import server/private_rows { Private }
 import ../share/records { Record }
 import ../share/sorting { Notes, Person, Sorting }
-import ./access
+import ./access { Visit }
+import ./feedback { Feedback }
 import ./state { State, Work }
 
 // Each entry can be a person, with some to spare for those who have only notes.
 const max_people = 100
 
-pub data WorkPage { records: List<Record>, sorting: Sorting }
+// `feedback` is none until the viewer may see it.
+pub data WorkPage {
+  records: List<Record>,
+  sorting: Sorting,
+  handed_in_at: Moment? = none,
+  feedback: Feedback? = none,
+}
 
 // A tutor gets a blank sorting to try out, even of a draft. Theirs is never saved.
 export query mine(user: User, db: State, id: Text) -> WorkPage {
   visit = access.visit(db, user, id)
-  if visit.is_tutor() {
-    records = access.solution(db, visit).records()
-    return WorkPage { sorting: Sorting.blank(records.size), records }
-  }
+  if not visit.is_tutor() { return page_of(db, visit, user.id) }
+  records = access.solution(db, visit).records()
+  WorkPage { sorting: Sorting.blank(records.size), records }
+}
 
-  WorkPage { records: visit.exercise.records, sorting: access.sorting(db, visit, user.id) }
+pub fn page_of(db: State, visit: Visit, student_id: Str) -> WorkPage {
+  WorkPage {
+    records: visit.exercise.records,
+    sorting: access.sorting(db, visit, student_id),
+    handed_in_at: access.handed_in_at(db, visit, student_id),
+    feedback: access.feedback_on(db, visit, student_id),
+  }
 }
 
 // Gives the entry with this number to a person, or to nobody.

@@ -80,7 +80,7 @@ test "a student can't pile up people without end" with scenarios {
 
 // ## Through the page
 
-fn move(tab: BrowserTab, number: Int, to: Str) {
+pub fn move(tab: BrowserTab, number: Int, to: Str) {
   tab.click("Give entry {number} to")
   tab.click(css("[role=menuitem]", showing: to))
 }

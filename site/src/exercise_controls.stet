@@ -105,6 +105,15 @@ view DetailsDialog(exercise: Overview, on.close) {
           <Field label="Closes by itself at" type="datetime-local" value={edit @draft.closes_at}/>
           <small class="muted">"Leave this blank to close it yourself."</small>
         </div>
+        <div>
+          <label>
+            <input type="checkbox" checked={edit @draft.holds_marks}/>
+            "Keep marks back until it closes"
+          </label>
+          <small class="muted">
+            "Otherwise students see theirs as they hand in, and could tell the others."
+          </small>
+        </div>
       }
       <SaveOrCancel on.cancel={on.close()}/>
     </form>

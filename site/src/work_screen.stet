@@ -1,15 +1,20 @@
 // Where a student sorts an exercise, and where its tutor can try it out.
 import calls
 import editing { Draft }
+import locale
 import widgets/dialog
+import ../../share/lifespan
 import ../../share/records { Record }
 import ../../share/sorting { Person, Sorting }
 import ../../src/exercises
+import ../../src/hand_in
+import ../../src/state { Stage }
 import ../../src/work { WorkPage }
 import ./board { Board }
 import ./cards { EditAndDelete }
 import ./exercise_header { ExerciseHeader, Introduction }
 import ./layout { Field, FormDialog, SaveOrCancel, Shell, TextArea }
+import ./marks { MarkedWork }
 
 view WorkScreen(id: Text) at "/exercises/{id}" in Shell {
   live exercise = await Server.exercises.overview(id)
@@ -20,10 +25,27 @@ view WorkScreen(id: Text) at "/exercises/{id}" in Shell {
     <Introduction exercise={@exercise}/>
     if @exercise.is_mine {
       <TryOut written={@page.records} key={@page.records.size}/>
-    } else {
+    } else if @exercise.stage is :open and @page.handed_in_at is none {
       <Sorter id={id} page={@page}/>
+    } else {
+      <p class="alert">{standing(@page, @exercise.stage)}</p>
+      <MarkedWork page={@page}/>
     }
   </main>
+}
+
+fn standing(page: WorkPage, stage: Stage) -> Text {
+  at = page.handed_in_at
+    else return "This closed before you handed in, so it isn't in the class's results. Here is how far you got."
+  next = if page.feedback is none {
+    " Your marks will be here when the exercise closes."
+  } else if stage is :open {
+    " You'll see who was who when the exercise closes."
+  } else {
+    ""
+  }
+
+  "You handed this in on {locale.date_time(at)}.{next}"
 }
 
 view TryOut(written: [Record]) {
@@ -60,6 +82,7 @@ view Sorter(id: Str, page: WorkPage) {
     <small class="muted">
       if @moves.is_empty() { "Saved as you go" } else { "Saving…" }
     </small>
+    <HandInButton id={id} page={page} is_saving={not @moves.is_empty()}/>
   </div>
   <Board
     written={page.records}
@@ -68,6 +91,42 @@ view Sorter(id: Str, page: WorkPage) {
   >
     view buttons(person) { <PersonButtons id={id} person={person}/> }
   </Board>
+}
+
+view HandInButton(id: Str, page: WorkPage, is_saving: Bool) {
+  live decision = calls.deciding_on(page.sorting.owners)
+
+  <button
+    class="primary end"
+    disabled={is_saving or page.sorting.sorted_count() == 0}
+    on.click={
+      if await dialog.confirm("Hand in your work?", detail: cautions(page), accept: "Hand it in") {
+        await Server.hand_in.submit(id, @decision.seen)
+      }
+    }
+  >
+    "Hand in"
+  </button>
+}
+
+fn cautions(page: WorkPage) -> Text {
+  unsorted = page.records.size - page.sorting.sorted_count()
+  impossible = page.sorting.people.count(person => {
+    not lifespan.clashes(records.owned_by(page.records, page.sorting.owners, person.id)).is_empty()
+  })
+
+  var text = ""
+  if unsorted > 0 {
+    text.add(
+      "{unsorted.with_noun("entry is", "entries are")} unsorted, and an unsorted entry counts as a person by itself. "
+    )
+  }
+
+  if impossible > 0 {
+    text.add("{impossible.with_noun("person is", "people are")} impossible. ")
+  }
+
+  "{text}You can't change anything afterward."
 }
 
 view PersonButtons(id: Str, person: Person) {

@@ -1,0 +1,92 @@
+// Work that can no longer be changed, with its marks if the viewer may see them.
+import icons { Icon }
+import ../../share/records { Entry }
+import ../../src/feedback { Feedback, Finding }
+import ../../src/work { WorkPage }
+import ./cards { EntryCard, PersonSummary }
+import ./timeline
+
+pub view MarkedWork(page: WorkPage) {
+  live unsorted = records.owned_by(page.records, page.sorting.owners, none)
+
+  if page.feedback is some(given) { <Marks given={given}/> }
+  <div class="people">
+    for person in page.sorting.people {
+      entries = records.owned_by(page.records, page.sorting.owners, person.id)
+      <section class="person" aria-label={person.name()}>
+        <PersonSummary
+          name={person.name()}
+          note={person.notes.note}
+          entries={entries}
+          scale={timeline.scale_for(page.records)}
+        >
+          view buttons() {
+            if page.feedback is some(given) and not entries.is_empty() {
+              <Verdicts given={given} person_id={person.id}/>
+            }
+          }
+        </PersonSummary>
+        for entry in entries {
+          <MarkedEntry page={page} entry={entry} among={entries}/>
+        }
+      </section>
+    }
+    if not @unsorted.is_empty() {
+      <section class="person" aria-label="Unsorted">
+        <div class="summary">
+          <h3>"Unsorted"</h3><p class="note">"Each counts as a person by itself."</p>
+        </div>
+        for entry in @unsorted { <MarkedEntry page={page} entry={entry} among={[]}/> }
+      </section>
+    }
+  </div>
+}
+
+view Marks(given: Feedback) {
+  <section class="card marks" aria-label="Marks">
+    <div class="score">
+      <strong>"{given.percent}%"</strong>
+      <dl>
+        <dt>"Pairs rightly together"</dt><dd>"{given.tally.matched}"</dd>
+        <dt>"Pairs wrongly together"</dt><dd>"{given.tally.merged}"</dd>
+        <dt>"Pairs wrongly apart"</dt><dd>"{given.tally.split}"</dd>
+      </dl>
+      <small class="muted">"The mark is the first number out of all three."</small>
+    </div>
+    if given.percent == 100 {
+      <p class="perfect">
+        <Icon name={icons.circle_check}/>"Every life is whole, and none is mixed with another."
+      </p>
+    } else {
+      <Findings title="Wrongly merged" findings={given.merged} if_none="No two lives were merged."/>
+      <Findings title="Wrongly split" findings={given.split} if_none="No life was split."/>
+    }
+  </section>
+}
+
+view Findings(title: Str, findings: [Finding], if_none: Str) {
+  <div class="findings">
+    <h2>{title}</h2>
+    if findings.is_empty() { <p class="muted">{if_none}</p> }
+    <ul>
+      for i, finding in findings key i { <li>{finding.text}</li> }
+    </ul>
+  </div>
+}
+
+view Verdicts(given: Feedback, person_id: Int) {
+  live is_merged = given.merged.any(finding => finding.person_ids.has(person_id))
+  live is_split = given.split.any(finding => finding.person_ids.has(person_id))
+
+  if @is_merged { <span class="badge danger">"Merged"</span> }
+  if @is_split { <span class="badge warning">"Split"</span> }
+  if not @is_merged and not @is_split { <span class="badge success">"Right"</span> }
+}
+
+view MarkedEntry(page: WorkPage, entry: Entry, among: [Entry]) {
+  <EntryCard entry={entry} among={among} scale={timeline.scale_for(page.records)}>
+    if page.feedback?.true_lives.get(entry.number - 1) is some(name) {
+      <p class="true-life">"Really " <b>{name}</b></p>
+    }
+  </EntryCard>
+}

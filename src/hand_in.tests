@@ -1,0 +1,183 @@
+import tasks
+import test_tabs { css }
+import server/scenarios { TestClient, becomes_true, kill, start, wait }
+import ./classes { new_classroom }
+import ./main { play }
+import ./stages { change_details, open_sample }
+import ./work { move, sort }
+
+// Three ways to sort the sample, whose lives have 22 pairs between them.
+pub const perfect: List<List<Int>> = [
+  [8, 10, 14],
+  [3],
+  [1, 5, 7, 12, 15],
+  [4, 6, 11, 16],
+  [2, 9, 13],
+]
+
+// This swaps the sisters' baptisms, which merges 3 pairs and splits 3.
+pub const wrong_sister: List<List<Int>> = [
+  [1, 5, 7, 12, 15],
+  [2, 9, 13],
+  [3, 6, 11, 16],
+  [4],
+  [8, 10, 14],
+]
+
+// This has 13 pairs right, merges entry 10 with 2 others, and splits 9 pairs.
+pub const muddled: List<List<Int>> = [[1, 5, 10], [7, 12, 15], [2, 9, 13], [3], [4, 6, 11, 16]]
+
+fn submission(student: TestClient, id: Str) -> calls.ExportCall<()> {
+  Server.hand_in.submit(id, Seen.of(student.send(Server.work.mine(id)).sorting.owners))
+}
+
+pub fn sort_and_submit(student: TestClient, id: Str, groups: List<List<Int>>) {
+  sort(student, id, groups)
+  student.send(submission(student, id))
+}
+
+test "a student hands in and sees their mistakes, and the true lives at the close"
+    with scenarios, test_tabs {
+  play(() => {
+    room = new_classroom()
+    (id, ann) = (open_sample(room), room.enroll("Ann"))
+    sort(ann, id, muddled)
+    tab = ann.open_tab("/exercises/{id}")
+    tab.click("Hand in")
+    expect tab.has_text(css("dialog"), "2 entries are unsorted")
+      and tab.has_text(css("dialog"), "1 person is impossible")
+    tab.click("Hand it in")
+    expect tab.texts(css(".score strong, .score dd")) == ["54%", "13", "2", "9"]
+    expect tab.texts(css(".findings li")) == [
+      "Person A is really 2 different people.",
+      "One life is split between Person A and Person B.",
+      "One life is split between Person A and unsorted entries 8 and 14.",
+    ]
+    expect tab.texts(css(".person .badge"))
+      == ["Merged", "Split", "Split", "Right", "Right", "Right"]
+    expect not tab.is_visible("Hand in") and not tab.received_text().contains("Mary of Gortnagree")
+
+    room.tutor.send(Server.stages.close(id))
+    expect becomes_true(15s, () => tab.count(css(".true-life")) == 16)
+    expect tab.texts(css("[aria-label='Person A'] .true-life b"))
+      == ["Mary of Gortnagree", "Mary of Gortnagree", "Mary who married in"]
+  })
+}
+
+test "the right groups get 100%, in any order" with scenarios, test_tabs {
+  play(() => {
+    room = new_classroom()
+    (id, ann) = (open_sample(room), room.enroll("Ann"))
+    sort_and_submit(ann, id, perfect)
+    tab = ann.open_tab("/exercises/{id}")
+    expect tab.texts(css(".score strong, .score dd")) == ["100%", "22", "0", "0"]
+    expect tab.is_visible("Every life is whole, and none is mixed with another.")
+  })
+}
+
+test "there are no marks before hand-in, or before the close if the tutor holds them"
+    with scenarios, test_tabs {
+  play(() => {
+    room = new_classroom()
+    (id, ann, bo) = (open_sample(room), room.enroll("Ann"), room.enroll("Bo"))
+    sort(bo, id, muddled)
+    expect bo.send(Server.work.mine(id)).feedback is none
+
+    desk = room.tutor.open_tab("/exercises/{id}/solution")
+    desk.click("Details")
+    desk.click("Keep marks back until it closes")
+    desk.click("Save")
+    sort_and_submit(ann, id, wrong_sister)
+    tab = ann.open_tab("/exercises/{id}")
+    expect tab.has_text(css(".alert"), "Your marks will be here when the exercise closes.")
+    expect ann.send(Server.work.mine(id)).feedback is none
+
+    room.tutor.send(Server.stages.close(id))
+    expect ann.send(Server.work.mine(id)).feedback?.percent == 76
+    expect bo.send(submission(bo, id)) fails e and e.message.contains("has closed")
+    expect bo.open_tab("/exercises/{id}").has_text(css(".alert"), "closed before you handed in")
+  })
+}
+
+test "a hand-in is final, even after a restart or joining again" with scenarios {
+  play(() => {
+    room = new_classroom()
+    (id, ann) = (open_sample(room), room.enroll("Ann"))
+    expect ann.send(submission(ann, id)) fails e and e.message.contains("Sort some entries")
+    sort_and_submit(ann, id, muddled)
+    kill()
+    start([])
+    room.tutor.send(Server.classes.remove_student(room.id, room.id_of("Ann")))
+    _ = ann.send(Server.classes.join(room.register().code))
+
+    person = ann.send(Server.work.mine(id)).sorting.people[0]
+    for call in [
+      Server.work.place(id, 8, 1),
+      Server.work.remove_person(id, Seen.of(person)),
+      submission(ann, id),
+    ] {
+      expect ann.send(call) fails e
+        and e.message == "You've handed this in, so it can't be changed."
+    }
+  })
+}
+
+test "a student hands in just after a move, and once if the reply is lost"
+    with scenarios, test_tabs {
+  play(() => {
+    room = new_classroom()
+    tab = room.enroll("Ann").open_tab("/exercises/{open_sample(room)}")
+    expect tab.is_disabled("Hand in")
+    move(tab, 1, "Someone new")
+    move(tab, 5, "Person A")
+    tab.click("Hand in")
+    tab.set_network(:lost_reply(1))
+    tab.click("Hand it in")
+    wait(45s)
+    expect tab.texts(css(".score dd")) == ["1", "0", "21"]
+    expect not tab.has_text(css("body"), "can't be changed")
+  })
+}
+
+test "a screen that's out of date can't hand in a move that it doesn't show" with scenarios {
+  play(() => {
+    room = new_classroom()
+    (id, ann) = (open_sample(room), room.enroll("Ann"))
+    sort(ann, id, [[1, 5]])
+    stale = submission(ann, id)
+    sort(ann, id, [[2]])
+    expect ann.send(stale) fails e and e.code == "changed_elsewhere"
+  })
+}
+
+test "a hand-in that races the close is either kept or refused, as the student is told"
+    with scenarios {
+  play(() => {
+    room = new_classroom()
+    (id, ann) = (open_sample(room), room.enroll("Ann"))
+    sort(ann, id, [[1, 5]])
+    racers = [(copy ann, submission(ann, id)), (copy room.tutor, Server.stages.close(id))]
+    simulate(only: [], () => {
+      replies = tasks.map_index(2, i => racers[i].0.post_call(racers[i].1))
+      is_kept = ann.send(Server.work.mine(id)).handed_in_at is not none
+      expect replies[1].status() < 300 and is_kept == (replies[0].status() < 300)
+    })
+  })
+}
+
+test "a hand-in that's delayed past the closing time is refused" with scenarios, test_tabs {
+  play(() => {
+    room = new_classroom()
+    (id, ann) = (open_sample(room), room.enroll("Ann"))
+    sort(ann, id, [[1, 5]])
+    change_details(room, id, details => { details.closes_at = Clock.now() + 10s })
+    tab = ann.open_tab("/exercises/{id}")
+    tab.click("Hand in")
+    tab.set_network(:offline)
+    tab.click("Hand it in")
+    wait(11s)
+    tab.set_network(:ok)
+    expect becomes_true(30s, () => tab.has_text(css("body"), "can't be changed or handed in"))
+    expect ann.send(Server.work.mine(id)).handed_in_at is none
+  })
+}
