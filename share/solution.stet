@@ -31,6 +31,9 @@ pub fn Solution.name_of(self, life_id: Int) -> Text {
     else panic("an entry's life is there")
 }
 
+// The name of the life that each entry describes.
+pub fn Solution.true_lives(self) -> List<Text> { @entries.map(it => @name_of(it.answer.life_id)) }
+
 pub fn Solution.add_life(edit self, portrait: Portrait) -> Int {
   @lives.push(Life { id: @next_id, portrait })
   @next_id += 1

@@ -70,3 +70,22 @@ fieldset[name=code] { display: contents }
 .perfect { display: flex; gap: 0.75rem; align-items: center; font-family: var(--font-heading); font-size: 1.5rem; color: var(--primary-text) }
 .summary .badge { margin-left: 0.25rem }
 .true-life { padding-top: 0.4rem; font-size: 0.875rem; color: var(--primary-text) }
+
+/* A class's results */
+.results { display: grid; grid-template-columns: minmax(0, 7fr) minmax(0, 3fr); gap: 2.5rem; align-items: start }
+.results > .stack { --gap: 2rem }
+.entry-line { display: flex; gap: 0.6rem; align-items: center; text-align: start; white-space: normal; line-height: 1.25 }
+.entry-line b { font-family: var(--font-heading) }
+.entry-line small { display: block; color: var(--muted-foreground) }
+.confused th:first-child { text-align: start }
+.wrong-pairs { display: inline-flex; gap: 0.5rem; align-items: center }
+.meter { display: flex; width: 6rem; height: 0.6rem }
+.meter .merged { background: var(--destructive) }
+.meter .split { background: #d99a1c }
+.pairs { display: grid; grid-template-columns: repeat(auto-fill, minmax(min(100%, 17rem), 1fr)); gap: 0.75rem; padding: 0 }
+.pairs li { display: grid; gap: 0.6rem; padding: 0.9rem }
+.pairs p { margin: 0 }
+
+@media (max-width: 70rem) {
+  .results { grid-template-columns: minmax(0, 1fr) }
+}

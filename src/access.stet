@@ -145,6 +145,12 @@ pub fn handed_in_at(db: State, visit: Visit, student_id: Str) -> Moment? {
   db.works.get((visit.id, student_id))?.handed_in_at
 }
 
+pub fn may_see_work(db: State, visit: Visit, student_id: Str) -> Bool {
+  visit.is_tutor()
+    or student_id == visit.member.user_id
+    or (visit.exercise.stage is :closed and handed_in_at(db, visit, student_id) is not none)
+}
+
 // Work that hasn't been begun is blank.
 pub fn sorting(db: State, visit: Visit, student_id: Str) -> Sorting {
   claim if succeeds and visit.member.part == :student and student_id != visit.member.user_id {
@@ -152,14 +158,9 @@ pub fn sorting(db: State, visit: Visit, student_id: Str) -> Sorting {
       and db.works.row((visit.id, student_id))?.handed_in_at is not none
   }
 
-  if not visit.is_tutor() and student_id != visit.member.user_id {
-    if visit.exercise.stage is not :closed {
-      fail calls.forbidden("Your classmates' work is hidden until the exercise closes.")
-    }
-
-    if handed_in_at(db, visit, student_id) is none {
-      fail calls.not_found("That wasn't handed in.")
-    }
+  if not may_see_work(db, visit, student_id) {
+    if visit.exercise.stage is :closed { fail calls.not_found("That wasn't handed in.") }
+    fail calls.forbidden("Your classmates' work is hidden until the exercise closes.")
   }
 
   if not db.enrollments.has((visit.member.class_id, student_id)) {
@@ -200,6 +201,7 @@ pub fn feedback_on(db: State, visit: Visit, student_id: Str) -> Feedback? {
   }
 
   answer = sorting(db, visit, student_id)
+  if visit.exercise.stage is :draft { return none }
   if visit.is_tutor() or visit.exercise.stage is :closed {
     return feedback.revealed(answer, solution(db, visit))
   }

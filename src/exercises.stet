@@ -4,11 +4,17 @@ import server/backend { Now, Tx, User }
 import server/private_rows { Private }
 import ../share/solution { Solution }
 import ./access
-import ./access { Member }
+import ./access { Member, Visit }
 import ./sample
 import ./state { Details, Exercise, Stage, State, Title }
 
-pub data ListedExercise { key id: Text, title: Text, stage: Stage, closes_at: Moment? }
+pub data ListedExercise {
+  key id: Text,
+  title: Text,
+  stage: Stage,
+  closes_at: Moment?,
+  progress: Text,
+}
 
 // What each of an exercise's screens has at its top.
 pub data Overview {
@@ -27,7 +33,24 @@ pub fn listed(db: State, viewer: Member) -> List<ListedExercise> {
     title: visit.exercise.details.title,
     stage: visit.exercise.stage,
     closes_at: visit.exercise.details.closes_at,
+    progress: progress(db, visit),
   })
+}
+
+// A tutor is told how the class is getting on, and a student only about themselves.
+fn progress(db: State, visit: Visit) -> Text {
+  if visit.exercise.stage is :draft { return "Students can't see this yet" }
+  if visit.is_tutor() {
+    ids = access.student_ids(db, visit.member)
+    return "{ids.count(id => access.handed_in_at(db, visit, id) is not none)} of {ids.size} handed in"
+  }
+
+  if access.handed_in_at(db, visit, visit.member.user_id) is not none {
+    return "You've handed this in"
+  }
+
+  if visit.exercise.stage is :closed { return "You didn't hand this in" }
+  "{visit.exercise.records.size} entries, not handed in yet"
 }
 
 export query overview(user: User, db: State, id: Text) -> Overview {

@@ -44,8 +44,7 @@ pub fn revealed(sorting: Sorting, solution: Solution) -> Feedback {
     it.finding(solution.name_of(it.life_id), parts)
   })
 
-  true_lives = solution.entries.map(written => solution.name_of(written.answer.life_id))
-  Feedback { ..marked(sorting, truth, merged, split), true_lives }
+  Feedback { ..marked(sorting, truth, merged, split), true_lives: solution.true_lives() }
 }
 
 fn marked(sorting: Sorting, truth: [Int?], merged: [Finding], split: [Finding]) -> Feedback {

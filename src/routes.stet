@@ -9,6 +9,7 @@ import ./exercises
 import ./hand_in
 import ./people
 import ./reset
+import ./results
 import ./stages
 import ./state { database }
 import ./work
@@ -29,6 +30,7 @@ pub fn add(edit router: backend.Router) {
   hand_in.add_routes(edit router)
   people.add_routes(edit router)
   reset.add_routes(edit router)
+  results.add_routes(edit router)
   stages.add_routes(edit router)
   work.add_routes(edit router)
   writing.add_routes(edit router)

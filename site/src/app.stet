@@ -8,6 +8,7 @@ import ./class_screen
 import ./home_screen
 import ./people_screen
 import ./reset_screens
+import ./results_screen
 import ./solution_screen
 import ./welcome { Welcome }
 import ./work_screen

@@ -28,6 +28,11 @@ pub view ExerciseHeader(exercise: Overview) {
       <SectionLink section="solution" href="/exercises/{exercise.id}/solution">
         "The true lives"
       </SectionLink>
+      if exercise.stage is not :draft {
+        <SectionLink section="results" href="/exercises/{exercise.id}/results">
+          "Class results"
+        </SectionLink>
+      }
     </nav>
   }
 }

@@ -11,6 +11,7 @@ pub view ExerciseList(class: ListedClass) {
       <li>
         <div>
           <a href={address(class, exercise)}>{exercise.title}</a>
+          <small>{exercise.progress}</small>
         </div>
         <StageBadge stage={exercise.stage} closes_at={exercise.closes_at}/>
       </li>
@@ -20,7 +21,9 @@ pub view ExerciseList(class: ListedClass) {
 
 // Leads to the screen that someone most likely wants.
 fn address(class: ListedClass, exercise: ListedExercise) -> Href {
-  if class.is_mine { "/exercises/{exercise.id}/solution" } else { "/exercises/{exercise.id}" }
+  if not class.is_mine { return "/exercises/{exercise.id}" }
+  if exercise.stage is :draft { return "/exercises/{exercise.id}/solution" }
+  "/exercises/{exercise.id}/results"
 }
 
 pub view StageBadge(stage: Stage, closes_at: Moment?) {

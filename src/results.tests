@@ -1,0 +1,93 @@
+import test_tabs { css }
+import server/scenarios { TestClient, becomes_true }
+import ./classes { Classroom, new_classroom }
+import ./hand_in { muddled, perfect, sort_and_submit, wrong_sister }
+import ./main { play }
+import ./stages { open_sample }
+import ./work { sort }
+import ./exercises
+
+// Four students have handed in, Eoin has begun, and Fiona hasn't. Returns Ann.
+pub fn fill_class(room: Classroom, id: Str) -> TestClient {
+  ann = room.enroll("Ann")
+  sort_and_submit(ann, id, muddled)
+  sort_and_submit(room.enroll("Bo"), id, wrong_sister)
+  sort_and_submit(room.enroll("Cathal"), id, wrong_sister)
+  sort_and_submit(room.enroll("Deirdre"), id, perfect)
+  sort(room.enroll("Eoin"), id, [[1, 2, 3]])
+  _ = room.enroll("Fiona")
+  ann
+}
+
+test "the tutor sees each student's mark, and the entries most often confused"
+    with scenarios, test_tabs {
+  play(() => {
+    room = new_classroom()
+    id = open_sample(room)
+    _ = fill_class(room, id)
+    tab = room.tutor.open_tab("/")
+    expect tab.texts(css(".exercises small")) == ["4 of 6 handed in"]
+    tab.click("The Mary Sullivans of Kilbrannock")
+    expect tab.texts(css(".stats dd")) == ["4 of 6", "76%", "1"]
+    expect tab.texts(css(".standings td:nth-child(3)"))
+      == ["54%", "76%", "76%", "100%", "Not handed in", "Not handed in"]
+    expect tab.texts(css(".standings td:nth-child(2)"))
+      == ["14 of 16", "16 of 16", "16 of 16", "16 of 16", "3 of 16", "0 of 16"]
+
+    expect tab.texts(css(".confused .entry-number")).join(" ") == "3 4 6 11 16 1 5 10 7 8 12 14 15"
+    expect tab.texts(css(".confused td:nth-child(2)"))[0] == "The first Mary of Coomeen"
+    columns = [3, 4, 5, 6].map(n => tab.texts(css(".confused td:nth-child({n})")).join(""))
+    expect columns == ["2222211111111", "6022211200000", "0622233222222", "6644444422222"]
+    expect tab.attribute(css(".confused tr[aria-rowindex='7'] .split"), "style") == "width: 50%;"
+
+    expect tab.texts(css(".pairs .entry-number")).join(" ") == "3 6 3 11 3 16 4 6 4 11 4 16"
+    expect tab.texts(css(".pairs .badge"))[2..4] == ["Merged by 2 of 4", "Split by 2 of 4"]
+
+    tab.click("Eoin")
+    expect tab.is_visible("This hasn't been handed in, and is marked as it stands.")
+    expect tab.texts(css(".score dd")) == ["0", "3", "22"]
+  })
+}
+
+test "results follow the class as it hands in, and drop a student who is removed"
+    with scenarios, test_tabs {
+  play(() => {
+    room = new_classroom()
+    id = room.tutor.send(Server.exercises.create_sample(room.id))
+    ann = room.enroll("Ann")
+    expect room.tutor.send(Server.results.of_student(id, room.id_of("Ann"))).page.feedback is none
+    room.tutor.send(Server.stages.open(id))
+    tab = room.tutor.open_tab("/exercises/{id}/results")
+    expect tab.texts(css(".stats dd")) == ["0 of 1", "–", "0"]
+    sort_and_submit(ann, id, perfect)
+    expect becomes_true(15s, () => tab.is_visible("Nobody who has handed in confused any entries."))
+    room.tutor.send(Server.classes.remove_student(room.id, room.id_of("Ann")))
+    expect becomes_true(15s, () => tab.texts(css(".stats dd")) == ["0 of 0", "–", "0"])
+  })
+}
+
+test "a student sees classmates' work after the close, if it was handed in"
+    with scenarios, test_tabs {
+  play(() => {
+    room = new_classroom()
+    id = open_sample(room)
+    ann = fill_class(room, id)
+    (bos, eoins) = (
+      Server.results.of_student(id, room.id_of("Bo")),
+      Server.results.of_student(id, room.id_of("Eoin")),
+    )
+    expect ann.send(Server.results.of_class(id)) fails e and e.kind is :forbidden
+    expect ann.send(bos) fails e and e.message.contains("hidden until the exercise closes")
+
+    room.tutor.send(Server.stages.close(id))
+    expect ann.send(eoins) fails e and e.kind is :not_found
+    expect new_classroom("Owen").tutor.send(bos) fails e and e.kind is :not_found
+    tab = ann.open_tab("/")
+    expect tab.texts(css(".exercises small")) == ["You've handed this in"]
+    tab.click("The Mary Sullivans of Kilbrannock")
+    tab.click("Class results")
+    expect tab.texts(css(".standings a")) == ["Ann", "Bo", "Cathal", "Deirdre"]
+    tab.click("Bo")
+    expect tab.is_visible("Bo's work") and tab.texts(css(".score strong")) == ["76%"]
+  })
+}
