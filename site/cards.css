@@ -76,7 +76,7 @@
 .track { position: relative; height: 0.5rem; border-radius: 2px; background: light-dark(#00000012, #ffffff1a) }
 .track span { position: absolute; min-width: 3px; border-radius: 2px; transition: left 0.25s, width 0.25s }
 .bar { inset-block: 0; background: var(--ink); opacity: 0.55 }
-.overlap { inset-block: -0.15rem; background: var(--primary) }
+.overlap { inset-block: -0.15rem; background: var(--primary-text) }
 .ruler { position: relative; padding-top: 1.2rem }
 .tick {
   position: absolute;

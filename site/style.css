@@ -15,6 +15,7 @@
 }
 
 .brand { font-family: var(--font-heading); font-size: 1.2rem }
+h1, h2, .exercises a { overflow-wrap: anywhere }
 h1 { font-size: 2rem }
 h2 { font-family: var(--font-heading); font-size: 1.4rem }
 
@@ -31,6 +32,7 @@ h2 { font-family: var(--font-heading); font-size: 1.4rem }
   padding: 2rem 1.25rem;
 }
 .welcome h1 { font-size: clamp(2.25rem, 5vw, 3.25rem); line-height: 1.1 }
+.welcome .person { max-width: 24rem }
 .lede { font-size: 1.125rem; color: var(--muted-foreground) }
 .sign-in { width: 100%; max-width: 24rem; margin-inline: auto }
 .signed-out { visibility: hidden }
@@ -53,11 +55,12 @@ fieldset[name=code] { display: contents }
 /* An exercise's screens use the window's whole width. */
 .desk { display: grid; grid-template-columns: minmax(0, 1fr); gap: 1.25rem; align-content: start; width: 100%; max-width: 100rem; margin-inline: auto; padding: 1.25rem clamp(1rem, 3vw, 2rem) 3rem }
 .shell:has(.desk) > header { padding-inline: max(clamp(1rem, 3vw, 2rem), 50% - 48rem) }
+.desk > p, .tally { margin: 0 }
 .exercise-header { display: flex; flex-wrap: wrap; gap: 0.75rem; align-items: end; justify-content: space-between }
 .back { display: inline-flex; gap: 0.25rem; align-items: center; font-size: 0.875rem; color: var(--muted-foreground); text-decoration: none }
 .introduction { max-width: 62rem; white-space: pre-line; color: var(--muted-foreground) }
 .sections { display: flex; gap: 1.5rem; border-bottom: 1px solid var(--border) }
-.sections a { margin-bottom: -1px; padding-block: 0.4rem; border-bottom: 2px solid transparent; color: var(--muted-foreground); text-decoration: none }
+.sections a { white-space: nowrap; margin-bottom: -1px; padding-block: 0.4rem; border-bottom: 2px solid transparent; color: var(--muted-foreground); text-decoration: none }
 .sections a[aria-current] { border-color: var(--primary); font-weight: 600; color: var(--foreground) }
 
 /* Marks */
@@ -78,6 +81,7 @@ fieldset[name=code] { display: contents }
 .entry-line b { font-family: var(--font-heading) }
 .entry-line small { display: block; color: var(--muted-foreground) }
 .confused th:first-child { text-align: start }
+.standings .row-link { color: var(--primary-text); text-decoration: underline }
 .wrong-pairs { display: inline-flex; gap: 0.5rem; align-items: center }
 .meter { display: flex; width: 6rem; height: 0.6rem }
 .meter .merged { background: var(--destructive) }
@@ -86,6 +90,6 @@ fieldset[name=code] { display: contents }
 .pairs li { display: grid; gap: 0.6rem; padding: 0.9rem }
 .pairs p { margin: 0 }
 
-@media (max-width: 70rem) {
+@media (max-width: 82rem) {
   .results { grid-template-columns: minmax(0, 1fr) }
 }

@@ -41,6 +41,9 @@ view ClassCard(class: ListedClass) {
       </p>
     </hgroup>
     <ExerciseList class={class}/>
+    if class.is_mine {
+      <p><a class="button" href="/classes/{class.id}">"Add exercises and students"</a></p>
+    }
   </article>
 }
 

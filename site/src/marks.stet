@@ -43,6 +43,8 @@ pub view MarkedWork(page: WorkPage) {
 }
 
 view Marks(given: Feedback) {
+  live pair_count = given.tally.matched + given.tally.merged + given.tally.split
+
   <section class="card marks" aria-label="Marks">
     <div class="score">
       <strong>"{given.percent}%"</strong>
@@ -51,7 +53,7 @@ view Marks(given: Feedback) {
         <dt>"Pairs wrongly together"</dt><dd>"{given.tally.merged}"</dd>
         <dt>"Pairs wrongly apart"</dt><dd>"{given.tally.split}"</dd>
       </dl>
-      <small class="muted">"The mark is the first number out of all three."</small>
+      <small class="muted">"That's {given.tally.matched} right, of the {@pair_count.with_noun("pair", "pairs")} that this work or the solution put together."</small>
     </div>
     if given.percent == 100 {
       <p class="perfect">

@@ -60,7 +60,11 @@ view Confusions(found: Results, handed_in: Int) {
   <section>
     <h2>"Entries most often confused"</h2>
     <p class="muted">
-      "These count the wrong pairs that each entry was in, over all the work that was handed in."
+      "How often each entry was wrongly "
+      <span class="badge danger">"merged"</span>
+      " with another, or "
+      <span class="badge warning">"split"</span>
+      " from one, in all the work that was handed in."
     </p>
     <EntriesTable found={found}/>
   </section>

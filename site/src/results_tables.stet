@@ -22,12 +22,12 @@ data EntryRow { number: Int, life: Text, students: Int, merged: Int, split: Int,
 EntryRow is fields.Fields
 
 const entry_columns = [
-  data_table.column("number", "Entry", cell_class: "entry-cell"),
+  data_table.column("number", "Entry", width: 240),
   data_table.column("life", "Really", cell_class: "wrap"),
-  data_table.column("students", "Students"),
-  data_table.column("merged", "Merged"),
-  data_table.column("split", "Split"),
-  data_table.column("wrong", "Wrong pairs"),
+  data_table.column("students", "Students", width: 116),
+  data_table.column("merged", "Merged", width: 106, cell_class: "wide-only"),
+  data_table.column("split", "Split", width: 82, cell_class: "wide-only"),
+  data_table.column("wrong", "Wrong pairs", width: 150),
 ]
 
 pub view EntriesTable(found: Results) {

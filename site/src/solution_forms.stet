@@ -46,7 +46,7 @@ view LifeFields(edit draft: Draft<Portrait>) {
   <p class="muted">"Students don't see this until the exercise closes."</p>
   <Field
     label="What you call them"
-    placeholder="Mary the dressmaker"
+    placeholder="The weaver's daughter"
     value={edit @draft.name}
     required
     autofocus

@@ -165,7 +165,7 @@ view NotesDialog(id: Str, person: Person, on.close) {
     >
       <Field
         label="What you call them"
-        placeholder="The cooper's daughter"
+        placeholder="The weaver's daughter"
         value={edit @draft.name}
         autofocus
       />
