@@ -21,6 +21,14 @@ pub check Member {
   pub readonly class: Class,
 }
 
+// The Member is this user, and the saved rows bear out their part in the class.
+spec fn Member.is_really(self, db: State, user: User) -> Bool {
+  @user_id == user.id and match @part {
+    :tutor => db.classes.row(@class_id)?.tutor_id == user.id and user.role >= Role.tutor.rank()
+    :student => db.enrollments.row((@class_id, user.id)) is not none
+  }
+}
+
 // A tutor who has been demoted no longer teaches their classes.
 fn part_in(db: State, user: User, class_id: Str) -> Part? {
   class = try db.classes.get(class_id)
@@ -35,6 +43,8 @@ fn part_in(db: State, user: User, class_id: Str) -> Part? {
 const not_theirs = "That isn't in any of your classes."
 
 pub fn member(db: State, user: User, class_id: Str) -> Member {
+  claim if succeeds { result.is_really(db, user) and result.class_id == class_id }
+
   (some(class), some(part)) =
     (db.classes.get(class_id), part_in(db, user, class_id)) else fail calls.not_found(not_theirs)
   Member { user_id: user.id, part, class_id, class }
@@ -48,6 +58,11 @@ pub fn tutor(db: State, user: User, class_id: Str) -> Member {
 
 pub fn Member.check_is_tutor(self) {
   if @part is not :tutor { fail calls.forbidden("Only the class's tutor can do that.") }
+}
+
+// Only the tutor decides who is let in.
+pub fn Member.join_code(self) -> Text? {
+  if @part is :tutor { @class.code } else { none }
 }
 
 // The user's place in each of their classes, with the newest class first.
@@ -89,6 +104,13 @@ fn Member.may_see(self, exercise: Exercise) -> Bool {
 }
 
 pub fn visit(db: State, user: User, id: Str) -> Visit {
+  claim if succeeds { result.id == id and db.exercises.row(id) == result.exercise }
+  claim if succeeds {
+    result.member.is_really(db, user) and result.member.class_id == result.exercise.class_id
+  }
+
+  claim if succeeds and result.member.part == :student { result.exercise.stage != :draft }
+
   exercise = db.exercises.get(id) else fail calls.not_found(not_theirs)
   viewer = member(db, user, exercise.class_id)
   if not viewer.may_see(exercise) { fail calls.not_found(not_theirs) }

@@ -1,19 +1,21 @@
 import calls { Edit, Seen }
 import server/access_test { Customer }
-import server/scenarios { TestClient, anonymous }
+import server/scenarios { Reply, TestClient, anonymous }
 import server/two_worlds
 import ./account { joined, signed_in }
 import ../share/lifespan { record }
-import ../share/solution { Answer, Portrait }
-import ../share/sorting { Notes }
+import ../share/records { Name, Year }
+import ../share/solution { Answer, Portrait, Written }
+import ../share/sorting { Notes, Person }
 import ./classes { Classroom, new_classroom }
-import ./hand_in { sort_and_submit }
+import ./hand_in { sort_and_submit, submission }
 import ./main { play }
-import ./stages { open_sample }
+import ./stages { change_details, open_sample }
 import ./work
 import ./people { invited }
 import ./exercises
 import ./writing
+import ./results
 
 // This fails if a user can see or change what's another's, or use what's only for staff. It finds
 // each export by itself.
@@ -28,10 +30,11 @@ test "each route keeps users apart" with scenarios {
   ])
 }
 
-// The test above lets a `:shared` route send anything. This one plays a scene twice, changing only
-// a secret, and fails if any route then sends an outsider something different. Copy it for each
-// thing that your app hides, such as a private title or a bid.
-test "only staff can tell what a member's email address is" with scenarios {
+// ## Secrets
+// Each of these plays a scene twice, changing only a secret, and fails if any route then sends an
+// outsider something different.
+
+test "only tutors and admins can tell what someone's email address is" with scenarios {
   set_time_limit(5m)
   two_worlds.run(play, worlds => {
     (admin, (bo, _)) = (signed_in("admin"), invited("bo"))
@@ -41,8 +44,107 @@ test "only staff can tell what a member's email address is" with scenarios {
       () => admin.post_call(Server.people.invite("Ann", "ann@example.com", :student)),
       () => admin.post_call(Server.people.invite("Ann", "amy@example.com", :student)),
     )
+    try_other_calls(bo, "none")
   })
 }
+
+test "until a student gets marks, they can't tell whom an entry describes" with scenarios {
+  set_time_limit(5m)
+  holds_marks = each(false, true)
+  two_worlds.run(
+    play,
+    worlds => {
+      room = new_classroom()
+      (id, ann) = (draft_of_two_lives(room), room.enroll("Ann"))
+      change_details(room, id, details => { details.holds_marks = holds_marks })
+      _ = worlds.secretly_either(
+        owner: room.tutor,
+        outsiders: [ann],
+        () => room.tutor.post_call(Server.writing.add_entry(id, wedding(1875, life_id: 1))),
+        () => room.tutor.post_call(Server.writing.add_entry(id, wedding(1875, life_id: 2))),
+      )
+      room.tutor.send(Server.stages.open(id))
+      if holds_marks { sort_and_submit(ann, id, [[1, 2]]) } else { work.sort(ann, id, [[1, 2]]) }
+      try_other_calls(ann, id)
+    },
+    except: if holds_marks { [] } else { ["POST /_calls/hand_in/submit"] },
+  )
+}
+
+test "marks don't give away the tutor's notes, or the order of writing" with scenarios {
+  set_time_limit(5m)
+  two_worlds.run(play, worlds => {
+    room = new_classroom()
+    (id, ann) = (draft_of_two_lives(room), room.enroll("Ann"))
+    (early, late) = (wedding(1860, life_id: 1), wedding(1890, life_id: 2))
+    _ = worlds.secretly_either(
+      owner: room.tutor,
+      outsiders: [ann],
+      () => finish_writing(room, id, [early, late], "The weaver"),
+      () => finish_writing(room, id, [late, early], "The widow"),
+    )
+    room.tutor.send(Server.stages.open(id))
+    sort_and_submit(ann, id, [[1, 4], [2]])
+    try_other_calls(ann, id)
+  })
+}
+
+test "until the close, a student can't tell what a classmate has done" with scenarios {
+  set_time_limit(5m)
+  two_worlds.run(play, worlds => {
+    room = new_classroom()
+    (id, ann, bo) = (open_sample(room), room.enroll("Ann"), room.enroll("Bo"))
+    _ = worlds.secretly(owner: bo, outsiders: [ann], () => {
+      work.sort(bo, id, [[1, 5]])
+      bo.post_call(submission(bo, id))
+    })
+
+    sort_and_submit(ann, id, [[1, 2]])
+    expect ann.send(Server.results.of_student(id, room.id_of("Bo"))) fails _
+    try_other_calls(ann, id)
+  })
+}
+
+fn wedding(year: Year, life_id: Int = 1) -> Answer {
+  Answer { record: record(:marriage, year, 1830, 1840), life_id }
+}
+
+// The lives' ids are 1 and 2, and each has one entry.
+fn draft_of_two_lives(room: Classroom) -> Text {
+  id = room.tutor.send(Server.exercises.create(room.id, "Bridgets"))
+  for name in ["Elder", "Younger"] {
+    _ = room.tutor.send(Server.writing.add_life(id, Portrait { name }))
+  }
+
+  room.tutor.send(Server.writing.add_entry(id, wedding(1870, life_id: 1)))
+  room.tutor.send(Server.writing.add_entry(id, wedding(1880, life_id: 2)))
+  id
+}
+
+// Adds the entries in this order, and uses `name` for their clues and for the first life.
+fn finish_writing(room: Classroom, id: Str, answers: [Answer], name: Name) -> Reply {
+  for answer in answers {
+    room.tutor.send(Server.writing.add_entry(id, Answer { ..answer, clue: name }))
+  }
+
+  renaming = Edit.of(Portrait { name: "Elder" }, Portrait { name, story: name })
+  room.tutor.post_call(Server.writing.update_life(id, 1, renaming))
+}
+
+// two_worlds can't make up arguments for these, so outsiders try them in the scene.
+fn try_other_calls(outsider: TestClient, id: Str) {
+  written = Written { id: 3, answer: wedding(1870) }
+  _ = outsider.post_call(Server.writing.add_entry(id, written.answer))
+  _ = outsider.post_call(
+    Server.writing.update_entry(id, 3, Edit.of(written.answer, written.answer))
+  )
+  _ = outsider.post_call(Server.writing.remove_entry(id, Seen.of(written)))
+  _ = outsider.post_call(Server.writing.remove_life(id, 1, Seen.of([written])))
+  _ = outsider.post_call(Server.work.describe(id, 1, Edit.of(Notes {}, Notes {})))
+  _ = outsider.post_call(Server.work.remove_person(id, Seen.of(Person { id: 2, letter: 1 })))
+}
+
+// ## Setting up the first test
 
 // List what a lower role may use after `except`, so that a route that's added later is refused too.
 const only_for_admins = """
@@ -62,10 +164,10 @@ fn set_up_users(name: Str) -> Customer {
   (room, signed_out, admin) = (new_classroom(name), joined("old-{name}"), signed_in("admin"))
   expect signed_out.post("/_calls/sign_out", "").status() == 204
   (student, leaver) = (room.enroll("student-{name}"), room.enroll("left-{name}"))
-  write_a_draft(room, name)
   begin_sorting(student, open_sample(room), name)
   sort_and_submit(student, open_sample(room), [[1, 2]])
   removal = Server.classes.remove_student(room.id, room.id_of("left-{name}"))
+  write_a_draft(room, name)
   Customer {
     people: [copy room.tutor, copy student],
     refused: [
@@ -85,7 +187,7 @@ fn write_a_draft(room: Classroom, name: Str) {
   answer = Answer { record: record(:census, 1901, 1850, 1855), life_id, clue: "{name}'s clue" }
   for _ in 0..2 { room.tutor.send(Server.writing.add_entry(id, answer)) }
   [kept, dropped] = room.tutor.send(Server.writing.read(id)).entries else never
-  _ = room.tutor.send(Server.writing.update_entry(id, kept.id, Edit.of(answer, answer)))
+  _ = room.tutor.send(Server.writing.update_entry(id, kept.id, Edit.of(answer, wedding(1870))))
   room.tutor.send(Server.writing.remove_entry(id, Seen.of(dropped)))
   spare_id = room.tutor.send(Server.writing.add_life(id, Portrait { name: "{name}'s spare" }))
   room.tutor.send(Server.writing.remove_life(id, spare_id, Seen.of([])))

@@ -27,7 +27,7 @@ pub const wrong_sister: List<List<Int>> = [
 // This has 13 pairs right, merges entry 10 with 2 others, and splits 9 pairs.
 pub const muddled: List<List<Int>> = [[1, 5, 10], [7, 12, 15], [2, 9, 13], [3], [4, 6, 11, 16]]
 
-fn submission(student: TestClient, id: Str) -> calls.ExportCall<()> {
+pub fn submission(student: TestClient, id: Str) -> calls.ExportCall<()> {
   Server.hand_in.submit(id, Seen.of(student.send(Server.work.mine(id)).sorting.owners))
 }
 
