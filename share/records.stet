@@ -41,5 +41,13 @@ pub fn numbered(records: [Record]) -> List<Entry> {
 // `owners` says whom each record belongs to, if anyone. Pass none for the entries that are
 // nobody's.
 pub fn owned_by(records: [Record], owners: [Int?], owner: Int?) -> List<Entry> {
+  require owners.size == records.size
+  claim every entry: Entry {
+    result.has(entry)
+      == (1 <= entry.number <= records.size
+        and owners[entry.number - 1] == owner
+        and records[entry.number - 1] == entry.record)
+  }
+
   numbered(records).filter(entry => owners[entry.number - 1] == owner)
 }

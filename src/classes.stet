@@ -31,7 +31,8 @@ export query mine(user: User, db: State) -> List<ListedClass> {
 
 export query one(user: User, db: State, id: Text) -> ClassPage {
   viewer = access.member(db, user, id)
-  register = viewer.join_code().map(code => Register { code: join_code.show(code), students: students(db, viewer) })
+  register = viewer.join_code()
+    .map(code => Register { code: join_code.show(code), students: students(db, viewer) })
   ClassPage { class: listed(db, viewer), register }
 }
 

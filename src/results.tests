@@ -1,11 +1,14 @@
 import test_tabs { css }
 import server/scenarios { TestClient, becomes_true }
+import ../share/lifespan { record }
+import ../share/solution { Answer, Portrait }
 import ./classes { Classroom, new_classroom }
 import ./hand_in { muddled, perfect, sort_and_submit, wrong_sister }
 import ./main { play }
 import ./stages { open_sample }
-import ./work { sort }
+import ./work { move, sort }
 import ./exercises
+import ./writing
 
 // Four students have handed in, Eoin has begun, and Fiona hasn't. Returns Ann.
 pub fn fill_class(room: Classroom, id: Str) -> TestClient {
@@ -89,5 +92,31 @@ test "a student sees classmates' work after the close, if it was handed in"
     expect tab.texts(css(".standings a")) == ["Ann", "Bo", "Cathal", "Deirdre"]
     tab.click("Bo")
     expect tab.is_visible("Bo's work") and tab.texts(css(".score strong")) == ["76%"]
+  })
+}
+
+test "the largest exercise can be sorted and marked" with scenarios, test_tabs {
+  set_time_limit(120s)
+  play(() => {
+    room = new_classroom()
+    id = room.tutor.send(Server.exercises.create(room.id, "Sixty weddings"))
+    for _ in 0..20 {
+      life_id = room.tutor.send(Server.writing.add_life(id, Portrait { name: "Mary" }))
+      answer = Answer { record: record(:marriage, 2000, 1600, 2000), life_id }
+      for _ in 0..3 { room.tutor.send(Server.writing.add_entry(id, answer)) }
+    }
+
+    room.tutor.send(Server.stages.open(id))
+    ann = room.enroll("Ann")
+    sort(ann, id, [List.filled_by(59, i => i + 1)])
+    tab = ann.open_tab("/exercises/{id}")
+    move(tab, 60, "Person A")
+    expect tab.texts(css(".tick")) == ["1600", "1670", "1740", "1810", "1880", "1950"]
+    tab.click("Hand in")
+    tab.click("Hand it in")
+    expect tab.texts(css(".score strong, .score dd")) == ["3%", "60", "1710", "0"]
+
+    entries = room.tutor.send(Server.results.of_class(id)).entries
+    expect entries.size == 60 and entries.all(entry => entry.merged == 57 and entry.split == 0)
   })
 }

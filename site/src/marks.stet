@@ -53,7 +53,9 @@ view Marks(given: Feedback) {
         <dt>"Pairs wrongly together"</dt><dd>"{given.tally.merged}"</dd>
         <dt>"Pairs wrongly apart"</dt><dd>"{given.tally.split}"</dd>
       </dl>
-      <small class="muted">"That's {given.tally.matched} right, of the {@pair_count.with_noun("pair", "pairs")} that this work or the solution put together."</small>
+      <small class="muted">
+        "That's {given.tally.matched} right, of the {@pair_count.with_noun("pair", "pairs")} that this work or the solution put together."
+      </small>
     </div>
     if given.percent == 100 {
       <p class="perfect">

@@ -18,8 +18,22 @@ pub view Welcome() {
 }
 
 const example: List<Record> = [
-  Record { kind: :marriage, year: 1868, name: "Mary Walsh", place: "Ardmore", details: "Of full age, daughter of Thomas Walsh, weaver.", born: Years { earliest: 1826, latest: 1847 } },
-  Record { kind: :census, year: 1901, name: "Mary Power", place: "Ardmore", details: "Widow, aged 55.", born: Years { earliest: 1842, latest: 1853 } },
+  Record {
+    kind: :marriage,
+    year: 1868,
+    name: "Mary Walsh",
+    place: "Ardmore",
+    details: "Of full age, daughter of Thomas Walsh, weaver.",
+    born: Years { earliest: 1826, latest: 1847 },
+  },
+  Record {
+    kind: :census,
+    year: 1901,
+    name: "Mary Power",
+    place: "Ardmore",
+    details: "Widow, aged 55.",
+    born: Years { earliest: 1842, latest: 1853 },
+  },
 ]
 
 view Example() {
@@ -28,6 +42,8 @@ view Example() {
 
   <section class="person wide-only" aria-label="An example">
     <PersonSummary name="The weaver's daughter?" note="" entries={@entries} scale={@scale}/>
-    for entry in @entries { <EntryCard entry={entry} among={@entries} scale={@scale}/> }
+    for entry in @entries {
+      <EntryCard entry={entry} among={@entries} scale={@scale}/>
+    }
   </section>
 }
