@@ -4,11 +4,12 @@
 
 1. **How much may a student learn at hand-in?** The spec shows wrongly merged and split lives after
    hand-in, and also hides the solution until the exercise closes. Any true marking gives some of
-   the solution away, and a perfect mark gives away all of the grouping. So handing in is final,
-   and until the close a student is told only their counts of pairs, which of *their own* people
-   mix several lives, and which share a life. They aren't told the lives' names, the tutor's notes,
-   or which entry is the odd one out. A tutor who fears that an early finisher (or a second
-   account) will tell the others can keep all marks back until the close.
+   the solution away, and a perfect mark gives away all of the grouping. So handing in is final, and
+   until the close a student is told only their counts of pairs, which of *their own* people mix
+   several lives, and which share a life. They aren't told the lives' names, the tutor's notes, or
+   which of a person's entries is the odd one out, though they may be able to work that out. A tutor
+   who fears that an early finisher (or a second account) will tell the others can keep all marks
+   back until the close.
 2. **What is a mark?** The spec says to compare pairs. Most pairs are rightly apart, so counting
    those would give about 80% to someone who did nothing. The mark is therefore the pairs that both
    the student and the tutor put together, out of the pairs that either did, rounded down.
@@ -57,3 +58,14 @@
 - Work that wasn't handed in by the close is marked for its author and the tutor, but is left out
   of the class's results.
 - The tutor can look at any of their students' work at any time.
+- After the close, students see the class's results, and each classmate's mark and notes.
+- A removed student drops out of the results. Their work comes back if they join again, which they
+  can do until the tutor changes the code.
+- A tutor who is made a student loses their classes until they're a tutor again.
+- An open exercise can go back to a draft only until a student makes a move. After that, the tutor
+  can copy it to a new draft. Only a draft can be deleted.
+- A closing time can't be set in the past, and a copy has none.
+- A person who loses their last entry disappears, unless the student gave them a name or a note.
+- A hand-in needs at least one sorted entry.
+- An exercise has 2 to 60 entries, and its years run from 1600 to 2000. A student has up to 100 people.
+- Entries are ranked as confused by how many wrong pairs they were in, over the whole class.
