@@ -48,6 +48,7 @@ test "a student hands in and sees their mistakes, and the true lives at the clos
       and tab.has_text(css("dialog"), "1 person is impossible")
     tab.click("Hand it in")
     expect tab.texts(css(".score strong, .score dd")) == ["54%", "13", "2", "9"]
+    expect tab.has_text(css(".score small"), "That's 13 right, of the 24 pairs")
     expect tab.texts(css(".findings li")) == [
       "Person A is really 2 different people.",
       "One life is split between Person A and Person B.",

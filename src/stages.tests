@@ -1,8 +1,9 @@
 import calls { Edit, Seen }
-import test_tabs { css }
+import test_tabs { BrowserTab, css, open_blank_tab }
 import server/scenarios { becomes_true, kill, start, wait }
 import ../share/lifespan { record }
 import ../share/solution { Answer, Portrait }
+import ./account { sign_in_by_form }
 import ./classes { Classroom, new_classroom }
 import ./exercises
 import ./main { play }
@@ -100,5 +101,27 @@ test "an exercise closes for good at its time, even if the server was down then"
     change_details(room, id, details => { details.closes_at = none })
     expect room.tutor.send(Server.stages.open(id)) fails e and e.kind is :invalid
     expect room.tutor.send(Server.stages.take_back(id)) fails e and e.kind is :invalid
+  })
+}
+
+fn signed_in_at(zone: Str, name: Str) -> BrowserTab {
+  tab = open_blank_tab(browser: name)
+  tab.set_time_zone(zone)
+  tab.visit("/")
+  sign_in_by_form(tab, name, "a-password")
+  tab
+}
+
+test "a closing time is typed and shown in the reader's own time zone" with scenarios, test_tabs {
+  play(() => {
+    room = new_classroom()
+    (id, _) = (open_sample(room), room.enroll("Ann"))
+    desk = signed_in_at("Europe/Dublin", "nora")
+    desk.visit("/exercises/{id}/solution")
+    desk.click("Details")
+    desk.type("Closes by itself at", "2027-06-08T18:00")
+    desk.click("Save")
+    abroad = signed_in_at("America/New_York", "ann")
+    expect abroad.has_text(css(".exercises .badge"), "Open until Jun 8, 2027, 1:00")
   })
 }

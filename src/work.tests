@@ -127,6 +127,7 @@ test "the bars are drawn to scale" with scenarios, test_tabs {
     expect tab.texts(css(".tick")) == ["1830", "1840", "1850", "1860", "1870"]
     expect tab.attribute(css(".person .marriage .bar"), "style") == "left: 10%; width: 38%;"
     expect tab.attribute(css(".ruler .overlap"), "style") == "left: 40%; width: 8%;"
+    expect tab.attribute(css(".person .census .overlap"), "style") == "left: 40%; width: 8%;"
   })
 }
 
@@ -140,6 +141,20 @@ test "an entry can be dragged to someone new, to a person, and back" with scenar
     tab.drag(css("[aria-label='Entry 1'] .written"), css("[aria-label='Entry 3'] .written"))
     tab.reload()
     expect numbers_in(tab, "Person A") == "2" and tab.count(css(".person")) == 1
+  })
+}
+
+test "while an entry is held, each person shows whether it would fit" with scenarios, test_tabs {
+  play(() => {
+    room = new_classroom()
+    (id, ann) = (open_sample(room), room.enroll("Ann"))
+    sort(ann, id, [[5], [8]])
+    tab = ann.open_tab("/exercises/{id}")
+    tab.point_at(css("[aria-label='Entry 1'] .written"), 20.0, 5.0)
+    tab.pointer_down()
+    tab.point_at(css(".new-person"), 100.0, 20.0)
+    expect tab.texts(css(".would-fit h3")) == ["Person A"]
+    expect tab.texts(css(".would-clash h3")) == ["Person B"]
   })
 }
 
