@@ -196,6 +196,9 @@ fn write_a_draft(room: Classroom, name: Str) {
 fn begin_sorting(student: TestClient, id: Str, name: Str) {
   work.sort(student, id, [[1], [2], [3]])
   _ = student.send(Server.work.describe(id, 1, Edit.of(Notes {}, Notes { name })))
+
+  // An edit that changes nothing goes on working, whatever the test has saved since.
+  _ = student.send(Server.work.describe(id, 2, Edit.of(Notes {}, Notes {})))
   last = student.send(Server.work.mine(id)).sorting.people[2]
   student.send(Server.work.remove_person(id, Seen.of(last)))
 }
