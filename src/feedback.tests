@@ -16,9 +16,10 @@ test "mistakes are told by the student's own names, and by the tutor's once it h
   sorting = sorting_of([[1, 5, 10], [7, 12, 15], [2, 9], [3], [4, 6, 11, 16]])
   expect texts(sealed(sorting, sample.solution().owners())) == [
     "Person A is really 2 different people.",
-    "One life is split between Person A and Person B.",
-    "One life is split between Person A and unsorted entries 8 and 14.",
-    "One life is split between Person C and unsorted entry 13.",
+    "Person A has only part of a life.",
+    "Person B has only part of a life.",
+    "Person C has only part of a life.",
+    "Some unsorted entries belong with others.",
   ]
   expect texts(revealed(sorting, sample.solution())) == [
     "Person A merges Mary of Gortnagree (entries 1 and 5) and Mary who married in (entry 10).",
@@ -26,6 +27,37 @@ test "mistakes are told by the student's own names, and by the tutor's once it h
     "Mary the dressmaker is split between Person C (entries 2 and 9) and unsorted entry 13.",
     "Mary who married in is split between Person A (entry 10) and unsorted entries 8 and 14.",
   ]
+}
+
+test "split lines follow the board, with one for each person, whatever they're called" {
+  // Person C has parts of two lives, and two others have the same name.
+  var sorting = sorting_of([[1], [2], [4, 8], [5]])
+  sorting.people[0].notes.name = "Widow"
+  sorting.people[1].notes.name = "Dressmaker"
+  sorting.people[3].notes.name = "Widow"
+  expect sealed(sorting, sample.solution().owners()).split == [
+    Finding { text: "Widow has only part of a life.", person_ids: [0] },
+    Finding { text: "Dressmaker has only part of a life.", person_ids: [1] },
+    Finding { text: "Person C has only part of a life.", person_ids: [2] },
+    Finding { text: "Widow has only part of a life.", person_ids: [3] },
+    Finding { text: "Some unsorted entries belong with others.", person_ids: [] },
+  ]
+}
+
+test "four entries get the same marks whichever way they pair off" {
+  (one, other): (List<Int?>, List<Int?>) = ([1, 1, 2, 2], [1, 2, 1, 2])
+  var sorting = Sorting.blank(4)
+  sorting.place(1, 1)
+  expect sealed(sorting, one) == sealed(sorting, other)
+  expect texts(sealed(sorting, one))
+    == ["Person A has only part of a life.", "Some unsorted entries belong with others."]
+  expect sealed(sorting, one).tally == Tally { matched: 0, merged: 0, split: 2 }
+
+  for number in 2..=4 { sorting.place(number, number) }
+  given = sealed(sorting, one)
+  expect given == sealed(sorting, other)
+  expect texts(given) == ["A", "B", "C", "D"].map(it => "Person {it} has only part of a life.")
+  expect given.percent == 0 and given.tally == Tally { matched: 0, merged: 0, split: 2 }
 }
 
 type Label = Int where 0 <= it <= 3

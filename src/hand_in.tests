@@ -1,5 +1,5 @@
 import tasks
-import test_tabs { css }
+import test_tabs { BrowserTab, css }
 import server/scenarios { TestClient, becomes_true, kill, start, wait }
 import ./classes { new_classroom }
 import ./main { play }
@@ -51,26 +51,79 @@ test "a student hands in and sees their mistakes, and the true lives at the clos
     expect tab.has_text(css(".score small"), "That's 13 right, of the 24 pairs")
     expect tab.texts(css(".findings li")) == [
       "Person A is really 2 different people.",
-      "One life is split between Person A and Person B.",
-      "One life is split between Person A and unsorted entries 8 and 14.",
+      "Person A has only part of a life.",
+      "Person B has only part of a life.",
+      "Some unsorted entries belong with others.",
     ]
     expect tab.texts(css(".person .badge"))
       == ["Merged", "Split", "Split", "Right", "Right", "Right"]
     expect not tab.is_visible("Hand in") and not tab.received_text().contains("Mary of Gortnagree")
 
+    in_full: List<Text> = [
+      "Person A merges Mary of Gortnagree (entries 1 and 5) and Mary who married in (entry 10).",
+      "Mary of Gortnagree is split between Person A (entries 1 and 5) and Person B (entries 7, 12 and 15).",
+      "Mary who married in is split between Person A (entry 10) and unsorted entries 8 and 14.",
+    ]
+    desk = room.tutor.open_tab("/exercises/{id}/results/{room.id_of("Ann")}")
+    expect desk.texts(css(".findings li")) == in_full
+
     room.tutor.send(Server.stages.close(id))
     expect becomes_true(15s, () => tab.count(css(".true-life")) == 16)
+    expect tab.texts(css(".findings li")) == in_full
     expect tab.texts(css("[aria-label='Person A'] .true-life b"))
       == ["Mary of Gortnagree", "Mary of Gortnagree", "Mary who married in"]
   })
 }
 
+// Hands in this sorting of the sample, and opens the student's marks.
+fn marks_for(groups: List<List<Int>>) -> BrowserTab {
+  room = new_classroom()
+  (id, ann) = (open_sample(room), room.enroll("Ann"))
+  sort_and_submit(ann, id, groups)
+  ann.open_tab("/exercises/{id}")
+}
+
+test "handing in one entry doesn't show where the others belong" with scenarios, test_tabs {
+  play(() => {
+    tab = marks_for([[1]])
+    expect tab.texts(css(".score strong, .score dd")) == ["0%", "0", "0", "22"]
+    expect tab.is_visible("No two lives were merged.")
+    expect tab.texts(css(".findings li"))
+      == ["Person A has only part of a life.", "Some unsorted entries belong with others."]
+  })
+}
+
+test "giving each entry its own person doesn't show which of them are one"
+    with scenarios, test_tabs {
+  play(() => {
+    tab = marks_for(List.filled_by(16, i => [i + 1]))
+    expect tab.texts(css(".score strong, .score dd")) == ["0%", "0", "0", "22"]
+    letters = "A B D E F G H I J K L M N O P".words().list()
+    expect tab.texts(css(".findings li"))
+      == letters.map(letter => "Person {letter} has only part of a life.")
+    expect tab.texts(css("[aria-label='Person C'] .badge")) == ["Right"]
+  })
+}
+
+test "a life that's left unsorted gets one line, which names no entry" with scenarios, test_tabs {
+  play(() => {
+    tab = marks_for([[1, 5, 7, 12, 15], [2, 9, 13], [3], [4, 6, 11, 16]])
+    expect tab.texts(css(".score strong, .score dd")) == ["86%", "19", "0", "3"]
+    expect tab.texts(css(".person .badge")) == ["Right", "Right", "Right", "Right"]
+    expect tab.texts(css(".findings li")) == ["Some unsorted entries belong with others."]
+  })
+}
+
+test "an unsorted entry that's a whole life is no mistake" with scenarios, test_tabs {
+  play(() => {
+    tab = marks_for([[1, 5, 7, 12, 15], [2, 9, 13], [4, 6, 11, 16], [8, 10, 14]])
+    expect tab.texts(css(".score strong")) == ["100%"] and tab.count(css(".findings li")) == 0
+  })
+}
+
 test "the right groups get 100%, in any order" with scenarios, test_tabs {
   play(() => {
-    room = new_classroom()
-    (id, ann) = (open_sample(room), room.enroll("Ann"))
-    sort_and_submit(ann, id, perfect)
-    tab = ann.open_tab("/exercises/{id}")
+    tab = marks_for(perfect)
     expect tab.texts(css(".score strong, .score dd")) == ["100%", "22", "0", "0"]
     expect tab.is_visible("Every life is whole, and none is mixed with another.")
   })
