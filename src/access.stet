@@ -222,6 +222,11 @@ pub fn feedback_on(db: State, visit: Visit, student_id: Str) -> Feedback? {
     }
   }
 
+  // They get just what `sealed` gave, and `feedback.sealed_tells_no_more` limits that.
+  claim if succeeds and visit.member.part == :student and visit.exercise.stage != :closed {
+    if result is some(given) { last feedback.sealed returned marks and marks == given }
+  }
+
   answer = sorting(db, visit, student_id)
   if visit.exercise.stage is :draft { return none }
   if visit.is_tutor() or visit.exercise.stage is :closed {

@@ -71,6 +71,28 @@ test "until a student gets marks, they can't tell whom an entry describes" with 
   )
 }
 
+test "students can't tell apart two solutions that earn them the same marks" with scenarios {
+  set_time_limit(5m)
+  two_worlds.run(play, worlds => {
+    room = new_classroom()
+    id = draft_of_two_lives(room)
+    (ann, bo, cathal) = (room.enroll("Ann"), room.enroll("Bo"), room.enroll("Cathal"))
+
+    // The lives are entries 1, 2 and 3, 4 in one world, and 1, 3 and 2, 4 in the other.
+    _ = worlds.secretly_either(
+      owner: room.tutor,
+      outsiders: [ann, bo, cathal],
+      () => finish_writing(room, id, [wedding(1860, life_id: 1), wedding(1890, life_id: 2)], "Peg"),
+      () => finish_writing(room, id, [wedding(1860, life_id: 2), wedding(1890, life_id: 1)], "Peg"),
+    )
+    room.tutor.send(Server.stages.open(id))
+    sort_and_submit(ann, id, [[1], [2], [3], [4]])
+    sort_and_submit(bo, id, [[1]])
+    sort_and_submit(cathal, id, [[1, 4], [2]])
+    for student in [ann, bo, cathal] { try_other_calls(student, id) }
+  })
+}
+
 test "marks don't give away the tutor's notes, or the order of writing" with scenarios {
   set_time_limit(5m)
   two_worlds.run(play, worlds => {

@@ -18,6 +18,11 @@ pub data Feedback {
 
 // This isn't given the lives' names or the tutor's notes, so it can't give them away.
 pub fn sealed(sorting: Sorting, truth: [Int?]) -> Feedback {
+  // Something is listed as split exactly when some pair is wrongly apart.
+  claim if sorting.is_whole() {
+    result.split.is_empty() == marking.keeps_together(truth, sorting.owners)
+  }
+
   merged = merges(sorting, truth).map(((person, life_ids)) => Finding {
     text: "{person.name()} is really {life_ids.size} different people.",
     person_ids: [person.id],
@@ -56,6 +61,10 @@ fn marked(sorting: Sorting, truth: [Int?], merged: [Finding], split: [Finding]) 
 
 // The numbers of the entries that the student gave to `owner`, and that describe this life.
 fn numbers(sorting: Sorting, truth: [Int?], owner: Int?, life_id: Int) -> List<Int> {
+  require sorting.owners.size == truth.size
+  claim result.is_empty()
+    == every i in 0..truth.size { sorting.owners[i] != owner or truth[i] != life_id }
+
   var found = List<Int>()
   for i, its_owner in sorting.owners {
     if its_owner == owner and truth[i] == life_id { found.push(i + 1) }
@@ -65,6 +74,10 @@ fn numbers(sorting: Sorting, truth: [Int?], owner: Int?, life_id: Int) -> List<I
 }
 
 fn life_ids(truth: [Int?]) -> List<Int> {
+  claim every id: Int {
+    result.count(it => it == id) == if truth.has(id) { 1 } else { 0 }
+  }
+
   var ids = List<Int>()
   for owner in truth {
     if owner is some(id) and not ids.has(id) { ids.push(id) }
@@ -73,10 +86,21 @@ fn life_ids(truth: [Int?]) -> List<Int> {
   ids
 }
 
+// The lives that this person has entries of, once each.
+fn lives_in(sorting: Sorting, truth: [Int?], person_id: Int) -> List<Int> {
+  require sorting.owners.size == truth.size
+  claim every id: Int { result.count(it => it == id) <= 1 }
+  claim every id: Int {
+    result.has(id) == any i in 0..truth.size { sorting.owners[i] == person_id and truth[i] == id }
+  }
+
+  life_ids(truth).filter(id => not numbers(sorting, truth, person_id, id).is_empty())
+}
+
 // Each person who has entries of several lives, with those lives.
 fn merges(sorting: Sorting, truth: [Int?]) -> List<(Person, List<Int>)> {
   sorting.people.filter_map(person => {
-    ids = life_ids(truth).filter(id => not numbers(sorting, truth, person.id, id).is_empty())
+    ids = lives_in(sorting, truth, person.id)
     if ids.size > 1 { (person, ids) } else { none }
   })
 }
@@ -117,4 +141,45 @@ fn entries_in_words(listed: [Int]) -> Text {
 fn in_words(parts: [Text]) -> Text {
   if parts.size < 2 { return parts.join("") }
   "{parts[..parts.size - 1].join(", ")} and {parts[parts.size - 1]}"
+}
+
+// ## What a student may learn before the close
+
+// They may learn their counts of pairs, how many lives each of their people mixes, which of those
+// people have only part of a life, and whether any unsorted entry belongs with another. Two
+// solutions that agree on that much get them the very same feedback.
+pub proof fn sealed_tells_no_more(sorting: Sorting, one: [Int?], other: [Int?]) {
+  require one.size == sorting.owners.size and other.size == sorting.owners.size
+  require marking.tally(sorting.owners, one) == marking.tally(sorting.owners, other)
+  require every person in sorting.people {
+    lives_in(sorting, one, person.id).size == lives_in(sorting, other, person.id).size
+      and has_part_of_a_life(sorting, one, person.id)
+        == has_part_of_a_life(sorting, other, person.id)
+  }
+
+  require has_unsorted_with_others(sorting, one) == has_unsorted_with_others(sorting, other)
+  claim if sealed(sorting, one) returns first {
+    if sealed(sorting, other) returns second { first == second }
+  }
+}
+
+// The person holds some, but not all, of a life's entries.
+spec fn has_part_of_a_life(sorting: Sorting, truth: [Int?], person_id: Int) -> Bool {
+  any i in 0..truth.size {
+    any j in 0..truth.size {
+      sorting.owners[i] == person_id
+        and sorting.owners[j] != person_id
+        and truth[i] is not none
+        and truth[i] == truth[j]
+    }
+  }
+}
+
+// An unsorted entry shares a life with another entry.
+spec fn has_unsorted_with_others(sorting: Sorting, truth: [Int?]) -> Bool {
+  any i in 0..truth.size {
+    any j in 0..truth.size {
+      sorting.owners[i] is none and i != j and truth[i] is not none and truth[i] == truth[j]
+    }
+  }
 }

@@ -72,3 +72,31 @@ test "there's a finding just when a pair is wrong, and lives' ids don't show" (
   expect given.split.is_empty() == (given.tally.split == 0)
   expect given == sealed(sorting, entries.map(it => some(9 - it.1)))
 }
+
+test "the split lines are those that the sizes of the lives call for" (
+  entries: List<(Label?, Label)>,
+) {
+  var sorting = Sorting.blank(entries.size)
+  for i, (owner, _) in entries { sorting.place(i + 1, owner.map(label => Int(label))) }
+
+  var expected = List<Finding>()
+  for person in sorting.people {
+    has_part = entries.any(((_, life)) => {
+      held = entries.count(it => it.0 == Label.of(person.id) and it.1 == life)
+      0 < held < entries.count(it => it.1 == life)
+    })
+
+    if has_part {
+      expected.push(Finding {
+        text: "{person.name()} has only part of a life.",
+        person_ids: [person.id],
+      })
+    }
+  }
+
+  if entries.any(((owner, life)) => owner is none and entries.count(it => it.1 == life) > 1) {
+    expected.push(Finding { text: "Some unsorted entries belong with others.", person_ids: [] })
+  }
+
+  expect sealed(sorting, entries.map(it => some(Int(it.1)))).split == expected
+}

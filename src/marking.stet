@@ -78,7 +78,7 @@ pub fn Tally.percent(self) -> Int {
 }
 
 // Any two entries that `these` gives to one person, `those` does too.
-spec fn keeps_together(these: [Int?], those: [Int?]) -> Bool {
+pub spec fn keeps_together(these: [Int?], those: [Int?]) -> Bool {
   every pair: Pair {
     if pair.second < these.size and are_together(these, pair) { are_together(those, pair) }
   }
