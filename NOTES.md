@@ -2,19 +2,7 @@
 
 ## Open questions about the spec
 
-1. **How much may a student learn at hand-in?** The spec shows wrongly merged and split lives after
-   hand-in, and also hides the solution until the exercise closes. Any true marking gives some of
-   the solution away, and a perfect mark gives away all of the grouping. So handing in is final, and
-   until the close a student is told only their counts of pairs, which of *their own* people mix
-   several lives, and which share a life. They aren't told the lives' names, the tutor's notes, or
-   which of a person's entries is the odd one out, though they may be able to work that out. A tutor
-   who fears that an early finisher (or a second account) will tell the others can keep all marks
-   back until the close.
-2. **What is a mark?** The spec says to compare pairs. Most pairs are rightly apart, so counting
-   those would give about 80% to someone who did nothing. The mark is therefore the pairs that both
-   the student and the tutor put together, out of the pairs that either did, rounded down.
-3. **What is impossible, apart from birth years that don't overlap?** We also warn of two baptisms,
-   and of two entries in one year's census. Two marriages are allowed, since widows remarried.
+There are none.
 
 ## Rules that always hold
 
@@ -29,7 +17,20 @@
 ### What stays hidden
 - Students see nothing of an exercise while it's a draft.
 - The tutor's solution (the lives, whom each entry describes, and the tutor's notes) is hidden from
-  students until the exercise closes, apart from what question 1 allows.
+  students until the exercise closes, apart from the marks for their own handed-in work.
+- Until the close, those marks say that a life is split, but never where the rest of it is. A
+  student gets only these:
+  - their mark, and their counts of pairs rightly together, wrongly together and wrongly apart;
+  - "NAME is really N different people." for each of their people who mixes several lives;
+  - "NAME has only part of a life." for each of their people who holds some, but not all, of any
+    life's entries, once each and in the board's order;
+  - last, "Some unsorted entries belong with others." if any unsorted entry shares a life with any
+    other entry, with no entry named and no count;
+  - a badge on each person who has entries, which says Merged, Split or Right as those lines do.
+- Before the close, a student learns nothing of the solution beyond those counts and lines. Two
+  solutions that agree on them look the same to the student, in everything that their browser
+  receives.
+- If the tutor keeps marks back, a student gets none of that until the close.
 - The order in which the tutor wrote the entries gives nothing away. Students get them by date.
 - A student's work is hidden from classmates until the exercise closes. After that, classmates see
   it only if it was handed in.
@@ -38,6 +39,8 @@
 - Each entry belongs to at most one person.
 - A person's possible birth years are the overlap of all their entries' years.
 - No entry has someone born after it was written.
+- A person is impossible if their entries' birth years don't overlap, or they have two baptisms, or
+  two entries in one year's census. Two marriages are allowed, since widows remarried.
 - An impossible person always gets a warning, which names two entries that can't both be theirs.
   A possible person never gets one.
 - An exercise opens only if the tutor's own lives are all possible.
@@ -47,9 +50,12 @@
 ### Work and marks
 - Only a student changes their own work, and only while they're in the class and the exercise is
   open. Nothing is accepted from the closing time on.
-- Work that has been handed in never changes, and nobody's work is ever deleted.
+- Handing in is final: work that has been handed in never changes. Nobody's work is ever deleted.
 - Marking compares only which pairs of entries are together. Names, letters and order don't count.
+- The mark is the pairs that both the student and the tutor put together, out of the pairs that
+  either did, rounded down.
 - A student gets 100% exactly when they grouped the entries as the tutor did.
+- "Wrongly split" lists something exactly when some pair is wrongly apart.
 
 ## Other rules that a user would notice
 
@@ -57,7 +63,8 @@
 - An entry that's left unsorted is marked as a person by itself.
 - Work that wasn't handed in by the close is marked for its author and the tutor, but is left out
   of the class's results.
-- The tutor can look at any of their students' work at any time.
+- The tutor can look at any of their students' work at any time. They see each merged or split life
+  by name, with where its entries are, as students do after the close.
 - After the close, students see the class's results, and each classmate's mark and notes.
 - A removed student drops out of the results. Their work comes back if they join again, which they
   can do until the tutor changes the code.

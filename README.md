@@ -1,6 +1,8 @@
 # Which Mary Is Which
 
-A web app for a family history class. A tutor invents several people who share a name, and writes the baptism, marriage and census entries that they left behind. Students sort the entries into people, while the app narrows each person's birth years and warns of what can't fit. After handing in, they see which lives they merged or split, and the tutor sees which entries the class confused most. NOTES.md has the rules, and the questions that the spec left open.
+A web app for a family history class. A tutor invents several people who share a name, and writes the baptism, marriage and census entries that they left behind. Students sort the entries into people, while the app narrows each person's birth years and warns of what can't fit. After handing in, they see which lives they merged or split, and the tutor sees which entries the class confused most. NOTES.md has the rules.
+
+Until the exercise closes, a student who has handed in is told that a life is split, but never where the rest of it is. That has a limit: a mark still says something about the solution, and 100% confirms the grouping. A tutor who fears that an early finisher, or a second account, will tell the others can keep all marks back until the close.
 
 ## Starting it
 
@@ -25,14 +27,15 @@ Tutors and admins see everyone's email address, and can invite or disable studen
   - An exercise opens only if its lives are possible. Its entries and solution are then fixed, unless it goes back to a draft before anyone has begun. Once it's closed, it stays closed.
   - Only a student of the class changes their own work, and only while the exercise is open and its time hasn't come. Work is never deleted, and never changes once it's handed in.
 - **Solutions and work are private rows,** which only three functions and the rules above can look inside. Before the close, those functions give a student no solution and no classmate's work, and give marks only for their own handed-in work, unless the tutor is keeping marks back. That the rest of a reply gives nothing away is only tested.
+- **Marks before the close** are the very same for any two solutions that agree on the student's three counts, how many lives each of their people mixes, which of those people have only part of a life, and whether any unsorted entry belongs with another. They list something as wrongly split exactly when some pair is wrongly apart. The lines' wording and order, and that the marking is handed the saved work and solution, are only tested.
 
 ## What's only tested
 `stet test` covers these, mostly by running the real page against the real server.
 
-- Everything on the page, the lists of merged and split lives, and the class's results.
+- Everything on the page, the lines on merged and split lives apart from what's above, and the class's results.
 - That allowed actions succeed, since the rules about changes would also hold if everything were refused.
 - That joining takes the class's code, and that strangers and removed students see nothing of a class.
-- That a student's replies don't depend on the tutor's notes, the order of writing or a classmate's work before the close, nor on the solution before they get marks. src/access.tests plays each scene with two different secrets, and compares them.
+- That a student's replies don't depend on the tutor's notes, the order of writing or a classmate's work before the close, nor on the solution before they get marks, nor on more of it than the marks say afterward. src/access.tests plays each scene with two different secrets, and compares them.
 - Stale screens, calls that race, lost replies, closing times and restarts.
 
 ## Finding your way

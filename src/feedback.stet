@@ -2,7 +2,7 @@
 // terms of their own people.
 import ../share/solution { Solution }
 import ../share/sorting { Person, Sorting }
-import ./marking { Tally }
+import ./marking { Pair, Tally }
 
 // A mistake in words, and the student's people that it's about.
 pub data Finding { text: Text, person_ids: List<Int> }
@@ -16,7 +16,8 @@ pub data Feedback {
   true_lives: List<Text> = [],
 }
 
-// This isn't given the lives' names or the tutor's notes, so it can't give them away.
+// This says that a life is split, but never where the rest of it is. It isn't given the lives'
+// names or the tutor's notes, so it can't give those away either.
 pub fn sealed(sorting: Sorting, truth: [Int?]) -> Feedback {
   // Something is listed as split exactly when some pair is wrongly apart.
   claim if sorting.is_whole() {
@@ -28,12 +29,16 @@ pub fn sealed(sorting: Sorting, truth: [Int?]) -> Feedback {
     person_ids: [person.id],
   })
 
-  split = splits(sorting, truth).map(it => {
-    it.finding("One life", it.people.map(person => person.name()))
+  var split = sorting.people.filter(it => is_split(sorting, truth, it.id)).map(person => Finding {
+    text: "{person.name()} has only part of a life.",
+    person_ids: [person.id],
   })
 
-  // They're sorted, since their own order would say which life has the earliest entry.
-  marked(sorting, truth, merged, split.sorted_by(finding => finding.text))
+  if is_split(sorting, truth, none) {
+    split.push(Finding { text: "Some unsorted entries belong with others.", person_ids: [] })
+  }
+
+  marked(sorting, truth, merged, split)
 }
 
 pub fn revealed(sorting: Sorting, solution: Solution) -> Feedback {
@@ -102,6 +107,27 @@ fn merges(sorting: Sorting, truth: [Int?]) -> List<(Person, List<Int>)> {
   sorting.people.filter_map(person => {
     ids = lives_in(sorting, truth, person.id)
     if ids.size > 1 { (person, ids) } else { none }
+  })
+}
+
+// Whether one of `owner`'s entries is wrongly apart from another. Pass none for the unsorted.
+fn is_split(sorting: Sorting, truth: [Int?], owner: Int?) -> Bool {
+  require sorting.owners.size == truth.size
+  claim result
+    == if owner is some(id) {
+      has_part_of_a_life(sorting, truth, id)
+    } else {
+      has_unsorted_with_others(sorting, truth)
+    }
+
+  all = marking.pairs(truth.size)
+  prove every i in 0..truth.size {
+    every j in 0..i { all.has(Pair { first: j, second: i }) }
+  }
+
+  all.any(pair => {
+    (sorting.owners[pair.first] == owner or sorting.owners[pair.second] == owner)
+      and marking.judge(sorting.owners, truth, pair) is :split
   })
 }
 
