@@ -118,5 +118,10 @@ test "the largest exercise can be sorted and marked" with scenarios, test_tabs {
 
     entries = room.tutor.send(Server.results.of_class(id)).entries
     expect entries.size == 60 and entries.all(entry => entry.merged == 57 and entry.split == 0)
+
+    bo = room.enroll("Bo")
+    sort_and_submit(bo, id, List.filled_by(60, i => [i + 1]))
+    lines = bo.open_tab("/exercises/{id}").texts(css(".findings li"))
+    expect lines.size == 60 and lines[59] == "Person HHH has only part of a life."
   })
 }
