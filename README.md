@@ -27,7 +27,7 @@ Tutors and admins see everyone's email address, and can invite or disable studen
   - An exercise opens only if its lives are possible. Its entries and solution are then fixed, unless it goes back to a draft before anyone has begun. Once it's closed, it stays closed.
   - Only a student of the class changes their own work, and only while the exercise is open and its time hasn't come. Work is never deleted, and never changes once it's handed in.
 - **Solutions and work are private rows,** which only three functions and the rules above can look inside. Before the close, those functions give a student no solution and no classmate's work, and give marks only for their own handed-in work, unless the tutor is keeping marks back. That the rest of a reply gives nothing away is only tested.
-- **Marks before the close** are the very same for any two solutions that agree on the student's three counts, how many lives each of their people mixes, which of those people have only part of a life, and whether any unsorted entry belongs with another. They list something as wrongly split exactly when some pair is wrongly apart. The lines' wording and order, and that the marking is handed the saved work and solution, are only tested.
+- **Before the close, a student's marks and lines** are the very same under any two solutions that agree on their three counts, how many lives each of their people mixes, which of those people have only part of a life, and whether any unsorted entry belongs with another. Something is listed as wrongly split exactly when some pair is wrongly apart. What each line says, their order, and that the marking is handed the right work and solution, with every sorted entry's person listed, are only tested.
 
 ## What's only tested
 `stet test` covers these, mostly by running the real page against the real server.
