@@ -33,7 +33,7 @@ export query of_class(user: User, db: State, id: Text) -> Results {
     sorting = access.sorting(db, visit, student.id)
     var percent: Int? = none
     if access.handed_in_at(db, visit, student.id) is not none {
-      percent = marking.tally(sorting.owners, truth).percent()
+      percent = marking.percent(sorting.owners, truth)
       answers.push(sorting.owners)
     }
 
