@@ -23,16 +23,16 @@ fn letters(index: Size) -> Text { "{Char(u8('A' + index % 26))}".repeat(index / 
 pub data Sorting { owners: List<Int?>, people: List<Person> = [] }
 
 pub fn Sorting.blank(entry_count: Size) -> Sorting {
-  claim result.is_whole()
+  claim result.is_whole() and result.owners.size == entry_count
+  claim result.people.is_empty() and every owner in result.owners { owner is none }
 
   Sorting { owners: List.filled(entry_count, none) }
 }
 
 // Every entry is either unsorted or with someone who is listed, and nobody is listed twice.
-pub spec fn Sorting.is_whole(self) -> Bool {
-  (every owner in @owners {
-    if owner is some(id) { @has_person(id) }
-  }) and every id: Int { @people.count(person => person.id == id) <= 1 }
+pub fn Sorting.is_whole(self) -> Bool {
+  @owners.all(owner => if owner is some(id) { @has_person(id) } else { true })
+    and @people.all(person => @people.count(other => other.id == person.id) == 1)
 }
 
 pub fn Sorting.has_person(self, id: Int) -> Bool { @people.any(person => person.id == id) }
@@ -61,6 +61,14 @@ fn Sorting.first_free_letter(self) -> Size {
   }
 
   @people.size
+}
+
+// `at` is the person's position.
+pub fn Sorting.describe(edit self, at: Size, notes: Notes) {
+  claim @owners == (old @owners)
+  claim if (old self).is_whole() { @is_whole() }
+
+  @people[at].notes = notes
 }
 
 // Their entries go back with the unsorted.

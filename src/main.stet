@@ -17,13 +17,14 @@ import ./people
 import ./routes
 import ./state { database }
 
-// Nothing can look inside a solution or a student's work except the rules, which send nothing,
-// and these functions, which claim whom they let see it.
+// Nothing can look inside a solution or a student's work except the rules and invariants, which
+// send nothing, and these functions, which claim whom they let see it.
 claim never uses private_rows.read_as except [
   access.solution,
   access.sorting,
   access.feedback_on,
   state.State.rules,
+  state.State.invariants,
 ]
 
 fn main() {

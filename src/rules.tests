@@ -3,7 +3,7 @@
 import server/private_rows { Private }
 import server/saved_state
 import ../share/solution { Solution }
-import ../share/sorting { Sorting }
+import ../share/sorting { Person, Sorting }
 import ./sample
 import ./state { Class, Details, Enrollment, Exercise, Stage, Work }
 
@@ -148,4 +148,21 @@ test "work is never deleted, and never changes once it's handed in" {
   expect not is_allowed("nora", before, db => set_stage(edit db, :draft))
   put_work(edit before, "ann", Moment.epoch())
   expect not is_allowed("ann", before, db => put_work(edit db, "ann"))
+}
+
+fn can_save(sorting: Sorting) -> Bool {
+  is_allowed("ann", at_stage(:open), db => {
+    db.works.put(("marys", "ann"), Work { sorting: Private("ann", sorting) })
+  })
+}
+
+test "work has one place for each entry, and lists each entry's person once" {
+  size = each(0, 15, 16, 17)
+  expect can_save(Sorting.blank(size)) == (size == 16)
+
+  var sorting = Sorting.blank(16)
+  sorting.place(3, 7)
+  expect can_save(sorting)
+  expect not can_save(Sorting { ..sorting, people: [Person { id: 8, letter: 0 }] })
+  expect not can_save(Sorting { ..sorting, people: sorting.people + [Person { id: 7, letter: 1 }] })
 }

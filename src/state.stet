@@ -7,6 +7,7 @@ import server/store
 import ../share/records { Record }
 import ../share/solution { Solution }
 import ../share/sorting { Sorting }
+import ./invariants
 import ./roles { Role }
 import ./rules
 
@@ -167,5 +168,26 @@ pub State is saved_state.Stored {
       rules.hand_ins_are_final(before, after),
     )
     proved require kept_hand_ins
+
+    // Every change keeps the invariants by itself, and not just because their guards would stop it.
+    if not tx.skips_proof {
+      proved require if invariants.hold(before) { invariants.hold(after) }
+    }
+  }
+
+  // These are true of all the rows. They're tested after every change, and also when a release
+  // starts on rows that another one saved.
+  fn invariants(before: State, after: State, edit checks: saved_state.Checks) {
+    checks.guard_rule(
+      "work has one place for each of its exercise's entries, and lists each entry's person",
+      invariants.work_fits(before, after),
+    )
+
+    checks.guard_rule(
+      "an exercise that has work keeps its entries",
+      invariants.begun_exercises_stay(before, after),
+    )
+
+    proved require if invariants.hold(before) and checks.have_passed() { invariants.hold(after) }
   }
 }

@@ -67,7 +67,7 @@ export mutation describe(
   at = sorting.people.find_where(person => person.id == person_id)
     else fail calls.invalid("You've removed that person.")
   notes = change.over(sorting.people[at].notes)
-  sorting.people[at].notes = notes
+  sorting.describe(at, notes)
   save(edit db, user, id, sorting)
   notes
 }
