@@ -15,7 +15,17 @@ pub data Written { key id: Int, answer: Answer }
 // The entries are in the order that students get them in. Ids are never used again.
 pub data Solution { lives: List<Life> = [], entries: List<Written> = [], next_id: Int = 1 }
 
+// Each entry describes a life that's listed, and no two lives have the same id, or ever will.
+pub fn Solution.is_whole(self) -> Bool {
+  @entries.all(written => @has_life(written.answer.life_id))
+    and @lives.all(life => life.id < @next_id and @lives.count(other => other.id == life.id) == 1)
+}
+
 pub fn Solution.records(self) -> List<Record> { @entries.map(written => written.answer.record) }
+
+pub fn Solution.has_records(self, these: [Record]) -> Bool {
+  these.size == @entries.size and every i in 0..these.size { these[i] == @entries[i].answer.record }
+}
 
 // The life that each entry describes.
 pub fn Solution.owners(self) -> List<Int?> { @entries.map(written => some(written.answer.life_id)) }
@@ -35,17 +45,33 @@ pub fn Solution.name_of(self, life_id: Int) -> Text {
 pub fn Solution.true_lives(self) -> List<Text> { @entries.map(it => @name_of(it.answer.life_id)) }
 
 pub fn Solution.add_life(edit self, portrait: Portrait) -> Int {
+  claim @has_life(result) and @entries == (old @entries)
+  claim if (old self).is_whole() { @is_whole() }
+
   @lives.push(Life { id: @next_id, portrait })
   @next_id += 1
   @next_id - 1
 }
 
+// `at` is the life's position.
+pub fn Solution.describe(edit self, at: Size, portrait: Portrait) {
+  claim @entries == (old @entries)
+  claim if (old self).is_whole() { @is_whole() }
+
+  @lives[at].portrait = portrait
+}
+
 pub fn Solution.remove_life(edit self, id: Int) {
+  claim if (old self).is_whole() { @is_whole() }
+
   @lives.retain(life => life.id != id)
   @entries.retain(written => written.answer.life_id != id)
 }
 
 pub fn Solution.add_entry(edit self, answer: Answer) {
+  claim @lives == (old @lives)
+  claim if (old self).is_whole() and @has_life(answer.life_id) { @is_whole() }
+
   @put_entry(@next_id, answer)
   @next_id += 1
 }
@@ -53,6 +79,9 @@ pub fn Solution.add_entry(edit self, answer: Answer) {
 // A tutor tends to write one life at a time, so the order of writing would give the solution away.
 // The entries are therefore sorted by date, and then by the rest of what a student can see.
 pub fn Solution.put_entry(edit self, id: Int, answer: Answer) {
+  claim @lives == (old @lives) and @next_id == (old @next_id)
+  claim if (old self).is_whole() and @has_life(answer.life_id) { @is_whole() }
+
   @remove_entry(id)
   @entries.push(Written { id, answer })
   @entries.sort_by(written => sort_key(written.answer.record))
@@ -63,7 +92,11 @@ fn sort_key(record: Record) -> (Int, Int, List<Text>, Int, Int) {
   (year, Int(kind), [place, name, details], born.earliest, born.latest)
 }
 
-pub fn Solution.remove_entry(edit self, id: Int) { @entries.retain(written => written.id != id) }
+pub fn Solution.remove_entry(edit self, id: Int) {
+  claim if (old self).is_whole() { @is_whole() }
+
+  @entries.retain(written => written.id != id)
+}
 
 // Says why students can't be set this yet, or returns none if they can.
 pub fn Solution.problem(self) -> Text? {

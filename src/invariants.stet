@@ -1,20 +1,35 @@
-// What's true of the saved rows at all times. `hold` says it for the proofs, and the functions
-// below it test the rows that a change touched. `State.invariants` in state.stet proves that they
-// agree.
-import server/private_rows
+// What's true of the saved rows at all times. Every change is proved to keep it, and a release
+// tests it of the rows that it starts on. Both are in state.stet.
+import server/private_rows { Private }
+import ../share/solution { Solution }
 import ./state { Exercise, State, Work }
 
-pub spec fn hold(db: State) -> Bool {
+pub spec fn hold(db: State) -> Bool { all_are_solved(db) and all_work_fits(db) }
+
+spec fn all_are_solved(db: State) -> Bool {
   every id: Text {
-    every student_id: Text {
-      if db.works.row((id, student_id)) is some(work) {
-        db.exercises.row(id) is some(exercise) and fits(work, student_id, exercise)
-      }
+    if db.exercises.row(id) is some(exercise) {
+      db.solutions.row(id) is some(stored) and solves(stored, exercise)
+    }
+  }
+}
+
+spec fn all_work_fits(db: State) -> Bool {
+  every key: (Text, Text) {
+    if db.works.row(key) is some(work) {
+      db.exercises.row(key.0) is some(exercise) and fits(work, key.1, exercise)
     }
   }
 }
 
 pub proof fn hold_at_first() { claim hold(State {}) }
+
+// Once an exercise has opened, the entries that students get are the solution's, so each has a
+// life to be marked by.
+fn solves(stored: Private<Solution>, exercise: Exercise) -> Bool {
+  solution = stored.read(private_rows.read_as(stored.owner)) else return false
+  solution.is_whole() and (exercise.stage is :draft or solution.has_records(exercise.records))
+}
 
 fn fits(work: Work, student_id: Str, exercise: Exercise) -> Bool {
   sorting = work.sorting.read(private_rows.read_as(student_id)) else return false
@@ -23,19 +38,25 @@ fn fits(work: Work, student_id: Str, exercise: Exercise) -> Bool {
     and sorting.is_whole()
 }
 
-pub fn work_fits(before: State, after: State) -> Bool {
-  after.works.all_changes(before.works, ((id, student_id), _, now) => {
-    work = now else return true
-    after.exercises.get(id) is some(exercise) and fits(work, student_id, exercise)
-  })
+pub fn exercises_are_solved(db: State) -> Bool {
+  claim result == all_are_solved(db)
+
+  for row in db.exercises.all() {
+    stored = db.solutions.get(row.key()) else return false
+    if not solves(stored, row.value()) { return false }
+  }
+
+  true
 }
 
-pub fn begun_exercises_stay(before: State, after: State) -> Bool {
-  after.exercises.all_changes(before.exercises, (id, was, now) => {
-    previous = was else return true
-    after.works.count_under(id) == 0
-      or (now is some(next)
-        and next.stage is not :draft
-        and next.records.size == previous.records.size)
-  })
+pub fn work_fits(db: State) -> Bool {
+  claim result == all_work_fits(db)
+
+  for row in db.works.all() {
+    (id, student_id) = row.key()
+    exercise = db.exercises.get(id) else return false
+    if not fits(row.value(), student_id, exercise) { return false }
+  }
+
+  true
 }

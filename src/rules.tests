@@ -4,6 +4,7 @@ import server/private_rows { Private }
 import server/saved_state
 import ../share/solution { Solution }
 import ../share/sorting { Person, Sorting }
+import ./invariants
 import ./sample
 import ./state { Class, Details, Enrollment, Exercise, Stage, Work }
 
@@ -150,19 +151,50 @@ test "work is never deleted, and never changes once it's handed in" {
   expect not is_allowed("ann", before, db => put_work(edit db, "ann"))
 }
 
-fn can_save(sorting: Sorting) -> Bool {
-  is_allowed("ann", at_stage(:open), db => {
-    db.works.put(("marys", "ann"), Work { sorting: Private("ann", sorting) })
-  })
+// ## The rows that a release will start on
+
+fn fits(sorting: Sorting, stage: Stage = :open, key: (Text, Text) = ("marys", "ann")) -> Bool {
+  var db = at_stage(stage)
+  db.works.put(key, Work { sorting: Private("ann", sorting) })
+  invariants.work_fits(db)
 }
 
 test "work has one place for each entry, and lists each entry's person once" {
   size = each(0, 15, 16, 17)
-  expect can_save(Sorting.blank(size)) == (size == 16)
+  expect fits(Sorting.blank(size)) == (size == 16)
 
   var sorting = Sorting.blank(16)
   sorting.place(3, 7)
-  expect can_save(sorting)
-  expect not can_save(Sorting { ..sorting, people: [Person { id: 8, letter: 0 }] })
-  expect not can_save(Sorting { ..sorting, people: sorting.people + [Person { id: 7, letter: 1 }] })
+  expect fits(sorting)
+  expect not fits(Sorting { ..sorting, people: [Person { id: 8, letter: 0 }] })
+  expect not fits(Sorting { ..sorting, people: sorting.people + [Person { id: 7, letter: 1 }] })
+}
+
+test "work is under its own student's name, in an exercise that has opened" {
+  stage = each(Stage.all)
+  expect fits(Sorting.blank(16), stage: stage) == (stage is not :draft)
+  expect not fits(Sorting.blank(16), key: each(("marys", "bo"), ("another", "ann")))
+}
+
+fn is_solved(stage: Stage, make_edit: fn(edit Solution)) -> Bool {
+  var db = at_stage(stage), solution = sample.solution()
+  make_edit(edit solution)
+  db.solutions.put("marys", Private("nora", solution))
+  invariants.exercises_are_solved(db)
+}
+
+test "an exercise has a solution, which gives each of its entries one life" {
+  stage = each(Stage.all)
+  expect is_solved(stage, _ => {})
+  expect not is_solved(stage, it => { _ = it.lives.pop() })
+  expect not is_solved(stage, it => it.lives.push(copy it.lives[0]))
+  expect not is_solved(stage, it => { it.next_id = it.lives[4].id })
+
+  // Only a draft's entries may differ from those that students were given.
+  expect is_solved(stage, it => { _ = it.entries.pop() }) == (stage is :draft)
+  expect is_solved(stage, it => { it.entries[15].answer.record.year += 1 }) == (stage is :draft)
+
+  var db = at_stage(stage)
+  db.solutions.remove("marys")
+  expect not invariants.exercises_are_solved(db)
 }

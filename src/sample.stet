@@ -13,6 +13,8 @@ pub const details = Details {
 data Source { record: Record, clue: Note }
 
 pub fn solution() -> Solution {
+  claim result.is_whole()
+
   var solution = Solution {}
   for (portrait, sources) in [twice_married(), dressmaker(), infant(), namesake(), incomer()] {
     life_id = solution.add_life(portrait)

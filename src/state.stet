@@ -169,23 +169,24 @@ pub State is saved_state.Stored {
     )
     proved require kept_hand_ins
 
-    // Every change keeps the invariants by itself, and not just because their guards would stop it.
+    // Every change keeps what invariants.stet says of the rows.
     if not tx.skips_proof {
       proved require if invariants.hold(before) { invariants.hold(after) }
     }
   }
 
-  // These are true of all the rows. They're tested after every change, and also when a release
-  // starts on rows that another one saved.
+  // A release may start on rows that another one saved, so it tests them all, with an empty
+  // `before`. From then on, the proof above covers each change.
   fn invariants(before: State, after: State, edit checks: saved_state.Checks) {
+    is_start = before.exercises.size() == 0
     checks.guard_rule(
-      "work has one place for each of its exercise's entries, and lists each entry's person",
-      invariants.work_fits(before, after),
+      "an exercise has a solution, which gives each of its entries a life",
+      not is_start or invariants.exercises_are_solved(after),
     )
 
     checks.guard_rule(
-      "an exercise that has work keeps its entries",
-      invariants.begun_exercises_stay(before, after),
+      "work has one place for each of its exercise's entries, and lists each entry's person",
+      not is_start or invariants.work_fits(after),
     )
 
     proved require if invariants.hold(before) and checks.have_passed() { invariants.hold(after) }

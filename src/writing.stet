@@ -37,7 +37,7 @@ export mutation update_life(
   var draft = access.draft(db, user, id)
   at = draft.lives.find_where(life => life.id == life_id) else fail life_is_gone()
   portrait = change.over(draft.lives[at].portrait)
-  draft.lives[at].portrait = portrait
+  draft.describe(at, portrait)
   db.solutions.put(id, Private(user.id, draft))
   portrait
 }
