@@ -15,9 +15,11 @@ pub data Written { key id: Int, answer: Answer }
 // The entries are in the order that students get them in. Ids are never used again.
 pub data Solution { lives: List<Life> = [], entries: List<Written> = [], next_id: Int = 1 }
 
-// Each entry describes a life that's listed, and no two lives have the same id, or ever will.
+// The entries are in order, each describes a life that's listed, and no two lives have the same id,
+// or ever will.
 pub fn Solution.is_whole(self) -> Bool {
-  @entries.all(written => @has_life(written.answer.life_id))
+  @entries.is_sorted_by(written => sort_key(written.answer.record))
+    and @entries.all(written => @has_life(written.answer.life_id))
     and @lives.all(life => life.id < @next_id and @lives.count(other => other.id == life.id) == 1)
 }
 
@@ -80,6 +82,10 @@ pub fn Solution.add_entry(edit self, answer: Answer) {
 // The entries are therefore sorted by date, and then by the rest of what a student can see.
 pub fn Solution.put_entry(edit self, id: Int, answer: Answer) {
   claim @lives == (old @lives) and @next_id == (old @next_id)
+  claim is_permutation(
+    @entries,
+    (old @entries).filter(it => it.id != id) + [Written { id, answer }],
+  )
   claim if (old self).is_whole() and @has_life(answer.life_id) { @is_whole() }
 
   @remove_entry(id)
@@ -87,9 +93,9 @@ pub fn Solution.put_entry(edit self, id: Int, answer: Answer) {
   @entries.sort_by(written => sort_key(written.answer.record))
 }
 
-fn sort_key(record: Record) -> (Int, Int, List<Text>, Int, Int) {
+fn sort_key(record: Record) -> (Int, Int, (Text, Text, Text), Int, Int) {
   Record { kind, year, name, place, details, born } = record
-  (year, Int(kind), [place, name, details], born.earliest, born.latest)
+  (year, Int(kind), (place, name, details), born.earliest, born.latest)
 }
 
 pub fn Solution.remove_entry(edit self, id: Int) {
@@ -108,4 +114,31 @@ pub fn Solution.problem(self) -> Text? {
   if @entries.size < 2 { return "Write at least two entries." }
   impossible = try @lives.first_where(life => not lifespan.clashes(@entries_of(life.id)).is_empty())
   "The entries for “{impossible.portrait.name}” can't all be one person's."
+}
+
+// ## What the order shows
+
+pub proof fn entries_are_by_date(solution: Solution) {
+  require solution.is_whole()
+  claim if solution.records() returns given {
+    every later in 0..given.size {
+      every earlier in 0..later { given[earlier].year <= given[later].year }
+    }
+  }
+}
+
+// Students get the same list from any two solutions that have the same records, whatever order
+// those were written or edited in, and whomever they describe.
+pub proof fn order_of_writing_is_lost(
+  one: Solution,
+  other: Solution,
+  given: [Record],
+  others: [Record],
+) {
+  require one.is_whole() and one.has_records(given)
+  require other.is_whole() and other.has_records(others)
+  require is_permutation(given, others)
+  claim given == others
+
+  permutation_sorted(given, others, (a, b) => sort_key(a) < sort_key(b))
 }

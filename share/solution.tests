@@ -1,4 +1,5 @@
 import ./lifespan { record }
+import ./records { Year, Years }
 
 fn two_lives() -> Solution {
   var solution = Solution {}
@@ -33,6 +34,35 @@ test "entries are numbered by date, and go when their life does" {
   expect solution.entries_of(1).map(entry => entry.number) == [1, 3]
   solution.remove_life(1)
   expect solution.records().map(it => it.year) == [1870] and not solution.has_life(1)
+}
+
+test "an entry moves when its date is edited, and keeps its id" {
+  var solution = two_lives()
+  for year in [1870, 1880, 1890] {
+    solution.add_entry(Answer { record: record(:marriage, Year(year), 1850, 1855), life_id: 1 })
+  }
+
+  solution.put_entry(3, Answer { record: record(:marriage, 1885, 1850, 1855), life_id: 2 })
+  expect solution.entries.map(it => (it.id, Int(it.answer.record.year), it.answer.life_id))
+    == [(4, 1880, 1), (3, 1885, 2), (5, 1890, 1)]
+}
+
+// Saved entries are already numbered in this order, so it can't change without an upgrade.
+test "entries of one year go by kind, place, name, details and birth years" {
+  plain = Record { ..record(:marriage, 1901, 1850, 1855), place: "B", name: "B", details: "B" }
+  in_order = [
+    Record { ..plain, kind: :baptism, place: "C" },
+    Record { ..plain, place: "A", name: "C" },
+    Record { ..plain, name: "A", details: "C" },
+    Record { ..plain, details: "A", born: Years { earliest: 1851, latest: 1855 } },
+    Record { ..plain, born: Years { earliest: 1849, latest: 1856 } },
+    Record { ..plain, born: Years { earliest: 1850, latest: 1854 } },
+    plain,
+  ]
+
+  var solution = two_lives()
+  for it in in_order.reversed() { solution.add_entry(Answer { record: it, life_id: 1 }) }
+  expect solution.records() == in_order
 }
 
 test "a solution needs two entries, and lives that are possible" {

@@ -183,9 +183,10 @@ fn is_solved(stage: Stage, make_edit: fn(edit Solution)) -> Bool {
   invariants.exercises_are_solved(db)
 }
 
-test "an exercise has a solution, which gives each of its entries one life" {
+test "an exercise has a solution, whose entries are in order and have one life each" {
   stage = each(Stage.all)
   expect is_solved(stage, _ => {})
+  expect not is_solved(stage, it => it.entries.swap(0, 1))
   expect not is_solved(stage, it => { _ = it.lives.pop() })
   expect not is_solved(stage, it => it.lives.push(copy it.lives[0]))
   expect not is_solved(stage, it => { it.next_id = it.lives[4].id })

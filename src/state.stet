@@ -180,7 +180,7 @@ pub State is saved_state.Stored {
   fn invariants(before: State, after: State, edit checks: saved_state.Checks) {
     is_start = before.exercises.size() == 0
     checks.guard_rule(
-      "an exercise has a solution, which gives each of its entries a life",
+      "an exercise has a solution, whose entries are in order and have one life each",
       not is_start or invariants.exercises_are_solved(after),
     )
 
