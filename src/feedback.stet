@@ -4,6 +4,8 @@ import ../share/solution { Solution }
 import ../share/sorting { Person, Sorting }
 import ./marking { Pair, Tally }
 
+part proofs/feedback
+
 // A mistake in words, and the student's people that it's about.
 pub data Finding { text: Text, person_ids: List<Int> }
 
@@ -19,13 +21,30 @@ pub data Feedback {
 // This says that a life is split, but never where the rest of it is. It isn't given the lives'
 // names or the tutor's notes, so it can't give those away either.
 pub fn sealed(sorting: Sorting, truth: [Int?]) -> Feedback {
-  // Something is listed as split exactly when some pair is wrongly apart.
-  claim if sorting.is_whole() {
-    result.split.is_empty() == marking.keeps_together(truth, sorting.owners)
-  }
+  require sorting.owners.size == truth.size
+  claim result.is_fair(sorting, truth) and result.true_lives.is_empty()
 
-  merged = merges(sorting, truth).map(((person, life_ids)) => Finding {
-    text: "{person.name()} is really {life_ids.size} different people.",
+  // These are the lines, word for word.
+  claim result.merged
+    == sorting.people.filter(it => mixes_lives(sorting, truth, it.id)).map(person => Finding {
+      text: "{person.name()} is really {lives_in(sorting, truth, person.id).size} different people.",
+      person_ids: [person.id],
+    })
+
+  spec partial = sorting.people.filter(it => has_part_of_a_life(sorting, truth, it.id))
+  claim result.split
+    == partial.map(person => Finding {
+      text: "{person.name()} has only part of a life.",
+      person_ids: [person.id],
+    })
+      + if has_unsorted_with_others(sorting, truth) {
+        [Finding { text: "Some unsorted entries belong with others.", person_ids: [] }]
+      } else {
+        []
+      }
+
+  merged = mixed_people(sorting, truth).map(person => Finding {
+    text: "{person.name()} is really {lives_in(sorting, truth, person.id).size} different people.",
     person_ids: [person.id],
   })
 
@@ -38,13 +57,16 @@ pub fn sealed(sorting: Sorting, truth: [Int?]) -> Feedback {
     split.push(Finding { text: "Some unsorted entries belong with others.", person_ids: [] })
   }
 
+  proof merged_people_are_merged_pairs(sorting, truth)
+  proof partial_lives_are_split_pairs(sorting, truth)
   marked(sorting, truth, merged, split)
 }
 
 pub fn revealed(sorting: Sorting, solution: Solution) -> Feedback {
   truth = solution.owners()
-  merged = merges(sorting, truth).map(((person, life_ids)) => {
-    parts = life_ids.map(id => "{solution.name_of(id)} ({shared(sorting, truth, person.id, id)})")
+  merged = mixed_people(sorting, truth).map(person => {
+    parts = lives_in(sorting, truth, person.id)
+      .map(id => "{solution.name_of(id)} ({shared(sorting, truth, person.id, id)})")
     Finding { text: "{person.name()} merges {in_words(parts)}.", person_ids: [person.id] }
   })
 
@@ -58,6 +80,10 @@ pub fn revealed(sorting: Sorting, solution: Solution) -> Feedback {
 }
 
 fn marked(sorting: Sorting, truth: [Int?], merged: [Finding], split: [Finding]) -> Feedback {
+  claim result.tally.is_of(sorting.owners, truth)
+    and result.percent == marking.mark(sorting.owners, truth)
+  claim result.merged == merged and result.split == split and result.true_lives.is_empty()
+
   tally = marking.tally(sorting.owners, truth)
   Feedback { tally, percent: tally.percent(), merged, split }
 }
@@ -83,6 +109,10 @@ fn life_ids(truth: [Int?]) -> List<Int> {
     result.count(it => it == id) == if truth.has(id) { 1 } else { 0 }
   }
 
+  claim every i in 0..result.size {
+    every j in 0..i { result[i] != result[j] }
+  }
+
   var ids = List<Int>()
   for owner in truth {
     if owner is some(id) and not ids.has(id) { ids.push(id) }
@@ -99,15 +129,27 @@ fn lives_in(sorting: Sorting, truth: [Int?], person_id: Int) -> List<Int> {
     result.has(id) == any i in 0..truth.size { sorting.owners[i] == person_id and truth[i] == id }
   }
 
-  life_ids(truth).filter(id => not numbers(sorting, truth, person_id, id).is_empty())
+  claim (result.size > 1) == mixes_lives(sorting, truth, person_id)
+
+  ids = life_ids(truth).filter(id => not numbers(sorting, truth, person_id, id).is_empty())
+  prove every id: Int {
+    ids.has(id) == any i in 0..truth.size { sorting.owners[i] == person_id and truth[i] == id }
+  }
+
+  prove if ids.size > 1 { ids.has(ids[0]) and ids.has(ids[1]) and ids[0] != ids[1] }
+  prove every i in 0..truth.size {
+    if sorting.owners[i] == person_id and truth[i] is some(id) { ids.has(id) }
+  }
+
+  ids
 }
 
-// Each person who has entries of several lives, with those lives.
-fn merges(sorting: Sorting, truth: [Int?]) -> List<(Person, List<Int>)> {
-  sorting.people.filter_map(person => {
-    ids = lives_in(sorting, truth, person.id)
-    if ids.size > 1 { (person, ids) } else { none }
-  })
+// The people who have entries of several lives.
+fn mixed_people(sorting: Sorting, truth: [Int?]) -> List<Person> {
+  require sorting.owners.size == truth.size
+  claim result == sorting.people.filter(it => mixes_lives(sorting, truth, it.id))
+
+  sorting.people.filter(it => lives_in(sorting, truth, it.id).size > 1)
 }
 
 // Whether one of `owner`'s entries is wrongly apart from another. Pass none for the unsorted.
@@ -187,10 +229,54 @@ pub proof fn sealed_tells_no_more(sorting: Sorting, one: [Int?], other: [Int?]) 
   claim if sealed(sorting, one) returns first {
     if sealed(sorting, other) returns second { first == second }
   }
+
+  prove every person in sorting.people {
+    mixes_lives(sorting, one, person.id) == mixes_lives(sorting, other, person.id)
+  }
+
+  filter_same(
+    sorting.people,
+    it => mixes_lives(sorting, one, it.id),
+    it => mixes_lives(sorting, other, it.id),
+  )
+  prove sorting.people.filter(it => has_part_of_a_life(sorting, one, it.id))
+    == sorting.people.filter(it => has_part_of_a_life(sorting, other, it.id))
+}
+
+// ## What the claims mean
+
+// The counts and the mark are this sorting's. Something is listed as merged exactly when some pair
+// is wrongly together, and as split exactly when some pair is wrongly apart.
+pub spec fn Feedback.is_fair(self, sorting: Sorting, truth: [Int?]) -> Bool {
+  @tally.is_of(sorting.owners, truth)
+    and @percent == marking.mark(sorting.owners, truth)
+    and if sorting.is_whole() {
+      @split.is_empty() == marking.keeps_together(truth, sorting.owners)
+        and if not truth.has(none) {
+          @merged.is_empty() == marking.keeps_together(sorting.owners, truth)
+        }
+    }
+}
+
+// The person holds entries of two different lives.
+spec fn mixes_lives(sorting: Sorting, truth: [Int?], person_id: Int) -> Bool {
+  require sorting.owners.size == truth.size
+
+  any i in 0..truth.size {
+    any j in 0..truth.size {
+      sorting.owners[i] == person_id
+        and sorting.owners[j] == person_id
+        and truth[i] is not none
+        and truth[j] is not none
+        and truth[i] != truth[j]
+    }
+  }
 }
 
 // The person holds some, but not all, of a life's entries.
 spec fn has_part_of_a_life(sorting: Sorting, truth: [Int?], person_id: Int) -> Bool {
+  require sorting.owners.size == truth.size
+
   any i in 0..truth.size {
     any j in 0..truth.size {
       sorting.owners[i] == person_id
@@ -203,6 +289,8 @@ spec fn has_part_of_a_life(sorting: Sorting, truth: [Int?], person_id: Int) -> B
 
 // An unsorted entry shares a life with another entry.
 spec fn has_unsorted_with_others(sorting: Sorting, truth: [Int?]) -> Bool {
+  require sorting.owners.size == truth.size
+
   any i in 0..truth.size {
     any j in 0..truth.size {
       sorting.owners[i] is none and i != j and truth[i] is not none and truth[i] == truth[j]

@@ -62,6 +62,10 @@ pub data Tally { matched: Size, merged: Size, split: Size }
 pub fn tally(owners: [Int?], truth: [Int?]) -> Tally {
   require owners.size == truth.size
   claim result.is_of(owners, truth)
+  claim result.percent() == mark(owners, truth) by {
+    either_adds_up(all_pairs(truth.size), owners, truth)
+  }
+
   claim (result.merged == 0) == keeps_together(owners, truth)
   claim (result.split == 0) == keeps_together(truth, owners)
 
@@ -90,7 +94,6 @@ pub fn percent(owners: [Int?], truth: [Int?]) -> Int {
   claim result == mark(owners, truth)
   claim (result == 100) == group_alike(owners, truth)
 
-  proof either_adds_up(all_pairs(truth.size), owners, truth)
   tally(owners, truth).percent()
 }
 
