@@ -1,10 +1,11 @@
 // Tells a student which lives they merged or split. Until an exercise closes, that's said only in
 // terms of their own people.
 import ../share/solution { Solution }
-import ../share/sorting { Person, Sorting }
-import ./marking { Pair, Tally }
-
-part proofs/feedback
+import ../share/sorting { Sorting }
+import ./marking { Tally }
+import ./mistakes {
+  Split, has_part_of_a_life, has_unsorted_with_others, is_split, lives_in, mixes_lives,
+}
 
 // A mistake in words, and the student's people that it's about.
 pub data Finding { text: Text, person_ids: List<Int> }
@@ -16,6 +17,19 @@ pub data Feedback {
   merged: List<Finding>,
   split: List<Finding>,
   true_lives: List<Text> = [],
+}
+
+// The counts and the mark are this sorting's. Something is listed as merged exactly when some pair
+// is wrongly together, and as split exactly when some pair is wrongly apart.
+pub spec fn Feedback.is_fair(self, sorting: Sorting, truth: [Int?]) -> Bool {
+  @tally.is_of(sorting.owners, truth)
+    and @percent == marking.mark(sorting.owners, truth)
+    and if sorting.is_whole() {
+      @split.is_empty() == marking.keeps_together(truth, sorting.owners)
+        and if not truth.has(none) {
+          @merged.is_empty() == marking.keeps_together(sorting.owners, truth)
+        }
+    }
 }
 
 // This says that a life is split, but never where the rest of it is. It isn't given the lives'
@@ -43,7 +57,7 @@ pub fn sealed(sorting: Sorting, truth: [Int?]) -> Feedback {
         []
       }
 
-  merged = mixed_people(sorting, truth).map(person => Finding {
+  merged = mistakes.mixed_people(sorting, truth).map(person => Finding {
     text: "{person.name()} is really {lives_in(sorting, truth, person.id).size} different people.",
     person_ids: [person.id],
   })
@@ -57,23 +71,23 @@ pub fn sealed(sorting: Sorting, truth: [Int?]) -> Feedback {
     split.push(Finding { text: "Some unsorted entries belong with others.", person_ids: [] })
   }
 
-  proof merged_people_are_merged_pairs(sorting, truth)
-  proof partial_lives_are_split_pairs(sorting, truth)
+  proof mistakes.merged_people_are_merged_pairs(sorting, truth)
+  proof mistakes.partial_lives_are_split_pairs(sorting, truth)
   marked(sorting, truth, merged, split)
 }
 
 pub fn revealed(sorting: Sorting, solution: Solution) -> Feedback {
   truth = solution.owners()
-  merged = mixed_people(sorting, truth).map(person => {
+  merged = mistakes.mixed_people(sorting, truth).map(person => {
     parts = lives_in(sorting, truth, person.id)
       .map(id => "{solution.name_of(id)} ({shared(sorting, truth, person.id, id)})")
     Finding { text: "{person.name()} merges {in_words(parts)}.", person_ids: [person.id] }
   })
 
-  split = splits(sorting, truth).map(it => {
+  split = mistakes.splits(sorting, truth).map(it => {
     parts =
       it.people.map(person => "{person.name()} ({shared(sorting, truth, person.id, it.life_id)})")
-    it.finding(solution.name_of(it.life_id), parts)
+    split_line(it, solution.name_of(it.life_id), parts)
   })
 
   Feedback { ..marked(sorting, truth, merged, split), true_lives: solution.true_lives() }
@@ -88,116 +102,20 @@ fn marked(sorting: Sorting, truth: [Int?], merged: [Finding], split: [Finding]) 
   Feedback { tally, percent: tally.percent(), merged, split }
 }
 
-// ## Finding the mistakes
-
-// The numbers of the entries that the student gave to `owner`, and that describe this life.
-fn numbers(sorting: Sorting, truth: [Int?], owner: Int?, life_id: Int) -> List<Int> {
-  require sorting.owners.size == truth.size
-  claim result.is_empty()
-    == every i in 0..truth.size { sorting.owners[i] != owner or truth[i] != life_id }
-
-  var found = List<Int>()
-  for i, its_owner in sorting.owners {
-    if its_owner == owner and truth[i] == life_id { found.push(i + 1) }
-  }
-
-  found
-}
-
-fn life_ids(truth: [Int?]) -> List<Int> {
-  claim every id: Int {
-    result.count(it => it == id) == if truth.has(id) { 1 } else { 0 }
-  }
-
-  claim every i in 0..result.size {
-    every j in 0..i { result[i] != result[j] }
-  }
-
-  var ids = List<Int>()
-  for owner in truth {
-    if owner is some(id) and not ids.has(id) { ids.push(id) }
-  }
-
-  ids
-}
-
-// The lives that this person has entries of, once each.
-fn lives_in(sorting: Sorting, truth: [Int?], person_id: Int) -> List<Int> {
-  require sorting.owners.size == truth.size
-  claim every id: Int { result.count(it => it == id) <= 1 }
-  claim every id: Int {
-    result.has(id) == any i in 0..truth.size { sorting.owners[i] == person_id and truth[i] == id }
-  }
-
-  claim (result.size > 1) == mixes_lives(sorting, truth, person_id)
-
-  ids = life_ids(truth).filter(id => not numbers(sorting, truth, person_id, id).is_empty())
-  prove every id: Int {
-    ids.has(id) == any i in 0..truth.size { sorting.owners[i] == person_id and truth[i] == id }
-  }
-
-  prove if ids.size > 1 { ids.has(ids[0]) and ids.has(ids[1]) and ids[0] != ids[1] }
-  prove every i in 0..truth.size {
-    if sorting.owners[i] == person_id and truth[i] is some(id) { ids.has(id) }
-  }
-
-  ids
-}
-
-// The people who have entries of several lives.
-fn mixed_people(sorting: Sorting, truth: [Int?]) -> List<Person> {
-  require sorting.owners.size == truth.size
-  claim result == sorting.people.filter(it => mixes_lives(sorting, truth, it.id))
-
-  sorting.people.filter(it => lives_in(sorting, truth, it.id).size > 1)
-}
-
-// Whether one of `owner`'s entries is wrongly apart from another. Pass none for the unsorted.
-fn is_split(sorting: Sorting, truth: [Int?], owner: Int?) -> Bool {
-  require sorting.owners.size == truth.size
-  claim result
-    == if owner is some(id) {
-      has_part_of_a_life(sorting, truth, id)
-    } else {
-      has_unsorted_with_others(sorting, truth)
-    }
-
-  all = marking.pairs(truth.size)
-  prove every i in 0..truth.size {
-    every j in 0..i { all.has(Pair { first: j, second: i }) }
-  }
-
-  all.any(pair => {
-    (sorting.owners[pair.first] == owner or sorting.owners[pair.second] == owner)
-      and marking.judge(sorting.owners, truth, pair) is :split
-  })
-}
-
-// A life whose entries are in several places. `unsorted` has entries' numbers.
-data Split { life_id: Int, people: List<Person>, unsorted: List<Int> }
-
-fn splits(sorting: Sorting, truth: [Int?]) -> List<Split> {
-  life_ids(truth).filter_map(life_id => {
-    people = sorting.people.filter(it => not numbers(sorting, truth, it.id, life_id).is_empty())
-    unsorted = numbers(sorting, truth, none, life_id)
-    if people.size + unsorted.size > 1 { Split { life_id, people, unsorted } } else { none }
-  })
-}
-
 // ## Putting them into words
 
 // `named` says what to call each of the people.
-fn Split.finding(self, life: Str, named: List<Text>) -> Finding {
-  unsorted = "unsorted {entries_in_words(@unsorted)}"
-  parts = if @unsorted.is_empty() { named } else { named + [unsorted] }
+fn split_line(split: Split, life: Str, named: List<Text>) -> Finding {
+  unsorted = "unsorted {entries_in_words(split.unsorted)}"
+  parts = if split.unsorted.is_empty() { named } else { named + [unsorted] }
   Finding {
     text: "{life} is split between {in_words(parts)}.",
-    person_ids: @people.map(it => it.id),
+    person_ids: split.people.map(it => it.id),
   }
 }
 
 fn shared(sorting: Sorting, truth: [Int?], person_id: Int, life_id: Int) -> Text {
-  entries_in_words(numbers(sorting, truth, person_id, life_id))
+  entries_in_words(mistakes.numbers(sorting, truth, person_id, life_id))
 }
 
 fn entries_in_words(listed: [Int]) -> Text {
@@ -241,59 +159,4 @@ pub proof fn sealed_tells_no_more(sorting: Sorting, one: [Int?], other: [Int?]) 
   )
   prove sorting.people.filter(it => has_part_of_a_life(sorting, one, it.id))
     == sorting.people.filter(it => has_part_of_a_life(sorting, other, it.id))
-}
-
-// ## What the claims mean
-
-// The counts and the mark are this sorting's. Something is listed as merged exactly when some pair
-// is wrongly together, and as split exactly when some pair is wrongly apart.
-pub spec fn Feedback.is_fair(self, sorting: Sorting, truth: [Int?]) -> Bool {
-  @tally.is_of(sorting.owners, truth)
-    and @percent == marking.mark(sorting.owners, truth)
-    and if sorting.is_whole() {
-      @split.is_empty() == marking.keeps_together(truth, sorting.owners)
-        and if not truth.has(none) {
-          @merged.is_empty() == marking.keeps_together(sorting.owners, truth)
-        }
-    }
-}
-
-// The person holds entries of two different lives.
-spec fn mixes_lives(sorting: Sorting, truth: [Int?], person_id: Int) -> Bool {
-  require sorting.owners.size == truth.size
-
-  any i in 0..truth.size {
-    any j in 0..truth.size {
-      sorting.owners[i] == person_id
-        and sorting.owners[j] == person_id
-        and truth[i] is not none
-        and truth[j] is not none
-        and truth[i] != truth[j]
-    }
-  }
-}
-
-// The person holds some, but not all, of a life's entries.
-spec fn has_part_of_a_life(sorting: Sorting, truth: [Int?], person_id: Int) -> Bool {
-  require sorting.owners.size == truth.size
-
-  any i in 0..truth.size {
-    any j in 0..truth.size {
-      sorting.owners[i] == person_id
-        and sorting.owners[j] != person_id
-        and truth[i] is not none
-        and truth[i] == truth[j]
-    }
-  }
-}
-
-// An unsorted entry shares a life with another entry.
-spec fn has_unsorted_with_others(sorting: Sorting, truth: [Int?]) -> Bool {
-  require sorting.owners.size == truth.size
-
-  any i in 0..truth.size {
-    any j in 0..truth.size {
-      sorting.owners[i] is none and i != j and truth[i] is not none and truth[i] == truth[j]
-    }
-  }
 }

@@ -1,7 +1,7 @@
 // Lemmas that tie the lines about people and lives to the counts of pairs.
-part of feedback
+part of mistakes
 
-proof fn merged_people_are_merged_pairs(sorting: Sorting, truth: [Int?]) {
+pub proof fn merged_people_are_merged_pairs(sorting: Sorting, truth: [Int?]) {
   require sorting.owners.size == truth.size <= Size.largest()
   claim if sorting.is_whole() and not truth.has(none) {
     marking.keeps_together(sorting.owners, truth)
@@ -11,7 +11,7 @@ proof fn merged_people_are_merged_pairs(sorting: Sorting, truth: [Int?]) {
   proof pairs_by_position(sorting.owners, truth)
 }
 
-proof fn partial_lives_are_split_pairs(sorting: Sorting, truth: [Int?]) {
+pub proof fn partial_lives_are_split_pairs(sorting: Sorting, truth: [Int?]) {
   require sorting.owners.size == truth.size <= Size.largest()
   claim if sorting.is_whole() {
     marking.keeps_together(truth, sorting.owners)
