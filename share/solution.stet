@@ -38,13 +38,26 @@ pub fn Solution.entries_of(self, life_id: Int) -> List<Entry> {
 
 pub fn Solution.has_life(self, id: Int) -> Bool { @lives.any(life => life.id == id) }
 
-pub fn Solution.name_of(self, life_id: Int) -> Text {
-  @lives.first_where(life => life.id == life_id)?.portrait.name
-    else panic("an entry's life is there")
+pub fn Solution.life(self, id: Int) -> Life {
+  claim @lives.has(result) and result.id == id
+
+  @lives.first_where(life => life.id == id) else panic("an entry's life is there")
 }
 
 // The name of the life that each entry describes.
-pub fn Solution.true_lives(self) -> List<Text> { @entries.map(it => @name_of(it.answer.life_id)) }
+pub fn Solution.true_lives(self) -> List<Text> {
+  claim @are_true_lives(result)
+
+  @entries.map(written => @life(written.answer.life_id).portrait.name)
+}
+
+pub spec fn Solution.are_true_lives(self, names: [Text]) -> Bool {
+  names.size == @entries.size and every i, written in @entries {
+    any life in @lives {
+      life.id == written.answer.life_id and life.portrait.name == names[i]
+    }
+  }
+}
 
 pub fn Solution.add_life(edit self, portrait: Portrait) -> Int {
   claim @has_life(result) and @entries == (old @entries)

@@ -4,7 +4,7 @@ import ../share/solution { Solution }
 import ../share/sorting { Sorting }
 import ./marking { Tally }
 import ./mistakes {
-  Split, has_part_of_a_life, has_unsorted_with_others, is_split, lives_in, mixes_lives,
+  Merge, Split, has_part_of_a_life, has_unsorted_with_others, is_split, lives_in, mixes_lives,
 }
 
 // A mistake in words, and the student's people that it's about.
@@ -76,21 +76,24 @@ pub fn sealed(sorting: Sorting, truth: [Int?]) -> Feedback {
   marked(sorting, truth, merged, split)
 }
 
+// This names each life that was merged or split, and says where its entries are.
 pub fn revealed(sorting: Sorting, solution: Solution) -> Feedback {
-  truth = solution.owners()
-  merged = mistakes.mixed_people(sorting, truth).map(person => {
-    parts = lives_in(sorting, truth, person.id)
-      .map(id => "{solution.name_of(id)} ({shared(sorting, truth, person.id, id)})")
-    Finding { text: "{person.name()} merges {in_words(parts)}.", person_ids: [person.id] }
-  })
+  require sorting.owners.size == solution.entries.size
+  claim result.is_fair(sorting, mistakes.lives_of(solution))
+  claim solution.are_true_lives(result.true_lives)
 
-  split = mistakes.splits(sorting, truth).map(it => {
-    parts =
-      it.people.map(person => "{person.name()} ({shared(sorting, truth, person.id, it.life_id)})")
-    split_line(it, solution.name_of(it.life_id), parts)
-  })
+  // There's a line for each mistake, and `merges` and `splits` claim what those hold.
+  claim result.merged == mistakes.merges(sorting, solution).map(merge_line)
+  claim result.split == mistakes.splits(sorting, solution).map(split_line)
 
-  Feedback { ..marked(sorting, truth, merged, split), true_lives: solution.true_lives() }
+  proof mistakes.merged_people_are_merged_pairs(sorting, mistakes.lives_of(solution))
+  proof mistakes.scattered_lives_are_split_pairs(sorting, mistakes.lives_of(solution))
+  merged = mistakes.merges(sorting, solution).map(merge_line)
+  split = mistakes.splits(sorting, solution).map(split_line)
+  Feedback {
+    ..marked(sorting, solution.owners(), merged, split),
+    true_lives: solution.true_lives(),
+  }
 }
 
 fn marked(sorting: Sorting, truth: [Int?], merged: [Finding], split: [Finding]) -> Feedback {
@@ -104,18 +107,22 @@ fn marked(sorting: Sorting, truth: [Int?], merged: [Finding], split: [Finding]) 
 
 // ## Putting them into words
 
-// `named` says what to call each of the people.
-fn split_line(split: Split, life: Str, named: List<Text>) -> Finding {
-  unsorted = "unsorted {entries_in_words(split.unsorted)}"
-  parts = if split.unsorted.is_empty() { named } else { named + [unsorted] }
-  Finding {
-    text: "{life} is split between {in_words(parts)}.",
-    person_ids: split.people.map(it => it.id),
-  }
+fn merge_line(merge: Merge) -> Finding {
+  claim result.person_ids == [merge.person.id]
+
+  lives = merge.parts.map(it => "{it.life.portrait.name} ({entries_in_words(it.numbers)})")
+  Finding { text: "{merge.person.name()} merges {in_words(lives)}.", person_ids: [merge.person.id] }
 }
 
-fn shared(sorting: Sorting, truth: [Int?], person_id: Int, life_id: Int) -> Text {
-  entries_in_words(mistakes.numbers(sorting, truth, person_id, life_id))
+fn split_line(split: Split) -> Finding {
+  claim result.person_ids == split.parts.map(it => it.person.id)
+
+  var places = split.parts.map(it => "{it.person.name()} ({entries_in_words(it.numbers)})")
+  if not split.unsorted.is_empty() { places.push("unsorted {entries_in_words(split.unsorted)}") }
+  Finding {
+    text: "{split.life.portrait.name} is split between {in_words(places)}.",
+    person_ids: split.parts.map(it => it.person.id),
+  }
 }
 
 fn entries_in_words(listed: [Int]) -> Text {

@@ -1,3 +1,6 @@
+import ../share/lifespan { record }
+import ../share/records { Year }
+import ../share/solution { Answer, Portrait }
 import ./sample
 
 // The sample's lives are 1, 5, 7, 12 and 15; 2, 9 and 13; 3; 4, 6, 11 and 16; and 8, 10 and 14.
@@ -99,4 +102,78 @@ test "the split lines are those that the sizes of the lives call for" (
   }
 
   expect sealed(sorting, entries.map(it => some(Int(it.1)))).split == expected
+}
+
+// ## A plain model of the lines after the close
+
+const life_names: [Str] = ["Peg", "Nan", "Kit", "Bid"]
+
+// Gives "a, b and c".
+fn listing(items: [Text]) -> Text {
+  var text = ""
+  for i, item in items {
+    if i > 0 {
+      text.add(if i == items.size - 1 { " and " } else { ", " })
+    }
+
+    text.add(item)
+  }
+
+  text
+}
+
+// Gives "entry 2" or "entries 2 and 5", or none if no entry has this owner and this life.
+fn cell(entries: [(Label?, Label)], owner: Label?, life: Label) -> Text? {
+  var found = List<Text>()
+  for i, entry in entries {
+    if entry == (owner, life) { found.push("{i + 1}") }
+  }
+
+  match found.size {
+    0 => none
+    1 => "entry {found[0]}"
+    else => "entries {listing(found)}"
+  }
+}
+
+type Entries = List<(Label?, Label)> where it.size <= 60
+
+test "the lines after the close agree with a plain model" (entries: Entries) {
+  var solution = Solution {}, sorting = Sorting.blank(entries.size), lives = List<Label>()
+  life_ids = life_names.map(name => solution.add_life(Portrait { name }))
+  for i, (owner, life) in entries {
+    wedding = record(:marriage, Year(1870 + i), 1830, 1840)
+    solution.add_entry(Answer { record: wedding, life_id: life_ids[life] })
+    sorting.place(i + 1, owner.map(label => Int(label)))
+    if not lives.has(life) { lives.push(life) }
+  }
+
+  var merged = List<Finding>(), split = List<Finding>()
+  for person in sorting.people {
+    parts = lives.filter_map(life => {
+      "{life_names[life]} ({try cell(entries, Label(person.id), life)})"
+    })
+
+    text = "{person.name()} merges {listing(parts)}."
+    if parts.size > 1 { merged.push(Finding { text, person_ids: [person.id] }) }
+  }
+
+  for life in lives {
+    var places = List<Text>(), person_ids = List<Int>()
+    for person in sorting.people {
+      held = cell(entries, Label(person.id), life) else continue
+      places.push("{person.name()} ({held})")
+      person_ids.push(person.id)
+    }
+
+    if cell(entries, none, life) is some(left) { places.push("unsorted {left}") }
+    text = "{life_names[life]} is split between {listing(places)}."
+    if person_ids.size + entries.count(it => it == (none, life)) > 1 {
+      split.push(Finding { text, person_ids })
+    }
+  }
+
+  given = revealed(sorting, solution)
+  expect given.merged == merged and given.split == split
+  expect given.true_lives == entries.map(it => "{life_names[it.1]}")
 }

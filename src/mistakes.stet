@@ -1,15 +1,16 @@
 // Finds which of a student's people mix several lives, and which lives they've split up. `truth`
 // has the life that each entry describes. feedback.stet puts these into words.
+import ../share/solution { Life, Solution }
 import ../share/sorting { Person, Sorting }
 import ./marking { Pair }
 
 part proofs/mistakes
 
 // The numbers of the entries that the student gave to `owner`, and that describe this life.
-pub fn numbers(sorting: Sorting, truth: [Int?], owner: Int?, life_id: Int) -> List<Int> {
+fn numbers(sorting: Sorting, truth: [Int?], owner: Int?, life_id: Int) -> List<Int> {
   require sorting.owners.size == truth.size
-  claim result.is_empty()
-    == every i in 0..truth.size { sorting.owners[i] != owner or truth[i] != life_id }
+  claim result.is_empty() == not holds(sorting, truth, owner, life_id)
+  claim are_shared(result, sorting, truth, owner, life_id)
 
   var found = List<Int>()
   for i, its_owner in sorting.owners {
@@ -88,15 +89,74 @@ pub fn is_split(sorting: Sorting, truth: [Int?], owner: Int?) -> Bool {
   })
 }
 
-// A life whose entries are in several places. `unsorted` has entries' numbers.
-pub data Split { life_id: Int, people: List<Person>, unsorted: List<Int> }
+// ## The mistakes in full, for when the solution may be seen
 
-pub fn splits(sorting: Sorting, truth: [Int?]) -> List<Split> {
-  life_ids(truth).filter_map(life_id => {
-    people = sorting.people.filter(it => not numbers(sorting, truth, it.id, life_id).is_empty())
-    unsorted = numbers(sorting, truth, none, life_id)
-    if people.size + unsorted.size > 1 { Split { life_id, people, unsorted } } else { none }
+// The entries of one life that the student gave to one person, by their numbers.
+pub data Part { person: Person, life: Life, numbers: List<Int> }
+
+// A person who has parts of several lives.
+pub data Merge { person: Person, parts: List<Part> }
+
+// A life whose entries are in several places.
+pub data Split { life: Life, parts: List<Part>, unsorted: List<Int> }
+
+pub fn merges(sorting: Sorting, solution: Solution) -> List<Merge> {
+  require sorting.owners.size == solution.entries.size
+  claim result.map(it => it.person)
+    == sorting.people.filter(it => mixes_lives(sorting, lives_of(solution), it.id))
+  claim every merge in result { merge.is_right(sorting, solution) }
+
+  mixed_people(sorting, solution.owners()).map(person => merge_of(sorting, solution, person))
+}
+
+fn merge_of(sorting: Sorting, solution: Solution, person: Person) -> Merge {
+  require sorting.owners.size == solution.entries.size
+  claim result.person == person and result.is_right(sorting, solution)
+
+  truth = solution.owners()
+  parts = lives_in(sorting, truth, person.id).map(id => Part {
+    person,
+    life: solution.life(id),
+    numbers: numbers(sorting, truth, person.id, id),
   })
+
+  Merge { person, parts }
+}
+
+pub fn splits(sorting: Sorting, solution: Solution) -> List<Split> {
+  require sorting.owners.size == solution.entries.size
+  claim if sorting.is_whole() {
+    every id: Int {
+      result.any(it => it.life.id == id) == is_scattered(sorting, lives_of(solution), id)
+    }
+  }
+
+  claim result.all_distinct(it => it.life.id)
+  claim every split in result { split.is_right(sorting, solution) }
+
+  life_ids(solution.owners())
+    .map(id => places_of(sorting, solution, id))
+    .filter(it => it.parts.size + it.unsorted.size > 1)
+}
+
+// Where a life's entries are, even if that's all in one place.
+fn places_of(sorting: Sorting, solution: Solution, life_id: Int) -> Split {
+  require sorting.owners.size == solution.entries.size
+  claim result.life.id == life_id and result.is_right(sorting, solution)
+  claim if sorting.is_whole() {
+    (result.parts.size + result.unsorted.size > 1)
+      == is_scattered(sorting, lives_of(solution), life_id)
+  }
+
+  (truth, life) = (solution.owners(), solution.life(life_id))
+  holders = sorting.people.filter(it => not numbers(sorting, truth, it.id, life_id).is_empty())
+  parts = holders.map(person => Part {
+    person,
+    life,
+    numbers: numbers(sorting, truth, person.id, life_id),
+  })
+
+  Split { life, parts, unsorted: numbers(sorting, truth, none, life_id) }
 }
 
 // ## What the claims mean
@@ -139,4 +199,84 @@ pub spec fn has_unsorted_with_others(sorting: Sorting, truth: [Int?]) -> Bool {
       sorting.owners[i] is none and i != j and truth[i] is not none and truth[i] == truth[j]
     }
   }
+}
+
+// The life that each entry describes.
+pub spec fn lives_of(solution: Solution) -> [Int?] {
+  solution.entries.map(it => some(it.answer.life_id))
+}
+
+// The student gave `owner` an entry of this life.
+spec fn holds(sorting: Sorting, truth: [Int?], owner: Int?, life_id: Int) -> Bool {
+  require sorting.owners.size == truth.size
+
+  any i in 0..truth.size { sorting.owners[i] == owner and truth[i] == life_id }
+}
+
+// Two of the life's entries aren't with one person.
+pub spec fn is_scattered(sorting: Sorting, truth: [Int?], life_id: Int) -> Bool {
+  require sorting.owners.size == truth.size
+
+  any i in 0..truth.size {
+    any j in 0..truth.size {
+      i != j
+        and truth[i] == life_id
+        and truth[j] == life_id
+        and (sorting.owners[i] is none or sorting.owners[i] != sorting.owners[j])
+    }
+  }
+}
+
+// `listed` has the number of each entry that's both `owner`'s and the life's, in order, and no
+// other.
+spec fn are_shared(
+  listed: [Int],
+  sorting: Sorting,
+  truth: [Int?],
+  owner: Int?,
+  life_id: Int,
+) -> Bool {
+  require sorting.owners.size == truth.size
+
+  (every k in 0..listed.size {
+    every j in 0..k { listed[j] < listed[k] }
+  })
+    and (every number in listed {
+      1 <= number <= truth.size
+        and sorting.owners[number - 1] == owner
+        and truth[number - 1] == life_id
+    })
+    and every i in 0..truth.size {
+      if sorting.owners[i] == owner and truth[i] == life_id { listed.has(i + 1) }
+    }
+}
+
+spec fn Part.is_right(self, sorting: Sorting, solution: Solution) -> Bool {
+  require sorting.owners.size == solution.entries.size
+
+  solution.lives.has(@life)
+    and are_shared(@numbers, sorting, lives_of(solution), @person.id, @life.id)
+}
+
+// It has a part for each life that the person has entries of, once each.
+pub spec fn Merge.is_right(self, sorting: Sorting, solution: Solution) -> Bool {
+  require sorting.owners.size == solution.entries.size
+
+  (every it in @parts { it.person == @person and it.is_right(sorting, solution) })
+    and @parts.all_distinct(it => it.life.id)
+    and every id: Int {
+      @parts.any(it => it.life.id == id) == holds(sorting, lives_of(solution), @person.id, id)
+    }
+}
+
+// It has a part for each person who has entries of the life, in the board's order.
+pub spec fn Split.is_right(self, sorting: Sorting, solution: Solution) -> Bool {
+  require sorting.owners.size == solution.entries.size
+
+  truth = lives_of(solution)
+  solution.lives.has(@life)
+    and (every it in @parts { it.life == @life and it.is_right(sorting, solution) })
+    and @parts.map(it => it.person)
+      == sorting.people.filter(it => holds(sorting, truth, it.id, @life.id))
+    and are_shared(@unsorted, sorting, truth, none, @life.id)
 }

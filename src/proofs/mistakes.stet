@@ -22,6 +22,15 @@ pub proof fn partial_lives_are_split_pairs(sorting: Sorting, truth: [Int?]) {
   proof pairs_by_position(truth, sorting.owners)
 }
 
+pub proof fn scattered_lives_are_split_pairs(sorting: Sorting, truth: [Int?]) {
+  require sorting.owners.size == truth.size <= Size.largest()
+  claim marking.keeps_together(truth, sorting.owners) == every life in truth {
+    if life is some(id) { not is_scattered(sorting, truth, id) }
+  }
+
+  proof pairs_by_position(truth, sorting.owners)
+}
+
 // This says `keeps_together` of any two positions, in either order.
 proof fn pairs_by_position(these: [Int?], those: [Int?]) {
   require these.size == those.size <= Size.largest()
