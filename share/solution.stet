@@ -30,7 +30,13 @@ pub fn Solution.has_records(self, these: [Record]) -> Bool {
 }
 
 // The life that each entry describes.
-pub fn Solution.owners(self) -> List<Int?> { @entries.map(written => some(written.answer.life_id)) }
+pub fn Solution.owners(self) -> List<Int?> {
+  claim every id: Int {
+    if @is_whole() and result.has(id) { @has_life(id) }
+  }
+
+  @entries.map(written => some(written.answer.life_id))
+}
 
 pub fn Solution.entries_of(self, life_id: Int) -> List<Entry> {
   records.owned_by(@records(), @owners(), life_id)
@@ -39,9 +45,10 @@ pub fn Solution.entries_of(self, life_id: Int) -> List<Entry> {
 pub fn Solution.has_life(self, id: Int) -> Bool { @lives.any(life => life.id == id) }
 
 pub fn Solution.life(self, id: Int) -> Life {
+  require @has_life(id)
   claim @lives.has(result) and result.id == id
 
-  @lives.first_where(life => life.id == id) else panic("an entry's life is there")
+  @lives.first_where(life => life.id == id) else never
 }
 
 // The name of the life that each entry describes.

@@ -6,6 +6,7 @@ import server/private_rows
 import ../share/solution { Solution }
 import ../share/sorting { Sorting }
 import ./feedback { Feedback }
+import ./invariants
 import ./roles { Role }
 import ./state { Class, Exercise, State }
 
@@ -24,9 +25,19 @@ pub check Member {
 // The Member is this user, and the saved rows bear out their part in the class.
 spec fn Member.is_really(self, db: State, user: User) -> Bool {
   @user_id == user.id and match @part {
-    :tutor => db.classes.row(@class_id)?.tutor_id == user.id and user.role >= Role.tutor.rank()
-    :student => db.enrollments.row((@class_id, user.id)) is not none
+    :tutor => teaches(db, user, @class_id)
+    :student => attends(db, user, @class_id)
   }
+}
+
+pub spec fn teaches(db: State, user: User, class_id: Str) -> Bool {
+  db.classes.row(class_id)?.tutor_id == user.id and user.role >= Role.tutor.rank()
+}
+
+pub spec fn attends(db: State, user: User, class_id: Str) -> Bool {
+  db.classes.row(class_id) is some(class)
+    and class.tutor_id != user.id
+    and db.enrollments.row((class_id, user.id)) is not none
 }
 
 // A tutor who has been demoted no longer teaches their classes.
@@ -43,6 +54,7 @@ fn part_in(db: State, user: User, class_id: Str) -> Part? {
 const not_theirs = "That isn't in any of your classes."
 
 pub fn member(db: State, user: User, class_id: Str) -> Member {
+  claim succeeds == (teaches(db, user, class_id) or attends(db, user, class_id))
   claim if succeeds { result.is_really(db, user) and result.class_id == class_id }
 
   (some(class), some(part)) =
@@ -103,7 +115,14 @@ fn Member.may_see(self, exercise: Exercise) -> Bool {
   @part is :tutor or exercise.stage is not :draft
 }
 
+pub spec fn may_visit(db: State, user: User, id: Str) -> Bool {
+  exercise = db.exercises.row(id) else return false
+  teaches(db, user, exercise.class_id)
+    or (attends(db, user, exercise.class_id) and exercise.stage != :draft)
+}
+
 pub fn visit(db: State, user: User, id: Str) -> Visit {
+  claim succeeds == may_visit(db, user, id)
   claim if succeeds { result.id == id and db.exercises.row(id) == result.exercise }
   claim if succeeds {
     result.member.is_really(db, user) and result.member.class_id == result.exercise.class_id
@@ -134,10 +153,14 @@ pub fn visits(db: State, viewer: Member) -> List<Visit> {
 
 // ## Solutions
 
+pub spec fn saved_solution(db: State, id: Str) -> Solution? {
+  stored = try db.solutions.row(id)
+  stored.read(private_rows.read_as(stored.owner))
+}
+
 pub fn solution(db: State, visit: Visit) -> Solution {
-  claim if succeeds {
-    visit.member.part == :tutor or visit.exercise.stage == :closed
-  }
+  claim succeeds == (visit.member.part == :tutor or visit.exercise.stage == :closed)
+  claim if succeeds { saved_solution(db, visit.id) == result }
 
   if not visit.is_tutor() and visit.exercise.stage is not :closed {
     fail calls.forbidden("The solution is hidden until the exercise closes.")
@@ -167,6 +190,20 @@ pub fn handed_in_at(db: State, visit: Visit, student_id: Str) -> Moment? {
   db.works.get((visit.id, student_id))?.handed_in_at
 }
 
+// A student's work is for them and their tutor, and for classmates once it's handed in and closed.
+pub spec fn may_read_work(db: State, user: User, id: Str, student_id: Str) -> Bool {
+  exercise = db.exercises.row(id) else return false
+  may_visit(db, user, id)
+    and db.enrollments.row((exercise.class_id, student_id)) is not none
+    and (teaches(db, user, exercise.class_id)
+      or student_id == user.id
+      or (exercise.stage == :closed and is_handed_in(db, id, student_id)))
+}
+
+pub spec fn is_handed_in(db: State, id: Str, student_id: Str) -> Bool {
+  db.works.row((id, student_id))?.handed_in_at is not none
+}
+
 pub fn may_see_work(db: State, visit: Visit, student_id: Str) -> Bool {
   visit.is_tutor()
     or student_id == visit.member.user_id
@@ -174,10 +211,23 @@ pub fn may_see_work(db: State, visit: Visit, student_id: Str) -> Bool {
 }
 
 // Work that hasn't been begun is blank.
+pub spec fn is_their_sorting(given: Sorting, db: State, id: Str, student_id: Str) -> Bool {
+  if db.works.row((id, student_id)) is some(work) {
+    work.sorting.read(private_rows.read_as(student_id)) == given
+  } else {
+    given.people.is_empty() and every owner in given.owners { owner is none }
+  }
+}
+
 pub fn sorting(db: State, visit: Visit, student_id: Str) -> Sorting {
+  claim if succeeds { is_their_sorting(result, db, visit.id, student_id) }
   claim if succeeds and visit.member.part == :student and student_id != visit.member.user_id {
     visit.exercise.stage == :closed
       and db.works.row((visit.id, student_id))?.handed_in_at is not none
+  }
+
+  claim if succeeds and invariants.hold(db) and db.exercises.row(visit.id) == visit.exercise {
+    result.is_whole() and result.owners.size == visit.exercise.records.size
   }
 
   if not may_see_work(db, visit, student_id) {
@@ -210,8 +260,38 @@ pub fn sorting_to_change(db: State, user: User, now: Moment, id: Str) -> Sorting
 
 // ## Marks
 
+// The tutor gets the marks in full, and so does everyone after the close. Until then, a student who
+// has handed in gets the sealed ones, unless the tutor is keeping those back.
+pub spec fn are_due(
+  given: Feedback?,
+  answer: Sorting,
+  solution: Solution,
+  exercise: Exercise,
+  is_tutor: Bool,
+  is_final: Bool,
+) -> Bool {
+  if exercise.stage == :closed or (exercise.stage == :open and is_tutor) {
+    given == feedback.revealed(answer, solution)
+  } else if exercise.stage == :open and is_final and not exercise.details.holds_marks {
+    given == feedback.sealed(answer, solution.owners())
+  } else {
+    given is none
+  }
+}
+
 // Returns none if the viewer has to wait for them.
 pub fn feedback_on(db: State, visit: Visit, student_id: Str) -> Feedback? {
+  claim if succeeds and saved_solution(db, visit.id) is some(its) {
+    are_due(
+      result,
+      sorting(db, visit, student_id),
+      its,
+      visit.exercise,
+      visit.is_tutor(),
+      is_handed_in(db, visit.id, student_id),
+    )
+  }
+
   // Before the close, a student only gets marks for their own final answer, and no life is named.
   claim if succeeds and visit.member.part == :student and visit.exercise.stage != :closed {
     if result is some(given) {

@@ -109,7 +109,7 @@ pub fn merges(sorting: Sorting, solution: Solution) -> List<Merge> {
   mixed_people(sorting, solution.owners()).map(person => merge_of(sorting, solution, person))
 }
 
-fn merge_of(sorting: Sorting, solution: Solution, person: Person) -> Merge {
+inline fn merge_of(sorting: Sorting, solution: Solution, person: Person) -> Merge {
   require sorting.owners.size == solution.entries.size
   claim result.person == person and result.is_right(sorting, solution)
 
@@ -141,7 +141,7 @@ pub fn splits(sorting: Sorting, solution: Solution) -> List<Split> {
 
 // Where a life's entries are, even if that's all in one place.
 fn places_of(sorting: Sorting, solution: Solution, life_id: Int) -> Split {
-  require sorting.owners.size == solution.entries.size
+  require sorting.owners.size == solution.entries.size and solution.has_life(life_id)
   claim result.life.id == life_id and result.is_right(sorting, solution)
   claim if sorting.is_whole() {
     (result.parts.size + result.unsorted.size > 1)
@@ -156,7 +156,18 @@ fn places_of(sorting: Sorting, solution: Solution, life_id: Int) -> Split {
     numbers: numbers(sorting, truth, person.id, life_id),
   })
 
-  Split { life, parts, unsorted: numbers(sorting, truth, none, life_id) }
+  unsorted = numbers(sorting, truth, none, life_id)
+
+  // Any two of these places give two entries that are apart.
+  spec is_apart = is_scattered(sorting, truth, life_id)
+  prove if unsorted.size > 1 { unsorted[0] < unsorted[1] and is_apart }
+  prove if holders.size > 0 and unsorted.size > 0 {
+    holds(sorting, truth, holders[0].id, life_id) and is_apart
+  }
+
+  prove if holders.size > 1 and sorting.is_whole() { holders[0].id != holders[1].id and is_apart }
+
+  Split { life, parts, unsorted }
 }
 
 // ## What the claims mean

@@ -55,6 +55,9 @@ export query of_class(user: User, db: State, id: Text) -> Results {
 pub data StudentsWork { name: Text, page: WorkPage }
 
 export query of_student(user: User, db: State, id: Text, student_id: Text) -> StudentsWork {
+  claim succeeds == access.may_read_work(db, user, id, student_id)
+  claim if succeeds { result.page.is_right(db, user, id, student_id) }
+
   page = work.page_of(db, access.visit(db, user, id), student_id)
   StudentsWork { name: account.name_of(db, student_id), page }
 }

@@ -19,8 +19,32 @@ pub data WorkPage {
   feedback: Feedback? = none,
 }
 
+// It shows this student's work on this exercise, marked against this exercise's solution, and as
+// fully as `viewer` may see.
+pub spec fn WorkPage.is_right(self, db: State, viewer: User, id: Str, student_id: Str) -> Bool {
+  exercise = db.exercises.row(id) else return false
+  @records == exercise.records
+    and access.is_their_sorting(@sorting, db, id, student_id)
+    and @handed_in_at == db.works.row((id, student_id))?.handed_in_at
+    and if access.saved_solution(db, id) is some(solution) {
+      access.are_due(
+        @feedback,
+        @sorting,
+        solution,
+        exercise,
+        access.teaches(db, viewer, exercise.class_id),
+        @handed_in_at is not none,
+      )
+    }
+}
+
 // A tutor gets a blank sorting to try out, even of a draft. Theirs is never saved.
 export query mine(user: User, db: State, id: Text) -> WorkPage {
+  claim succeeds == access.may_visit(db, user, id)
+  claim if succeeds and db.exercises.row(id) is some(exercise) {
+    access.teaches(db, user, exercise.class_id) or result.is_right(db, user, id, user.id)
+  }
+
   visit = access.visit(db, user, id)
   if not visit.is_tutor() { return page_of(db, visit, user.id) }
   records = access.solution(db, visit).records()
