@@ -97,6 +97,12 @@ pub fn class_to_join(db: State, user: User, code: Str) -> Text {
 }
 
 pub fn student_ids(db: State, viewer: Member) -> List<Text> {
+  claim every id: Text {
+    result.has(id) == (db.enrollments.row((viewer.class_id, id)) is not none)
+  }
+
+  claim result.all_distinct(id => id)
+
   db.enrollments.all().under(viewer.class_id).keys().map(key => key.1)
 }
 
@@ -156,6 +162,12 @@ pub fn visits(db: State, viewer: Member) -> List<Visit> {
 pub spec fn saved_solution(db: State, id: Str) -> Solution? {
   stored = try db.solutions.row(id)
   stored.read(private_rows.read_as(stored.owner))
+}
+
+pub spec fn may_read_solution(db: State, user: User, id: Str) -> Bool {
+  exercise = db.exercises.row(id) else return false
+  teaches(db, user, exercise.class_id)
+    or (attends(db, user, exercise.class_id) and exercise.stage == :closed)
 }
 
 pub fn solution(db: State, visit: Visit) -> Solution {

@@ -48,6 +48,12 @@ fn listed(db: State, viewer: Member) -> ListedClass {
 
 // The class's students, in order of name.
 pub fn students(db: State, viewer: Member) -> List<Student> {
+  claim every id: Text {
+    result.any(it => it.id == id) == (db.enrollments.row((viewer.class_id, id)) is not none)
+  }
+
+  claim result.all_distinct(it => it.id)
+
   access.student_ids(db, viewer)
     .map(id => Student { id, name: account.name_of(db, id) })
     .sorted_by(student => unicode.name_key(student.name))

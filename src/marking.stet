@@ -33,7 +33,7 @@ spec fn times(is_listed: Bool) -> Int {
 }
 
 // An entry that's nobody's is a person by itself.
-fn are_together(owners: [Int?], pair: Pair) -> Bool {
+pub fn are_together(owners: [Int?], pair: Pair) -> Bool {
   claim result == have_one_owner(owners, pair)
 
   owners[pair.first] is not none and owners[pair.first] == owners[pair.second]

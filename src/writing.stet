@@ -11,6 +11,11 @@ import ./state { State }
 pub data SolutionPage { lives: List<Life>, entries: List<Written>, problem: Text? }
 
 export query read(user: User, db: State, id: Text) -> SolutionPage {
+  claim succeeds == access.may_read_solution(db, user, id)
+  claim if succeeds and access.saved_solution(db, id) is some(saved) {
+    result.lives == saved.lives and result.entries == saved.entries
+  }
+
   found = access.solution(db, access.visit(db, user, id))
   SolutionPage { lives: found.lives, entries: found.entries, problem: found.problem() }
 }
