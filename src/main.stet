@@ -14,7 +14,8 @@ import server/private_rows
 import server/saved_state
 import ./access
 import ./people
-import ./replies  // so that its claims are proved
+import ./privacy  // These two are imported so that their claims are proved.
+import ./replies
 import ./routes
 import ./state { database }
 
