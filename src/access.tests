@@ -21,14 +21,28 @@ import ./results
 // each export by itself.
 test "each route keeps users apart" with scenarios {
   set_time_limit(5m)
-  access_test.run(play, set_up_users, [
-    :shared("/_calls/account/join"),
-    :shared("/_calls/reset/*"),
-    :shared("/_calls/people/*"),  // Tutors look after all of the center's accounts.
-    // Whoever is handed a code is meant to get in, even a leaver. classes.tests covers this.
-    :untested("/_calls/classes/join"),
-  ])
+  access_test.run(
+    play,
+    set_up_without_leavers,
+    open_to_all + [
+      // Whoever is handed a code is meant to get in.
+      :shared_input("/_calls/classes/join", "code"),
+    ],
+  )
 }
+
+// This test would hand a leaver the code of their tutor's other class, and then object to their
+// being in it. So joining is left to the test above, and to classes.tests.
+test "a student who is removed is cut off from each route" with scenarios {
+  set_time_limit(5m)
+  access_test.run(play, set_up_users, open_to_all + [:untested("/_calls/classes/join")])
+}
+
+const open_to_all: List<access_test.Exception> = [
+  :shared("/_calls/account/join"),
+  :shared("/_calls/reset/*"),
+  :shared("/_calls/people/*"),  // Tutors look after all of the center's accounts.
+]
 
 // ## Secrets
 // Each of these plays a scene twice, changing only a secret, and fails if any route then sends an
@@ -55,17 +69,18 @@ test "until a student gets marks, they can't tell whom an entry describes" with 
     play,
     worlds => {
       room = new_classroom()
-      (id, ann) = (draft_of_two_lives(room), room.enroll("Ann"))
+      (id, ann, bo) = (draft_of_two_lives(room), room.enroll("Ann"), room.enroll("Bo"))
       change_details(room, id, details => { details.holds_marks = holds_marks })
       _ = worlds.secretly_either(
         owner: room.tutor,
-        outsiders: [ann],
+        outsiders: [ann, bo],
         () => room.tutor.post_call(Server.writing.add_entry(id, wedding(1875, life_id: 1))),
         () => room.tutor.post_call(Server.writing.add_entry(id, wedding(1875, life_id: 2))),
       )
       room.tutor.send(Server.stages.open(id))
       if holds_marks { sort_and_submit(ann, id, [[1, 2]]) } else { work.sort(ann, id, [[1, 2]]) }
       try_other_calls(ann, id)
+      keep_sorting(bo, id)
     },
     except: if holds_marks { [] } else { ["POST /_calls/hand_in/submit"] },
   )
@@ -77,11 +92,12 @@ test "students can't tell apart two solutions that earn them the same marks" wit
     room = new_classroom()
     id = draft_of_two_lives(room)
     (ann, bo, cathal) = (room.enroll("Ann"), room.enroll("Bo"), room.enroll("Cathal"))
+    dara = room.enroll("Dara")
 
     // The lives are entries 1, 2 and 3, 4 in one world, and 1, 3 and 2, 4 in the other.
     _ = worlds.secretly_either(
       owner: room.tutor,
-      outsiders: [ann, bo, cathal],
+      outsiders: [ann, bo, cathal, dara],
       () => finish_writing(room, id, [wedding(1860, life_id: 1), wedding(1890, life_id: 2)], "Peg"),
       () => finish_writing(room, id, [wedding(1860, life_id: 2), wedding(1890, life_id: 1)], "Peg"),
     )
@@ -90,6 +106,7 @@ test "students can't tell apart two solutions that earn them the same marks" wit
     sort_and_submit(bo, id, [[1]])
     sort_and_submit(cathal, id, [[1, 4], [2]])
     for student in [ann, bo, cathal] { try_other_calls(student, id) }
+    keep_sorting(dara, id)
   })
 }
 
@@ -97,17 +114,18 @@ test "marks don't give away the tutor's notes, or the order of writing" with sce
   set_time_limit(5m)
   two_worlds.run(play, worlds => {
     room = new_classroom()
-    (id, ann) = (draft_of_two_lives(room), room.enroll("Ann"))
+    (id, ann, bo) = (draft_of_two_lives(room), room.enroll("Ann"), room.enroll("Bo"))
     (early, late) = (wedding(1860, life_id: 1), wedding(1890, life_id: 2))
     _ = worlds.secretly_either(
       owner: room.tutor,
-      outsiders: [ann],
+      outsiders: [ann, bo],
       () => finish_writing(room, id, [early, late], "The weaver"),
       () => finish_writing(room, id, [late, early], "The widow"),
     )
     room.tutor.send(Server.stages.open(id))
     sort_and_submit(ann, id, [[1, 4], [2]])
     try_other_calls(ann, id)
+    keep_sorting(bo, id)
   })
 }
 
@@ -116,7 +134,8 @@ test "until the close, a student can't tell what a classmate has done" with scen
   two_worlds.run(play, worlds => {
     room = new_classroom()
     (id, ann, bo) = (open_sample(room), room.enroll("Ann"), room.enroll("Bo"))
-    _ = worlds.secretly(owner: bo, outsiders: [ann], () => {
+    cathal = room.enroll("Cathal")
+    _ = worlds.secretly(owner: bo, outsiders: [ann, cathal], () => {
       work.sort(bo, id, [[1, 5]])
       bo.post_call(submission(bo, id))
     })
@@ -124,6 +143,7 @@ test "until the close, a student can't tell what a classmate has done" with scen
     sort_and_submit(ann, id, [[1, 2]])
     expect ann.send(Server.results.of_student(id, room.id_of("Bo"))) fails _
     try_other_calls(ann, id)
+    keep_sorting(cathal, id)
   })
 }
 
@@ -161,12 +181,20 @@ fn try_other_calls(outsider: TestClient, id: Str) {
     Server.writing.update_entry(id, 3, Edit.of(written.answer, written.answer))
   )
   _ = outsider.post_call(Server.writing.remove_entry(id, Seen.of(written)))
+  renaming = Edit.of(Portrait { name: "Elder" }, Portrait { name: "Mine" })
+  _ = outsider.post_call(Server.writing.update_life(id, 1, renaming))
   _ = outsider.post_call(Server.writing.remove_life(id, 1, Seen.of([written])))
   _ = outsider.post_call(Server.work.describe(id, 1, Edit.of(Notes {}, Notes {})))
   _ = outsider.post_call(Server.work.remove_person(id, Seen.of(Person { id: 2, letter: 1 })))
 }
 
-// ## Setting up the first test
+// Someone who has handed in is refused every move, so a scene needs a student who hasn't.
+fn keep_sorting(student: TestClient, id: Str) {
+  work.sort(student, id, [[1], [2], [3]])
+  try_other_calls(student, id)
+}
+
+// ## Setting up the first two tests
 
 // List what a lower role may use after `except`, so that a route that's added later is refused too.
 const only_for_admins = """
@@ -201,6 +229,8 @@ fn set_up_users(name: Str) -> Customer {
     leavers: [(leaver, room.tutor.new_call(removal))],
   }
 }
+
+fn set_up_without_leavers(name: Str) -> Customer { Customer { ..set_up_users(name), leavers: [] } }
 
 // The test can't make up a valid entry, so this shows it one of each call that takes one.
 fn write_a_draft(room: Classroom, name: Str) {

@@ -97,12 +97,28 @@ NewCode is backend.Change {
 
 // Returns the class's id. Joining twice does no harm.
 export mutation join(user: User, edit db: State, edit tx: Tx, code: Text) -> Text {
+  // Only its current code gets someone into a class, and it always does, unless they teach it.
+  claim succeeds == any class_id: Text { is_let_in(old db, user, code, class_id) }
+  claim if succeeds {
+    is_let_in(old db, user, code, result) and access.attends(db, user, result)
+  }
+
+  claim if succeeds {
+    db.enrollments.differs_only_at((old db).enrollments, (result, user.id))
+  }
+
   id = access.class_to_join(db, user, join_code.read(code))
   if not db.enrollments.has((id, user.id)) {
     db.enrollments.insert((id, user.id), Enrollment { since: tx.now })
   }
 
   id
+}
+
+spec fn is_let_in(db: State, user: User, typed: Str, class_id: Str) -> Bool {
+  db.classes.row(class_id) is some(class)
+    and class.code == join_code.read(typed)
+    and class.tutor_id != user.id
 }
 
 // Their work is kept, so that leaving and joining again doesn't give a second try.
