@@ -39,6 +39,13 @@ pub fn Solution.owners(self) -> List<Int?> {
 }
 
 pub fn Solution.entries_of(self, life_id: Int) -> List<Entry> {
+  claim every entry: Entry {
+    result.has(entry)
+      == (1 <= entry.number <= @entries.size
+        and @entries[entry.number - 1].answer.life_id == life_id
+        and @entries[entry.number - 1].answer.record == entry.record)
+  }
+
   records.owned_by(@records(), @owners(), life_id)
 }
 
@@ -126,10 +133,9 @@ pub fn Solution.remove_entry(edit self, id: Int) {
 
 // Says why students can't be set this yet, or returns none if they can.
 pub fn Solution.problem(self) -> Text? {
-  // Nobody is warned against the right answer.
-  claim if result is none {
-    every life in @lives { lifespan.is_possible(@entries_of(life.id)) }
-  }
+  // Nobody is warned against the right answer, and no sound exercise is held back.
+  claim (result is none)
+    == (@entries.size >= 2 and every life in @lives { lifespan.is_possible(@entries_of(life.id)) })
 
   if @entries.size < 2 { return "Write at least two entries." }
   impossible = try @lives.first_where(life => not lifespan.clashes(@entries_of(life.id)).is_empty())

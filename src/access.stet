@@ -222,10 +222,15 @@ pub fn may_see_work(db: State, visit: Visit, student_id: Str) -> Bool {
     or (visit.exercise.stage is :closed and handed_in_at(db, visit, student_id) is not none)
 }
 
+pub spec fn saved_sorting(db: State, id: Str, student_id: Str) -> Sorting? {
+  work = try db.works.row((id, student_id))
+  work.sorting.read(private_rows.read_as(student_id))
+}
+
 // Work that hasn't been begun is blank.
 pub spec fn is_their_sorting(given: Sorting, db: State, id: Str, student_id: Str) -> Bool {
-  if db.works.row((id, student_id)) is some(work) {
-    work.sorting.read(private_rows.read_as(student_id)) == given
+  if db.works.row((id, student_id)) is not none {
+    saved_sorting(db, id, student_id) == given
   } else {
     given.people.is_empty() and every owner in given.owners { owner is none }
   }
@@ -255,8 +260,19 @@ pub fn sorting(db: State, visit: Visit, student_id: Str) -> Sorting {
   work.sorting.read(private_rows.read_as(student_id)) else panic("work belongs to its student")
 }
 
+pub spec fn may_sort(db: State, user: User, now: Moment, id: Str) -> Bool {
+  exercise = db.exercises.row(id) else return false
+  attends(db, user, exercise.class_id)
+    and exercise.stage == :open
+    and not is_handed_in(db, id, user.id)
+    and if exercise.details.closes_at is some(at) { now < at }
+}
+
 // The user's own sorting, if they may still change it.
 pub fn sorting_to_change(db: State, user: User, now: Moment, id: Str) -> Sorting {
+  claim succeeds == may_sort(db, user, now, id)
+  claim if succeeds { is_their_sorting(result, db, id, user.id) }
+
   found = visit(db, user, id)
   if found.is_tutor() { fail calls.forbidden("Only a student's sorting is saved.") }
   if handed_in_at(db, found, user.id) is not none {

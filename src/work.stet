@@ -69,6 +69,22 @@ export mutation place(
   number: Int,
   person_id: Int?,
 ) {
+  // The move is saved, no other entry changes hands, and nothing is handed in.
+  claim if succeeds {
+    not access.is_handed_in(db, id, user.id)
+      and access.saved_sorting(db, id, user.id) is some(saved)
+      and every i, owner in saved.owners {
+        owner
+          == if i == number - 1 {
+            person_id
+          } else if access.saved_sorting(old db, id, user.id) is some(earlier) {
+            earlier.owners[i]
+          } else {
+            none
+          }
+      }
+  }
+
   var sorting = access.sorting_to_change(db, user, now, id)
   if not 1 <= number <= sorting.owners.size { fail calls.invalid("There's no such entry.") }
   sorting.place(number, person_id)
