@@ -2,7 +2,11 @@
 
 ## Open questions about the spec
 
-There are none.
+- Should an exercise be allowed two entries that read exactly alike, but describe different lives?
+  Today it is. Nothing that a student can see tells such twins apart, so they're numbered in the
+  order that they were last saved. Students get the same list either way, but their mark depends on
+  which twin they pick. With several pairs of twins, a student could gain by guessing that the
+  tutor wrote one life at a time. Refusing to open such an exercise would end that.
 
 ## Rules that always hold
 
@@ -32,11 +36,15 @@ There are none.
   receives.
 - If the tutor keeps marks back, a student gets none of that until the close.
 - The order in which the tutor wrote the entries gives nothing away. Students get them by date.
+  Entries that read exactly alike are the open question above.
 - A student's work is hidden from classmates until the exercise closes. After that, classmates see
   it only if it was handed in.
 
 ### Entries and people
 - Each entry belongs to at most one person.
+- A student's work has one place for each of the exercise's entries, and every sorted entry's person
+  is listed, once.
+- Every exercise has a solution, and each of its entries describes exactly one of its lives.
 - A person's possible birth years are the overlap of all their entries' years.
 - No entry has someone born after it was written.
 - A person is impossible if their entries' birth years don't overlap, or they have two baptisms, or
@@ -55,7 +63,8 @@ There are none.
 - The mark is the pairs that both the student and the tutor put together, out of the pairs that
   either did, rounded down.
 - A student gets 100% exactly when they grouped the entries as the tutor did.
-- "Wrongly split" lists something exactly when some pair is wrongly apart.
+- "Wrongly merged" lists something exactly when some pair is wrongly together, and "Wrongly split"
+  exactly when some pair is wrongly apart.
 
 ## Other rules that a user would notice
 
@@ -75,4 +84,5 @@ There are none.
 - A person who loses their last entry disappears, unless the student gave them a name or a note.
 - A hand-in needs at least one sorted entry.
 - An exercise has 2 to 60 entries, and its years run from 1600 to 2000. A student has up to 100 people.
-- Entries are ranked as confused by how many wrong pairs they were in, over the whole class.
+- Entries are ranked as confused by how many wrong pairs they were in, over the whole class. The
+  results also show the six pairs that the most students got wrong.

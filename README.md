@@ -17,32 +17,58 @@ That needs Node 22.15 or later, and prints the mail that it would send.
 Tutors and admins see everyone's email address, and can invite or disable students. Admins can demote or disable each other.
 
 ## What's proved
-`stet prove` shows these for every input, and takes Stet's store on trust.
+`stet prove` shows these for every input, and takes Stet's store on trust. The proofs end at what the server's queries and mutations return. What the page draws from that is only tested.
 
-- **Birth years** are exactly the years that all of a person's entries allow. A person gets a warning exactly when they're impossible, and the two entries that it names really can't go together.
-- **An entry has at most one person,** since a sorting has one place for each. A move changes no other entry's person, and leaves no entry with someone who isn't listed.
-- **Marks** are the same for any two sortings that group the entries alike, and are 100% exactly when the grouping is the tutor's. The counts behind any other mark are only tested.
-- **No change, by any route or job, breaks these:**
-  - Only a class's tutor changes it, its exercises or their solutions, except that an exercise closes at its time. Students join only by themselves, and only the tutor removes them.
-  - An exercise opens only if its lives are possible. Its entries and solution are then fixed, unless it goes back to a draft before anyone has begun. Once it's closed, it stays closed.
-  - Only a student of the class changes their own work, and only while the exercise is open and its time hasn't come. Work is never deleted, and never changes once it's handed in.
-- **Solutions and work are private rows,** which only three functions and the rules above can look inside. Before the close, those functions give a student no solution and no classmate's work, and give marks only for their own handed-in work, unless the tutor is keeping marks back. That the rest of a reply gives nothing away is only tested.
-- **Before the close, a student's marks and lines** are the very same under any two solutions that agree on their three counts, how many lives each of their people mixes, which of those people have only part of a life, and whether any unsorted entry belongs with another. Something is listed as wrongly split exactly when some pair is wrongly apart. What each line says, their order, and that the marking is handed the right work and solution, with every sorted entry's person listed, are only tested.
+### Entries and people
+- **Birth years** are exactly the years that all of a person's entries allow. A person gets a warning exactly when they're impossible, and the two entries that it names really can't go together. That the page hands over each person's own entries is only tested.
+- **An entry has at most one person,** since a sorting has one place for each. A move that's accepted is saved, and changes no other entry's person.
+- **Students get the entries by date.** Any two solutions with the same records give them the same list, whatever order those were written in. NOTES.md has a question about entries that read exactly alike.
+
+### Marks
+- **The three counts** are the pairs that are rightly together, wrongly together and wrongly apart. **The mark** is the pairs that both sides put together, out of those that either did, rounded down. It's 100% exactly when the grouping is the tutor's, and neither side's labels count.
+- **A page of work** has that student's saved sorting, marked by that exercise's solution. Everyone who may see it is answered, with the marks that they're due, and nobody else is. The tutor's page for trying out an exercise is only tested.
+- **A hand-in** saves the sorting that the student saw. It's accepted whenever they may still work, have sorted something, and their screen is up to date.
+- Something is listed as wrongly merged exactly when some pair is wrongly together, and as wrongly split exactly when some pair is wrongly apart.
+- **Before the close,** a student's lines are those in NOTES.md, word for word and in the board's order. How a person's name is spelled out is only tested.
+- **After the close, and for the tutor,** there's one line for each person who mixes lives, and one for each life that's split. Each is made from the right people, lives and entry numbers. Putting those into a sentence, and the order of the lives, are only tested.
+- **The class's results** count each current student's handed-in work once, and no other. They list exactly the entries that were in a wrong pair, with the right counts and the most wrong pairs first, and the six pairs that were most often wrong. How ties are broken, and the figures that the page works out, are only tested. So is that the results never end in a server error, which is proved for a page of work.
+
+### Saved data
+No change, by any route or job, breaks these:
+- Only a class's tutor changes it, its exercises or their solutions, except that an exercise closes at its time. Students join only by themselves, and only the tutor removes them.
+- An exercise opens only if it has at least two entries and its lives are possible. Its entries and solution are then fixed, unless it goes back to a draft before anyone has begun. Once it's closed, it stays closed.
+- Only a student of the class changes their own work, and only while the exercise is open and its time hasn't come. Work is never deleted, and never changes once it's handed in.
+- Every exercise has a solution, whose entries are in order and each describe one of its lives. Once it has opened, those are the entries that students have.
+- Saved work has one place for each of its exercise's entries, and every sorted entry's person is listed, once.
+
+The proofs about marks rest on the last two. A new release checks those of all the rows that it finds, and won't start if one is false.
+
+### What stays hidden
+- **Joining** lets someone into a class exactly when they give its current code, and aren't its tutor. Ignoring the code's case, spaces and hyphen is only tested.
+- **Solutions and work are private rows,** which only three functions and the rules above can look inside.
+- **Before the close, a classmate's work** makes no difference to what a student is sent by any query about that exercise, or to how they're refused. **The solution** makes none either, apart from their own marks. The queries are the five in src/privacy.stet. The lists of classes and exercises, and the replies to mutations, are only tested.
+- **Those marks and lines** are the very same under any two solutions that agree on the student's three counts, how many lives each of their people mixes, which of those people have only part of a life, and whether any unsorted entry belongs with another.
+
+## What's checked as it runs
+- Only a tutor or an admin can set someone else's name. A change that breaks this isn't saved.
+- Years, lengths, and that nobody is born after their entry, are checked whenever a value comes in.
 
 ## What's only tested
 `stet test` covers these, mostly by running the real page against the real server.
 
-- Everything on the page, the lines on merged and split lives apart from what's above, and the class's results.
-- That allowed actions succeed, since the rules about changes would also hold if everything were refused.
-- That joining takes the class's code, and that strangers and removed students see nothing of a class.
-- That a student's replies don't depend on the tutor's notes, the order of writing or a classmate's work before the close, nor on the solution before they get marks, nor on more of it than the marks say afterward. src/access.tests plays each scene with two different secrets, and compares them.
+- Everything on the page, including the badges, and whatever is named as only tested above. The wording of the lines after the close is also compared with a plain model.
+- Accounts and roles, and the limits of 60 entries and 100 people.
+- That the other allowed actions succeed, since the rules about changes would also hold if everything were refused.
+- That strangers and removed students get nothing of a class from any route. A removed student may rightly come back with a code, so joining is tried with strangers there, and with a changed code in src/classes.tests.
+- That no route's reply to a student depends on the tutor's notes, the order of writing or a classmate's work before the close, nor on the solution before they get marks, nor on more of it than the marks say afterward. src/access.tests plays each scene with two different secrets, and compares them. Nothing checks how long a reply takes.
 - Stale screens, calls that race, lost replies, closing times and restarts.
 
 ## Finding your way
 
 - share/ has what both sides use: records, birth years and warnings (lifespan.stet), solutions and sortings.
-- src/ is the server. Begin with state.stet, rules.stet and access.stet, and then marking.stet.
+- src/ is the server. Begin with state.stet, rules.stet, invariants.stet and access.stet, and then marking.stet and mistakes.stet. privacy.stet and replies.stet have only proofs.
 - site/ is the page, which starts in site/src/app.stet. The sorting board is board.stet.
+- proofs/ has proofs that took a long search, which `stet prove` keeps so that it's quick elsewhere.
 - Run `stet accept` after changing a saved type, and `stet release` to write a release to out/.
 
 The page uses Stet's look, sortable board, data table, dialogs, menus and toasts. It leaves widgets/tabs, since each of an exercise's sections has its own address and access rule, so they're links. It leaves widgets/range_slider, since a tutor needs exact years, which are easier to type, and widgets/combobox, since the lists of people are short.

@@ -109,6 +109,7 @@ pub fn merges(sorting: Sorting, solution: Solution) -> List<Merge> {
   mixed_people(sorting, solution.owners()).map(person => merge_of(sorting, solution, person))
 }
 
+// This is inline so that replies.stet can prove that each of its lives is found.
 inline fn merge_of(sorting: Sorting, solution: Solution, person: Person) -> Merge {
   require sorting.owners.size == solution.entries.size
   claim result.person == person and result.is_right(sorting, solution)
