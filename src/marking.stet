@@ -69,7 +69,10 @@ pub fn tally(owners: [Int?], truth: [Int?]) -> Tally {
   claim (result.merged == 0) == keeps_together(owners, truth)
   claim (result.split == 0) == keeps_together(truth, owners)
 
-  verdicts = pairs(truth.size).map(pair => judge(owners, truth, pair))
+  all = pairs(truth.size)
+  prove keeps_together(owners, truth) == every pair in all { not is_merged(owners, truth, pair) }
+  prove keeps_together(truth, owners) == every pair in all { not is_split(owners, truth, pair) }
+  verdicts = all.map(pair => judge(owners, truth, pair))
   Tally {
     matched: verdicts.count(it => it is :matched),
     merged: verdicts.count(it => it is :merged),
