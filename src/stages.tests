@@ -2,6 +2,7 @@ import calls { Edit, Seen }
 import test_tabs { BrowserTab, css, open_blank_tab }
 import server/scenarios { becomes_true, kill, start, wait }
 import ../share/lifespan { record }
+import ../share/records { Year }
 import ../share/solution { Answer, Portrait }
 import ./account { sign_in_by_form }
 import ./classes { Classroom, new_classroom }
@@ -123,5 +124,25 @@ test "a closing time is typed and shown in the reader's own time zone" with scen
     desk.click("Save")
     abroad = signed_in_at("America/New_York", "ann")
     expect abroad.has_text(css(".exercises .badge"), "Open until Jun 8, 2027, 1:00")
+  })
+}
+
+test "an exercise doesn't open if its mark would hang on which of two like entries is which"
+    with scenarios {
+  play(() => {
+    room = new_classroom()
+    id = room.tutor.send(Server.exercises.create(room.id, "Two cousins"))
+    for born in [1851, 1854] {
+      life_id = room.tutor.send(Server.writing.add_life(id, Portrait { name: "Mary of {born}" }))
+      for it in [
+        record(:baptism, 1854, Year(born), Year(born)),
+        record(:census, 1901, 1850, 1855),
+      ] {
+        room.tutor.send(Server.writing.add_entry(id, Answer { record: it, life_id }))
+      }
+    }
+
+    expect room.tutor.send(Server.stages.open(id)) fails e
+      and e.message.starts_with("Entries 3 and 4 read alike")
   })
 }
