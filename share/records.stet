@@ -1,4 +1,5 @@
 // What a baptism, a marriage or a census entry says. A form shows the message after each `where`.
+import unicode
 
 pub type Year = Int where 1600 <= it <= 2000, "Enter a year from 1600 to 2000."
 
@@ -30,6 +31,16 @@ pub fn Record.age_text(self) -> Text {
   (least, most) = (@year - @born.latest, @year - @born.earliest)
   if least == most { "{least}" } else { "{least} to {most}" }
 }
+
+// All that a record tells a student, which its case and spacing are no part of.
+pub data Reading { kind: Kind, year: Year, wording: List<Text>, born: Years }
+
+pub fn Record.reading(self) -> Reading {
+  Record { kind, year, name, place, details, born } = self
+  Reading { kind, year, wording: [plainly(name), plainly(place), plainly(details)], born }
+}
+
+fn plainly(text: Str) -> Text { unicode.name_key(unicode.words(text).join(" ")) }
 
 // A record with the number that the class knows it by. Numbers start at 1.
 pub data Entry { key number: Int, record: Record }

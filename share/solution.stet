@@ -133,13 +133,31 @@ pub fn Solution.remove_entry(edit self, id: Int) {
 
 // Says why students can't be set this yet, or returns none if they can.
 pub fn Solution.problem(self) -> Text? {
-  // Nobody is warned against the right answer, and no sound exercise is held back.
+  // Nobody is warned against the right answer or marked on a toss-up, and no sound exercise is held
+  // back.
   claim (result is none)
-    == (@entries.size >= 2 and every life in @lives { lifespan.is_possible(@entries_of(life.id)) })
+    == (@entries.size >= 2
+      and (every life in @lives { lifespan.is_possible(@entries_of(life.id)) })
+      and @treats_like_entries_alike())
 
   if @entries.size < 2 { return "Write at least two entries." }
   impossible = try @lives.first_where(life => not lifespan.clashes(@entries_of(life.id)).is_empty())
   "The entries for “{impossible.portrait.name}” can't all be one person's."
+}
+
+// If two entries read alike, any other entry belongs with both of them or with neither. So it can't
+// matter which of the two a student picks, or which was written first.
+spec fn Solution.treats_like_entries_alike(self) -> Bool {
+  every i, one in @entries {
+    every j, twin in @entries {
+      every k, other in @entries {
+        if one.answer.record.reading() == twin.answer.record.reading() and k != i and k != j {
+          (other.answer.life_id == one.answer.life_id)
+            == (other.answer.life_id == twin.answer.life_id)
+        }
+      }
+    }
+  }
 }
 
 // ## What the order shows

@@ -1,3 +1,7 @@
+import ../share/lifespan { record }
+import ../share/records { Place, Record }
+import ../share/solution { Answer, Portrait, Solution }
+
 test "a worked example" {
   // The student has 0-1 and 3-4 right, merges 2 with 3 and 4, and splits it from 0 and 1, and 5
   // from those three.
@@ -28,4 +32,35 @@ test "the tally agrees with the sizes of the groups" (entries: List<(Label?, Lab
   expect marks.matched == pairs_within(sorted.map(it => (it.0 else 0, it.1)))
   expect marks.matched + marks.merged == pairs_within(sorted.map(it => it.0 else 0))
   expect marks.matched + marks.split == pairs_within(entries.map(it => it.1))
+}
+
+// Each row has one place, as a tutor might type it.
+const spellings: List<List<Place>> = [
+  ["Pier Road", "Pier Road ", "pier  road", "Pier\u{a0}Road"],
+  ["Dún Mór", " Dún Mór", "DÚN MÓR", "Du\u{301}n Mór"],
+  ["Dun Mor", "Dun Mor", "Dun Mor", "Dun Mor"],
+  ["", " ", "", ""],
+]
+
+type Pick = Int where 0 <= it <= 3
+type Weddings = List<(Pick, Pick, Pick)> where 2 <= it.size <= 6
+
+test "an exercise opens just when taking an entry for one that reads alike would cost no marks" (
+  weddings: Weddings,
+) {
+  var solution = Solution {}
+  life_ids = List.filled_by(4, _ => solution.add_life(Portrait { name: "Mary" }))
+  for (place, spelling, life) in weddings {
+    wedding = Record { ..record(:marriage, 1880, 1850, 1855), place: spellings[place][spelling] }
+    solution.add_entry(Answer { record: wedding, life_id: life_ids[life] })
+  }
+
+  places = solution.records().map(it => spellings.find_where(row => row.has(it.place)))
+  is_fair = pairs(places.size).all(pair => {
+    var answer = solution.owners()
+    if places[pair.first] == places[pair.second] { answer.swap(pair.first, pair.second) }
+    percent(answer, solution.owners()) == 100
+  })
+
+  expect (solution.problem() is none) == is_fair
 }
