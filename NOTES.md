@@ -2,11 +2,7 @@
 
 ## Open questions about the spec
 
-- Should an exercise be allowed two entries that read exactly alike, but describe different lives?
-  Today it is. Nothing that a student can see tells such twins apart, so they're numbered in the
-  order that they were last saved. Students get the same list either way, but their mark depends on
-  which twin they pick. With several pairs of twins, a student could gain by guessing that the
-  tutor wrote one life at a time. Refusing to open such an exercise would end that.
+None.
 
 ## Rules that always hold
 
@@ -36,7 +32,6 @@
   receives.
 - If the tutor keeps marks back, a student gets none of that until the close.
 - The order in which the tutor wrote the entries gives nothing away. Students get them by date.
-  Entries that read exactly alike are the open question above.
 - A student's work is hidden from classmates until the exercise closes. After that, classmates see
   it only if it was handed in.
 
@@ -52,6 +47,8 @@
 - An impossible person always gets a warning, which names two entries that can't both be theirs.
   A possible person never gets one.
 - An exercise opens only if the tutor's own lives are all possible.
+- No mark hangs on a toss-up. An exercise doesn't open if two entries read alike, apart from case
+  and spacing, and a third entry belongs with just one of them.
 - While an exercise is open or closed, its entries and its solution don't change.
 - A closed exercise never opens again, since its solution is out.
 

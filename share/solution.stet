@@ -141,8 +141,37 @@ pub fn Solution.problem(self) -> Text? {
       and @treats_like_entries_alike())
 
   if @entries.size < 2 { return "Write at least two entries." }
-  impossible = try @lives.first_where(life => not lifespan.clashes(@entries_of(life.id)).is_empty())
-  "The entries for “{impossible.portrait.name}” can't all be one person's."
+  if @lives.first_where(it => not lifespan.clashes(@entries_of(it.id)).is_empty()) is some(life) {
+    return "The entries for “{life.portrait.name}” can't all be one person's."
+  }
+
+  (one, twin) = try @toss_up()
+  "Entries {min(one, twin)} and {max(one, twin)} read alike, but describe different lives. Change what one says, so that students can tell them apart."
+}
+
+// The numbers of two entries that read alike, where only the first belongs with some third entry.
+fn Solution.toss_up(self) -> (Int, Int)? {
+  claim (result is none) == @treats_like_entries_alike()
+
+  readings = @entries.map(written => written.answer.record.reading())
+  lives = @entries.map(written => written.answer.life_id)
+  prove every i, it in @entries { readings[i] == it.answer.record.reading() }
+  for i, life in lives {
+    invariant every a in 0..i {
+      every b in 0..lives.size {
+        every c in 0..lives.size {
+          if readings[a] == readings[b] and c != a and lives[c] == lives[a] { lives[b] == lives[a] }
+        }
+      }
+    }
+
+    if not lives[..i].has(life) and not lives[i + 1..].has(life) { continue }
+    for j, reading in readings {
+      if reading == readings[i] and lives[j] != life { return (i + 1, j + 1) }
+    }
+  }
+
+  none
 }
 
 // If two entries read alike, any other entry belongs with both of them or with neither. So it can't

@@ -1,6 +1,7 @@
 import test_tabs { css }
 import server/scenarios { TestClient, becomes_true }
 import ../share/lifespan { record }
+import ../share/records { Year }
 import ../share/solution { Answer, Portrait }
 import ./classes { Classroom, new_classroom }
 import ./hand_in { muddled, perfect, sort_and_submit, wrong_sister }
@@ -100,9 +101,9 @@ test "the largest exercise can be sorted and marked" with scenarios, test_tabs {
   play(() => {
     room = new_classroom()
     id = room.tutor.send(Server.exercises.create(room.id, "Sixty weddings"))
-    for _ in 0..20 {
+    for year in 1981..=2000 {
       life_id = room.tutor.send(Server.writing.add_life(id, Portrait { name: "Mary" }))
-      answer = Answer { record: record(:marriage, 2000, 1600, 2000), life_id }
+      answer = Answer { record: record(:marriage, Year(year), 1600, Year(year)), life_id }
       for _ in 0..3 { room.tutor.send(Server.writing.add_entry(id, answer)) }
     }
 

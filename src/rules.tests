@@ -108,7 +108,7 @@ test "an exercise keeps its entries once it's open, and stays closed once it has
 
 fn reverse_records(edit db: State) { _ = db.exercises.update("marys", it => it.records.reverse()) }
 
-test "an exercise opens with its solution's entries, and only if those lives are possible" {
+test "an exercise opens with its solution's entries, and only if that solution is sound" {
   expect is_allowed("nora", db => set_stage(edit db, :open))
   expect not is_allowed("nora", db => {
     set_stage(edit db, :open)

@@ -146,7 +146,7 @@ pub State is saved_state.Stored {
     proved require kept_stages
 
     kept_openings = tx.keeps_rule(
-      "an exercise opens with its solution's entries, and only if those lives are possible",
+      "an exercise opens with its solution's entries, and only if that solution is sound",
       rules.openings_are_sound(before, after),
     )
     proved require kept_openings
