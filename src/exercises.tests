@@ -1,5 +1,6 @@
 import test_tabs { css }
 import server/scenarios
+import ../share/solution { Portrait }
 import ./classes { new_classroom }
 import ./main { play }
 import ./writing
@@ -54,5 +55,19 @@ test "a tutor starts from the sample, and copies it to another class" with scena
     expect room.tutor.send(Server.writing.read(copied)).entries.size == 16
     expect room.tutor.send(Server.exercises.copy_to(copied, owens.id)) fails _
     expect owens.tutor.send(Server.exercises.copy_to(copied, owens.id)) fails _
+  })
+}
+
+test "a draft that looked empty isn't deleted once it has been written on another device"
+    with scenarios, test_tabs {
+  play(() => {
+    room = new_classroom()
+    id = room.tutor.send(Server.exercises.create(room.id, "Bridgets"))
+    tab = room.tutor.open_tab("/exercises/{id}/solution")
+    tab.click("More")
+    tab.click("Delete this draft")
+    _ = room.tutor.send(Server.writing.add_life(id, Portrait { name: "The weaver" }))
+    tab.click("Delete")
+    expect room.tutor.send(Server.writing.read(id)).lives.size == 1
   })
 }

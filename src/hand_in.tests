@@ -1,6 +1,8 @@
+import calls { Edit }
 import tasks
 import test_tabs { BrowserTab, css }
 import server/scenarios { TestClient, becomes_true, kill, start, wait }
+import ../share/sorting { Notes }
 import ./classes { new_classroom }
 import ./main { play }
 import ./stages { change_details, open_sample }
@@ -200,6 +202,19 @@ test "a screen that's out of date can't hand in a move that it doesn't show" wit
     sort(ann, id, [[1, 5]])
     stale = submission(ann, id)
     sort(ann, id, [[2]])
+    expect ann.send(stale) fails e and e.code == "changed_elsewhere"
+  })
+}
+
+test "a screen that's out of date can't hand in a note that it doesn't show" with scenarios {
+  play(() => {
+    room = new_classroom()
+    (id, ann) = (open_sample(room), room.enroll("Ann"))
+    sort(ann, id, [[1, 5]])
+    stale = submission(ann, id)
+    _ = ann.send(
+      Server.work.describe(id, 1, Edit.of(Notes {}, Notes { note: "Delete this later" }))
+    )
     expect ann.send(stale) fails e and e.code == "changed_elsewhere"
   })
 }
