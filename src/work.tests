@@ -218,3 +218,51 @@ test "a tutor tries out a draft, and nothing is saved" with scenarios, test_tabs
     expect tab.count(css(".person")) == 0
   })
 }
+
+// ## A student with two devices
+
+type WorkEdit = give | take_away | new_person | rename | note
+
+// Person A, whose id is 1, has entries 1 and 5.
+fn edit_work(student: TestClient, id: Str, change: WorkEdit) {
+  match change {
+    :give => sort(student, id, [[7]])
+    :take_away => sort(student, id, [[], [5]])
+    :new_person => sort(student, id, [[], [], [3]])
+    :rename | :note => {
+      notes = if change is :rename { Notes { name: "Peg" } } else { Notes { note: "A weaver" } }
+      _ = student.send(Server.work.describe(id, 1, Edit.of(Notes {}, notes)))
+    }
+  }
+}
+
+type Part = person(Person) | placing(index: Int, person_id: Int)
+
+fn parts_of(student: TestClient, id: Str) -> List<Part> {
+  saved = student.send(Server.work.mine(id)).sorting
+  var parts = saved.people.map(it => Part.person(it))
+  for index, owner in saved.owners {
+    if owner is some(person_id) { parts.push(:placing(index, person_id)) }
+  }
+
+  parts
+}
+
+test "no removal or hand-in takes a part of the work that the student hadn't seen"
+    with scenarios, test_tabs {
+  set_time_limit(5m)
+  play(() => {
+    room = new_classroom()
+    (id, ann) = (open_sample(room), room.enroll("Ann"))
+    sort(ann, id, [[1, 5], [2]])
+    (tab, shown) = (ann.open_tab("/exercises/{id}"), parts_of(ann, id))
+    is_hand_in = each(false, true)
+    tab.click(if is_hand_in { "Hand in" } else { "Delete Person A" })
+    edit_work(ann, id, each(WorkEdit.all))
+    unseen = parts_of(ann, id).filter(part => not shown.has(part))
+    tab.click(if is_hand_in { "Hand it in" } else { "Remove" })
+    left = parts_of(ann, id)
+    expect not unseen.is_empty() and unseen.filter(part => not left.has(part)) == []
+    expect ann.send(Server.work.mine(id)).handed_in_at is none
+  })
+}

@@ -1,8 +1,10 @@
 import test_tabs { BrowserTab, css }
-import server/scenarios
+import server/scenarios { wait }
 import ../share/lifespan { record }
 import ./classes { Classroom, new_classroom }
 import ./main { play }
+import ./stages { change_details }
+import ./state { Details }
 import ./exercises
 
 // Returns the ids of a new draft, and of its one life.
@@ -123,5 +125,80 @@ test "a tutor renames and deletes lives and entries" with scenarios, test_tabs {
     expect tab.texts(css(".born"))
       == ["Born 1852–1856", "Born 1857", "Born 1859–1860", "Born 1874–1878"]
     expect tab.has_text(css(".tally"), "10 entries in 4 lives.")
+  })
+}
+
+// ## A tutor with two devices
+
+type DraftEdit = retitle | new_life | story | new_entry | clue | other_life
+type Deletion = draft | life | entry
+
+// The sample's first entry belongs to its first life.
+fn edit_sample(room: Classroom, id: Str, change: DraftEdit) {
+  page = room.tutor.send(Server.writing.read(id))
+  (life, first, second) = (page.lives[0], page.entries[0], page.entries[1])
+  match change {
+    :retitle => change_details(room, id, details => { details.title = "The Marys" })
+    :new_life => {
+      _ = room.tutor.send(Server.writing.add_life(id, Portrait { name: "Peg" }))
+    }
+    :story => {
+      retelling = Edit.of(life.portrait, Portrait { ..life.portrait, story: "An hour's work" })
+      _ = room.tutor.send(Server.writing.update_life(id, life.id, retelling))
+    }
+    :new_entry => room.tutor.send(Server.writing.add_entry(id, census_for(life.id)))
+    :clue => {
+      hinting = Edit.of(first.answer, Answer { ..first.answer, clue: "Look at her father." })
+      _ = room.tutor.send(Server.writing.update_entry(id, first.id, hinting))
+    }
+    :other_life => {
+      moving = Edit.of(second.answer, Answer { ..second.answer, life_id: life.id })
+      _ = room.tutor.send(Server.writing.update_entry(id, second.id, moving))
+    }
+  }
+}
+
+type Part = details(Details) | life(Life) | entry(Written)
+
+fn parts_of(room: Classroom, id: Str) -> List<Part> {
+  if room.tutor.send(Server.classes.one(room.id)).class.exercises.is_empty() { return [] }
+  page = room.tutor.send(Server.writing.read(id))
+  [Part.details(room.tutor.send(Server.exercises.overview(id)).details)]
+    + page.lives.map(it => Part.life(it))
+    + page.entries.map(it => Part.entry(it))
+}
+
+fn ask_to_delete(tab: BrowserTab, deletion: Deletion) {
+  match deletion {
+    :draft => {
+      tab.click("More")
+      tab.click("Delete this draft")
+    }
+    :life => tab.click("Delete Mary of Gortnagree")
+    :entry => tab.click("Delete entry 1")
+  }
+}
+
+test "no deletion takes a part of a draft that the tutor hadn't seen, and a second try works"
+    with scenarios, test_tabs {
+  set_time_limit(5m)
+  play(() => {
+    room = new_classroom()
+    id = room.tutor.send(Server.exercises.create_sample(room.id))
+    (tab, shown) = (room.tutor.open_tab("/exercises/{id}/solution"), parts_of(room, id))
+    deletion = each(Deletion.all)
+    ask_to_delete(tab, deletion)
+    edit_sample(room, id, each(DraftEdit.all))
+    saved = parts_of(room, id)
+    tab.click("Delete")
+    left = parts_of(room, id)
+    expect saved.filter(part => not left.has(part) and not shown.has(part)) == []
+
+    if left == saved {
+      wait(15s)
+      ask_to_delete(tab, deletion)
+      tab.click("Delete")
+      expect parts_of(room, id).size < saved.size
+    }
   })
 }
