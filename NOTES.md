@@ -56,6 +56,8 @@ None.
 - Only a student changes their own work, and only while they're in the class and the exercise is
   open. Nothing is accepted from the closing time on.
 - Handing in is final: work that has been handed in never changes. Nobody's work is ever deleted.
+- Nothing is deleted or handed in unseen. If a draft, a life, an entry, a person or the work has
+  changed on another device, the press is refused, and works once the screen has caught up.
 - Marking compares only which pairs of entries are together. Names, letters and order don't count.
 - The mark is the pairs that both the student and the tutor put together, out of the pairs that
   either did, rounded down.

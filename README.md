@@ -28,7 +28,7 @@ Tutors and admins see everyone's email address, and can invite or disable studen
 ### Marks
 - **The three counts** are the pairs that are rightly together, wrongly together and wrongly apart. **The mark** is the pairs that both sides put together, out of those that either did, rounded down. It's 100% exactly when the grouping is the tutor's, and neither side's labels count.
 - **A page of work** has that student's saved sorting, marked by that exercise's solution. Everyone who may see it is answered, with the marks that they're due, and nobody else is. The tutor's page for trying out an exercise is only tested.
-- **A hand-in** saves the sorting that the student saw. It's accepted whenever they may still work, have sorted something, and their screen is up to date.
+- **A hand-in** saves the sorting that the student saw, with its names and notes. It's accepted whenever they may still work, have sorted something, and their screen is up to date.
 - Something is listed as wrongly merged exactly when some pair is wrongly together, and as wrongly split exactly when some pair is wrongly apart.
 - **Before the close,** a student's lines are those in NOTES.md, word for word and in the board's order. How a person's name is spelled out is only tested.
 - **After the close, and for the tutor,** there's one line for each person who mixes lives, and one for each life that's split. Each is made from the right people, lives and entry numbers. Putting those into a sentence, and the order of the lives, are only tested.
@@ -43,6 +43,8 @@ No change, by any route or job, breaks these:
 - Saved work has one place for each of its exercise's entries, and every sorted entry's person is listed, once.
 
 The proofs about marks rest on the last two. A new release checks those of all the rows that it finds, and won't start if one is false.
+
+**Deleting a draft or a life, or removing a person,** takes nothing from it but what the browser says was on the screen. Deleting one entry is only tested, and so is that the page says truly what it showed.
 
 ### What stays hidden
 - **Joining** lets someone into a class exactly when they give its current code, and aren't its tutor. Ignoring the code's case, spaces and hyphen is only tested.

@@ -12,6 +12,9 @@ pub data Life { key id: Int, portrait: Portrait }
 pub data Answer { record: Record, life_id: Int, clue: Note = "" }
 pub data Written { key id: Int, answer: Answer }
 
+// A life with its entries, which is all that goes when it's deleted.
+pub data Biography { life: Life, entries: List<Written> }
+
 // The entries are in the order that students get them in. Ids are never used again.
 pub data Solution { lives: List<Life> = [], entries: List<Written> = [], next_id: Int = 1 }
 
@@ -58,6 +61,13 @@ pub fn Solution.life(self, id: Int) -> Life {
   @lives.first_where(life => life.id == id) else never
 }
 
+pub fn Solution.biography(self, life: Life) -> Biography {
+  claim result.life == life
+  claim every it in @entries { result.entries.has(it) == (it.answer.life_id == life.id) }
+
+  Biography { life, entries: @entries.filter(written => written.answer.life_id == life.id) }
+}
+
 // The name of the life that each entry describes.
 pub fn Solution.true_lives(self) -> List<Text> {
   claim @are_true_lives(result)
@@ -91,6 +101,8 @@ pub fn Solution.describe(edit self, at: Size, portrait: Portrait) {
 }
 
 pub fn Solution.remove_life(edit self, id: Int) {
+  claim every it in old @lives { @lives.has(it) == (it.id != id) }
+  claim every it in old @entries { @entries.has(it) == (it.answer.life_id != id) }
   claim if (old self).is_whole() { @is_whole() }
 
   @lives.retain(life => life.id != id)

@@ -18,6 +18,9 @@ pub fn Person.name(self) -> Text {
 // After Z come AA, BB and so on.
 fn letters(index: Size) -> Text { "{Char(u8('A' + index % 26))}".repeat(index / 26 + 1) }
 
+// A person with the numbers of their entries, which is all that's undone when they're removed.
+pub data Group { person: Person, numbers: List<Int> }
+
 // `owners` has one place for each entry, which holds a person's id, or none while it's unsorted. So
 // an entry can't belong to two people.
 pub data Sorting { owners: List<Int?>, people: List<Person> = [] }
@@ -38,6 +41,18 @@ pub fn Sorting.is_whole(self) -> Bool {
 pub fn Sorting.has_person(self, id: Int) -> Bool { @people.any(person => person.id == id) }
 
 pub fn Sorting.sorted_count(self) -> Size { @owners.count(owner => owner is not none) }
+
+pub fn Sorting.group(self, person: Person) -> Group {
+  claim result.person == person
+  claim every i, owner in @owners { result.numbers.has(i + 1) == (owner == person.id) }
+
+  var numbers = List<Int>()
+  for i, owner in @owners {
+    if owner == person.id { numbers.push(i + 1) }
+  }
+
+  Group { person, numbers }
+}
 
 // Gives an entry to a person, who is added if they're new, or else puts it back with the unsorted.
 // Someone who is left with no entries and no notes goes.
@@ -73,6 +88,7 @@ pub fn Sorting.describe(edit self, at: Size, notes: Notes) {
 
 // Their entries go back with the unsorted.
 pub fn Sorting.remove_person(edit self, id: Int) {
+  claim every it in old @people { @people.has(it) == (it.id != id) }
   claim @owners == (old @owners).map(owner => if owner == id { none } else { owner })
   claim if (old self).is_whole() { @is_whole() }
 

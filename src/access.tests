@@ -5,15 +5,16 @@ import server/two_worlds
 import ./account { joined, signed_in }
 import ../share/lifespan { record }
 import ../share/records { Name, Year }
-import ../share/solution { Answer, Portrait, Written }
-import ../share/sorting { Notes, Person }
+import ../share/solution { Answer, Biography, Life, Portrait, Written }
+import ../share/sorting { Group, Notes, Person }
 import ./classes { Classroom, new_classroom }
 import ./hand_in { sort_and_submit, submission }
 import ./main { play }
 import ./stages { change_details, open_sample }
 import ./work
 import ./people { invited }
-import ./exercises
+import ./state { Details }
+import ./exercises { Contents }
 import ./writing
 import ./results
 
@@ -183,9 +184,22 @@ fn try_other_calls(outsider: TestClient, id: Str) {
   _ = outsider.post_call(Server.writing.remove_entry(id, Seen.of(written)))
   renaming = Edit.of(Portrait { name: "Elder" }, Portrait { name: "Mine" })
   _ = outsider.post_call(Server.writing.update_life(id, 1, renaming))
-  _ = outsider.post_call(Server.writing.remove_life(id, 1, Seen.of([written])))
+  elder = Biography {
+    life: Life { id: 1, portrait: Portrait { name: "Elder" } },
+    entries: [written],
+  }
+
+  _ = outsider.post_call(Server.writing.remove_life(id, Seen.of(elder)))
+  contents = Contents {
+    details: Details { title: "Bridgets" },
+    lives: [elder.life],
+    entries: [written],
+  }
+
+  _ = outsider.post_call(Server.exercises.delete(id, Seen.of(some(contents))))
   _ = outsider.post_call(Server.work.describe(id, 1, Edit.of(Notes {}, Notes {})))
-  _ = outsider.post_call(Server.work.remove_person(id, Seen.of(Person { id: 2, letter: 1 })))
+  second = Group { person: Person { id: 2, letter: 1 }, numbers: [2] }
+  _ = outsider.post_call(Server.work.remove_person(id, Seen.of(second)))
 }
 
 // Someone who has handed in is refused every move, so a scene needs a student who hasn't.
@@ -241,8 +255,9 @@ fn write_a_draft(room: Classroom, name: Str) {
   [kept, dropped] = room.tutor.send(Server.writing.read(id)).entries else never
   _ = room.tutor.send(Server.writing.update_entry(id, kept.id, Edit.of(answer, wedding(1870))))
   room.tutor.send(Server.writing.remove_entry(id, Seen.of(dropped)))
-  spare_id = room.tutor.send(Server.writing.add_life(id, Portrait { name: "{name}'s spare" }))
-  room.tutor.send(Server.writing.remove_life(id, spare_id, Seen.of([])))
+  portrait = Portrait { name: "{name}'s spare" }
+  spare = Life { id: room.tutor.send(Server.writing.add_life(id, portrait)), portrait }
+  room.tutor.send(Server.writing.remove_life(id, Seen.of(Biography { life: spare, entries: [] })))
 }
 
 fn begin_sorting(student: TestClient, id: Str, name: Str) {
@@ -251,6 +266,6 @@ fn begin_sorting(student: TestClient, id: Str, name: Str) {
 
   // An edit that changes nothing goes on working, whatever the test has saved since.
   _ = student.send(Server.work.describe(id, 2, Edit.of(Notes {}, Notes {})))
-  last = student.send(Server.work.mine(id)).sorting.people[2]
-  student.send(Server.work.remove_person(id, Seen.of(last)))
+  saved = student.send(Server.work.mine(id)).sorting
+  student.send(Server.work.remove_person(id, Seen.of(saved.group(saved.people[2]))))
 }

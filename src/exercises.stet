@@ -2,7 +2,7 @@
 import calls { Edit, Seen }
 import server/backend { Now, Tx, User }
 import server/private_rows { Private }
-import ../share/solution { Solution }
+import ../share/solution { Life, Solution, Written }
 import ./access
 import ./access { Member, Visit }
 import ./sample
@@ -16,7 +16,11 @@ pub data ListedExercise {
   progress: Text,
 }
 
-// What each of an exercise's screens has at its top.
+// All that's lost when a draft is deleted.
+pub data Contents { details: Details, lives: List<Life>, entries: List<Written> }
+
+// What each of an exercise's screens has at its top. `draft` is none once it has opened, so only
+// the tutor ever gets one.
 pub data Overview {
   id: Text,
   class_id: Text,
@@ -24,6 +28,7 @@ pub data Overview {
   is_mine: Bool,
   details: Details,
   stage: Stage,
+  draft: Contents?,
 }
 
 // The exercises that the viewer may see, newest first.
@@ -62,7 +67,14 @@ export query overview(user: User, db: State, id: Text) -> Overview {
     is_mine: visit.is_tutor(),
     details: visit.exercise.details,
     stage: visit.exercise.stage,
+    draft: draft_of(db, visit),
   }
+}
+
+fn draft_of(db: State, visit: Visit) -> Contents? {
+  if visit.exercise.stage is not :draft { return none }
+  solution = access.solution(db, visit)
+  Contents { details: visit.exercise.details, lives: solution.lives, entries: solution.entries }
 }
 
 // Each of these three returns the new draft's id.
@@ -120,10 +132,18 @@ export mutation update(
   details
 }
 
-export mutation delete(user: User, edit db: State, id: Text, seen: Seen<Details>) {
-  exercise = access.tutors_visit(db, user, id).exercise
-  if exercise.stage is not :draft { fail calls.invalid("Only a draft can be deleted.") }
-  seen.check_unchanged(exercise.details)
+export mutation delete(user: User, edit db: State, id: Text, seen: Seen<Contents?>) {
+  // Nothing goes that the tutor hadn't seen.
+  claim if succeeds {
+    seen.value is some(shown)
+      and (old db).exercises.row(id)?.details == shown.details
+      and access.saved_solution(old db, id)?.lives == shown.lives
+      and access.saved_solution(old db, id)?.entries == shown.entries
+  }
+
+  draft = draft_of(db, access.tutors_visit(db, user, id))
+    else fail calls.invalid("Only a draft can be deleted.")
+  seen.check_unchanged(draft)
   db.exercises.remove(id)
   db.solutions.remove(id)
 }

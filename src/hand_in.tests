@@ -30,7 +30,7 @@ pub const wrong_sister: List<List<Int>> = [
 pub const muddled: List<List<Int>> = [[1, 5, 10], [7, 12, 15], [2, 9, 13], [3], [4, 6, 11, 16]]
 
 pub fn submission(student: TestClient, id: Str) -> calls.ExportCall<()> {
-  Server.hand_in.submit(id, Seen.of(student.send(Server.work.mine(id)).sorting.owners))
+  Server.hand_in.submit(id, Seen.of(student.send(Server.work.mine(id)).sorting))
 }
 
 pub fn sort_and_submit(student: TestClient, id: Str, groups: List<List<Int>>) {
@@ -166,10 +166,10 @@ test "a hand-in is final, even after a restart or joining again" with scenarios 
     room.tutor.send(Server.classes.remove_student(room.id, room.id_of("Ann")))
     _ = ann.send(Server.classes.join(room.register().code))
 
-    person = ann.send(Server.work.mine(id)).sorting.people[0]
+    saved = ann.send(Server.work.mine(id)).sorting
     for call in [
       Server.work.place(id, 8, 1),
-      Server.work.remove_person(id, Seen.of(person)),
+      Server.work.remove_person(id, Seen.of(saved.group(saved.people[0]))),
       submission(ann, id),
     ] {
       expect ann.send(call) fails e

@@ -73,9 +73,9 @@ test "an open exercise can't be edited or deleted until it's taken back" with sc
     room = new_classroom()
     (id, ann) = (open_sample(room), room.enroll("Ann"))
     adding = Server.writing.add_life(id, Portrait { name: "Another" })
-    details = ann.send(Server.exercises.overview(id)).details
+    draft = room.tutor.send(Server.exercises.overview(id)).draft
     expect room.tutor.send(adding) fails e and e.message.contains("has been opened")
-    expect room.tutor.send(Server.exercises.delete(id, Seen.of(details))) fails e
+    expect room.tutor.send(Server.exercises.delete(id, Seen.of(draft))) fails e
       and e.kind is :invalid
     expect ann.send(Server.stages.close(id)) fails e and e.kind is :forbidden
     expect ann.send(Server.stages.take_back(id)) fails e and e.kind is :forbidden

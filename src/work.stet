@@ -3,7 +3,7 @@ import calls { Edit, Seen }
 import server/backend { Now, User }
 import server/private_rows { Private }
 import ../share/records { Record }
-import ../share/sorting { Notes, Person, Sorting }
+import ../share/sorting { Group, Notes, Sorting }
 import ./access { Visit }
 import ./feedback { Feedback }
 import ./state { State, Work }
@@ -112,11 +112,20 @@ export mutation describe(
   notes
 }
 
-export mutation remove_person(user: User, edit db: State, now: Now, id: Text, seen: Seen<Person>) {
+export mutation remove_person(user: User, edit db: State, now: Now, id: Text, seen: Seen<Group>) {
+  // No notes go, and no entry is unsorted, that the student hadn't seen with that person.
+  claim if succeeds and access.saved_sorting(old db, id, user.id) is some(earlier) {
+    shown = seen.value
+    access.saved_sorting(db, id, user.id) is some(saved)
+      and (saved == earlier or earlier.people.has(shown.person))
+      and (every it in earlier.people { saved.people.has(it) or it.id == shown.person.id })
+      and every i, owner in earlier.owners { saved.owners[i] == owner or shown.numbers.has(i + 1) }
+  }
+
   var sorting = access.sorting_to_change(db, user, now, id)
-  person = sorting.people.first_where(it => it.id == seen.value.id) else return
-  seen.check_unchanged(person)
-  sorting.remove_person(seen.value.id)
+  person = sorting.people.first_where(it => it.id == seen.value.person.id) else return
+  seen.check_unchanged(sorting.group(person))
+  sorting.remove_person(seen.value.person.id)
   save(edit db, user, id, sorting)
 }
 

@@ -1,6 +1,7 @@
 import tasks
 import test_tabs { BrowserTab, css }
 import server/scenarios { TestClient, kill, start, wait }
+import ../share/sorting { Person }
 import ./classes { new_classroom }
 import ./main { play }
 import ./stages { change_details, open_sample }
@@ -264,5 +265,30 @@ test "no removal or hand-in takes a part of the work that the student hadn't see
     left = parts_of(ann, id)
     expect not unseen.is_empty() and unseen.filter(part => not left.has(part)) == []
     expect ann.send(Server.work.mine(id)).handed_in_at is none
+  })
+}
+
+test "a student's own moves and notes never stop them from removing a person or handing in"
+    with scenarios, test_tabs {
+  play(() => {
+    room = new_classroom()
+    tab = room.enroll("Ann").open_tab("/exercises/{open_sample(room)}")
+    for number in [1, 2, 3] { move(tab, number, "Someone new") }
+    tab.set_network(each(:ok, :late_request(5s), :lost_reply(1)))
+    move(tab, 5, "Person A")
+    tab.click("Delete Person A")
+    tab.click("Remove")
+    wait(45s)
+    tab.set_network(:ok)
+    move(tab, 9, "Person B")
+    tab.click("Delete Person B")
+    tab.click("Remove")
+    tab.click("Edit Person C")
+    tab.type("Your reasoning", "She died young.")
+    tab.click("Save")
+    tab.click("Hand in")
+    tab.click("Hand it in")
+    expect tab.texts(css(".person h3")) == ["Person C", "Unsorted"]
+      and tab.count(css(".score")) == 1
   })
 }

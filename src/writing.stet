@@ -2,7 +2,7 @@
 import calls { Edit, Seen }
 import server/backend { User }
 import server/private_rows { Private }
-import ../share/solution { Answer, Life, Portrait, Solution, Written, max_entries }
+import ../share/solution { Answer, Biography, Life, Portrait, Solution, Written, max_entries }
 import ./access
 import ./state { State }
 
@@ -47,17 +47,20 @@ export mutation update_life(
   portrait
 }
 
-// A life's entries go with it, so `seen` has those that the tutor knew of.
-export mutation remove_life(
-  user: User,
-  edit db: State,
-  id: Text,
-  life_id: Int,
-  seen: Seen<List<Written>>,
-) {
+export mutation remove_life(user: User, edit db: State, id: Text, seen: Seen<Biography>) {
+  // Nothing goes that the tutor hadn't seen.
+  claim if succeeds and access.saved_solution(old db, id) is some(earlier) {
+    shown = seen.value
+    access.saved_solution(db, id) is some(saved)
+      and (saved == earlier or earlier.lives.has(shown.life))
+      and (every it in earlier.lives { saved.lives.has(it) or it.id == shown.life.id })
+      and every it in earlier.entries { saved.entries.has(it) or shown.entries.has(it) }
+  }
+
   var draft = access.draft(db, user, id)
-  seen.check_unchanged(draft.entries.filter(written => written.answer.life_id == life_id))
-  draft.remove_life(life_id)
+  life = draft.lives.first_where(it => it.id == seen.value.life.id) else return
+  seen.check_unchanged(draft.biography(life))
+  draft.remove_life(seen.value.life.id)
   db.solutions.put(id, Private(user.id, draft))
 }
 

@@ -22,15 +22,18 @@ test "a screen that's out of date can't lose an entry, or give one to a life tha
   play(() => {
     room = new_classroom()
     (id, weaver) = draft_with_a_life(room)
+    life = room.tutor.send(Server.writing.read(id)).lives[0]
     room.tutor.send(Server.writing.add_entry(id, census_for(weaver)))
-    expect room.tutor.send(Server.writing.remove_life(id, weaver, Seen.of([]))) fails e
-      and e.code == "changed_elsewhere"
+    expect room.tutor.send(Server.writing.remove_life(id, Seen.of(Biography {
+      life,
+      entries: [],
+    }))) fails e and e.code == "changed_elsewhere"
 
     seen = room.tutor.send(Server.writing.read(id)).entries
     moving = Edit.of(census_for(weaver), census_for(99))
     expect room.tutor.send(Server.writing.update_entry(id, seen[0].id, moving)) fails e
       and e.message == "That life has been deleted."
-    room.tutor.send(Server.writing.remove_life(id, weaver, Seen.of(seen)))
+    room.tutor.send(Server.writing.remove_life(id, Seen.of(Biography { life, entries: seen })))
     expect room.tutor.send(Server.writing.add_entry(id, census_for(weaver))) fails e
       and e.message == "That life has been deleted."
     expect room.tutor.send(Server.writing.remove_entry(id, Seen.of(seen[0]))) fails e
@@ -200,5 +203,24 @@ test "no deletion takes a part of a draft that the tutor hadn't seen, and a seco
       tab.click("Delete")
       expect parts_of(room, id).size < saved.size
     }
+  })
+}
+
+test "a tutor's own edits never stop them from deleting" with scenarios, test_tabs {
+  play(() => {
+    room = new_classroom()
+    id = room.tutor.send(Server.exercises.create_sample(room.id))
+    tab = room.tutor.open_tab("/exercises/{id}/solution")
+    tab.click("Edit Mary of Gortnagree")
+    tab.type("Their story", "She married twice.")
+    tab.click("Save")
+    var sizes = List<Int>()
+    for deletion in Deletion.all.reversed() {
+      ask_to_delete(tab, deletion)
+      tab.click("Delete")
+      sizes.push(parts_of(room, id).size)
+    }
+
+    expect sizes == [21, 16, 0]
   })
 }

@@ -12,7 +12,7 @@ import ../../src/stages
 import ./layout { Field, FormDialog, SaveOrCancel, TextArea }
 
 pub view TutorControls(exercise: Overview) {
-  live decision = calls.deciding_on(exercise.details)
+  live decision = calls.deciding_on(exercise.draft)
   live my_classes = Server.classes.mine()
   var is_editing = false
 

@@ -79,13 +79,13 @@ view LifeColumn(id: Str, solution: Solution, life: Life, may_edit: Bool, on.open
   live name = life.portrait.name
   live entries = solution.entries_of(life.id)
   live scale = timeline.scale_for(solution.records())
-  live its_entries = solution.entries.filter(it => it.answer.life_id == life.id)
-  live decision = calls.deciding_on(@its_entries)
+  live biography = solution.biography(life)
+  live decision = calls.deciding_on(@biography)
 
   fn delete() {
     question = "Delete {@name}, and {@entries.size.with_noun("entry", "entries")}?"
     if await dialog.confirm(question, accept: "Delete", is_destructive: true) {
-      await Server.writing.remove_life(id, life.id, @decision.seen)
+      await Server.writing.remove_life(id, @decision.seen)
     }
   }
 
@@ -97,7 +97,7 @@ view LifeColumn(id: Str, solution: Solution, life: Life, may_edit: Bool, on.open
         }
       }
     </PersonSummary>
-    for written in @its_entries {
+    for written in @biography.entries {
       <WrittenCard
         id={id}
         solution={solution}

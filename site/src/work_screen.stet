@@ -5,7 +5,7 @@ import locale
 import widgets/dialog
 import ../../share/lifespan
 import ../../share/records { Record }
-import ../../share/sorting { Person, Sorting }
+import ../../share/sorting { Group, Person, Sorting }
 import ../../src/exercises
 import ../../src/hand_in
 import ../../src/state { Stage }
@@ -89,12 +89,12 @@ view Sorter(id: Str, page: WorkPage) {
     sorting={@sorting}
     on.place={Server.work.place(id, value.number, value.person_id)}
   >
-    view buttons(person) { <PersonButtons id={id} person={person}/> }
+    view buttons(person) { <PersonButtons id={id} group={@sorting.group(person)}/> }
   </Board>
 }
 
 view HandInButton(id: Str, page: WorkPage, is_saving: Bool) {
-  live decision = calls.deciding_on(page.sorting.owners)
+  live decision = calls.deciding_on(page.sorting)
 
   <button
     class="primary end"
@@ -129,14 +129,14 @@ fn cautions(page: WorkPage) -> Text {
   "{text}You can't change anything afterward."
 }
 
-view PersonButtons(id: Str, person: Person) {
-  live decision = calls.deciding_on(person)
+view PersonButtons(id: Str, group: Group) {
+  live decision = calls.deciding_on(group)
   var is_editing = false
 
   fn remove() {
     detail = "Their entries go back with the unsorted."
     if await dialog.confirm(
-      "Remove {person.name()}?",
+      "Remove {group.person.name()}?",
       detail: detail,
       accept: "Remove",
       is_destructive: true,
@@ -145,9 +145,9 @@ view PersonButtons(id: Str, person: Person) {
     }
   }
 
-  <EditAndDelete what={person.name()} on.edit={@is_editing = true} on.delete={await remove()}/>
+  <EditAndDelete what={group.person.name()} on.edit={@is_editing = true} on.delete={await remove()}/>
   if @is_editing {
-    <NotesDialog id={id} person={person} on.close={@is_editing = false}/>
+    <NotesDialog id={id} person={group.person} on.close={@is_editing = false}/>
   }
 }
 
