@@ -6,6 +6,7 @@ import ./classes { new_classroom }
 import ./main { play }
 import ./stages { change_details, open_sample }
 import ./exercises
+import ./writing
 
 // Makes a person of each group of entry numbers. Their ids count from 1.
 pub fn sort(student: TestClient, id: Str, groups: List<List<Int>>) {
@@ -204,6 +205,25 @@ test "a move that can't be saved goes back, and the student is told" with scenar
     wait(1m)
     expect tab.count(css(".person")) == 0
       and tab.has_text(css("body"), "The server can't be reached")
+  })
+}
+
+test "a move from before the exercise was rewritten doesn't land on another entry"
+    with scenarios, test_tabs {
+  play(() => {
+    room = new_classroom()
+    (id, ann) = (open_sample(room), room.enroll("Ann"))
+    tab = ann.open_tab("/exercises/{id}")
+    tab.set_network(:offline)
+    room.tutor.send(Server.stages.take_back(id))
+    first = room.tutor.send(Server.writing.read(id)).entries[0]
+    room.tutor.send(Server.writing.remove_entry(id, Seen.of(first)))
+    room.tutor.send(Server.stages.open(id))
+    move(tab, each(4, 16), "Someone new")
+    tab.set_network(:ok)
+    wait(20s)
+    expect tab.is_visible("0 of 15 sorted, into 0 people")
+    expect tab.has_text(css("body"), "Your tutor has changed the entries")
   })
 }
 
