@@ -6,7 +6,7 @@ import ../share/sorting { Notes }
 import ./classes { new_classroom }
 import ./main { play }
 import ./stages { change_details, open_sample }
-import ./work { move, sort }
+import ./work { entries_at, move, sort }
 
 // Three ways to sort the sample, whose lives have 22 pairs between them.
 pub const perfect: List<List<Int>> = [
@@ -168,7 +168,7 @@ test "a hand-in is final, even after a restart or joining again" with scenarios 
 
     saved = ann.send(Server.work.mine(id)).sorting
     for call in [
-      Server.work.place(id, 8, 1),
+      Server.work.place(id, entries_at(ann, id)[7], 1),
       Server.work.remove_person(id, Seen.of(saved.group(saved.people[0]))),
       submission(ann, id),
     ] {

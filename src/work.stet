@@ -2,7 +2,7 @@
 import calls { Edit, Seen }
 import server/backend { Now, User }
 import server/private_rows { Private }
-import ../share/records { Record }
+import ../share/records { Entry, Record }
 import ../share/sorting { Group, Notes, Sorting }
 import ./access { Visit }
 import ./feedback { Feedback }
@@ -60,22 +60,28 @@ pub fn page_of(db: State, visit: Visit, student_id: Str) -> WorkPage {
   }
 }
 
-// Gives the entry with this number to a person, or to nobody.
+// Gives an entry to a person, or to nobody. It comes whole, as the student saw it, since the
+// numbers may have changed if the exercise was taken back.
 export mutation place(
   user: User,
   edit db: State,
   now: Now,
   id: Text,
-  number: Int,
+  entry: Entry,
   person_id: Int?,
 ) {
+  // It's the entry that the student meant.
+  claim if succeeds {
+    db.exercises.row(id)?.records.get(entry.number - 1) == entry.record
+  }
+
   // The move is saved, no other entry changes hands, and nothing is handed in.
   claim if succeeds {
     not access.is_handed_in(db, id, user.id)
       and access.saved_sorting(db, id, user.id) is some(saved)
       and every i, owner in saved.owners {
         owner
-          == if i == number - 1 {
+          == if i == entry.number - 1 {
             person_id
           } else if access.saved_sorting(old db, id, user.id) is some(earlier) {
             earlier.owners[i]
@@ -86,8 +92,8 @@ export mutation place(
   }
 
   var sorting = access.sorting_to_change(db, user, now, id)
-  if not 1 <= number <= sorting.owners.size { fail calls.invalid("There's no such entry.") }
-  sorting.place(number, person_id)
+  if not 1 <= entry.number <= sorting.owners.size { fail calls.invalid("There's no such entry.") }
+  sorting.place(entry.number, person_id)
   if sorting.people.size > max_people {
     fail calls.invalid("That's too many people. Remove some who have no entries.")
   }

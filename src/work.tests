@@ -1,6 +1,7 @@
 import tasks
 import test_tabs { BrowserTab, css }
 import server/scenarios { TestClient, kill, start, wait }
+import ../share/records
 import ../share/sorting { Person }
 import ./classes { new_classroom }
 import ./main { play }
@@ -8,10 +9,17 @@ import ./stages { change_details, open_sample }
 import ./exercises
 import ./writing
 
+pub fn entries_at(student: TestClient, id: Str) -> List<Entry> {
+  records.numbered(student.send(Server.work.mine(id)).records)
+}
+
 // Makes a person of each group of entry numbers. Their ids count from 1.
 pub fn sort(student: TestClient, id: Str, groups: List<List<Int>>) {
+  entries = entries_at(student, id)
   for i, group in groups {
-    for number in group { student.send(Server.work.place(id, number, i + 1)) }
+    for number in group {
+      student.send(Server.work.place(id, entries[number - 1], i + 1))
+    }
   }
 }
 
@@ -25,7 +33,8 @@ test "each student has their own sorting, which lasts through a restart" with sc
     start([])
     expect ann.send(Server.work.mine(id)).sorting.owners[..4] == [1, 2, 1, none]
     expect bo.send(Server.work.mine(id)).sorting.owners[..4] == [none, 1, 1, none]
-    expect ann.send(Server.work.place(id, each(0, 17), 1)) fails e and e.kind is :invalid
+    no_such = Entry { ..entries_at(ann, id)[0], number: each(0, 17, Int.min_value()) }
+    expect ann.send(Server.work.place(id, no_such, 1)) fails e and e.kind is :invalid
   })
 }
 
@@ -33,8 +42,9 @@ test "moves that arrive together are all kept, and leave an entry with one perso
   play(() => {
     room = new_classroom()
     (id, ann) = (open_sample(room), room.enroll("Ann"))
+    entries = entries_at(ann, id)
     simulate(only: [], () => {
-      moves = [(1, 10), (1, 20), (2, 30), (3, 30)]
+      moves = [(entries[0], 10), (entries[0], 20), (entries[1], 30), (entries[2], 30)]
       _ = tasks.map_index(4, i => ann.post_call(Server.work.place(id, moves[i].0, moves[i].1)))
       saved = ann.send(Server.work.mine(id)).sorting
       expect saved.owners[0] is some(10 | 20) and saved.owners[1..3] == [30, 30]
@@ -47,7 +57,7 @@ test "only a student of the class sorts, and only until the exercise closes" wit
   play(() => {
     room = new_classroom()
     (id, ann, bo) = (open_sample(room), room.enroll("Ann"), room.enroll("Bo"))
-    placing = Server.work.place(id, 1, 1)
+    placing = Server.work.place(id, entries_at(ann, id)[0], 1)
     change_details(room, id, details => { details.closes_at = Clock.now() + 1h })
     ann.send(placing)
     room.tutor.send(Server.classes.remove_student(room.id, room.id_of("Bo")))
@@ -71,12 +81,14 @@ test "a student can't pile up people without end" with scenarios {
   play(() => {
     room = new_classroom()
     (id, ann) = (open_sample(room), room.enroll("Ann"))
+    first = entries_at(ann, id)[0]
     for person_id in 0..100 {
-      ann.send(Server.work.place(id, 1, person_id))
+      ann.send(Server.work.place(id, first, person_id))
       _ = ann.send(Server.work.describe(id, person_id, Edit.of(Notes {}, Notes { name: "Mary" })))
     }
 
-    expect ann.send(Server.work.place(id, 1, 100)) fails e and e.message.contains("too many people")
+    expect ann.send(Server.work.place(id, first, 100)) fails e
+      and e.message.contains("too many people")
   })
 }
 

@@ -8,8 +8,8 @@ import ../../share/sorting { Person, Sorting }
 import ./cards { EntryCard, PersonSummary }
 import ./timeline
 
-// The entry with this number goes to a person, who may be new, or back with the unsorted.
-pub data Placement { number: Int, person_id: Int? }
+// The entry goes to a person, who may be new, or back with the unsorted.
+pub data Placement { entry: Entry, person_id: Int? }
 
 fn new_person_id() -> Int { Random.below(1 << 50) }
 
@@ -45,7 +45,7 @@ pub view Board(written: [Record], sorting: Sorting, buttons: view(Person), on.pl
       else => sorting.people[move.to.list - 2].id
     }
 
-    on.place(Placement { number: move.id, person_id })
+    on.place(Placement { entry: records.numbered(written)[move.id - 1], person_id })
   }
 
   <div class="board" tabindex="-1">
@@ -123,7 +123,7 @@ view Card(entry: Entry, written: [Record], sorting: Sorting, on.place: Placement
 view MoveMenu(entry: Entry, written: [Record], sorting: Sorting, on.place: Placement) {
   live owner = sorting.owners[entry.number - 1]
 
-  fn give_to(person_id: Int?) { on.place(Placement { number: entry.number, person_id }) }
+  fn give_to(person_id: Int?) { on.place(Placement { entry, person_id }) }
 
   <menus.Menu class="small" popup_class="move-menu" aria-label="Give entry {entry.number} to">
     view label() { "Give to…" }

@@ -57,7 +57,7 @@ view TryOut(written: [Record]) {
   <Board
     written={written}
     sorting={@sorting}
-    on.place={@sorting.place(value.number, value.person_id)}
+    on.place={@sorting.place(value.entry.number, value.person_id)}
   />
 }
 
@@ -66,7 +66,7 @@ view Sorter(id: Str, page: WorkPage) {
   live moves = Server.work.place.pending.map(call => call.args).filter(move => move.id == id)
   live sorting = {
     var shown = page.sorting
-    for move in @moves { shown.place(move.number, move.person_id) }
+    for move in @moves { shown.place(move.entry.number, move.person_id) }
     shown
   }
 
@@ -87,7 +87,7 @@ view Sorter(id: Str, page: WorkPage) {
   <Board
     written={page.records}
     sorting={@sorting}
-    on.place={Server.work.place(id, value.number, value.person_id)}
+    on.place={Server.work.place(id, value.entry, value.person_id)}
   >
     view buttons(person) { <PersonButtons id={id} group={@sorting.group(person)}/> }
   </Board>
