@@ -79,6 +79,8 @@ None.
 - A tutor who is made a student loses their classes until they're a tutor again.
 - An open exercise can go back to a draft only until a student makes a move. After that, the tutor
   can copy it to a new draft. Only a draft can be deleted.
+- A move from a screen that still shows an earlier opening is refused, unless that entry and its
+  number are unchanged.
 - A closing time can't be set in the past, and a copy has none.
 - A person who loses their last entry disappears, unless the student gave them a name or a note.
 - A hand-in needs at least one sorted entry.

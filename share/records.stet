@@ -45,6 +45,10 @@ fn plainly(text: Str) -> Text { unicode.name_key(unicode.words(text).join(" ")) 
 // A record with the number that the class knows it by. Numbers start at 1.
 pub data Entry { key number: Int, record: Record }
 
+pub fn Entry.is_among(self, records: [Record]) -> Bool {
+  1 <= @number <= records.size and records[@number - 1] == @record
+}
+
 pub fn numbered(records: [Record]) -> List<Entry> {
   List.filled_by(records.size, i => Entry { number: i + 1, record: records[i] })
 }

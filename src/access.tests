@@ -4,7 +4,7 @@ import server/scenarios { Reply, TestClient, anonymous }
 import server/two_worlds
 import ./account { joined, signed_in }
 import ../share/lifespan { record }
-import ../share/records { Name, Year }
+import ../share/records { Entry, Name, Year }
 import ../share/solution { Answer, Biography, Life, Portrait, Written }
 import ../share/sorting { Group, Notes, Person }
 import ./classes { Classroom, new_classroom }
@@ -197,6 +197,8 @@ fn try_other_calls(outsider: TestClient, id: Str) {
   }
 
   _ = outsider.post_call(Server.exercises.delete(id, Seen.of(some(contents))))
+  entry = Entry { number: 1, record: written.answer.record }
+  _ = outsider.post_call(Server.work.place(id, entry, 1))
   _ = outsider.post_call(Server.work.describe(id, 1, Edit.of(Notes {}, Notes {})))
   second = Group { person: Person { id: 2, letter: 1 }, numbers: [2] }
   _ = outsider.post_call(Server.work.remove_person(id, Seen.of(second)))
@@ -261,7 +263,7 @@ fn write_a_draft(room: Classroom, name: Str) {
 }
 
 fn begin_sorting(student: TestClient, id: Str, name: Str) {
-  work.sort(student, id, [[1], [2], [3]])
+  work.sort(student, id, [[1, 5, 12], [2], [3]])  // The first has an entry of each kind.
   _ = student.send(Server.work.describe(id, 1, Edit.of(Notes {}, Notes { name })))
 
   // An edit that changes nothing goes on working, whatever the test has saved since.

@@ -92,7 +92,10 @@ export mutation place(
   }
 
   var sorting = access.sorting_to_change(db, user, now, id)
-  if not 1 <= entry.number <= sorting.owners.size { fail calls.invalid("There's no such entry.") }
+  if not entry.is_among(access.visit(db, user, id).exercise.records) {
+    fail calls.invalid("Your tutor has changed the entries, so that move wasn't saved.")
+  }
+
   sorting.place(entry.number, person_id)
   if sorting.people.size > max_people {
     fail calls.invalid("That's too many people. Remove some who have no entries.")

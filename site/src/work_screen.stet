@@ -63,7 +63,8 @@ view TryOut(written: [Record]) {
 
 view Sorter(id: Str, page: WorkPage) {
   // A move shows at once, and goes back by itself if it can't be saved.
-  live moves = Server.work.place.pending.map(call => call.args).filter(move => move.id == id)
+  live moves = Server.work.place.pending.map(call => call.args)
+    .filter(move => move.id == id and move.entry.is_among(page.records))
   live sorting = {
     var shown = page.sorting
     for move in @moves { shown.place(move.entry.number, move.person_id) }
