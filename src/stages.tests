@@ -105,6 +105,20 @@ test "an exercise closes for good at its time, even if the server was down then"
   })
 }
 
+test "a tutor who gives more time just too late is told so" with scenarios, test_tabs {
+  play(() => {
+    room = new_classroom()
+    id = open_sample(room)
+    change_details(room, id, details => { details.closes_at = Clock.now() + 1m })
+    desk = room.tutor.open_tab("/exercises/{id}/solution")
+    desk.click("Details")
+    desk.type("Closes by itself at", "2027-03-08T18:00")
+    wait(2m)
+    desk.click("Save")
+    expect desk.has_text(css("body"), "It has already closed, so it can't be given more time.")
+  })
+}
+
 fn signed_in_at(zone: Str, name: Str) -> BrowserTab {
   tab = open_blank_tab(browser: name)
   tab.set_time_zone(zone)
