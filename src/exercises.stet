@@ -122,6 +122,15 @@ export mutation update(
   id: Text,
   change: Edit<Details>,
 ) -> Details {
+  // A new closing time is only accepted if the exercise really can run until then.
+  claim if succeeds and (old db).exercises.row(id) is some(earlier) {
+    db.exercises.row(id) is some(saved)
+      and saved.details == result
+      and if result.closes_at != earlier.details.closes_at and result.closes_at is some(at) {
+        now < at and saved.stage != :closed
+      }
+  }
+
   exercise = access.tutors_visit(db, user, id).exercise
   details = change.over(exercise.details)
   if details.closes_at != exercise.details.closes_at and details.is_overdue(now) {
