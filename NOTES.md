@@ -81,7 +81,7 @@ None.
   can copy it to a new draft. Only a draft can be deleted.
 - A move from a screen that still shows an earlier opening is refused, unless that entry and its
   number are unchanged.
-- A closing time can't be set in the past, and a copy has none.
+- A closing time can't be set in the past or once the exercise has closed, and a copy has none.
 - A person who loses their last entry disappears, unless the student gave them a name or a note.
 - A hand-in needs at least one sorted entry.
 - An exercise has 2 to 60 entries, and its years run from 1600 to 2000. A student has up to 100 people.

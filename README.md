@@ -44,6 +44,8 @@ No change, by any route or job, breaks these:
 
 The proofs about marks rest on the last two. A new release checks those of all the rows that it finds, and won't start if one is false.
 
+**A new closing time** is accepted only if it's still to come and the exercise hasn't closed.
+
 **Deleting a draft or a life, or removing a person,** takes nothing from it but what the browser says was on the screen. Deleting one entry is only tested, and so is that the page says truly what it showed.
 
 ### What stays hidden

@@ -133,8 +133,14 @@ export mutation update(
 
   exercise = access.tutors_visit(db, user, id).exercise
   details = change.over(exercise.details)
-  if details.closes_at != exercise.details.closes_at and details.is_overdue(now) {
-    fail calls.invalid("That time has already passed.", field: "closes_at")
+  if details.closes_at is not none and details.closes_at != exercise.details.closes_at {
+    if exercise.stage is :closed {
+      fail calls.invalid("It has already closed, so it can't be given more time.")
+    }
+
+    if details.is_overdue(now) {
+      fail calls.invalid("That time has already passed.", field: "closes_at")
+    }
   }
 
   db.exercises.put(id, Exercise { ..exercise, details })
