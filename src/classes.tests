@@ -1,5 +1,6 @@
+import tasks
 import test_tabs { css, open_tab }
-import server/scenarios { TestClient, becomes_true }
+import server/scenarios { TestClient, becomes_true, wait }
 import ./account { join_by_form, joined, signed_in }
 import ./main { play }
 import ./people { invited }
@@ -74,6 +75,28 @@ test "a student who is removed stays out once the code has changed" with scenari
     expect ann.send(Server.classes.join(old_code)) fails e and e.kind is :invalid
     expect ann.send(Server.classes.one(room.id)) fails e and e.kind is :not_found
     expect bo.send(Server.classes.mine()).size == 1
+  })
+}
+
+test "nobody can run through codes until one fits, and that holds up nobody else" with scenarios {
+  play(() => {
+    (room, guesser) = (new_classroom(), joined("Mal"))
+    joining = Server.classes.join(room.register().code)
+    guesses = tasks.map_index(4, worker => {
+      List.filled_by(
+        30,
+        i => guesser.post_call(Server.classes.join("GUESS{worker}{i.zero_pad(2)}")),
+      )
+    })
+
+    expect guesses.sum(replies => replies.count(it => it.contains("No class has that code"))) == 60
+    for client in [copy guesser, signed_in("mal")] {
+      expect client.send(joining) fails e and e.message.contains("too many codes")
+    }
+
+    _ = room.enroll("Ann")
+    wait(2m)
+    expect guesser.send(joining) == room.id
   })
 }
 
