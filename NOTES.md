@@ -74,6 +74,7 @@ None.
 - The tutor can look at any of their students' work at any time. They see each merged or split life
   by name, with where its entries are, as students do after the close.
 - After the close, students see the class's results, and each classmate's mark and notes.
+- An account can try 60 class codes at once, and then one a minute. A restart clears the count.
 - A removed student drops out of the results. Their work comes back if they join again, which they
   can do until the tutor changes the code.
 - A tutor who is made a student loses their classes until they're a tutor again.

@@ -49,7 +49,7 @@ The proofs about marks rest on the last two. A new release checks those of all t
 **Deleting a draft or a life, or removing a person,** takes nothing from it but what the browser says was on the screen. Deleting one entry is only tested, and so is that the page says truly what it showed.
 
 ### What stays hidden
-- **Joining** lets someone into a class exactly when they give its current code, and aren't its tutor. Ignoring the code's case, spaces and hyphen is only tested.
+- **Joining** lets someone into a class exactly when they give its current code, and aren't its tutor. That's of a try that's within the limit on guesses. The limit, and ignoring the code's case, spaces and hyphen, are only tested.
 - **Solutions and work are private rows,** which only three functions and the rules above can look inside.
 - **Before the close, a classmate's work** makes no difference to what a student is sent by any query about that exercise, or to how they're refused. **The solution** makes none either, apart from their own marks. The queries are the five in src/privacy.stet. The lists of classes and exercises, and the replies to mutations, are only tested.
 - **Those marks and lines** are the very same under any two solutions that agree on the student's three counts, how many lives each of their people mixes, which of those people have only part of a life, and whether any unsorted entry belongs with another.

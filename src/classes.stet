@@ -2,6 +2,7 @@
 import calls { Edit }
 import unicode
 import server/backend { After, Staff, Tx, User }
+import server/rate
 import ./access
 import ./access { Member }
 import ./account
@@ -95,24 +96,39 @@ NewCode is backend.Change {
   }
 }
 
+// A code is short enough to be found by someone who could try thousands a second.
+const tries_at_joining = rate.Rate { name: "tries at joining a class", n: 60, per: 1h, burst: 60 }
+
 // Returns the class's id. Joining twice does no harm.
-export mutation join(user: User, edit db: State, edit tx: Tx, code: Text) -> Text {
-  // Only its current code gets someone into a class, and it always does, unless they teach it.
-  claim succeeds == any class_id: Text { is_let_in(old db, user, code, class_id) }
-  claim if succeeds {
-    is_let_in(old db, user, code, result) and access.attends(db, user, result)
+export mutation join(user: User, code: Text) -> After<Joining, Text> {
+  if not rate.spend(tries_at_joining, user.id, 1) {
+    fail calls.invalid("You've tried too many codes. Wait a minute first.", field: "code")
   }
 
-  claim if succeeds {
-    db.enrollments.differs_only_at((old db).enrollments, (result, user.id))
-  }
+  After(Joining { code })
+}
 
-  id = access.class_to_join(db, user, join_code.read(code))
-  if not db.enrollments.has((id, user.id)) {
-    db.enrollments.insert((id, user.id), Enrollment { since: tx.now })
-  }
+data Joining { code: Text }
 
-  id
+Joining is backend.Change {
+  fn save(self, user: User, edit db: State, edit tx: Tx) -> Text {
+    // Only its current code gets someone into a class, and it always does, unless they teach it.
+    claim succeeds == any class_id: Text { is_let_in(old db, user, @code, class_id) }
+    claim if succeeds {
+      is_let_in(old db, user, @code, result) and access.attends(db, user, result)
+    }
+
+    claim if succeeds {
+      db.enrollments.differs_only_at((old db).enrollments, (result, user.id))
+    }
+
+    id = access.class_to_join(db, user, join_code.read(@code))
+    if not db.enrollments.has((id, user.id)) {
+      db.enrollments.insert((id, user.id), Enrollment { since: tx.now })
+    }
+
+    id
+  }
 }
 
 spec fn is_let_in(db: State, user: User, typed: Str, class_id: Str) -> Bool {
