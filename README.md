@@ -21,7 +21,7 @@ Tutors and admins see everyone's email address, and can invite or disable studen
 
 ### Entries and people
 - **Birth years** are exactly the years that all of a person's entries allow. A person gets a warning exactly when they're impossible, and the two entries that it names really can't go together. That the page hands over each person's own entries is only tested.
-- **An entry has at most one person,** since a sorting has one place for each. A move that's accepted is saved, is of the very entry that the student was shown, and changes no other entry's person.
+- **An entry has at most one person,** since a sorting has one place for each. A move that's accepted is saved, is of the very entry that the student was shown, changes no other entry's person, and loses nobody's name or notes. Saving a person's notes changes nothing else in the sorting.
 - **Students get the entries by date.** Any two solutions with the same records give them the same list, whatever order those were written in.
 - **Entries that read alike** can't decide a mark: an exercise opens only if every other entry belongs with both or with neither. That case and spacing are ignored in comparing them is only tested.
 

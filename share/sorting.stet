@@ -60,6 +60,7 @@ pub fn Sorting.place(edit self, number: Int, owner: Int?) {
   require 1 <= number <= @owners.size
   claim @owners.size == (old @owners).size and @owners[number - 1] == owner
   claim every i in 0..@owners.size { i == number - 1 or @owners[i] == (old @owners)[i] }
+  claim every it in old @people { @people.has(it) or it.notes == Notes {} }
   claim if (old self).is_whole() { @is_whole() }
 
   @owners[number - 1] = owner

@@ -3,7 +3,7 @@ import calls { Edit, Seen }
 import server/backend { Now, User }
 import server/private_rows { Private }
 import ../share/records { Entry, Record }
-import ../share/sorting { Group, Notes, Sorting }
+import ../share/sorting { Group, Notes, Person, Sorting }
 import ./access { Visit }
 import ./feedback { Feedback }
 import ./state { State, Work }
@@ -91,6 +91,13 @@ export mutation place(
       }
   }
 
+  // Nothing that the student has written about anyone is lost.
+  claim if succeeds and access.saved_sorting(old db, id, user.id) is some(earlier) {
+    access.saved_sorting(db, id, user.id) is some(saved) and every it in earlier.people {
+      saved.people.has(it) or (it.notes.name == "" and it.notes.note == "")
+    }
+  }
+
   var sorting = access.sorting_to_change(db, user, now, id)
   if not entry.is_among(access.visit(db, user, id).exercise.records) {
     fail calls.invalid("Your tutor has changed the entries, so that move wasn't saved.")
@@ -112,6 +119,18 @@ export mutation describe(
   person_id: Int,
   change: Edit<Notes>,
 ) -> Notes {
+  // The notes are saved on that person, nothing else changes, and nothing is handed in.
+  claim if succeeds and access.saved_sorting(old db, id, user.id) is some(earlier) {
+    not access.is_handed_in(db, id, user.id)
+      and access.saved_sorting(db, id, user.id) is some(saved)
+      and saved.owners == earlier.owners
+      and earlier.people.find_where(it => it.id == person_id) is some(at)
+      and saved.people.size == earlier.people.size
+      and every i, it in earlier.people {
+        saved.people[i] == if i == at { Person { ..it, notes: result } } else { it }
+      }
+  }
+
   var sorting = access.sorting_to_change(db, user, now, id)
   at = sorting.people.find_where(person => person.id == person_id)
     else fail calls.invalid("You've removed that person.")

@@ -63,7 +63,8 @@ view TryOut(written: [Record]) {
 
 view Sorter(id: Str, page: WorkPage) {
   // A move shows at once, and goes back by itself if it can't be saved.
-  live moves = Server.work.place.pending.map(call => call.args)
+  live moves = Server.work.place.pending
+    .map(call => call.args)
     .filter(move => move.id == id and move.entry.is_among(page.records))
   live sorting = {
     var shown = page.sorting
@@ -146,7 +147,11 @@ view PersonButtons(id: Str, group: Group) {
     }
   }
 
-  <EditAndDelete what={group.person.name()} on.edit={@is_editing = true} on.delete={await remove()}/>
+  <EditAndDelete
+    what={group.person.name()}
+    on.edit={@is_editing = true}
+    on.delete={await remove()}
+  />
   if @is_editing {
     <NotesDialog id={id} person={group.person} on.close={@is_editing = false}/>
   }
