@@ -176,3 +176,14 @@ test "the entry that was misplaced comes above its neighbors" {
     == [(5, 2, 2), (1, 1, 0), (2, 1, 0), (3, 0, 1), (4, 0, 1)]
   expect of_entries([], truth).is_empty() and of_pairs([truth], truth).is_empty()
 }
+
+type Label = Int where 0 <= it <= 2
+type Marked = List<(Label, Label?, Label?)> where it.size <= 8
+
+test "ties go to the entry that more students confused, and then by number" (rows: Marked) {
+  truth = rows.map(it => some(Int(it.0)))
+  answers = [rows.map(it => it.1.map(id => Int(id))), rows.map(it => it.2.map(id => Int(id)))]
+  expect of_entries(answers, truth)
+    .is_sorted_by(it => (-it.merged - it.split, -it.students, it.number))
+  expect of_pairs(answers, truth).is_sorted_by(it => (-it.students, it.first, it.second))
+}

@@ -1,13 +1,14 @@
+import calls { Seen }
 import test_tabs { css }
 import server/scenarios { TestClient, becomes_true }
 import ../share/lifespan { record }
 import ../share/records { Year }
 import ../share/solution { Answer, Portrait }
 import ./classes { Classroom, new_classroom }
-import ./hand_in { muddled, perfect, sort_and_submit, wrong_sister }
+import ./hand_in { muddled, perfect, sort_and_submit, submission, wrong_sister }
 import ./main { play }
 import ./stages { open_sample }
-import ./work { move, sort }
+import ./work { entries_at, move, sort }
 import ./exercises
 import ./writing
 
@@ -124,5 +125,65 @@ test "the largest exercise can be sorted and marked" with scenarios, test_tabs {
     sort_and_submit(bo, id, List.filled_by(60, i => [i + 1]))
     lines = bo.open_tab("/exercises/{id}").texts(css(".findings li"))
     expect lines.size == 60 and lines[59] == "Person HHH has only part of a life."
+  })
+}
+
+// ## Any run of calls
+
+type Seat = Int where 0 <= it <= 1
+type Pick = Int where 0 <= it <= 3
+
+type Step =
+  | open
+  | take_back
+  | drop_entry
+  | close
+  | remove(Seat)
+  | join(Seat)
+  | place(Seat, entry: Pick, person: Pick?)
+  | hand_in(Seat)
+
+type Steps = List<Step> where it.size <= 20
+
+// Any of these may be refused, since they come in any order.
+fn take_step(room: Classroom, id: Str, students: [(TestClient, Text)], step: Step) {
+  match step {
+    :open => room.tutor.send(Server.stages.open(id))
+    :take_back => room.tutor.send(Server.stages.take_back(id))
+    :drop_entry => {
+      first = room.tutor.send(Server.writing.read(id)).entries.first() else return
+      room.tutor.send(Server.writing.remove_entry(id, Seen.of(first)))
+    }
+    :close => room.tutor.send(Server.stages.close(id))
+    :remove(seat) => room.tutor.send(Server.classes.remove_student(room.id, students[seat].1))
+    :join(seat) => {
+      _ = students[seat].0.send(Server.classes.join(room.register().code))
+    }
+    :place(seat, at, person) => {
+      entry = entries_at(students[seat].0, id).get(at) else return
+      students[seat].0.send(Server.work.place(id, entry, person.map(it => Int(it))))
+    }
+    :hand_in(seat) => students[seat].0.send(submission(students[seat].0, id))
+  }
+}
+
+test "after any run of calls, the results are given, and agree with each student's page" (
+  steps: Steps,
+) with scenarios {
+  set_time_limit(5m)
+  play(() => {
+    room = new_classroom()
+    id = open_sample(room)
+    students = ["Ann", "Bo"].map(name => (room.enroll(name), room.id_of(name)))
+    for step in steps {
+      take_step(room, id, students, step) catch e { expect e.kind is :invalid | :not_found }
+      standings = room.tutor.send(Server.results.of_class(id)).standings
+      expect standings.map(it => it.student) == room.register().students
+      for it in standings {
+        page = room.tutor.send(Server.results.of_student(id, it.student.id)).page
+        expect it.sorted == page.sorting.sorted_count()
+        expect it.percent == if page.handed_in_at is none { none } else { page.feedback?.percent }
+      }
+    }
   })
 }
