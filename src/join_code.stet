@@ -1,12 +1,13 @@
 // The code that a tutor gives out to let students into a class. It's read off a whiteboard, so it
 // has no letters that look alike, and its case, spaces and hyphen don't matter.
+import clock
 
 const alphabet = "ABCDEFGHJKMNPQRSTUVWXYZ23456789"
 const length = 8
 
 pub fn draw() -> Text {
   var code = ""
-  for _ in 0..length { code.push(alphabet[Random.below(alphabet.size)]) }
+  for _ in 0..length { code.push(alphabet[clock.random_id(alphabet.size)]) }
   code
 }
 
