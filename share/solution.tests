@@ -65,6 +65,25 @@ test "entries of one year go by kind, place, name, details and birth years" {
   expect solution.records() == in_order
 }
 
+test "anything that a student can see tells two entries apart" {
+  plain = record(:marriage, 1901, 1850, 1855)
+  other = each(
+    Record { ..plain, kind: :census },
+    Record { ..plain, year: 1902 },
+    Record { ..plain, name: "Máire" },
+    Record { ..plain, place: "Ardmore" },
+    Record { ..plain, details: "A widow." },
+    Record { ..plain, born: Years { earliest: 1851, latest: 1855 } },
+    Record { ..plain, name: " MARY" },
+  )
+
+  var solution = two_lives()
+  solution.add_entry(Answer { record: record(:baptism, 1852, 1852, 1852), life_id: 1 })
+  solution.add_entry(Answer { record: plain, life_id: 1 })
+  solution.add_entry(Answer { record: other, life_id: 2, clue: "Students can't see this." })
+  expect (solution.problem() is none) == (other.name != " MARY")
+}
+
 test "a solution needs two entries, and lives that are possible" {
   var solution = two_lives()
   solution.add_entry(Answer { record: record(:baptism, 1852, 1852, 1852), life_id: 2 })
