@@ -2,7 +2,15 @@
 
 ## Open questions about the spec
 
-None.
+- Should a tutor be able to disable a student who is only in another tutor's class? Today any tutor
+  can, which signs the student out, even just before a closing time, and any tutor sees everyone's
+  email address. Both could be kept to admins, or to a tutor's own students.
+- Who should close an exercise whose tutor has been demoted or disabled? Today nobody can, so unless
+  it has a closing time it stays open, and its students never see the solution or marks that were
+  kept back. An admin could be let close it, or give the class to another tutor.
+- Should closing an exercise wait for its copies? Today its class sees the solution at once, so
+  anyone in that class, or who joins it later, has the answer to a copy that's still open. The same
+  goes for the sample, which any tutor can read. The tutor could be warned at the close.
 
 ## Rules that always hold
 
@@ -80,6 +88,7 @@ None.
 - A tutor who is made a student loses their classes until they're a tutor again.
 - An open exercise can go back to a draft only until a student makes a move. After that, the tutor
   can copy it to a new draft. Only a draft can be deleted.
+- Opening an exercise opens its draft as last saved, even from a screen that hasn't caught up.
 - A move from a screen that still shows an earlier opening is refused, unless that entry and its
   number are unchanged.
 - A closing time can't be set in the past or once the exercise has closed, and a copy has none.

@@ -21,9 +21,9 @@ Tutors and admins see everyone's email address, and can invite or disable studen
 
 ### Entries and people
 - **Birth years** are exactly the years that all of a person's entries allow. A person gets a warning exactly when they're impossible, and the two entries that it names really can't go together. That the page hands over each person's own entries is only tested.
-- **An entry has at most one person,** since a sorting has one place for each. A move that's accepted is saved, is of the very entry that the student was shown, changes no other entry's person, and loses nobody's name or notes. Saving a person's notes changes nothing else in the sorting.
+- **An entry has at most one person,** since a sorting has one place for each. A move that's accepted is saved, is of the very entry that the browser sent, changes no other entry's person, and loses nobody's name or notes. Saving a person's notes changes nothing else in the sorting.
 - **Students get the entries by date.** Any two solutions with the same records give them the same list, whatever order those were written in.
-- **Entries that read alike** can't decide a mark: an exercise opens only if every other entry belongs with both or with neither. That case and spacing are ignored in comparing them is only tested.
+- **Entries that read alike** can't decide a mark: an exercise opens only if every other entry belongs with both or with neither. What counts as reading alike is only tested, and an exercise that an earlier release opened isn't checked.
 
 ### Marks
 - **The three counts** are the pairs that are rightly together, wrongly together and wrongly apart. **The mark** is the pairs that both sides put together, out of those that either did, rounded down. It's 100% exactly when the grouping is the tutor's, and neither side's labels count.
@@ -37,7 +37,7 @@ Tutors and admins see everyone's email address, and can invite or disable studen
 ### Saved data
 No change, by any route or job, breaks these:
 - Only a class's tutor changes it, its exercises or their solutions, except that an exercise closes at its time. Students join only by themselves, and only the tutor removes them.
-- An exercise opens only if it has at least two entries and its lives are possible. Its entries and solution are then fixed, unless it goes back to a draft before anyone has begun. Once it's closed, it stays closed.
+- An exercise opens only if it has at least two entries, its lives are possible, and no like entries can decide a mark. Its entries and solution are then fixed, unless it goes back to a draft before anyone has begun. Once it's closed, it stays closed.
 - Only a student of the class changes their own work, and only while the exercise is open and its time hasn't come. Work is never deleted, and never changes once it's handed in.
 - Every exercise has a solution, whose entries are in order and each describe one of its lives. Once it has opened, those are the entries that students have.
 - Saved work has one place for each of its exercise's entries, and every sorted entry's person is listed, once.
