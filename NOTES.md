@@ -1,29 +1,20 @@
 # Notes
 
-## Open questions about the spec
-
-- Should a tutor be able to disable a student who is only in another tutor's class? Today any tutor
-  can, which signs the student out, even just before a closing time, and any tutor sees everyone's
-  email address. Both could be kept to admins, or to a tutor's own students.
-- Who should close an exercise whose tutor has been demoted or disabled? Today nobody can, so unless
-  it has a closing time it stays open, and its students never see the solution or marks that were
-  kept back. An admin could be let close it, or give the class to another tutor.
-- Should closing an exercise wait for its copies? Today its class sees the solution at once, so
-  anyone in that class, or who joins it later, has the answer to a copy that's still open. The same
-  goes for the sample, which any tutor can read. The tutor could be warned at the close.
-
 ## Rules that always hold
 
 ### Who may do what
 - Anyone may create an account, and is then a student. Only an admin makes someone a tutor.
-- Only a tutor starts a class, and only that tutor changes it or its exercises. Other tutors and
-  admins have no more access to it than a stranger has.
+- Only a tutor starts a class, and only its tutor changes it or its exercises. Other tutors and
+  admins have no more access to what's in it than a stranger has.
+- A class changes hands only by an admin, and only while its tutor is disabled or a student. That
+  changes no entry, solution, work or mark, nor the class's code, students or closing times.
 - A student joins a class only by themselves, with its code. Only its tutor removes them, and a
   tutor is never a student of their own class.
-- Someone outside a class sees nothing of it.
+- Someone outside a class sees nothing of it, except that an admin sees its title and its tutor's
+  name while that tutor is disabled or a student.
 
 ### What stays hidden
-- Students see nothing of an exercise while it's a draft.
+- Students see nothing of an exercise while it's a draft, and never receive a warning about copies.
 - The tutor's solution (the lives, whom each entry describes, and the tutor's notes) is hidden from
   students until the exercise closes, apart from the marks for their own handed-in work.
 - Until the close, those marks say that a life is split, but never where the rest of it is. A
@@ -85,7 +76,19 @@
 - An account can try 60 class codes at once, and then one a minute. A restart clears the count.
 - A removed student drops out of the results. Their work comes back if they join again, which they
   can do until the tutor changes the code.
-- A tutor who is made a student loses their classes until they're a tutor again.
+- A tutor who is disabled or made a student gets their classes back when they're restored, apart
+  from any that were given away. To those they're a stranger.
+- Under People, an admin can give such a class to any tutor or admin who can sign in, including
+  themselves, after a confirmation. Someone who hasn't accepted their invitation can't sign in. It's
+  refused, with the reason, if by then the class has a tutor who is neither disabled nor a student,
+  or if the new tutor is one of its current students.
+- A class's new tutor can do all that the old one could, with drafts and solutions too.
+- A tutor is warned that closing an exercise gives away another if that one is a draft or open, is in
+  any class that they teach, and at least two of this one's entries each read alike with one of its
+  entries. For each, newest first, the line is "Closing this gives away the answer to “TITLE” in
+  CLASS, which hasn't closed."
+- Those lines are in the confirmation of closing, and at the top of the tutor's pages of an open
+  exercise that has a closing time. They never stop a close.
 - An open exercise can go back to a draft only until a student makes a move. After that, the tutor
   can copy it to a new draft. Only a draft can be deleted.
 - Opening an exercise opens its draft as last saved, even from a screen that hasn't caught up.
