@@ -9,8 +9,11 @@ import ./people { invited }
 pub data Classroom { tutor: TestClient, id: Text }
 
 pub fn new_classroom(tutor_name: Str = "Nora") -> Classroom {
-  (tutor, _) = invited(tutor_name, :tutor)
-  Classroom { id: tutor.send(Server.classes.start("{tutor_name}'s class")), tutor }
+  start_class(invited(tutor_name, :tutor).0, "{tutor_name}'s class")
+}
+
+fn start_class(tutor: TestClient, title: Title) -> Classroom {
+  Classroom { id: tutor.send(Server.classes.start(title)), tutor }
 }
 
 pub fn Classroom.register(self) -> Register {
@@ -27,6 +30,26 @@ pub fn Classroom.enroll(self, name: Str) -> TestClient {
 pub fn Classroom.id_of(self, name: Str) -> Text {
   (@register().students.first_where(student => student.name == name) else panic("not listed")).id
 }
+
+// Nora teaches Monday, where Ann is a student, and Thursday. Owen teaches Friday, where Bob is one.
+pub data Center {
+  admin: TestClient,
+  monday: Classroom,
+  thursday: Classroom,
+  friday: Classroom,
+  ann: TestClient,
+  bob: TestClient,
+}
+
+pub fn new_center() -> Center {
+  ((nora, _), (owen, _)) = (invited("Nora", :tutor), invited("Owen", :tutor))
+  (monday, thursday) = (start_class(nora, "Monday"), start_class(nora, "Thursday"))
+  friday = start_class(owen, "Friday")
+  (ann, bob) = (monday.enroll("Ann"), friday.enroll("Bob"))
+  Center { admin: signed_in("admin"), monday, thursday, friday, ann, bob }
+}
+
+pub fn Center.id_of(self, name: Str) -> Text { people.id_of(@admin, name) }
 
 test "a tutor starts classes, renames one, and sees the newest first" with scenarios, test_tabs {
   play(() => {

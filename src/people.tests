@@ -1,6 +1,7 @@
-import test_tabs { open_tab }
-import server/scenarios { TestClient, anonymous, checkpoint }
+import test_tabs { css, open_tab }
+import server/scenarios { TestClient, anonymous, becomes_true, checkpoint }
 import ./account { mailed_code, signed_in }
+import ./classes { new_center }
 import ./main { play }
 import ./people
 import ./reset
@@ -14,7 +15,7 @@ pub fn invited(name: Str, role: Role = :student) -> (TestClient, Text) {
   (signed_in(name), id_of(admin, name))
 }
 
-fn id_of(staff: TestClient, name: Str) -> Text {
+pub fn id_of(staff: TestClient, name: Str) -> Text {
   everyone = staff.send(Server.people.list())
   copy (everyone.first_where(it => it.name.equals_no_case_ascii(name)) else panic("not listed")).id
 }
@@ -56,5 +57,67 @@ test "an admin can disable another, even the first, but not themselves" with sce
     ann.send(Server.people.set_disabled(id_of(ann, "admin"), true))
     expect first.send(Server.people.list()) fails e and e.kind is :signed_out
     expect ann.send(Server.people.set_disabled(ann_id, true)) fails e and e.kind is :forbidden
+  })
+}
+
+test "a tutor's list has only themselves and their current students" with scenarios, test_tabs {
+  play(() => {
+    center = new_center()
+    tab = center.friday.tutor.open_tab("/people")
+    expect tab.texts(css(".list li > div"))
+      == ["Owen (owen@example.com) tutor", "Bob (bob@example.com) student"]
+    expect tab.count(css(".list button")) == 0
+
+    center.friday.tutor.send(Server.classes.remove_student(center.friday.id, center.id_of("Bob")))
+    expect becomes_true(15s, () => tab.count(css(".list li")) == 1)
+    expect tab.has_text(css(".list li"), "owen@example.com")
+    received = tab.received_text()
+    expect received.contains("bob@example.com")
+    for name in ["ann", "nora", "admin"] { expect not received.contains("{name}@example.com") }
+  })
+}
+
+test "a tutor can't disable a student, even their own" with scenarios {
+  play(() => {
+    center = new_center()
+    for (name, student) in [("Ann", copy center.ann), ("Bob", copy center.bob)] {
+      disabling = Server.people.set_disabled(center.id_of(name), true)
+      expect center.friday.tutor.send(disabling) fails e and e.kind is :forbidden
+      expect student.send(Server.account.my_name()) == name
+    }
+  })
+}
+
+test "only an admin enables an account" with scenarios {
+  play(() => {
+    center = new_center()
+    center.admin.send(Server.people.set_disabled(center.id_of("Ann"), true))
+    enabling = Server.people.set_disabled(center.id_of("Ann"), false)
+    for room in [copy center.monday, copy center.friday] {
+      expect room.tutor.send(enabling) fails e and e.kind is :forbidden
+    }
+
+    expect anonymous().send(Server.account.sign_in("ann@example.com", "a-password")) fails _
+    center.admin.send(enabling)
+    expect signed_in("ann").send(Server.account.my_name()) == "Ann"
+  })
+}
+
+test "a tutor invites a student, and only an admin deletes the invitation"
+    with scenarios, test_tabs {
+  play(() => {
+    (center, since) = (new_center(), checkpoint())
+    tab = center.monday.tutor.open_tab("/people")
+    tab.type("Their name", "Cara")
+    tab.type("Their email", "cara@example.com")
+    tab.click("Invite")
+
+    (code, deleting) = (mailed_code("Cara", since), Server.people.withdraw(center.id_of("Cara")))
+    for room in [copy center.monday, copy center.friday] {
+      expect room.tutor.send(deleting) fails e and e.kind is :forbidden
+    }
+
+    center.admin.send(deleting)
+    expect anonymous().send(Server.reset.set_password(code, "a-password")) fails _
   })
 }
