@@ -42,20 +42,20 @@ test "a student who is removed is cut off from each route" with scenarios {
 const open_to_all: List<access_test.Exception> = [
   :shared("/_calls/account/join"),
   :shared("/_calls/reset/*"),
-  :shared("/_calls/people/*"),  // Tutors look after all of the center's accounts.
+  :shared("/_calls/people/invite"),  // Any tutor may invite any address.
 ]
 
 // ## Secrets
 // Each of these plays a scene twice, changing only a secret, and fails if any route then sends an
 // outsider something different.
 
-test "only tutors and admins can tell what someone's email address is" with scenarios {
+test "only an admin or their own tutor can tell what someone's email address is" with scenarios {
   set_time_limit(5m)
   two_worlds.run(play, worlds => {
-    (admin, (bo, _)) = (signed_in("admin"), invited("bo"))
+    (admin, (bo, _), room) = (signed_in("admin"), invited("bo"), new_classroom())
     _ = worlds.secretly_either(
       owner: admin,
-      outsiders: [bo, anonymous()],
+      outsiders: [bo, room.tutor, anonymous()],
       () => admin.post_call(Server.people.invite("Ann", "ann@example.com", :student)),
       () => admin.post_call(Server.people.invite("Ann", "amy@example.com", :student)),
     )
@@ -213,10 +213,7 @@ fn keep_sorting(student: TestClient, id: Str) {
 // ## Setting up the first two tests
 
 // List what a lower role may use after `except`, so that a route that's added later is refused too.
-const only_for_admins = """
-  /_calls/people/* except /_calls/people/list /_calls/people/invite /_calls/people/withdraw
-  /_calls/people/set_disabled
-  """
+const only_for_admins = "/_calls/people/* except /_calls/people/list /_calls/people/invite"
 
 const only_for_tutors = """
   /_calls/people/* /_calls/classes/* /_calls/exercises/* /_calls/writing/* /_calls/stages/*
@@ -242,6 +239,7 @@ fn set_up_users(name: Str) -> Customer {
       (student, only_for_tutors),
     ],
     staff: [admin],
+    staff_only: [only_for_admins],
     leavers: [(leaver, room.tutor.new_call(removal))],
   }
 }
