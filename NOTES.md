@@ -4,6 +4,9 @@
 
 ### Who may do what
 - Anyone may create an account, and is then a student. Only an admin makes someone a tutor.
+- Nobody but an admin can disable or enable an account, or delete an invitation.
+- An admin sees everyone's email address. A tutor receives only their own, and those of the current
+  students of the classes that they teach.
 - Only a tutor starts a class, and only its tutor changes it or its exercises. Other tutors and
   admins have no more access to what's in it than a stranger has.
 - A class changes hands only by an admin, and only while its tutor is disabled or a student. That
@@ -66,6 +69,8 @@
 
 ## Other rules that a user would notice
 
+- A tutor can invite a student, and is told that the invitation was sent. They see that student
+  under People only once the student joins one of their classes.
 - A warning doesn't stop a move or a hand-in.
 - An entry that's left unsorted is marked as a person by itself.
 - Work that wasn't handed in by the close is marked for its author and the tutor, but is left out

@@ -14,7 +14,7 @@ That needs Node 22.15 or later, and prints the mail that it would send.
 2. Start a class, press **Start from the sample**, and then **Open to the class**.
 3. Each student creates an account, and joins with the class's code.
 
-Tutors and admins see everyone's email address, and can invite or disable students. Admins can demote or disable each other.
+Under People, a tutor sees the names and addresses of their own students, and can invite a student. An admin sees everyone, and only an admin disables or enables an account, or deletes an invitation. Admins can demote or disable each other.
 
 ## What's proved
 `stet prove` shows these for every input, and takes Stet's store on trust. The proofs end at what the server's queries and mutations return. What the page draws from that is only tested.
@@ -48,6 +48,10 @@ The proofs about marks rest on the last two. A new release checks those of all t
 
 **Deleting a draft or a life, or removing a person,** takes nothing from it but what the browser says was on the screen. Deleting one entry is only tested, and so is that the page says truly what it showed.
 
+### Accounts
+- **Only an admin** disables or enables an account, or deletes an invitation, by any route or job.
+- **The accounts chosen for a tutor's People list** are exactly their own and those of the current students of their classes, and an admin gets everyone's. That the list is made from those, and that no other route sends an address, are only tested.
+
 ### What stays hidden
 - **Joining** lets someone into a class exactly when they give its current code, and aren't its tutor. That's of a try that's within the limit on guesses. The limit, and ignoring the code's case, spaces and hyphen, are only tested.
 - **Solutions and work are private rows,** which only three functions and the rules above can look inside.
@@ -62,7 +66,7 @@ The proofs about marks rest on the last two. A new release checks those of all t
 `stet test` covers these, mostly by running the real page against the real server.
 
 - Everything on the page, including the badges, and whatever is named as only tested above. The wording of the lines after the close is also compared with a plain model.
-- Accounts and roles, and the limits of 60 entries and 100 people.
+- The rest of accounts and roles, and the limits of 60 entries and 100 people.
 - That the other allowed actions succeed, since the rules about changes would also hold if everything were refused.
 - That strangers and removed students get nothing of a class from any route. A removed student may rightly come back with a code, so joining is tried with strangers there, and with a changed code in src/classes.tests.
 - That no route's reply to a student depends on the tutor's notes, the order of writing or a classmate's work before the close, nor on the solution before they get marks, nor on more of it than the marks say afterward. src/access.tests plays each scene with two different secrets, and compares them. Nothing checks how long a reply takes.

@@ -2,6 +2,7 @@
 // test the user themselves.
 import calls
 import server/backend { User }
+import server/members
 import server/private_rows
 import ../share/solution { Solution }
 import ../share/sorting { Sorting }
@@ -85,6 +86,16 @@ pub fn memberships(db: State, user: User) -> List<Member> {
   ids.filter(id => part_in(db, user, id) is not none).map(id => member(db, user, id))
 }
 
+// The user's place in each class that they teach.
+fn taught(db: State, user: User) -> List<Member> {
+  claim every id: Text { result.any(it => it.class_id == id) == teaches(db, user, id) }
+
+  db.classes.all_with_key(it => it.tutor, user.id).keys().filter_map(class_id => {
+    if part_in(db, user, class_id) is not some(:tutor) { return none }
+    Member { user_id: user.id, part: :tutor, class_id, class: try db.classes.get(class_id) }
+  })
+}
+
 // Knowing a class's code is what lets a student in.
 pub fn class_to_join(db: State, user: User, code: Str) -> Text {
   (id, class) = db.classes.find(it => it.code, code)
@@ -104,6 +115,28 @@ pub fn student_ids(db: State, viewer: Member) -> List<Text> {
   claim result.all_distinct(id => id)
 
   db.enrollments.all().under(viewer.class_id).keys().map(key => key.1)
+}
+
+// ## Accounts
+
+spec fn may_see_account(db: State, user: User, id: Str) -> Bool {
+  user.role >= Role.admin.rank() or id == user.id or any class_id: Text {
+    teaches(db, user, class_id) and db.enrollments.row((class_id, id)) is not none
+  }
+}
+
+// An admin sees everyone's account, and a tutor only their own and their current students'.
+pub fn accounts(db: State, user: User, everyone: [members.Member]) -> List<members.Member> {
+  claim every it: members.Member {
+    result.has(it) == (everyone.has(it) and may_see_account(db, user, it.id))
+  }
+
+  classes = taught(db, user)
+  everyone.filter(account => {
+    user.role >= Role.admin.rank()
+      or account.id == user.id
+      or classes.any(it => db.enrollments.has((it.class_id, account.id)))
+  })
 }
 
 // ## Exercises

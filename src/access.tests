@@ -59,7 +59,7 @@ test "only an admin or their own tutor can tell what someone's email address is"
       () => admin.post_call(Server.people.invite("Ann", "ann@example.com", :student)),
       () => admin.post_call(Server.people.invite("Ann", "amy@example.com", :student)),
     )
-    try_other_calls(bo, "none")
+    for outsider in [bo, room.tutor] { try_other_calls(outsider, "none") }
   })
 }
 

@@ -32,7 +32,7 @@ test "an admin invites someone as a tutor, demotes them, and disables them"
     anonymous().send(Server.reset.set_password(mailed_code("ann", since), "a-password"))
 
     ann = signed_in("ann")
-    expect ann.send(Server.people.list()).size == 2
+    expect ann.send(Server.people.list()).map(it => it.name) == ["ann"]
     office.click("Make ann@example.com student")
     expect ann.send(Server.people.list()) fails e and e.kind is :forbidden
     office.click("Disable ann@example.com")
@@ -45,7 +45,7 @@ test "a tutor can't give a role, or change their equals or an admin" with scenar
     ((ann, _), _) = (invited("ann", :tutor), invited("bo", :tutor))
     inviting = Server.people.invite("cy", "cy@example.com", :tutor)
     expect ann.send(inviting) fails e and e.kind is :forbidden
-    for person in ann.send(Server.people.list()) {
+    for person in signed_in("admin").send(Server.people.list()) {
       expect ann.send(Server.people.set_disabled(person.id, true)) fails e and e.kind is :forbidden
     }
   })
@@ -111,6 +111,7 @@ test "a tutor invites a student, and only an admin deletes the invitation"
     tab.type("Their name", "Cara")
     tab.type("Their email", "cara@example.com")
     tab.click("Invite")
+    expect tab.is_visible("The invitation was sent.")
 
     (code, deleting) = (mailed_code("Cara", since), Server.people.withdraw(center.id_of("Cara")))
     for room in [copy center.monday, copy center.friday] {
@@ -119,5 +120,28 @@ test "a tutor invites a student, and only an admin deletes the invitation"
 
     center.admin.send(deleting)
     expect anonymous().send(Server.reset.set_password(code, "a-password")) fails _
+  })
+}
+
+test "inviting someone again doesn't undo an admin's disabling of them" with scenarios {
+  play(() => {
+    center = new_center()
+    inviting = Server.people.invite("Cara", "cara@example.com", :student)
+    center.monday.tutor.send(inviting)
+    center.admin.send(Server.people.set_disabled(center.id_of("Cara"), true))
+    expect center.friday.tutor.send(inviting) fails _
+    expect center.admin.send(Server.people.list()).last()?.is_disabled == true
+  })
+}
+
+test "a tutor's list has a student of two classes once, and no classmate of their own"
+    with scenarios {
+  play(() => {
+    center = new_center()
+    _ = center.ann.send(Server.classes.join(center.thursday.register().code))
+    _ = center.monday.tutor.send(Server.classes.join(center.friday.register().code))
+    expect center.monday.tutor.send(Server.people.list()).map(it => it.name) == ["Nora", "Ann"]
+    expect center.friday.tutor.send(Server.people.list()).map(it => it.name)
+      == ["Nora", "Owen", "Bob"]
   })
 }

@@ -1,19 +1,20 @@
 // The list of accounts, for tutors and admins. For anyone else the query is refused, and they get
 // the error page.
+import widgets/toasts
 import ../../src/account
 import ../../src/people { Person }
 import ../../src/roles { Role }
 import ./layout { Field, Shell }
 
 view PeopleScreen() at "/people" in Shell {
-  live everyone = await Server.people.list()
+  live listed = await Server.people.list()
   live is_admin = await Server.account.is_admin()
 
   <title>"People"</title>
   <main class="flow">
     <h1>"People"</h1>
     <ul class="list">
-      for person in @everyone { <PersonRow person={person} is_admin={@is_admin}/> }
+      for person in @listed { <PersonRow person={person}/> }
     </ul>
     <h2>"Invite someone"</h2>
     <form
@@ -21,6 +22,7 @@ view PeopleScreen() at "/people" in Shell {
       on.submit={
         await Server.people.invite(form)
         form.reset()
+        toasts.show("The invitation was sent.", kind: :success)
       }
     >
       <Field label="Their name" name="name" required autocomplete="off"/>
@@ -41,7 +43,7 @@ view PeopleScreen() at "/people" in Shell {
   </main>
 }
 
-view PersonRow(person: Person, is_admin: Bool) {
+view PersonRow(person: Person) {
   <li tabindex="-1">
     <div>
       "{person.name} ({person.email})"
@@ -51,7 +53,7 @@ view PersonRow(person: Person, is_admin: Bool) {
       </small>
     </div>
     if person.may_change {
-      for role in Role.all.filter(it => is_admin and it != person.role) key role {
+      for role in Role.all.filter(it => it != person.role) key role {
         <button
           aria-label="Make {person.email} {role.name}"
           on.click={await Server.people.set_role(person.id, role)}
