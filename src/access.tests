@@ -9,7 +9,7 @@ import ../share/solution { Answer, Biography, Life, Portrait, Written }
 import ../share/sorting { Group, Notes, Person }
 import ./classes { Classroom, new_classroom }
 import ./hand_in { sort_and_submit, submission }
-import ./main { play }
+import ./main { play, play_unlimited }
 import ./stages { change_details, open_sample }
 import ./work
 import ./people { invited }
@@ -49,9 +49,20 @@ const open_to_all: List<access_test.Exception> = [
 // Each of these plays a scene twice, changing only a secret, and fails if any route then sends an
 // outsider something different.
 
+test "in these scenes, each try at joining gets its real reply" with scenarios {
+  play_unlimited(() => {
+    (room, guesser) = (new_classroom(), joined("Mal"))
+    for i in 0..200 {
+      expect guesser.post_call(Server.classes.join("GUESS{i}")).contains("No class has that code")
+    }
+
+    expect guesser.send(Server.classes.join(room.register().code)) == room.id
+  })
+}
+
 test "only an admin or their own tutor can tell what someone's email address is" with scenarios {
   set_time_limit(5m)
-  two_worlds.run(play, worlds => {
+  two_worlds.run(play_unlimited, worlds => {
     (admin, (bo, _), room) = (signed_in("admin"), invited("bo"), new_classroom())
     _ = worlds.secretly_either(
       owner: admin,
@@ -67,7 +78,7 @@ test "until a student gets marks, they can't tell whom an entry describes" with 
   set_time_limit(5m)
   holds_marks = each(false, true)
   two_worlds.run(
-    play,
+    play_unlimited,
     worlds => {
       room = new_classroom()
       (id, ann, bo) = (draft_of_two_lives(room), room.enroll("Ann"), room.enroll("Bo"))
@@ -89,7 +100,7 @@ test "until a student gets marks, they can't tell whom an entry describes" with 
 
 test "students can't tell apart two solutions that earn them the same marks" with scenarios {
   set_time_limit(5m)
-  two_worlds.run(play, worlds => {
+  two_worlds.run(play_unlimited, worlds => {
     room = new_classroom()
     id = draft_of_two_lives(room)
     (ann, bo, cathal) = (room.enroll("Ann"), room.enroll("Bo"), room.enroll("Cathal"))
@@ -113,7 +124,7 @@ test "students can't tell apart two solutions that earn them the same marks" wit
 
 test "marks don't give away the tutor's notes, or the order of writing" with scenarios {
   set_time_limit(5m)
-  two_worlds.run(play, worlds => {
+  two_worlds.run(play_unlimited, worlds => {
     room = new_classroom()
     (id, ann, bo) = (draft_of_two_lives(room), room.enroll("Ann"), room.enroll("Bo"))
     (early, late) = (wedding(1860, life_id: 1), wedding(1890, life_id: 2))
@@ -132,7 +143,7 @@ test "marks don't give away the tutor's notes, or the order of writing" with sce
 
 test "until the close, a student can't tell what a classmate has done" with scenarios {
   set_time_limit(5m)
-  two_worlds.run(play, worlds => {
+  two_worlds.run(play_unlimited, worlds => {
     room = new_classroom()
     (id, ann, bo) = (open_sample(room), room.enroll("Ann"), room.enroll("Bo"))
     cathal = room.enroll("Cathal")

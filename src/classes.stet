@@ -97,7 +97,12 @@ NewCode is backend.Change {
 }
 
 // A code is short enough to be found by someone who could try thousands a second.
-const tries_at_joining = rate.Rate { name: "tries at joining a class", n: 60, per: 1h, burst: 60 }
+pub const tries_at_joining = rate.Rate {
+  name: "tries at joining a class",
+  n: 60,
+  per: 1h,
+  burst: 60,
+}
 
 // Returns the class's id. Joining twice does no harm.
 export mutation join(user: User, code: Text) -> After<Joining, Text> {
