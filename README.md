@@ -39,10 +39,11 @@ No change, by any route or job, breaks these:
 - Only a class's tutor changes it, its exercises or their solutions, except that an exercise closes at its time. Students join only by themselves, and only the tutor removes them.
 - An exercise opens only if it has at least two entries, its lives are possible, and no like entries can decide a mark. Its entries and solution are then fixed, unless it goes back to a draft before anyone has begun. Once it's closed, it stays closed.
 - Only a student of the class changes their own work, and only while the exercise is open and its time hasn't come. Work is never deleted, and never changes once it's handed in.
+- A tutor is never a student of their own class.
 - Every exercise has a solution, whose entries are in order and each describe one of its lives. Once it has opened, those are the entries that students have.
 - Saved work has one place for each of its exercise's entries, and every sorted entry's person is listed, once.
 
-The proofs about marks rest on the last two. A new release checks those of all the rows that it finds, and won't start if one is false.
+The proofs about marks rest on the last two. A new release checks the last three of all the rows that it finds, and won't start if one is false.
 
 **A new closing time** is accepted only if it's still to come and the exercise hasn't closed.
 

@@ -4,7 +4,9 @@ import server/private_rows { Private }
 import ../share/solution { Solution }
 import ./state { Exercise, State, Work }
 
-pub spec fn hold(db: State) -> Bool { all_are_solved(db) and all_work_fits(db) }
+pub spec fn hold(db: State) -> Bool {
+  all_are_solved(db) and all_work_fits(db) and no_tutor_attends(db)
+}
 
 spec fn all_are_solved(db: State) -> Bool {
   every id: Text {
@@ -18,6 +20,14 @@ spec fn all_work_fits(db: State) -> Bool {
   every key: (Text, Text) {
     if db.works.row(key) is some(work) {
       db.exercises.row(key.0) is some(exercise) and fits(work, key.1, exercise)
+    }
+  }
+}
+
+spec fn no_tutor_attends(db: State) -> Bool {
+  every key: (Text, Text) {
+    if db.enrollments.row(key) is not none {
+      db.classes.row(key.0) is some(class) and class.tutor_id != key.1
     }
   }
 }
@@ -56,6 +66,18 @@ pub fn work_fits(db: State) -> Bool {
     (id, student_id) = row.key()
     exercise = db.exercises.get(id) else return false
     if not fits(row.value(), student_id, exercise) { return false }
+  }
+
+  true
+}
+
+pub fn tutors_are_not_students(db: State) -> Bool {
+  claim result == no_tutor_attends(db)
+
+  for row in db.enrollments.all() {
+    (class_id, student_id) = row.key()
+    class = db.classes.get(class_id) else return false
+    if class.tutor_id == student_id { return false }
   }
 
   true

@@ -199,3 +199,10 @@ test "an exercise has a solution, whose entries are in order and have one life e
   db.solutions.remove("marys")
   expect not invariants.exercises_are_solved(db)
 }
+
+test "a student's class exists, and they aren't its tutor" {
+  var db = sample_state()
+  key: (Text, Text) = each(("class", "owen"), ("class", "nora"), ("another", "ann"))
+  db.enrollments.put(key, Enrollment { since: Moment.epoch() })
+  expect invariants.tutors_are_not_students(db) == (key.1 == "owen")
+}

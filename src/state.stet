@@ -189,6 +189,11 @@ pub State is saved_state.Stored {
       not is_start or invariants.work_fits(after),
     )
 
+    checks.guard_rule(
+      "a student's class exists, and they aren't its tutor",
+      not is_start or invariants.tutors_are_not_students(after),
+    )
+
     proved require if invariants.hold(before) and checks.have_passed() { invariants.hold(after) }
   }
 }
