@@ -36,7 +36,8 @@ Under People, a tutor sees the names and addresses of their own students, and ca
 
 ### Saved data
 No change, by any route or job, breaks these:
-- Only a class's tutor changes it, its exercises or their solutions, except that an exercise closes at its time. Students join only by themselves, and only the tutor removes them.
+- Only a class's tutor changes it, its exercises or their solutions, except that an exercise closes at its time, and that a class can change hands. Students join only by themselves, and only the tutor removes them.
+- A class changes hands only by an admin, and only while its tutor is disabled or a student. That changes nothing else in the class, and none of its students, exercises, solutions or work, which are all that a mark depends on.
 - An exercise opens only if it has at least two entries, its lives are possible, and no like entries can decide a mark. Its entries and solution are then fixed, unless it goes back to a draft before anyone has begun. Once it's closed, it stays closed.
 - Only a student of the class changes their own work, and only while the exercise is open and its time hasn't come. Work is never deleted, and never changes once it's handed in.
 - A tutor is never a student of their own class.
@@ -44,6 +45,8 @@ No change, by any route or job, breaks these:
 - Saved work has one place for each of its exercise's entries, and every sorted entry's person is listed, once.
 
 The proofs about marks rest on the last two. A new release checks the last three of all the rows that it finds, and won't start if one is false.
+
+**Giving a class away** is accepted exactly when an admin asks, its tutor is disabled or a student, and the new one is a tutor or an admin who is enabled, has accepted any invitation, and isn't its student. The class then has that tutor, and no other row changes.
 
 **A new closing time** is accepted only if it's still to come and the exercise hasn't closed.
 

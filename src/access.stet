@@ -1,7 +1,7 @@
 // Who may see and do what. Queries and mutations get their rows from these functions, and don't
 // test the user themselves.
 import calls
-import server/backend { User }
+import server/backend { Tx, User }
 import server/members
 import server/private_rows
 import ../share/solution { Solution }
@@ -137,6 +137,46 @@ pub fn accounts(db: State, user: User, everyone: [members.Member]) -> List<membe
       or account.id == user.id
       or classes.any(it => db.enrollments.has((it.class_id, account.id)))
   })
+}
+
+// ## Classes whose tutor has gone
+
+pub fn has_lost_tutor(accounts: members.Members, class: Class) -> Bool {
+  accounts.get(class.tutor_id) is some(account)
+    and (account.disabled or account.role < Role.tutor.rank())
+}
+
+// Someone who hasn't accepted their invitation has no password to sign in with.
+pub fn can_take_a_class(account: members.Member) -> Bool {
+  account.role >= Role.tutor.rank() and not account.disabled and not account.invited
+}
+
+pub spec fn may_give(db: State, tx: Tx, id: Str, tutor_id: Str) -> Bool {
+  class = db.classes.row(id) else return false
+  (some(from), some(to)) =
+    (tx.members.get(class.tutor_id), tx.members.get(tutor_id)) else return false
+  tx.role >= Role.admin.rank()
+    and (from.disabled or from.role < Role.tutor.rank())
+    and not (to.disabled or to.invited or to.role < Role.tutor.rank())
+    and db.enrollments.row((id, tutor_id)) is none
+}
+
+pub fn class_to_give(db: State, tx: Tx, id: Str, tutor_id: Str) -> Class {
+  roles.check_at_least(tx.role, :admin)
+  class = db.classes.get(id) else fail calls.not_found("There's no such class.")
+  if not has_lost_tutor(tx.members, class) {
+    fail calls.invalid("That class has a tutor now, so it can't be given away.")
+  }
+
+  if not (tx.members.get(tutor_id) is some(account) and can_take_a_class(account)) {
+    fail calls.invalid("A class can only be given to a tutor or an admin who can sign in.")
+  }
+
+  if db.enrollments.has((id, tutor_id)) {
+    fail calls.invalid("They're a student of that class, so they can't be its tutor.")
+  }
+
+  class
 }
 
 // ## Exercises

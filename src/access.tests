@@ -224,10 +224,13 @@ fn keep_sorting(student: TestClient, id: Str) {
 // ## Setting up the first two tests
 
 // List what a lower role may use after `except`, so that a route that's added later is refused too.
-const only_for_admins = "/_calls/people/* except /_calls/people/list /_calls/people/invite"
+const only_for_admins = """
+  /_calls/people/* /_calls/handover/* except /_calls/people/list /_calls/people/invite
+  """
 
 const only_for_tutors = """
   /_calls/people/* /_calls/classes/* /_calls/exercises/* /_calls/writing/* /_calls/stages/*
+  /_calls/handover/*
   except /_calls/classes/mine /_calls/classes/one
   /_calls/classes/join /_calls/exercises/overview
   """

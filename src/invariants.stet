@@ -1,6 +1,7 @@
 // What's true of the saved rows at all times. Every change is proved to keep it, and a release
 // tests it of the rows that it starts on. Both are in state.stet.
 import server/private_rows { Private }
+import server/saved_state { Checks }
 import ../share/solution { Solution }
 import ./state { Exercise, State, Work }
 
@@ -33,6 +34,25 @@ spec fn no_tutor_attends(db: State) -> Bool {
 }
 
 pub proof fn hold_at_first() { claim hold(State {}) }
+
+pub fn check_all(db: State, edit checks: Checks) {
+  claim if checks.have_passed() { hold(db) }
+
+  checks.guard_rule(
+    "an exercise has a solution, whose entries are in order and have one life each",
+    exercises_are_solved(db),
+  )
+
+  checks.guard_rule(
+    "work has one place for each of its exercise's entries, and lists each entry's person",
+    work_fits(db),
+  )
+
+  checks.guard_rule(
+    "a student's class exists, and they aren't its tutor",
+    tutors_are_not_students(db),
+  )
+}
 
 // Once an exercise has opened, the entries that students get are the solution's, so each has a
 // life to be marked by.

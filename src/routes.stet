@@ -7,6 +7,7 @@ import ./account_mail
 import ./classes
 import ./exercises
 import ./hand_in
+import ./handover
 import ./people
 import ./reset
 import ./results
@@ -28,6 +29,7 @@ pub fn add(edit router: backend.Router) {
   classes.add_routes(edit router)
   exercises.add_routes(edit router)
   hand_in.add_routes(edit router)
+  handover.add_routes(edit router)
   people.add_routes(edit router)
   reset.add_routes(edit router)
   results.add_routes(edit router)

@@ -3,7 +3,7 @@
 import server/private_rows
 import server/saved_state { Tx }
 import ./roles { Role }
-import ./state { Exercise, State }
+import ./state { Class, Exercise, State }
 
 pub fn names_are_kept(before: State, after: State, tx: Tx) -> Bool {
   tx.role >= Role.tutor.rank()
@@ -12,10 +12,30 @@ pub fn names_are_kept(before: State, after: State, tx: Tx) -> Bool {
 
 pub fn classes_are_their_tutors(before: State, after: State, tx: Tx) -> Bool {
   after.classes.all_changes(before.classes, (_, old_class, new_class) => {
+    if old_class is some(previous)
+        and new_class is some(next)
+        and next.tutor_id != previous.tutor_id {
+      return is_handed_over(previous, next, tx) and keeps_contents(before, after)
+    }
+
     tx.role >= Role.tutor.rank()
       and (old_class is none or old_class?.tutor_id == tx.user_id)
       and (new_class is none or new_class?.tutor_id == tx.user_id)
   })
+}
+
+fn is_handed_over(previous: Class, next: Class, tx: Tx) -> Bool {
+  old_tutor = tx.members.get(previous.tutor_id) else return false
+  tx.role >= Role.admin.rank()
+    and (old_tutor.disabled or old_tutor.role < Role.tutor.rank())
+    and next == Class { ..previous, tutor_id: next.tutor_id }
+}
+
+fn keeps_contents(before: State, after: State) -> Bool {
+  after.enrollments.all_changes(before.enrollments, (_, _, _) => false)
+    and after.exercises.all_changes(before.exercises, (_, _, _) => false)
+    and after.solutions.all_changes(before.solutions, (_, _, _) => false)
+    and after.works.all_changes(before.works, (_, _, _) => false)
 }
 
 pub fn students_join_by_themselves(before: State, after: State, tx: Tx) -> Bool {

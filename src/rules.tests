@@ -1,12 +1,13 @@
 // These tests break each rule on purpose. The mutations never do, so nothing else would notice if a
 // rule were weakened or removed.
+import server/members
 import server/private_rows { Private }
 import server/saved_state
 import ../share/solution { Solution }
 import ../share/sorting { Person, Sorting }
 import ./invariants
 import ./sample
-import ./state { Class, Details, Enrollment, Exercise, Stage, Work }
+import ./state { Class, Details, Enrollment, Exercise, Stage, Work, database }
 
 // Nora and Owen are tutors, and Nora has a class that Ann is in, and a draft for it.
 fn sample_state() -> State {
@@ -61,6 +62,42 @@ test "only a tutor has a class, and only they change it" {
   expect not is_allowed("owen", db => db.classes.put("new", class_of("pat")))
   expect not is_allowed("owen", db => db.classes.put("class", class_of("owen")))
   expect not is_allowed("owen", db => db.classes.remove("class"))
+}
+
+// Whether someone in `role` may give Owen the class of a tutor whose account is as described.
+fn may_hand_over(role: Role, tutors_role: Role, is_disabled: Bool, also: fn(edit State)) -> Bool {
+  var tx = saved_state.fake_tx("ann", Moment.epoch(), role.rank())
+  tutor = members.add_account(edit tx, "nora", members.no_password(), database)
+  members.set_role(edit tx, tutor.id, tutors_role.rank(), members.allowed_by_app(), database)
+  if is_disabled {
+    members.disable(edit tx, tutor.id, members.allowed_by_app(), database)
+  }
+
+  var before = at_stage(:open)
+  before.classes.put("class", class_of(tutor.id))
+  var after = copy before
+  _ = after.classes.update("class", class => { class.tutor_id = "owen" })
+  also(edit after)
+  saved_state.run_rules(before, after, edit tx)
+  tx.broken_rule is none
+}
+
+test "a class changes hands only by an admin, and only while its tutor is disabled or a student" {
+  (role, tutors_role, is_disabled) = (each(Role.all), each(Role.all), each(false, true))
+  expect may_hand_over(role, tutors_role, is_disabled, _ => {})
+    == (role is :admin and (is_disabled or tutors_role is :student))
+}
+
+test "a class that changes hands changes in no other way" {
+  expect not may_hand_over(:admin, :tutor, true, db => {
+    _ = db.classes.update("class", class => { class.code = "NEW" })
+  })
+
+  // The admin is a student of the class, so either of these would be allowed by itself.
+  expect not may_hand_over(:admin, :tutor, true, db => put_work(edit db, "ann"))
+  expect not may_hand_over(:admin, :tutor, true, db => {
+    db.enrollments.put(("class", "ann"), Enrollment { since: Moment.epoch() + 1s })
+  })
 }
 
 test "a student joins by themselves, and only the tutor removes them" {

@@ -85,7 +85,8 @@ pub type State {
 
   pub exercises: store.Table<Text, Exercise, store.InMemory, ExerciseIndexes> = store.Table(),
 
-  // By the exercise's id. Each belongs to the tutor.
+  // By the exercise's id. Each one's owner is the tutor who last saved it, but it's the class's
+  // current tutor who may read and change it.
   pub solutions: store.Table<Text, Private<Solution>> = store.Table(),
 
   // By the ids of the exercise and the student. There's none until the student's first move.
@@ -122,7 +123,7 @@ pub State is saved_state.Stored {
     )
 
     kept_classes = tx.keeps_rule(
-      "only a tutor has a class, and only they change it",
+      "only its tutor changes a class, except that an admin can give it away once they've gone",
       rules.classes_are_their_tutors(before, after, tx),
     )
     proved require kept_classes
@@ -178,22 +179,7 @@ pub State is saved_state.Stored {
   // A release may start on rows that another one saved, so it tests them all, with an empty
   // `before`. From then on, the proof above covers each change.
   fn invariants(before: State, after: State, edit checks: saved_state.Checks) {
-    is_start = before.exercises.size() == 0
-    checks.guard_rule(
-      "an exercise has a solution, whose entries are in order and have one life each",
-      not is_start or invariants.exercises_are_solved(after),
-    )
-
-    checks.guard_rule(
-      "work has one place for each of its exercise's entries, and lists each entry's person",
-      not is_start or invariants.work_fits(after),
-    )
-
-    checks.guard_rule(
-      "a student's class exists, and they aren't its tutor",
-      not is_start or invariants.tutors_are_not_students(after),
-    )
-
+    if before.exercises.size() == 0 { invariants.check_all(after, edit checks) }
     proved require if invariants.hold(before) and checks.have_passed() { invariants.hold(after) }
   }
 }

@@ -1,0 +1,19 @@
+// An admin gives away a class whose tutor is disabled or is now a student, so that someone can
+// close its exercises.
+import server/backend { Staff, Tx }
+import ./access
+import ./state { Class, State }
+
+export mutation give(_: Staff, edit db: State, edit tx: Tx, id: Text, tutor_id: Text) {
+  claim succeeds == access.may_give(old db, old tx, id, tutor_id)
+
+  // The class gets its new tutor, and nothing else changes.
+  claim if succeeds and (old db).classes.row(id) is some(earlier) {
+    db.classes.row(id) == Class { ..earlier, tutor_id }
+      and db.classes.differs_only_at((old db).classes, id)
+      and identical(db, State { ..old db, classes: db.classes })
+  }
+
+  class = access.class_to_give(db, tx, id, tutor_id)
+  db.classes.put(id, Class { ..class, tutor_id })
+}
