@@ -16,6 +16,8 @@ That needs Node 22.15 or later, and prints the mail that it would send.
 
 Under People, a tutor sees the names and addresses of their own students, and can invite a student. An admin sees everyone, and only an admin disables or enables an account, or deletes an invitation. Admins can demote or disable each other.
 
+If a class's tutor is disabled or made a student, an admin can give the class to any tutor or admin, including themselves, under People. So an admin can come by any class, with its solutions and its students' work, by first demoting its tutor.
+
 ## What's proved
 `stet prove` shows these for every input, and takes Stet's store on trust. The proofs end at what the server's queries and mutations return. What the page draws from that is only tested.
 
@@ -55,6 +57,7 @@ The proofs about marks rest on the last two. A new release checks the last three
 ### Accounts
 - **Only an admin** disables or enables an account, or deletes an invitation, by any route or job.
 - **The accounts chosen for a tutor's People list** are exactly their own and those of the current students of their classes, and an admin gets everyone's. That the list is made from those, and that no other route sends an address, are only tested.
+- **The classes chosen as having lost their tutor** are exactly those whose tutor is disabled or a student, and only an admin gets them. That the admin is sent just their titles and their tutors' names is only tested.
 
 ### What stays hidden
 - **Joining** lets someone into a class exactly when they give its current code, and aren't its tutor. That's of a try that's within the limit on guesses. The limit, and ignoring the code's case, spaces and hyphen, are only tested.

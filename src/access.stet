@@ -1,7 +1,7 @@
 // Who may see and do what. Queries and mutations get their rows from these functions, and don't
 // test the user themselves.
 import calls
-import server/backend { Tx, User }
+import server/backend { Staff, Tx, User }
 import server/members
 import server/private_rows
 import ../share/solution { Solution }
@@ -141,9 +141,25 @@ pub fn accounts(db: State, user: User, everyone: [members.Member]) -> List<membe
 
 // ## Classes whose tutor has gone
 
-pub fn has_lost_tutor(accounts: members.Members, class: Class) -> Bool {
-  accounts.get(class.tutor_id) is some(account)
+fn has_lost_tutor(everyone: members.Members, class: Class) -> Bool {
+  everyone.get(class.tutor_id) is some(account)
     and (account.disabled or account.role < Role.tutor.rank())
+}
+
+// The classes that an admin may give away, with their ids.
+pub fn tutorless(db: State, everyone: members.Members, staff: Staff) -> List<(Text, Class)> {
+  claim succeeds == (staff.role >= Role.admin.rank())
+  claim if succeeds {
+    every id: Text {
+      result.any(it => it.0 == id)
+        == (db.classes.row(id) is some(class)
+          and everyone.get(class.tutor_id) is some(its_tutor)
+          and (its_tutor.disabled or its_tutor.role < Role.tutor.rank()))
+    }
+  }
+
+  roles.check_at_least(staff.role, :admin)
+  db.classes.all().to_list().filter(((_, class)) => has_lost_tutor(everyone, class))
 }
 
 // Someone who hasn't accepted their invitation has no password to sign in with.

@@ -2,7 +2,19 @@
 // close its exercises.
 import server/backend { Staff, Tx }
 import ./access
-import ./state { Class, State }
+import ./account
+import ./state { Class, database, State }
+
+// This is all that an admin sees of the class. `tutor` is the name of the one who has gone.
+pub data Tutorless { key id: Text, title: Text, tutor: Text }
+
+// Newest first.
+export query tutorless(staff: Staff) -> List<Tutorless> {
+  db = database.state()
+  access.tutorless(db, database.members(), staff).reversed().map(((id, class)) => {
+    Tutorless { id, title: class.title, tutor: account.name_of(db, class.tutor_id) }
+  })
+}
 
 export mutation give(_: Staff, edit db: State, edit tx: Tx, id: Text, tutor_id: Text) {
   claim succeeds == access.may_give(old db, old tx, id, tutor_id)

@@ -1,10 +1,14 @@
 import calls { CallError }
 import tasks
-import server/scenarios { TestClient, stored_rows }
+import test_tabs { BrowserTab, css }
+import server/scenarios { TestClient, becomes_true, kill, start, stored_rows }
+import ../share/lifespan { record }
+import ../share/solution { Answer }
+import ./hand_in { perfect, sort_and_submit }
 import ./classes { Center, new_center }
 import ./main { play }
 import ./people { invited }
-import ./stages { open_sample }
+import ./stages { change_details, open_sample }
 import ./exercises
 import ./writing
 import ./work
@@ -37,6 +41,73 @@ fn replies(client: TestClient, class_id: Str, id: Str) -> List<(Int, Text)> {
 fn is_stranger(client: TestClient, class_id: Str, id: Str) -> Bool {
   told = replies(client, class_id, id)
   told.all(it => it.0 == 404) and told == replies(client, "none", "none")
+}
+
+fn listed(office: BrowserTab) -> List<Text> { office.texts(css(".tutorless li > div")) }
+
+test "an admin gives a disabled tutor's class to another, who carries on with it"
+    with scenarios, test_tabs {
+  play(() => {
+    center = new_center()
+    (monday, owen, code) =
+      (copy center.monday, copy center.friday.tutor, center.monday.register().code)
+    (draft, id) =
+      (monday.tutor.send(Server.exercises.create_sample(monday.id)), open_sample(monday))
+    change_details(monday, id, details => { details.holds_marks = true })
+    sort_and_submit(center.ann, id, perfect)
+
+    office = center.admin.open_tab("/people")
+    expect not office.is_visible("Classes whose tutor has gone")
+    office.click("Disable nora@example.com")
+    expect listed(office) == ["Thursday Was taught by Nora", "Monday Was taught by Nora"]
+    office.click("Give Monday to…")
+    expect office.texts(css("[role=menuitem]"))
+      == ["Admin (admin@example.com)", "Owen (owen@example.com)"]
+    office.click("Owen (owen@example.com)")
+    office.click("Cancel")
+    expect titles(owen) == ["Friday"]
+    office.click("Give Monday to…")
+    office.click("Owen (owen@example.com)")
+    office.click("Give it")
+    expect listed(office) == ["Thursday Was taught by Nora"]
+    for secret in [code, code.replace("-", ""), "Kilbrannock", id] {
+      expect not office.received_text().contains(secret)
+    }
+
+    kill()
+    start([])
+    tab = center.ann.open_tab("/")
+    expect tab.is_visible("Taught by Owen")
+    expect center.ann.send(Server.work.mine(id)).feedback is none
+    expect owen.send(Server.classes.one(monday.id)).register?.code == code
+    expect owen.send(Server.results.of_class(id)).standings.map(it => it.percent) == [some(100)]
+    wedding = Answer { record: record(:marriage, 1880, 1851, 1851), life_id: 1 }
+    owen.send(Server.writing.add_entry(draft, wedding))
+    expect owen.send(Server.writing.read(draft)).entries.size == 17
+
+    owen.send(Server.stages.close(id))
+    tab.visit("/exercises/{id}")
+    expect tab.texts(css(".score strong")) == ["100%"]
+    expect center.ann.send(Server.writing.read(id)).lives.size == 5
+    expect is_stranger(center.admin, monday.id, id) and is_stranger(center.admin, monday.id, draft)
+  })
+}
+
+test "an admin is told why, if the tutor came back while they were being asked"
+    with scenarios, test_tabs {
+  play(() => {
+    center = new_center()
+    office = center.admin.open_tab("/people")
+    office.click("Make owen@example.com student")
+    expect listed(office) == ["Friday Was taught by Owen"]
+    office.click("Give Friday to…")
+    office.click("Nora (nora@example.com)")
+    center.admin.send(Server.people.set_role(center.id_of("Owen"), :tutor))
+    expect becomes_true(15s, () => office.count(css(".tutorless")) == 0)
+    office.click("Give it")
+    expect office.has_text(css("body"), "That class has a tutor now, so it can't be given away.")
+    expect titles(center.friday.tutor) == ["Friday"]
+  })
 }
 
 test "a tutor who is restored gets back only the classes that weren't given away" with scenarios {
@@ -72,6 +143,7 @@ test "only an admin gives a class, whose tutor has gone, to someone who can teac
 
     disable(center, "Nora")
     expect refusal(owen, give_monday(center, "Owen")) == "You aren't allowed to do that."
+    expect owen.send(Server.handover.tutorless()) fails e and e.kind is :forbidden
     admin.send(Server.people.invite("Pat", "pat@example.com", :tutor))
     for id in [center.id_of("Bob"), center.id_of("Nora"), center.id_of("Pat"), "nobody"] {
       expect refusal(admin, Server.handover.give(center.monday.id, id))

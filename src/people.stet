@@ -33,6 +33,7 @@ pub data Person {
   role: Role,
   is_invited: Bool,
   is_disabled: Bool,
+  can_take_a_class: Bool,
   may_change: Bool,
 }
 
@@ -45,6 +46,7 @@ export query list(staff: Staff) -> List<Person> {
     role: roles.with_rank(member.role),
     is_invited: member.invited,
     is_disabled: member.disabled,
+    can_take_a_class: access.can_take_a_class(member),
     may_change: staff.role >= Role.admin.rank() and member.id != staff.id,
   })
 }

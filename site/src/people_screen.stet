@@ -5,6 +5,7 @@ import ../../src/account
 import ../../src/people { Person }
 import ../../src/roles { Role }
 import ./layout { Field, Shell }
+import ./tutorless_classes { TutorlessClasses }
 
 view PeopleScreen() at "/people" in Shell {
   live listed = await Server.people.list()
@@ -16,6 +17,7 @@ view PeopleScreen() at "/people" in Shell {
     <ul class="list">
       for person in @listed { <PersonRow person={person}/> }
     </ul>
+    if @is_admin { <TutorlessClasses everyone={@listed}/> }
     <h2>"Invite someone"</h2>
     <form
       class="card"

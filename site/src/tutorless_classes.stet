@@ -1,0 +1,43 @@
+// The classes whose tutor has gone, which an admin can give to someone else.
+import widgets/dialog
+import widgets/menus
+import widgets/toasts
+import ../../src/handover { Tutorless }
+import ../../src/people { Person }
+
+pub view TutorlessClasses(everyone: [Person]) {
+  live listed = Server.handover.tutorless()
+
+  if @listed is some(classes) and not classes.is_empty() {
+    <h2>"Classes whose tutor has gone"</h2>
+    <ul class="list tutorless" tabindex="-1">
+      for class in classes { <TutorlessRow class={class} everyone={everyone}/> }
+    </ul>
+  }
+}
+
+view TutorlessRow(class: Tutorless, everyone: [Person]) {
+  <li>
+    <div>{class.title}<small>"Was taught by {class.tutor}"</small></div>
+    <menus.Menu aria-label="Give {class.title} to…">
+      view label() { "Give to…" }
+      for person in everyone if person.can_take_a_class {
+        <menus.MenuItem on.click={give(class, person)}>
+          "{person.name} ({person.email})"
+        </menus.MenuItem>
+      }
+    </menus.Menu>
+  </li>
+}
+
+// This is outside the row, which goes if another admin gives the class away during the question.
+action give(class: Tutorless, person: Person) {
+  overlap if running
+
+  question = "Give {class.title} to {person.name}?"
+  detail = "They'll have its students, drafts and solutions. {class.tutor} won't get it back, even as a tutor again."
+  if await dialog.confirm(question, detail: detail, accept: "Give it") {
+    await Server.handover.give(class.id, person.id)
+    toasts.show("{person.name} now teaches {class.title}.", kind: :success)
+  }
+}
