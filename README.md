@@ -54,6 +54,9 @@ The proofs about marks rest on the last two. A new release checks the last three
 
 **Deleting a draft or a life, or removing a person,** takes nothing from it but what the browser says was on the screen. Deleting one entry is only tested, and so is that the page says truly what it showed.
 
+### Copies
+- **The exercises that a close would give away** are exactly the other drafts and open ones, in that tutor's classes, with which at least two of this one's entries read alike. Each has its own title and its class's. Only the exercise's tutor is answered. Their order, what counts as reading alike, and the lines on the page are only tested.
+
 ### Accounts
 - **Only an admin** disables or enables an account, or deletes an invitation, by any route or job.
 - **The accounts chosen for a tutor's People list** are exactly their own and those of the current students of their classes, and an admin gets everyone's. That the list is made from those, and that no other route sends an address, are only tested.
@@ -62,7 +65,7 @@ The proofs about marks rest on the last two. A new release checks the last three
 ### What stays hidden
 - **Joining** lets someone into a class exactly when they give its current code, and aren't its tutor. That's of a try that's within the limit on guesses. The limit, and ignoring the code's case, spaces and hyphen, are only tested.
 - **Solutions and work are private rows,** which only three functions and the rules above can look inside.
-- **Before the close, a classmate's work** makes no difference to what a student is sent by any query about that exercise, or to how they're refused. **The solution** makes none either, apart from their own marks. The queries are the five in src/privacy.stet. The lists of classes and exercises, and the replies to mutations, are only tested.
+- **Before the close, a classmate's work** makes no difference to what a student is sent by any query about that exercise, or to how they're refused. **The solution** makes none either, apart from their own marks. The queries are the six in src/privacy.stet. The lists of classes and exercises, and the replies to mutations, are only tested.
 - **Those marks and lines** are the very same under any two solutions that agree on the student's three counts, how many lives each of their people mixes, which of those people have only part of a life, and whether any unsorted entry belongs with another.
 
 ## What's checked as it runs

@@ -86,14 +86,12 @@ pub fn memberships(db: State, user: User) -> List<Member> {
   ids.filter(id => part_in(db, user, id) is not none).map(id => member(db, user, id))
 }
 
-// The user's place in each class that they teach.
-fn taught(db: State, user: User) -> List<Member> {
-  claim every id: Text { result.any(it => it.class_id == id) == teaches(db, user, id) }
+// The ids of the classes that the user teaches.
+fn taught(db: State, user: User) -> List<Text> {
+  claim every id: Text { result.has(id) == teaches(db, user, id) }
 
-  db.classes.all_with_key(it => it.tutor, user.id).keys().filter_map(class_id => {
-    if part_in(db, user, class_id) is not some(:tutor) { return none }
-    Member { user_id: user.id, part: :tutor, class_id, class: try db.classes.get(class_id) }
-  })
+  ids = db.classes.all_with_key(it => it.tutor, user.id).keys()
+  ids.filter(id => part_in(db, user, id) is some(:tutor))
 }
 
 // Knowing a class's code is what lets a student in.
@@ -131,11 +129,11 @@ pub fn accounts(db: State, user: User, everyone: [members.Member]) -> List<membe
     result.has(it) == (everyone.has(it) and may_see_account(db, user, it.id))
   }
 
-  classes = taught(db, user)
+  class_ids = taught(db, user)
   everyone.filter(account => {
     user.role >= Role.admin.rank()
       or account.id == user.id
-      or classes.any(it => db.enrollments.has((it.class_id, account.id)))
+      or class_ids.any(class_id => db.enrollments.has((class_id, account.id)))
   })
 }
 
@@ -244,6 +242,25 @@ pub fn visits(db: State, viewer: Member) -> List<Visit> {
     exercise = try db.exercises.get(id)
     if viewer.may_see(exercise) { Visit { member: viewer, id, exercise } } else { none }
   })
+}
+
+// The ids of the exercises in all the classes that the user teaches.
+pub fn exercises_taught(db: State, user: User) -> List<Text> {
+  claim every id: Text {
+    result.has(id) == (db.exercises.row(id) is some(it) and teaches(db, user, it.class_id))
+  }
+
+  class_ids = taught(db, user)
+  var ids = List<Text>()
+  for done, class_id in class_ids {
+    invariant every id: Text {
+      ids.has(id) == (db.exercises.row(id) is some(it) and class_ids[..done].has(it.class_id))
+    }
+
+    ids.append(db.exercises.all_with_key(it => it.class, class_id).keys())
+  }
+
+  ids
 }
 
 // ## Solutions

@@ -230,7 +230,7 @@ const only_for_admins = """
 
 const only_for_tutors = """
   /_calls/people/* /_calls/classes/* /_calls/exercises/* /_calls/writing/* /_calls/stages/*
-  /_calls/handover/*
+  /_calls/handover/* /_calls/copies/*
   except /_calls/classes/mine /_calls/classes/one
   /_calls/classes/join /_calls/exercises/overview
   """

@@ -6,6 +6,7 @@ import server/backend { User }
 import server/private_rows { Private }
 import ../share/solution { Solution }
 import ./access
+import ./copies { GivenAway }
 import ./exercises { Overview }
 import ./feedback { Feedback }
 import ./results { Results, StudentsWork }
@@ -13,7 +14,7 @@ import ./state { State, Work }
 import ./work { WorkPage }
 import ./writing { SolutionPage }
 
-type Query = overview | solution | own_work | students_work(student_id: Text) | results
+type Query = overview | solution | own_work | students_work(student_id: Text) | results | copies
 
 type Reply =
   | overview(Overview)
@@ -21,6 +22,7 @@ type Reply =
   | own_work(WorkPage)
   | students_work(StudentsWork)
   | results(Results)
+  | copies(List<GivenAway>)
   | refusal(CallError)
   | failure(error.Error)
 
@@ -31,6 +33,7 @@ fn ask(db: State, user: User, id: Text, query: Query) -> Reply fails nothing {
     :own_work => Reply.own_work(work.mine(user, db, id))
     :students_work(student_id) => Reply.students_work(results.of_student(user, db, id, student_id))
     :results => Reply.results(results.of_class(user, db, id))
+    :copies => Reply.copies(copies.given_away(user, db, id))
   } catch e {
     match e {
       CallError(refusal) => :refusal(refusal)

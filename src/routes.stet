@@ -5,6 +5,7 @@ import server/jobs
 import ./account
 import ./account_mail
 import ./classes
+import ./copies
 import ./exercises
 import ./hand_in
 import ./handover
@@ -27,6 +28,7 @@ pub fn config() -> http.Config {
 pub fn add(edit router: backend.Router) {
   account.add_routes(edit router)
   classes.add_routes(edit router)
+  copies.add_routes(edit router)
   exercises.add_routes(edit router)
   hand_in.add_routes(edit router)
   handover.add_routes(edit router)
