@@ -93,7 +93,8 @@
   entries. For each, newest first, the line is "Closing this gives away the answer to “TITLE” in
   CLASS, which hasn't closed."
 - Those lines are in the confirmation of closing, and at the top of the tutor's pages of an open
-  exercise that has a closing time. They never stop a close.
+  exercise that has a closing time. They never stop a close. If the check for copies fails, the
+  confirmation says so.
 - An open exercise can go back to a draft only until a student makes a move. After that, the tutor
   can copy it to a new draft. Only a draft can be deleted.
 - Opening an exercise opens its draft as last saved, even from a screen that hasn't caught up.

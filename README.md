@@ -4,6 +4,8 @@ A web app for a family history class. A tutor invents several people who share a
 
 Until the exercise closes, a student who has handed in is told that a life is split, but never where the rest of it is. That has a limit: a mark still says something about the solution, and 100% confirms the grouping. A tutor who fears that an early finisher, or a second account, will tell the others can keep all marks back until the close.
 
+Closing an exercise shows its solution to the class, which also answers any copy of it. So the tutor is warned of each of their drafts and open exercises that shares at least two entries with it: when they close it, and at the top of its pages while it has a closing time. That has a limit too: other tutors' exercises, and copies made later, aren't covered.
+
 ## Starting it
 
     ADMIN_EMAIL=you@example.com ADMIN_PASSWORD=a-long-password stet run --watch
@@ -79,7 +81,7 @@ The proofs about marks rest on the last two. A new release checks the last three
 - The rest of accounts and roles, and the limits of 60 entries and 100 people.
 - That the other allowed actions succeed, since the rules about changes would also hold if everything were refused.
 - That strangers and removed students get nothing of a class from any route. A removed student may rightly come back with a code, so joining is tried with strangers there, and with a changed code in src/classes.tests.
-- That no route's reply to a student depends on the tutor's notes, the order of writing or a classmate's work before the close, nor on the solution before they get marks, nor on more of it than the marks say afterward. src/access.tests plays each scene with two different secrets, and compares them. Nothing checks how long a reply takes.
+- That no route's reply to a student depends on the tutor's notes, the order of writing, a draft copy or a classmate's work before the close, nor on the solution before they get marks, nor on more of it than the marks say afterward. src/access.tests plays each scene with two different secrets, and compares them. Those scenes lift the limit on guessing codes, so that each try at joining gets its real reply. Nothing checks how long a reply takes.
 - Stale screens, calls that race, lost replies, closing times and restarts.
 
 ## Finding your way

@@ -15,7 +15,7 @@
 }
 
 .brand { font-family: var(--font-heading); font-size: 1.2rem }
-h1, h2, .exercises a { overflow-wrap: anywhere }
+h1, h2, .exercises a, .given-away { overflow-wrap: anywhere }
 h1 { font-size: 2rem }
 h2 { font-family: var(--font-heading); font-size: 1.4rem }
 

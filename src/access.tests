@@ -159,6 +159,23 @@ test "until the close, a student can't tell what a classmate has done" with scen
   })
 }
 
+test "a student can't tell that their exercise has a copy" with scenarios {
+  set_time_limit(5m)
+  two_worlds.run(play_unlimited, worlds => {
+    room = new_classroom()
+    (id, ann) = (draft_of_two_lives(room), room.enroll("Ann"))
+    change_details(room, id, details => { details.closes_at = Clock.now() + 24h })
+    room.tutor.send(Server.stages.open(id))
+    _ = worlds.secretly(
+      owner: room.tutor,
+      outsiders: [ann],
+      () => room.tutor.post_call(Server.exercises.copy_to(id, room.id)),
+    )
+    work.sort(ann, id, [[1], [2]])
+    try_other_calls(ann, id)
+  })
+}
+
 fn wedding(year: Year, life_id: Int = 1) -> Answer {
   Answer { record: record(:marriage, year, 1830, 1840), life_id }
 }

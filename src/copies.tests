@@ -1,14 +1,17 @@
-import server/scenarios
+import calls { Edit }
+import test_tabs { BrowserTab, css }
+import server/scenarios { becomes_true, wait }
 import ../share/lifespan { record }
 import ../share/records { Record, Year }
-import ../share/solution { Answer, Portrait }
+import ../share/solution { Answer, Portrait, Written }
 import ./classes { Classroom, new_center }
 import ./exercises
 import ./handover
 import ./main { play }
 import ./people
-import ./stages { open_sample }
+import ./stages { change_details, open_sample }
 import ./writing
+import ./work
 
 fn wedding(year: Year) -> Record { record(:marriage, year, 1830, 1840) }
 
@@ -71,5 +74,88 @@ test "only the classes that a tutor now teaches count, and only they are told" w
     center.admin.send(Server.people.set_disabled(center.id_of("Nora"), true))
     center.admin.send(Server.handover.give(center.thursday.id, center.id_of("Owen")))
     expect warned_of(center.friday, fridays) == ["The Mary Sullivans of Kilbrannock in Thursday"]
+  })
+}
+
+// Presses Close, and returns the lines in its confirmation.
+fn asked_to_close(desk: BrowserTab) -> List<Text> {
+  desk.click("Close the exercise")
+  expect desk.is_visible("Close it")
+  desk.texts(css("dialog .alert"))
+}
+
+test "the confirmation of closing warns of a mended copy, and then closes"
+    with scenarios, test_tabs {
+  play(() => {
+    center = new_center()
+    nora = copy center.monday.tutor
+    (mondays, fridays) = (open_sample(center.monday), open_sample(center.friday))
+    thursdays = nora.send(Server.exercises.copy_to(mondays, center.thursday.id))
+    Written { id, answer } = nora.send(Server.writing.read(thursdays)).entries[0]
+    mended = Answer { ..answer, record: Record { ..answer.record, place: "Gortnagreagh" } }
+    _ = nora.send(Server.writing.update_entry(thursdays, id, Edit.of(answer, mended)))
+    expect asked_to_close(center.friday.tutor.open_tab("/exercises/{fridays}")).is_empty()
+
+    line = "Closing this gives away the answer to “The Mary Sullivans of Kilbrannock” in Thursday, which hasn't closed."
+    desk = nora.open_tab("/exercises/{mondays}/results")
+    expect not desk.is_visible(line)
+    expect asked_to_close(desk) == [line]
+    desk.click("Cancel")
+    nora.send(Server.stages.open(thursdays))
+    expect asked_to_close(desk) == [line]
+    desk.click("Close it")
+    expect desk.is_visible("Closed") and not desk.is_visible(line)
+
+    desk.visit("/exercises/{thursdays}/results")
+    expect asked_to_close(desk).is_empty()
+  })
+}
+
+test "an exercise can be closed even if the check for copies fails" with scenarios, test_tabs {
+  play(() => {
+    room = new_center().monday
+    desk = room.tutor.open_tab("/exercises/{open_sample(room)}/solution")
+    desk.set_network(:lost_request(1000), only: "/_calls/copies/given_away")
+    desk.click("Close the exercise")
+    expect becomes_true(1m, () => desk.is_visible("Close it"))
+    expect desk.texts(css("dialog .alert"))
+      == ["The check for copies failed, so closing this may give one away."]
+    desk.click("Close it")
+    expect desk.is_visible("Closed")
+  })
+}
+
+test "while an exercise has a closing time, its tutor's pages warn of copies, and no student's do"
+    with scenarios, test_tabs {
+  play(() => {
+    center = new_center()
+    (monday, id) = (copy center.monday, open_sample(center.monday))
+    change_details(monday, id, details => { details.closes_at = Clock.now() + 24h })
+    written = center.ann.send(Server.work.mine(id)).records
+    revision = draft_of(monday, "Revision", [copy written[0]])
+    (desk, tab) = (monday.tutor.open_tab("/exercises/{id}"), center.ann.open_tab("/exercises/{id}"))
+    expect desk.count(css(".given-away")) == 0
+
+    in_capitals = Record { ..written[1], name: written[1].name.upper_ascii() }
+    monday.tutor.send(Server.writing.add_entry(revision, Answer {
+      record: in_capitals,
+      life_id: 1,
+    }))
+
+    line = "Closing this gives away the answer to “Revision” in Monday, which hasn't closed."
+    expect becomes_true(15s, () => desk.is_visible(line))
+    for page in ["solution", "results", "results/{center.id_of("Ann")}"] {
+      desk.visit("/exercises/{id}/{page}")
+      expect desk.texts(css(".given-away")) == [line]
+    }
+
+    tab.reload()
+    tab.click("Classes")
+    expect tab.received_text().contains("Kilbrannock")
+    expect not tab.received_text().contains("Revision")
+
+    change_details(monday, id, details => { details.closes_at = Clock.now() + 1m })
+    wait(1m)
+    expect becomes_true(1m, () => desk.is_visible("Closed") and not desk.is_visible(line))
   })
 }

@@ -9,6 +9,7 @@ import widgets/toasts
 import ../../src/classes { ListedClass }
 import ../../src/exercises { Overview }
 import ../../src/stages
+import ./closing { CloseButton }
 import ./layout { Field, FormDialog, SaveOrCancel, TextArea }
 
 pub view TutorControls(exercise: Overview) {
@@ -72,17 +73,10 @@ view StageButton(exercise: Overview) {
     }
   }
 
-  fn close() {
-    detail = "Nobody can hand in after that. The class will see your solution and each other's work, so it can't be opened again."
-    if await dialog.confirm("Close this exercise?", detail: detail, accept: "Close it") {
-      await Server.stages.close(exercise.id)
-    }
-  }
-
   if exercise.stage is :draft {
     <button class="primary" on.click={await open()}>"Open to the class"</button>
   } else if exercise.stage is :open {
-    <button class="primary" on.click={await close()}>"Close the exercise"</button>
+    <CloseButton id={exercise.id}/>
   }
 }
 

@@ -2,6 +2,7 @@
 import icons { Icon }
 import router
 import ../../src/exercises { Overview }
+import ./closing { StandingWarnings }
 import ./exercise_controls { TutorControls }
 import ./exercise_list { StageBadge }
 
@@ -20,6 +21,9 @@ pub view ExerciseHeader(exercise: Overview) {
     </div>
     if exercise.is_mine { <TutorControls exercise={exercise}/> }
   </header>
+  if exercise.is_mine and exercise.stage is :open and exercise.details.closes_at is not none {
+    <StandingWarnings id={exercise.id}/>
+  }
   if exercise.is_mine or exercise.stage is :closed {
     <nav class="sections" aria-label="This exercise">
       <SectionLink section={none} href="/exercises/{exercise.id}">
