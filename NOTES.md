@@ -1,5 +1,12 @@
 # Notes
 
+## Open questions about the spec
+
+- Should a tutor be able to invite again someone whom another tutor or an admin has invited? Today
+  they can, if that person was invited as a student and hasn't accepted. That replaces the person's
+  name and mails them a new link in place of the old one. It could be kept to admins, or to whoever
+  sent the invitation, which isn't saved today.
+
 ## Rules that always hold
 
 ### Who may do what
@@ -70,7 +77,8 @@
 ## Other rules that a user would notice
 
 - A tutor can invite a student, and is told that the invitation was sent. They see that student
-  under People only once the student joins one of their classes.
+  under People only once the student joins one of their classes. Inviting an address that has an
+  account is refused, which tells the tutor that it has one.
 - A warning doesn't stop a move or a hand-in.
 - An entry that's left unsorted is marked as a person by itself.
 - Work that wasn't handed in by the close is marked for its author and the tutor, but is left out
@@ -82,7 +90,8 @@
 - A removed student drops out of the results. Their work comes back if they join again, which they
   can do until the tutor changes the code.
 - A tutor who is disabled or made a student gets their classes back when they're restored, apart
-  from any that were given away. To those they're a stranger.
+  from any that were given away. To those they're a stranger, who can join as a student with the
+  code until the new tutor changes it.
 - Under People, an admin can give such a class to any tutor or admin who can sign in, including
   themselves, after a confirmation. Someone who hasn't accepted their invitation can't sign in. It's
   refused, with the reason, if by then the class has a tutor who is neither disabled nor a student,
