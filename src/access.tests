@@ -17,6 +17,7 @@ import ./state { Details }
 import ./exercises { Contents }
 import ./writing
 import ./results
+import ./handover
 
 // This fails if a user can see or change what's another's, or use what's only for staff. It finds
 // each export by itself.
@@ -230,6 +231,7 @@ fn try_other_calls(outsider: TestClient, id: Str) {
   _ = outsider.post_call(Server.work.describe(id, 1, Edit.of(Notes {}, Notes {})))
   second = Group { person: Person { id: 2, letter: 1 }, numbers: [2] }
   _ = outsider.post_call(Server.work.remove_person(id, Seen.of(second)))
+  _ = outsider.post_call(Server.handover.give("none", "nobody"))
 }
 
 // Someone who has handed in is refused every move, so a scene needs a student who hasn't.
