@@ -64,14 +64,17 @@ test "in these scenes, each try at joining gets its real reply" with scenarios {
 test "only an admin or their own tutor can tell what someone's email address is" with scenarios {
   set_time_limit(5m)
   two_worlds.run(play_unlimited, worlds => {
-    (admin, (bo, _), room) = (signed_in("admin"), invited("bo"), new_classroom())
+    (admin, (bo, bo_id), room) = (signed_in("admin"), invited("bo"), new_classroom())
     _ = worlds.secretly_either(
       owner: admin,
       outsiders: [bo, room.tutor, anonymous()],
       () => admin.post_call(Server.people.invite("Ann", "ann@example.com", :student)),
       () => admin.post_call(Server.people.invite("Ann", "amy@example.com", :student)),
     )
-    for outsider in [bo, room.tutor] { try_other_calls(outsider, "none") }
+    for outsider in [bo, room.tutor] {
+      try_other_calls(outsider, "none")
+      _ = outsider.post_call(Server.handover.give(room.id, bo_id))
+    }
   })
 }
 
@@ -231,7 +234,6 @@ fn try_other_calls(outsider: TestClient, id: Str) {
   _ = outsider.post_call(Server.work.describe(id, 1, Edit.of(Notes {}, Notes {})))
   second = Group { person: Person { id: 2, letter: 1 }, numbers: [2] }
   _ = outsider.post_call(Server.work.remove_person(id, Seen.of(second)))
-  _ = outsider.post_call(Server.handover.give("none", "nobody"))
 }
 
 // Someone who has handed in is refused every move, so a scene needs a student who hasn't.
