@@ -2,10 +2,7 @@
 
 ## Open questions about the spec
 
-- Should a tutor be able to invite again someone whom another tutor or an admin has invited? Today
-  they can, if that person was invited as a student and hasn't accepted. That replaces the person's
-  name and mails them a new link in place of the old one. It could be kept to admins, or to whoever
-  sent the invitation, which isn't saved today.
+None.
 
 ## Rules that always hold
 
@@ -51,8 +48,12 @@
 - Every exercise has a solution, and each of its entries describes exactly one of its lives.
 - A person's possible birth years are the overlap of all their entries' years.
 - No entry has someone born after it was written.
-- A person is impossible if their entries' birth years don't overlap, or they have two baptisms, or
-  two entries in one year's census. Two marriages are allowed, since widows remarried.
+- No child's baptism allows a parent born fewer than 12 years before it.
+- An entry shows its person alive in its year. A child's baptism shows that only for the year before.
+- A person is impossible if their entries' birth years don't overlap, or they have two baptisms, two
+  entries in one year's census, two burials, or an entry that isn't a burial and shows them alive in
+  a year after their burial's. Two marriages are allowed, since widows remarried. So is any number
+  of children's baptisms and of entries as a sponsor or witness, and neither is their own baptism.
 - An impossible person always gets a warning, which names two entries that can't both be theirs.
   A possible person never gets one.
 - An exercise opens only if the tutor's own lives are all possible.
@@ -60,6 +61,7 @@
   and spacing, and a third entry belongs with just one of them.
 - While an exercise is open or closed, its entries and its solution don't change.
 - A closed exercise never opens again, since its solution is out.
+- The sample and saved exercises keep their entries, numbers, warnings and marks in a new release.
 
 ### Work and marks
 - Only a student changes their own work, and only while they're in the class and the exercise is
@@ -79,7 +81,33 @@
 - A tutor can invite a student, and is told that the invitation was sent. They see that student
   under People only once the student joins one of their classes. Inviting an address that has an
   account is refused, which tells the tutor that it has one.
+- Any tutor can invite again someone who was invited as a student and hasn't accepted, so as to mend
+  their name. That replaces the name, and mails them a new link in place of the old one.
+- People says which accounts are disabled.
+- Within a year, entries go: baptism, marriage, census, child's baptism, sponsor or witness, burial.
+- A child's baptism whose latest year of birth isn't at least 12 before its year is refused with "A
+  parent must be born at least 12 years before the baptism.", even if that birth is after the entry.
+- A person gets each warning at most once, in this order: no year of birth, two baptisms, one census,
+  and then these two.
+  - "Entries A and B are both burials, and nobody is buried twice." names their two lowest-numbered
+    burials, lower first.
+  - "Entry B is from YEAR, but entry A has them buried in YEAR." names their lowest-numbered burial,
+    and the lowest-numbered entry that isn't a burial and shows them alive in a later year. Each YEAR
+    is that entry's own.
 - A warning doesn't stop a move or a hand-in.
+- Under their birth years, a possible person with entries has "Buried YEAR, aged X to Y", or with no
+  burial "Last known alive in YEAR, aged X to Y", for the latest year that an entry shows them alive
+  in. Y is YEAR less their earliest birth year. X is YEAR less their latest, less one for a birthday
+  still to come, and never below 0. If the two are equal, it's "aged X".
+- "Lives at a glance" is above the people on the board, on marked work and on the true lives, once
+  someone has an entry. It follows each move, and draws only on what its page already shows. It can
+  be folded away, and is open again on the next visit.
+  - Each person with entries has a row, in the page's order, and unsorted entries have none. Pressing
+    a row brings that person into view.
+  - The rows share one labeled scale, which covers all the exercise's birth years and entries.
+  - A row has the birth years, a line on to the YEAR above, and each entry's icon and number at its
+    year. Entries never hide each other. An impossible person's row has only its entries, and says
+    "Can't fit".
 - An entry that's left unsorted is marked as a person by itself.
 - Work that wasn't handed in by the close is marked for its author and the tutor, but is left out
   of the class's results.
