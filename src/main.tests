@@ -1,8 +1,11 @@
 // Scenes run the real main on a simulated network, disk and clock.
+import test_tabs { css }
 import server/rate { Rate, Spent }
-import server/scenarios
-import ./account { joined }  // so that stet eval has it
+import server/scenarios { anonymous, checkpoint }
+import ./account { joined, mailed_code, signed_in }  // `joined` is here so that stet eval has it.
 import ./classes
+import ./reset
+import ./sample
 
 // Starts the server and runs a scene.
 pub fn play(scene: fn()) { scenarios.run(main, settings: test_settings(), scene) }
@@ -40,4 +43,41 @@ UnlimitedJoining is rate.Rates {
     if limit.name == classes.tries_at_joining.name { return Spent { allowed: true } }
     Spent { allowed: rate.spend(limit, key, n) }
   }
+}
+
+// ## Data from an earlier release
+
+// The last release that had only three kinds of entry wrote these files. The admin had opened the
+// sample, and Ann had sorted it rightly, but hadn't handed in.
+const old_start: [u8] = embed "../test/old_data/state.0"
+const old_journal: [u8] = embed "../test/old_data/state.1"
+const old_end: [u8] = embed "../test/old_data/state.end"
+
+test "work that an earlier release saved keeps its entries, its people and its mark"
+    with scenarios, test_tabs {
+  files: List<(Str, [u8])> = [
+    ("data/state.0", old_start),
+    ("data/state.1", old_journal),
+    ("data/state.end", old_end),
+  ]
+  scenarios.run(main, settings: test_settings(), files: files, () => {
+    // A scene doesn't hash passwords as a real server does, so Ann has to choose hers again.
+    since = checkpoint()
+    anonymous().send(Server.reset.send_link("ann@example.com"))
+    anonymous().send(Server.reset.set_password(mailed_code("ann", since), "a-password"))
+
+    tab = signed_in("ann").open_tab("/")
+    tab.click(sample.details.title)
+    groups = ["A", "B", "C", "D", "E"].map(
+      letter => tab.texts(css("[aria-label='Person {letter}'] .entry-number")).join(" ")
+    )
+    expect groups == ["1 5 7 12 15", "2 9 13", "3", "4 6 11 16", "8 10 14"]
+    expect tab.texts(css("[aria-label='Person D'] .kind"))
+      == ["Baptism 1860", "Marriage 1882", "Census 1901", "Census 1911"]
+    expect tab.count(css(".warning-line")) == 0
+
+    tab.click("Hand in")
+    tab.click("Hand it in")
+    expect tab.texts(css(".score strong")) == ["100%"]
+  })
 }

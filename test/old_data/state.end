@@ -1,0 +1,2 @@
+
+2878838672 16789 31 2 5200
