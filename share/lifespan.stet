@@ -44,7 +44,7 @@ pub spec fn is_possible(entries: [Entry]) -> Bool {
     every b in entries {
       a.number == b.number
         or a.record.kind != b.record.kind
-        or a.record.kind == :marriage
+        or a.record.kind is :marriage | :childs_baptism | :sponsor | :burial
         or (a.record.kind == :census and a.record.year != b.record.year)
     }
   }

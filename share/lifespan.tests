@@ -40,3 +40,8 @@ test "nobody is baptized twice, or counted twice in one census" {
     "Entries 1 and 3 are both in the 1901 census, which counts everyone once.",
   ]
 }
+
+test "someone can be a parent or a sponsor any number of times, and neither is their own baptism" {
+  (child, sponsor) = (record(:childs_baptism, 1884, 1840, 1868), record(:sponsor, 1884, 1840, 1870))
+  expect warnings([record(:baptism, 1860, 1859, 1860), child, child, sponsor, sponsor]) == []
+}

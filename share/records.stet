@@ -1,4 +1,4 @@
-// What a baptism, a marriage or a census entry says. A form shows the message after each `where`.
+// What an entry says. A form shows the message after each `where`.
 import unicode
 
 pub type Year = Int where 1600 <= it <= 2000, "Enter a year from 1600 to 2000."
@@ -17,14 +17,20 @@ pub fn Years.text(self) -> Text {
   if @earliest == @latest { "{@earliest}" } else { "{@earliest}–{@latest}" }
 }
 
-pub table Kind | label: Str {
-  baptism      | "Baptism"
-  marriage     | "Marriage"
-  census       | "Census"
+// The entries of one year are numbered in this order, so saved exercises depend on it.
+pub table Kind   | label: Str {
+  baptism        | "Baptism"
+  marriage       | "Marriage"
+  census         | "Census"
+  childs_baptism | "Child's baptism"     // The person is a parent.
+  sponsor        | "Sponsor or witness"  // This is at someone else's baptism or wedding.
+  burial         | "Burial"
 }
 
 pub data Record { kind: Kind, year: Year, name: Name, place: Place, details: Note, born: Years }
-  where born.latest <= year, "Nobody can be born after the entry about them was written."
+  where kind != :childs_baptism or born.latest + 12 <= year,
+    "A parent must be born at least 12 years before the baptism.",
+    born.latest <= year, "Nobody can be born after the entry about them was written."
 
 // The age that they reach in the record's year.
 pub fn Record.age_text(self) -> Text {

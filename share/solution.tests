@@ -58,6 +58,10 @@ test "entries of one year go by kind, place, name, details and birth years" {
     Record { ..plain, born: Years { earliest: 1849, latest: 1856 } },
     Record { ..plain, born: Years { earliest: 1850, latest: 1854 } },
     plain,
+    Record { ..plain, kind: :census, place: "A" },
+    Record { ..plain, kind: :childs_baptism, place: "A" },
+    Record { ..plain, kind: :sponsor, place: "A" },
+    Record { ..plain, kind: :burial, place: "A" },
   ]
 
   var solution = two_lives()
@@ -69,6 +73,9 @@ test "anything that a student can see tells two entries apart" {
   plain = record(:marriage, 1901, 1850, 1855)
   other = each(
     Record { ..plain, kind: :census },
+    Record { ..plain, kind: :childs_baptism },
+    Record { ..plain, kind: :sponsor },
+    Record { ..plain, kind: :burial },
     Record { ..plain, year: 1902 },
     Record { ..plain, name: "Máire" },
     Record { ..plain, place: "Ardmore" },

@@ -54,6 +54,9 @@
 .baptism { --ink: light-dark(#22629b, #8cc0ee) }
 .marriage { --ink: light-dark(#96386a, #eda0c8) }
 .census { --ink: light-dark(#855a10, #e3bb6b) }
+.childs_baptism { --ink: light-dark(#0b7078, #6fd3d6) }
+.sponsor { --ink: light-dark(#6445b0, #bfa9f5) }
+.burial { --ink: light-dark(#45484d, #c6c9ce) }
 
 .entry-number {
   display: inline-grid;

@@ -296,7 +296,7 @@ fn write_a_draft(room: Classroom, name: Str) {
 }
 
 fn begin_sorting(student: TestClient, id: Str, name: Str) {
-  work.sort(student, id, [[1, 5, 12], [2], [3]])  // The first has an entry of each kind.
+  work.sort(student, id, [[1, 5, 12], [2], [3]])  // The first has each of the sample's kinds.
   _ = student.send(Server.work.describe(id, 1, Edit.of(Notes {}, Notes { name })))
 
   // An edit that changes nothing goes on working, whatever the test has saved since.

@@ -68,7 +68,7 @@ test "neither a student nor another tutor can read or write a draft" with scenar
 
 // ## Through the page
 
-fn type_years(tab: BrowserTab, year: Int, earliest: Int, latest: Int) {
+pub fn type_years(tab: BrowserTab, year: Int, earliest: Int, latest: Int) {
   tab.type("Year of the record", "{year}")
   tab.type("Earliest year of birth", "{earliest}")
   tab.type("Latest year of birth", "{latest}")

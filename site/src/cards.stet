@@ -37,6 +37,9 @@ view KindIcon(kind: Kind) {
     :baptism => <Icon name={icons.droplet}/>
     :marriage => <Icon name={icons.church}/>
     :census => <Icon name={icons.house}/>
+    :childs_baptism => <Icon name={icons.baby}/>
+    :sponsor => <Icon name={icons.signature}/>
+    :burial => <Icon name={icons.cross}/>
   }
 }
 

@@ -37,7 +37,7 @@ view SolutionScreen(id: Text) at "/exercises/{id}/solution" in Shell {
     }
     if @page.lives.is_empty() {
       <p class="empty">
-        "Begin with the truth: add a life for each person who shares the name. Then write the baptisms, marriages and census entries that they left behind."
+        "Begin with the truth: add a life for each person who shares the name. Then write the baptisms, marriages, census entries and burials that they left behind."
       </p>
     }
     <div class="people">
@@ -125,7 +125,7 @@ view WrittenCard(id: Str, solution: Solution, written: Written, may_edit: Bool, 
   live decision = calls.deciding_on(written)
 
   fn delete() {
-    question = "Delete this {@record.kind.name} entry of {@record.year}?"
+    question = "Delete this {@record.kind.label.lower_ascii()} entry of {@record.year}?"
     if await dialog.confirm(question, accept: "Delete", is_destructive: true) {
       await Server.writing.remove_entry(id, @decision.seen)
     }
