@@ -1,5 +1,5 @@
 import ./records
-import ./records { Kind, Record, Year }
+import ./records { Year }
 
 pub fn record(kind: Kind, year: Year, earliest: Year, latest: Year) -> Record {
   Record { kind, year, name: "Mary", place: "", details: "", born: Years { earliest, latest } }
@@ -44,4 +44,31 @@ test "nobody is baptized twice, or counted twice in one census" {
 test "someone can be a parent or a sponsor any number of times, and neither is their own baptism" {
   (child, sponsor) = (record(:childs_baptism, 1884, 1840, 1868), record(:sponsor, 1884, 1840, 1870))
   expect warnings([record(:baptism, 1860, 1859, 1860), child, child, sponsor, sponsor]) == []
+}
+
+test "only a child's baptism can come after a burial, and only in the next year" {
+  (kind, year) = (each(Kind.all.filter(it => it != :burial)), each(1884, 1885, 1886, 1887))
+  found = warnings([record(:burial, 1885, 1850, 1859), record(kind, Year(year), 1850, 1859)])
+  if year <= 1885 or (kind, year) == (:childs_baptism, 1886) {
+    expect found == []
+  } else {
+    expect found == ["Entry 2 is from {year}, but entry 1 has them buried in 1885."]
+  }
+}
+
+// The board tries out an entry by adding it to the end of a person's.
+test "the warnings about burials name the lowest numbers, whatever order the entries come in" {
+  written = [
+    (Kind.burial, 1880),
+    (:burial, 1880),
+    (:childs_baptism, 1881),
+    (:sponsor, 1882),
+    (:burial, 1890),
+    (:census, 1901),
+  ]
+  entries = records.numbered(written.map(((kind, year)) => record(kind, Year(year), 1850, 1859)))
+  expect clashes(each(entries, entries.reversed())).map(clash => clash.text()) == [
+    "Entries 1 and 2 are both burials, and nobody is buried twice.",
+    "Entry 4 is from 1882, but entry 1 has them buried in 1880.",
+  ]
 }

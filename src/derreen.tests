@@ -1,7 +1,7 @@
 // Derreen is an exercise that has every kind of entry.
 import calls { Edit }
 import test_tabs { BrowserTab, css }
-import server/scenarios { Call }
+import server/scenarios { Call, kill, start }
 import ../share/lifespan { record }
 import ../share/records { Record }
 import ../share/solution { Answer, Portrait }
@@ -9,7 +9,9 @@ import ./classes { Classroom, new_classroom }
 import ./exercises
 import ./main { play }
 import ./writing { type_years }
-import ./work
+import ./hand_in
+import ./work { move, sort }
+import ./stages
 
 const lives: List<Text> = ["The infant", "The namesake", "The cousin"]
 
@@ -40,6 +42,12 @@ fn draft_of_lives(room: Classroom) -> Text {
 fn draft_derreen(room: Classroom) -> Text {
   id = draft_of_lives(room)
   for answer in answers { room.tutor.send(Server.writing.add_entry(id, answer)) }
+  id
+}
+
+pub fn open_derreen(room: Classroom) -> Text {
+  id = draft_derreen(room)
+  room.tutor.send(Server.stages.open(id))
   id
 }
 
@@ -122,5 +130,102 @@ test "the question before deleting an entry names its kind in words" with scenar
     tab = room.tutor.open_tab("/exercises/{draft_derreen(room)}/solution")
     tab.click("Delete entry 5")
     expect tab.is_visible("Delete this child's baptism entry of 1884?")
+  })
+}
+
+test "a life that goes on after its burial keeps the exercise from opening"
+    with scenarios, test_tabs {
+  play(() => {
+    room = new_classroom()
+    id = draft_derreen(room)
+    tab = room.tutor.open_tab("/exercises/{id}/solution")
+    tab.click("Edit entry 9")
+    tab.type("Whom it describes", "The namesake")
+    tab.click("Save")
+    expect room.tutor.send(Server.stages.open(id)) fails e
+      and e.message == "The entries for “The namesake” can't all be one person's."
+
+    tab.click("Edit entry 9")
+    tab.type("Whom it describes", "The cousin")
+    tab.click("Save")
+    room.tutor.send(Server.stages.open(id))
+  })
+}
+
+// ## A student
+
+// Opens Ann's board, with Derreen sorted like this.
+pub fn board_with(groups: List<List<Int>>) -> BrowserTab {
+  room = new_classroom()
+  (id, ann) = (open_derreen(room), room.enroll("Ann"))
+  sort(ann, id, groups)
+  ann.open_tab("/exercises/{id}")
+}
+
+fn warnings(tab: BrowserTab) -> List<Text> { tab.texts(css(".warning-line")) }
+
+test "a burial rules out a later marriage" with scenarios, test_tabs {
+  play(() => {
+    tab = board_with([[1, 4]])
+    expect warnings(tab) == []
+
+    move(tab, 2, "can't fit")
+    expect tab.texts(css(".born")) == ["Born 1857"]
+    expect warnings(tab) == ["Entry 4 is from 1882, but entry 2 has them buried in 1858."]
+    expect tab.texts(css(".clashing .entry-number")) == ["2", "4"]
+
+    move(tab, 4, "Back to the unsorted")
+    expect warnings(tab) == []
+  })
+}
+
+test "a child can be baptized in the year after a parent's burial, and no later"
+    with scenarios, test_tabs {
+  play(() => {
+    tab = board_with([[8]])
+    move(tab, 7, "Person A")
+    expect warnings(tab) == []
+    move(tab, 9, "Person A")
+    expect warnings(tab) == ["Entry 9 is from 1887, but entry 7 has them buried in 1885."]
+  })
+}
+
+const buried_twice = "Entries 2 and 7 are both burials, and nobody is buried twice."
+
+test "two burials get one warning" with scenarios, test_tabs {
+  play(() => { expect warnings(board_with([[2, 7]])) == [buried_twice] })
+}
+
+test "a person with every entry gets each warning once, in order" with scenarios, test_tabs {
+  play(() => {
+    expect warnings(board_with([List.filled_by(11, i => i + 1)])) == [
+      "No year of birth fits. Entry 1 needs 1857 or earlier, and entry 3 needs 1859 or later.",
+      "Entries 1 and 3 are both baptisms, and nobody is baptized twice.",
+      buried_twice,
+      "Entry 3 is from 1860, but entry 2 has them buried in 1858.",
+    ]
+  })
+}
+
+test "a student hands in despite a warning, and is marked the same after a restart"
+    with scenarios, test_tabs {
+  play(() => {
+    tab = board_with([[1, 2], [3, 4, 5, 7, 8, 9], [6, 10, 11]])
+    tab.click("Hand in")
+    expect tab.has_text(css("dialog"), "1 person is impossible")
+    tab.click("Hand it in")
+    if each(false, true) {
+      kill()
+      start([])
+      tab.reload()
+    }
+
+    expect tab.texts(css(".score strong, .score dd")) == ["63%", "14", "5", "3"]
+    expect tab.texts(css(".findings li")) == [
+      "Person B is really 2 different people.",
+      "Person B has only part of a life.",
+      "Person C has only part of a life.",
+    ]
+    for name in lives { expect not tab.received_text().contains(name) }
   })
 }
