@@ -1,5 +1,5 @@
-// What follows if several entries are about one person: when they were born, and whether any of the
-// entries rule each other out.
+// What follows if several entries are about one person: when they were born, whether any of the
+// entries rule each other out, and how far their life goes.
 import ./records { Entry, Kind, Record, Years }
 
 // ## Birth years
@@ -192,6 +192,56 @@ pub fn Clash.text(self) -> Text {
     :two_burials => "Entries {a} and {b} are both burials, and nobody is buried twice."
     :after_burial => "Entry {b} is from {@second.record.year}, but entry {a} has them buried in {@first.record.year}."
   }
+}
+
+// ## How far a life goes
+
+// From someone's birth to their burial, or else to the last year that they're known to be alive in.
+pub data Extent { born: Years, year: Int, is_buried: Bool }
+
+// Returns none if the person is impossible, or has no entries.
+pub fn extent(entries: [Entry]) -> Extent? {
+  claim (result is none) == (entries.is_empty() or not is_possible(entries))
+  claim if result is some(life) {
+    life.born == birth_years(entries)
+      and life.born.latest <= life.year
+      and life.is_buried == (any it in entries { it.record.kind == :burial })
+      and (every it in entries {
+        if it.record.kind == :burial { life.year == it.record.year }
+      })
+      and (any it in entries { shows_alive(it, life.year) })
+      and every it in entries {
+        every year: Int {
+          if shows_alive(it, year) { year <= life.year }
+        }
+      }
+  }
+
+  if not clashes(entries).is_empty() { return none }
+
+  // Nothing shows a possible person alive after their burial, so that gives the last year too.
+  last = try entries.max_by(it => year_alive(it.record))
+  Extent {
+    born: try birth_years(entries),
+    year: year_alive(last.record),
+    is_buried: first_burial(entries) is not none,
+  }
+}
+
+// The youngest and the oldest that they can have been in that year.
+fn Extent.ages(self) -> (Int, Int) {
+  claim every age: Int {
+    (result.0 <= age <= result.1)
+      == (age >= 0 and (allows(@born, @year - age) or allows(@born, @year - age - 1)))
+  }
+
+  (max(@year - @born.latest - 1, 0), @year - @born.earliest)
+}
+
+pub fn Extent.text(self) -> Text {
+  (least, most) = @ages()
+  aged = if least == most { "aged {least}" } else { "aged {least} to {most}" }
+  if @is_buried { "Buried {@year}, {aged}" } else { "Last known alive in {@year}, {aged}" }
 }
 
 // ## What must never happen

@@ -72,3 +72,17 @@ test "the warnings about burials name the lowest numbers, whatever order the ent
     "Entry 4 is from 1882, but entry 1 has them buried in 1880.",
   ]
 }
+
+fn last_line(written: [Record]) -> Text? { extent(records.numbered(written))?.text() }
+
+test "a life goes to its burial, or to the last year that an entry shows it in" {
+  (baptism, child) = (record(:baptism, 1857, 1857, 1857), record(:childs_baptism, 1886, 1840, 1870))
+  expect last_line([]) is none
+  expect last_line([baptism, baptism]) is none
+  expect last_line([baptism]) == "Last known alive in 1857, aged 0"
+  expect last_line([record(:burial, 1857, 1850, 1857), baptism]) == "Buried 1857, aged 0"
+  expect last_line([child, baptism]) == "Last known alive in 1885, aged 27 to 28"
+  expect last_line([record(:census, 1886, 1857, 1860), child])
+    == "Last known alive in 1886, aged 25 to 29"
+  expect last_line([child, record(:burial, 1885, 1857, 1860)]) == "Buried 1885, aged 24 to 28"
+}

@@ -24,6 +24,7 @@
 .summary h3 { font-family: var(--font-heading); font-size: 1.2rem; line-height: 1.2 }
 .note { font-size: 0.875rem; white-space: pre-line; color: var(--muted-foreground) }
 .born { font-weight: 600; color: var(--primary-text) }
+.extent { font-size: 0.875rem; line-height: 1.35 }
 .person:has(.warning-line) { border-color: var(--destructive) }
 .person:has(.warning-line) .born { color: var(--destructive) }
 

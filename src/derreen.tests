@@ -3,13 +3,11 @@ import calls { Edit }
 import test_tabs { BrowserTab, css }
 import server/scenarios { Call, kill, start }
 import ../share/lifespan { record }
-import ../share/records { Record }
 import ../share/solution { Answer, Portrait }
 import ./classes { Classroom, new_classroom }
 import ./exercises
 import ./main { play }
 import ./writing { type_years }
-import ./hand_in
 import ./work { move, sort }
 import ./stages
 
@@ -73,6 +71,8 @@ test "a tutor writes Derreen backward, and it's numbered by date and opens"
       == ["Sponsor or witness 1884", "Child's baptism 1887", "Census 1901", "Burial 1901"]
     expect tab.count(css(".warning-line")) == 0
     expect tab.texts(css(".born")) == ["Born 1857", "Born 1859–1860", "Born 1855–1860"]
+    expect tab.texts(css(".extent"))
+      == ["Buried 1858, aged 0 to 1", "Buried 1885, aged 24 to 26", "Buried 1901, aged 40 to 46"]
 
     tab.click("Open to the class")
     tab.click("Open it")
@@ -167,14 +167,16 @@ fn warnings(tab: BrowserTab) -> List<Text> { tab.texts(css(".warning-line")) }
 test "a burial rules out a later marriage" with scenarios, test_tabs {
   play(() => {
     tab = board_with([[1, 4]])
+    expect tab.texts(css(".extent")) == ["Last known alive in 1882, aged 24 to 25"]
     expect warnings(tab) == []
 
     move(tab, 2, "can't fit")
-    expect tab.texts(css(".born")) == ["Born 1857"]
+    expect tab.texts(css(".born")) == ["Born 1857"] and tab.count(css(".extent")) == 0
     expect warnings(tab) == ["Entry 4 is from 1882, but entry 2 has them buried in 1858."]
     expect tab.texts(css(".clashing .entry-number")) == ["2", "4"]
 
     move(tab, 4, "Back to the unsorted")
+    expect tab.texts(css(".extent")) == ["Buried 1858, aged 0 to 1"]
     expect warnings(tab) == []
   })
 }
@@ -183,7 +185,9 @@ test "a child can be baptized in the year after a parent's burial, and no later"
     with scenarios, test_tabs {
   play(() => {
     tab = board_with([[8]])
+    expect tab.texts(css(".extent")) == ["Last known alive in 1885, aged 14 to 45"]
     move(tab, 7, "Person A")
+    expect tab.texts(css(".extent")) == ["Buried 1885, aged 22 to 30"]
     expect warnings(tab) == []
     move(tab, 9, "Person A")
     expect warnings(tab) == ["Entry 9 is from 1887, but entry 7 has them buried in 1885."]

@@ -75,6 +75,9 @@ test "work that an earlier release saved keeps its entries, its people and its m
     expect tab.texts(css("[aria-label='Person D'] .kind"))
       == ["Baptism 1860", "Marriage 1882", "Census 1901", "Census 1911"]
     expect tab.count(css(".warning-line")) == 0
+    lines = tab.texts(css(".extent"))
+    expect lines[0] == "Last known alive in 1911, aged 59 to 60"
+    expect lines[2] == "Last known alive in 1857, aged 0"
 
     tab.click("Hand in")
     tab.click("Hand it in")

@@ -43,7 +43,8 @@ view KindIcon(kind: Kind) {
   }
 }
 
-// The top of a person: who they are, when they can have been born, and what's wrong with them.
+// The top of a person: who they are, when they can have been born, how far their life goes, and
+// what's wrong with them.
 pub view PersonSummary(name: Str, note: Str, entries: [Entry], scale: Scale, buttons: view()) {
   live years = lifespan.birth_years(entries)
 
@@ -59,6 +60,7 @@ pub view PersonSummary(name: Str, note: Str, entries: [Entry], scale: Scale, but
         "No possible year of birth"
       }
     </p>
+    if lifespan.extent(entries) is some(life) { <p class="extent">{life.text()}</p> }
     <Ruler scale={scale} overlap={@years}/>
   </div>
   <div class="warnings" role="status">
