@@ -1,6 +1,7 @@
 @import "stet/look";
 @import "./cards.css";
 @import "./board.css";
+@import "./chart.css";
 
 /* Bottle green on warm paper, as in a parish register. */
 @palette { color: #1f6146; gray: warm }

@@ -73,6 +73,10 @@ test "a tutor writes Derreen backward, and it's numbered by date and opens"
     expect tab.texts(css(".born")) == ["Born 1857", "Born 1859–1860", "Born 1855–1860"]
     expect tab.texts(css(".extent"))
       == ["Buried 1858, aged 0 to 1", "Buried 1885, aged 24 to 26", "Buried 1901, aged 40 to 46"]
+    expect tab.texts(css(".chart-name")) == lives
+    expect tab.texts(css(".chart-entry")).join(" ") == "1 2 3 4 5 7 8 6 9 10 11"
+    [census, burial] = tab.bounding_boxes(css(".chart-entry[title$='1901']")) else never
+    expect census.x == burial.x and not census.overlaps(burial)
 
     tab.click("Open to the class")
     tab.click("Open it")
@@ -174,9 +178,12 @@ test "a burial rules out a later marriage" with scenarios, test_tabs {
     expect tab.texts(css(".born")) == ["Born 1857"] and tab.count(css(".extent")) == 0
     expect warnings(tab) == ["Entry 4 is from 1882, but entry 2 has them buried in 1858."]
     expect tab.texts(css(".clashing .entry-number")) == ["2", "4"]
+    expect tab.texts(css(".chart-name > *")) == ["Person A", "Can't fit"]
+    expect tab.texts(css(".chart-entry")) == ["1", "2", "4"] and tab.count(css(".chart-life")) == 0
 
     move(tab, 4, "Back to the unsorted")
     expect tab.texts(css(".extent")) == ["Buried 1858, aged 0 to 1"]
+    expect tab.texts(css(".chart-name > *")) == ["Person A"] and tab.count(css(".chart-life")) == 1
     expect warnings(tab) == []
   })
 }
@@ -230,6 +237,7 @@ test "a student hands in despite a warning, and is marked the same after a resta
       "Person B has only part of a life.",
       "Person C has only part of a life.",
     ]
+    expect tab.texts(css(".chart-name > *")) == ["Person A", "Person B", "Can't fit", "Person C"]
     for name in lives { expect not tab.received_text().contains(name) }
   })
 }

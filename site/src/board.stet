@@ -6,6 +6,7 @@ import ../../share/lifespan
 import ../../share/records { Entry, Record }
 import ../../share/sorting { Person, Sorting }
 import ./cards { EntryCard, PersonSummary }
+import ./chart { LivesChart }
 import ./timeline
 
 // The entry goes to a person, who may be new, or back with the unsorted.
@@ -63,6 +64,7 @@ pub view Board(written: [Record], sorting: Sorting, buttons: view(Person), on.pl
       </sortable.Column>
     </section>
     <div class="people">
+      <LivesChart written={written} rows={chart.rows_of(written, sorting)}/>
       <section class="new-person">
         <h3><Icon name={icons.user_plus}/>"Someone new"</h3>
         <p class="muted">"Drag an entry here, or press “Give to…” on it."</p>
@@ -82,6 +84,7 @@ pub view Board(written: [Record], sorting: Sorting, buttons: view(Person), on.pl
           aria-label={person.name()}
         >
           <PersonSummary
+            id={person.id}
             name={person.name()}
             note={person.notes.note}
             entries={entries}

@@ -32,24 +32,35 @@ pub view EntryCard(entry: Entry, among: [Entry], scale: Scale, buttons: view(), 
   </article>
 }
 
-view KindIcon(kind: Kind) {
+pub view KindIcon(kind: Kind) {
   match kind {
     :baptism => <Icon name={icons.droplet}/>
     :marriage => <Icon name={icons.church}/>
     :census => <Icon name={icons.house}/>
     :childs_baptism => <Icon name={icons.baby}/>
     :sponsor => <Icon name={icons.signature}/>
-    :burial => <Icon name={icons.cross}/>
+    :burial => <Icon name={icons.flower_2}/>
   }
 }
 
+pub fn heading_id(person_id: Int) -> HtmlName { "person-{person_id}" }
+
 // The top of a person: who they are, when they can have been born, how far their life goes, and
 // what's wrong with them.
-pub view PersonSummary(name: Str, note: Str, entries: [Entry], scale: Scale, buttons: view()) {
+pub view PersonSummary(
+  id: Int,
+  name: Str,
+  note: Str,
+  entries: [Entry],
+  scale: Scale,
+  buttons: view(),
+) {
   live years = lifespan.birth_years(entries)
 
   <div class="summary">
-    <header><h3>{name}</h3><span class="end">buttons()</span></header>
+    <header>
+      <h3 id={heading_id(id)} tabindex="-1">{name}</h3><span class="end">buttons()</span>
+    </header>
     if not note.is_blank() { <p class="note">{note}</p> }
     <p class="born">
       if @years is some(overlap) {

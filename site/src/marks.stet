@@ -4,6 +4,7 @@ import ../../share/records { Entry }
 import ../../src/feedback { Feedback, Finding }
 import ../../src/work { WorkPage }
 import ./cards { EntryCard, PersonSummary }
+import ./chart { LivesChart }
 import ./timeline
 
 pub view MarkedWork(page: WorkPage) {
@@ -11,10 +12,12 @@ pub view MarkedWork(page: WorkPage) {
 
   if page.feedback is some(given) { <Marks given={given}/> }
   <div class="people">
+    <LivesChart written={page.records} rows={chart.rows_of(page.records, page.sorting)}/>
     for person in page.sorting.people {
       entries = records.owned_by(page.records, page.sorting.owners, person.id)
       <section class="person" aria-label={person.name()}>
         <PersonSummary
+          id={person.id}
           name={person.name()}
           note={person.notes.note}
           entries={entries}

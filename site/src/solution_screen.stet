@@ -7,6 +7,7 @@ import ../../share/solution { Life, Solution, Written }
 import ../../src/exercises
 import ../../src/writing
 import ./cards { EditAndDelete, EntryCard, PersonSummary }
+import ./chart { LivesChart, Row }
 import ./exercise_header { ExerciseHeader, Introduction }
 import ./layout { Shell }
 import ./solution_forms { EditEntry, EditLife, NewEntry, NewLife }
@@ -18,6 +19,12 @@ view SolutionScreen(id: Text) at "/exercises/{id}/solution" in Shell {
   live exercise = await Server.exercises.overview(id)
   live page = await Server.writing.read(id)
   live solution = Solution { lives: @page.lives, entries: @page.entries }
+  live rows = @page.lives.map(life => Row {
+    id: life.id,
+    name: life.portrait.name,
+    entries: @solution.entries_of(life.id),
+  })
+
   live may_edit = @exercise.stage is :draft
   var open_form: OpenForm? = none
 
@@ -41,6 +48,7 @@ view SolutionScreen(id: Text) at "/exercises/{id}/solution" in Shell {
       </p>
     }
     <div class="people">
+      <LivesChart written={@solution.records()} rows={@rows}/>
       for life in @page.lives {
         <LifeColumn
           id={id}
@@ -90,7 +98,13 @@ view LifeColumn(id: Str, solution: Solution, life: Life, may_edit: Bool, on.open
   }
 
   <section class="person" aria-label={@name} tabindex="-1">
-    <PersonSummary name={@name} note={life.portrait.story} entries={@entries} scale={@scale}>
+    <PersonSummary
+      id={life.id}
+      name={@name}
+      note={life.portrait.story}
+      entries={@entries}
+      scale={@scale}
+    >
       view buttons() {
         if may_edit {
           <EditAndDelete what={@name} on.edit={on.open(:life(life.id))} on.delete={await delete()}/>

@@ -8,14 +8,30 @@ pub data Scale { first: Int, end: Int } where first < end
 pub fn scale_for(records: [Record]) -> Scale {
   earliest = records.map(record => record.born.earliest).min() else 1850
   latest = records.map(record => record.born.latest).max() else 1899
+  decades(earliest, latest)
+}
+
+// The chart of lives has a scale of its own, which goes on to the last entry.
+pub fn scale_for_lives(records: [Record]) -> Scale {
+  claim every it in records {
+    result.first <= it.born.earliest
+      and it.born.latest < result.end
+      and result.first <= it.year < result.end
+  }
+
+  earliest = records.map(record => record.born.earliest).min() else 1850
+  decades(earliest, records.map(record => record.year).max() else 1899)
+}
+
+fn decades(earliest: Int, latest: Int) -> Scale {
   Scale { first: earliest / 10 * 10, end: latest / 10 * 10 + 10 }
 }
 
-fn Scale.percent(self, years: Int) -> F64 { F64(years) * 100.0 / F64(@end - @first) }
+pub fn Scale.percent(self, years: Int) -> F64 { F64(years) * 100.0 / F64(@end - @first) }
 
 // The decades to label, thinned out so that they don't collide.
-fn Scale.ticks(self) -> List<Int> {
-  step = (@end - @first).ceil_div(60) * 10
+pub fn Scale.ticks(self, most: Int = 6) -> List<Int> {
+  step = (@end - @first).ceil_div(most * 10) * 10
   List.filled_by((@end - @first).ceil_div(step), i => @first + i * step)
 }
 
@@ -39,7 +55,7 @@ pub view Ruler(scale: Scale, overlap: Years?) {
   </div>
 }
 
-view Span(scale: Scale, years: Years, ...span) {
+pub view Span(scale: Scale, years: Years, ...span) {
   <span
     style.left="{scale.percent(years.earliest - scale.first)}%"
     style.width="{scale.percent(years.latest - years.earliest + 1)}%"

@@ -41,7 +41,7 @@ view Example() {
   live scale = timeline.scale_for(example)
 
   <section class="person wide-only" aria-label="An example">
-    <PersonSummary name="The weaver's daughter?" note="" entries={@entries} scale={@scale}/>
+    <PersonSummary id={1} name="The weaver's daughter?" note="" entries={@entries} scale={@scale}/>
     for entry in @entries {
       <EntryCard entry={entry} among={@entries} scale={@scale}/>
     }
