@@ -145,3 +145,31 @@ test "a tutor's list has a student of two classes once, and no classmate of thei
       == ["Nora", "Owen", "Bob"]
   })
 }
+
+test "People tells an admin and a tutor that an account is disabled, until it's enabled"
+    with scenarios, test_tabs {
+  play(() => {
+    center = new_center()
+    (office, desk) = (center.admin.open_tab("/people"), center.friday.tutor.open_tab("/people"))
+    (bob, disabled) = (css(".list li > div", showing: "Bob"), css(".list li", showing: "disabled"))
+    office.click("Disable bob@example.com")
+    desk.reload()
+    for tab in [office, desk] {
+      expect tab.texts(bob) == ["Bob (bob@example.com) student, disabled"]
+      expect tab.count(disabled) == 1
+    }
+
+    office.click("Enable bob@example.com")
+    expect office.texts(bob) == ["Bob (bob@example.com) student"]
+  })
+}
+
+test "a tutor mends a name by inviting someone again, whoever invited them" with scenarios {
+  play(() => {
+    center = new_center()
+    center.monday.tutor.send(Server.people.invite("Kara", "cara@example.com", :student))
+    center.friday.tutor.send(Server.people.invite("Cara", "cara@example.com", :student))
+    expect center.admin.send(Server.people.list()).filter(it => it.is_invited).map(it => it.name)
+      == ["Cara"]
+  })
+}
