@@ -48,6 +48,7 @@ fieldset[name=code] { display: contents }
 .form-dialog h2 { margin-bottom: 1rem }
 .side-by-side { display: grid; grid-template-columns: 1fr 1fr; gap: 1rem; align-items: start }
 .private { padding: 0.75rem 1rem 1rem; border: 1px dashed var(--input); border-radius: var(--radius) }
+.private legend { margin: 0 -0.375rem; padding: 0 0.375rem }
 .classes h2 a { color: inherit }
 .join-code { display: grid; gap: 0.5rem; justify-items: center; text-align: center }
 .join-code code { font-size: 1.75rem; letter-spacing: 0.08em; background: none }
