@@ -93,7 +93,7 @@ test "the form refuses a parent who may have been under 12" with scenarios, test
     tab.click("Edit entry 5")
     tab.type("Latest year of birth", each("1873", "1885"))
     tab.click("Save")
-    expect tab.has_text(css("dialog"), too_young)
+    expect tab.texts(css(".field-error")) == [too_young]
     tab.type("Latest year of birth", "1872")
     tab.click("Save")
     expect tab.texts(css("[aria-label='Entry 5'] .range")) == ["Born 1840–1872"]
@@ -101,9 +101,11 @@ test "the form refuses a parent who may have been under 12" with scenarios, test
     tab.click("Edit entry 3")
     tab.type("Kind of record", "Child's baptism")
     tab.click("Save")
-    expect tab.has_text(css("dialog"), too_young)
-    tab.click("Cancel")
+    expect tab.texts(css(".field-error")) == [too_young]
     expect tab.texts(css("[aria-label='Entry 3'] .kind")) == ["Baptism 1860"]
+    tab.type("Year of the record", "1872")
+    tab.click("Save")
+    expect tab.texts(css("[aria-label='Entry 3'] .kind")) == ["Child's baptism 1872"]
   })
 }
 

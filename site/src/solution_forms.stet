@@ -111,7 +111,9 @@ view EntryFields(edit draft: Draft<Answer>, lives: [Life]) {
     <Field label="Place" value={edit @draft.record.place}/>
   </div>
   <TextArea label="What it says" value={edit @draft.record.details}/>
-  <div class="side-by-side">
+
+  // A message about these years goes here. At the form's end, it would begin with "Record born:".
+  <div class="side-by-side" form-part={edit @draft.record.born}>
     <Field
       label="Earliest year of birth"
       inputmode="numeric"
