@@ -5,7 +5,9 @@ import server/scenarios { Call, kill, start }
 import ../share/lifespan { record }
 import ../share/solution { Answer, Portrait }
 import ./classes { Classroom, new_classroom }
+import ./copies
 import ./exercises
+import ./hand_in { sort_and_submit }
 import ./main { play }
 import ./writing { type_years }
 import ./work { move, sort }
@@ -241,5 +243,31 @@ test "a student hands in despite a warning, and is marked the same after a resta
     ]
     expect tab.texts(css(".chart-name > *")) == ["Person A", "Person B", "Can't fit", "Person C"]
     for name in lives { expect not tab.received_text().contains(name) }
+  })
+}
+
+// ## Results and copies
+
+test "the new kinds are in the class's results" with scenarios, test_tabs {
+  play(() => {
+    room = new_classroom()
+    id = open_derreen(room)
+    sort_and_submit(room.enroll("Ann"), id, [[1, 2], [3, 4, 5, 7, 8, 9], [6, 10, 11]])
+    tab = room.tutor.open_tab("/exercises/{id}/results")
+    expect tab.texts(css(".stats dd")) == ["1 of 1", "63%", "0"]
+    expect tab.texts(css(".confused .entry-line small"))[0] == "Child's baptism 1887"
+  })
+}
+
+test "two entries of the new kinds make a copy" with scenarios {
+  play(() => {
+    room = new_classroom()
+    (id, other) = (open_derreen(room), draft_of_lives(room))
+    for number in each([5, 6], [6, 7]) {
+      expect room.tutor.send(Server.copies.given_away(id)) == []
+      room.tutor.send(Server.writing.add_entry(other, answers[number - 1]))
+    }
+
+    expect room.tutor.send(Server.copies.given_away(id)).map(it => it.id) == [other]
   })
 }
