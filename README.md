@@ -1,6 +1,8 @@
 # Which Mary Is Which
 
-A web app for a family history class. A tutor invents several people who share a name, and writes the baptism, marriage and census entries that they left behind. Students sort the entries into people, while the app narrows each person's birth years and warns of what can't fit. After handing in, they see which lives they merged or split, and the tutor sees which entries the class confused most. NOTES.md has the rules.
+A web app for a family history class. A tutor invents several people who share a name, and writes the entries that they left behind: baptisms, marriages, censuses, their children's baptisms, their turns as a sponsor or witness, and burials. Students sort the entries into people, while the app narrows each person's birth years, says how far their life goes, warns of what can't fit, and charts the lives side by side. After handing in, they see which lives they merged or split, and the tutor sees which entries the class confused most. NOTES.md has the rules.
+
+An entry shows its person alive in its year, so it can't be from a year after their burial. A child's baptism shows that only for the year before, since a parent may die first. That has a limit: only years are compared. A baptism in the year after a parent's burial always fits, even a mother's. One that's two or more years after it never does, even if the child was baptized late.
 
 Until the exercise closes, a student who has handed in is told that a life is split, but never where the rest of it is. That has a limit: a mark still says something about the solution, and 100% confirms the grouping. A tutor who fears that an early finisher, or a second account, will tell the others can keep all marks back until the close.
 
@@ -25,6 +27,10 @@ If a class's tutor is disabled or made a student, an admin can give the class to
 
 ### Entries and people
 - **Birth years** are exactly the years that all of a person's entries allow. A person gets a warning exactly when they're impossible, and the two entries that it names really can't go together. That the page hands over each person's own entries is only tested.
+- **Nobody is buried twice, or shown alive after their burial,** without a warning. Each of those two warnings is given exactly when it applies, and names the lowest numbers. A person's warnings come once each, in the order in NOTES.md, and someone with no burial gets only the first three. Their wording is only tested.
+- **No child's baptism leaves a parent a year of birth** that's fewer than 12 years before it. That rests on the check of each entry as it comes in.
+- **How far a life goes** is worked out for exactly the possible people who have entries. The year is their burial's, or else the last that an entry shows them alive in. The ages are exactly those that they could have been in that year. Putting those into a line is only tested.
+- **The chart's scale** covers every birth year and entry that it's given. The rest of the chart is only tested, including that its entries don't hide each other.
 - **An entry has at most one person,** since a sorting has one place for each. A move that's accepted is saved, is of the very entry that the browser sent, changes no other entry's person, and loses nobody's name or notes. Saving a person's notes changes nothing else in the sorting.
 - **Students get the entries by date.** Any two solutions with the same records give them the same list, whatever order those were written in.
 - **Entries that read alike** can't decide a mark: an exercise opens only if every other entry belongs with both or with neither. What counts as reading alike is only tested, and an exercise that an earlier release opened isn't checked.
@@ -72,7 +78,7 @@ The proofs about marks rest on the last two. A new release checks the last three
 
 ## What's checked as it runs
 - Only a tutor or an admin can set someone else's name. A change that breaks this isn't saved.
-- Years, lengths, and that nobody is born after their entry, are checked whenever a value comes in.
+- Years, lengths, that nobody is born after their entry, and that a parent is born at least 12 years before their child's baptism, are checked whenever a value comes in.
 
 ## What's only tested
 `stet test` covers these, mostly by running the real page against the real server.
@@ -82,17 +88,18 @@ The proofs about marks rest on the last two. A new release checks the last three
 - That the other allowed actions succeed, since the rules about changes would also hold if everything were refused.
 - That strangers and removed students get nothing of a class from any route. A removed student may rightly come back with a code, so joining is tried with strangers there, and with a changed code in src/classes.tests.
 - That no route's reply to a student depends on the tutor's notes, the order of writing, a draft copy or a classmate's work before the close, nor on the solution before they get marks, nor on more of it than the marks say afterward. src/access.tests plays each scene with two different secrets, and compares them. Those scenes lift the limit on guessing codes, so that each try at joining gets its real reply. Nothing checks how long a reply takes.
+- That data from the release before burials opens, with the same entries, numbers, people and mark. test/old_data has files that it wrote.
 - Stale screens, calls that race, lost replies, closing times and restarts.
 
 ## Finding your way
 
-- share/ has what both sides use: records, birth years and warnings (lifespan.stet), solutions and sortings.
+- share/ has what both sides use: records, birth years, warnings and how far a life goes (lifespan.stet), solutions and sortings.
 - src/ is the server. Begin with state.stet, rules.stet, invariants.stet and access.stet, and then marking.stet and mistakes.stet. privacy.stet and replies.stet have only proofs.
-- site/ is the page, which starts in site/src/app.stet. The sorting board is board.stet.
+- site/ is the page, which starts in site/src/app.stet. The sorting board is board.stet, and Lives at a glance is chart.stet.
 - proofs/ has proofs that took a long search, which `stet prove` keeps so that it's quick elsewhere.
 - Run `stet accept` after changing a saved type, and `stet release` to write a release to out/.
 
-The page uses Stet's look, sortable board, data table, dialogs, menus and toasts. It leaves widgets/tabs, since each of an exercise's sections has its own address and access rule, so they're links. It leaves widgets/range_slider, since a tutor needs exact years, which are easier to type, and widgets/combobox, since the lists of people are short.
+The page uses Stet's look, sortable board, data table, dialogs, menus and toasts. It leaves widgets/tabs, since each of an exercise's sections has its own address and access rule, so they're links. It leaves widgets/range_slider, since a tutor needs exact years, which are easier to type, and widgets/combobox, since the lists of people are short. Stet has no part for charts, so Lives at a glance is drawn here. It leaves extra/data_table, since its rows are drawings on one scale and have no columns to sort, extra/zoomable, since it fits any window, and widgets/tooltips, since each icon's number leads to a card that says more.
 
 ## Putting it online
 Stet's pages are experimental, and `stet doc KNOWN.pages` lists their known bugs.
@@ -103,3 +110,5 @@ For a hosting service, run `stet release --verify --target x86_64-linux-gnu` and
 - DATA is the folder that it saves in, which has to be on a disk that lasts. After the first start, set DATA_THERE=1, so that it won't start empty if that disk is missing. Back it up with `out/backup --from FOLDER --to NEW_FOLDER`, and never with cp.
 - ADMIN_EMAIL and ADMIN_PASSWORD add an admin. Use an address that's yours, since its mail can reset the password. If no admin can sign in, a new address adds another.
 - SMTP is the mail relay's HOST:PORT, and SMTP_LOGIN is user:password@HOST if it needs a login. MAIL_FROM is the sender's address, and SITE_URL is where a mail's links lead.
+
+Once a tutor has saved a child's baptism, a sponsor or a burial, a release from before those kinds won't start on the data. Going back to one then takes a backup.
