@@ -8,6 +8,8 @@ import ../share/records { Entry, Name, Year }
 import ../share/solution { Answer, Biography, Life, Portrait, Written }
 import ../share/sorting { Group, Notes, Person }
 import ./classes { Classroom, new_classroom }
+import ./copies
+import ./derreen { open_derreen }
 import ./hand_in { sort_and_submit, submission }
 import ./main { play, play_unlimited }
 import ./stages { change_details, open_sample }
@@ -262,10 +264,17 @@ fn set_up_users(name: Str) -> Customer {
   (room, signed_out, admin) = (new_classroom(name), joined("old-{name}"), signed_in("admin"))
   expect signed_out.post("/_calls/sign_out", "").status() == 204
   (student, leaver) = (room.enroll("student-{name}"), room.enroll("left-{name}"))
-  begin_sorting(student, open_sample(room), name)
+  other = room.enroll("other-{name}")
+  begun = open_sample(room)
+  begin_sorting(student, begun, name)
   sort_and_submit(student, open_sample(room), [[1, 2]])
+  expect room.tutor.send(Server.copies.given_away(begun)).size == 1
   removal = Server.classes.remove_student(room.id, room.id_of("left-{name}"))
   write_a_draft(room, name)
+
+  // These are the kinds that the sample lacks. Another student sorts them, since the test needs
+  // the first to have finished before any entry is written.
+  work.sort(other, open_derreen(room), [[5, 6, 7]])
   Customer {
     people: [copy room.tutor, copy student],
     refused: [
@@ -293,6 +302,8 @@ fn write_a_draft(room: Classroom, name: Str) {
   portrait = Portrait { name: "{name}'s spare" }
   spare = Life { id: room.tutor.send(Server.writing.add_life(id, portrait)), portrait }
   room.tutor.send(Server.writing.remove_life(id, Seen.of(Biography { life: spare, entries: [] })))
+  mary = Portrait { name: "{name}'s Mary" }
+  _ = room.tutor.send(Server.writing.update_life(id, life_id, Edit.of(mary, mary)))
 }
 
 fn begin_sorting(student: TestClient, id: Str, name: Str) {
