@@ -107,7 +107,9 @@ pub fn Solution.remove_life(edit self, id: Int) {
 
   @lives.retain(life => life.id != id)
   @entries.retain(written => written.answer.life_id != id)
-  prove if (old self).is_whole() { every it in @entries { @has_life(it.answer.life_id) } }
+  prove if (old self).is_whole() {
+    every it in @entries { @has_life(it.answer.life_id) }
+  }
 }
 
 pub fn Solution.add_entry(edit self, answer: Answer) {
