@@ -2,7 +2,10 @@
 
 ## Open questions about the spec
 
-None.
+- Should a mark that's kept back count in the average that the tutor sees? The ticket on averages
+  counts all handed-in work, and doesn't mention keeping marks back. A student can't be given such a
+  mark, even within an average, from which they could work it out. The tutor already sees it, so
+  for now it counts for them, and the two can see different averages until that exercise closes.
 
 ## Rules that always hold
 
@@ -36,10 +39,12 @@ None.
 - Before the close, a student learns nothing of the solution beyond those counts and lines. Two
   solutions that agree on them look the same to the student, in everything that their browser
   receives.
-- If the tutor keeps marks back, a student gets none of that until the close.
+- If the tutor keeps marks back, a student gets none of that until the close. Nor is that mark in
+  their lists of exercises, or in the average that they see.
 - The order in which the tutor wrote the entries gives nothing away. Students get them by date.
 - A student's work is hidden from classmates until the exercise closes. After that, classmates see
   it only if it was handed in.
+- No student is sent a classmate's average.
 
 ### Entries and people
 - Each entry belongs to at most one person.
@@ -75,6 +80,8 @@ None.
 - A student gets 100% exactly when they grouped the entries as the tutor did.
 - "Wrongly merged" lists something exactly when some pair is wrongly together, and "Wrongly split"
   exactly when some pair is wrongly apart.
+- An average is made only from that student's handed-in work in that class, and agrees with the
+  marks on that work.
 
 ## Other rules that a user would notice
 
@@ -111,12 +118,21 @@ None.
 - An entry that's left unsorted is marked as a person by itself.
 - Work that wasn't handed in by the close is marked for its author and the tutor, but is left out
   of the class's results.
+- In a student's lists of exercises, handed-in work has "You've handed this in, and got N%", or just
+  "You've handed this in" while its mark is kept back.
+- On a class's page, the tutor has "Average N% over K exercises" under each student's name, in order
+  of name, and a student has "Your average is N% over K exercises" under the title. For one, they
+  end "over 1 exercise", and with no mark that the reader may see, the line is "No marks yet".
+  - Each mark is the whole percentage on the marked work, and counts equally, whether its exercise
+    is open or closed. The average is rounded down.
+  - A mark of 0% counts. Work that wasn't handed in doesn't, even after the close.
+  - These lines, and those in the lists, follow each hand-in.
 - The tutor can look at any of their students' work at any time. They see each merged or split life
   by name, with where its entries are, as students do after the close.
 - After the close, students see the class's results, and each classmate's mark and notes.
 - An account can try 60 class codes at once, and then one a minute. A restart clears the count.
-- A removed student drops out of the results. Their work comes back if they join again, which they
-  can do until the tutor changes the code.
+- A removed student drops out of the results. Their work and their average come back if they join
+  again, which they can do until the tutor changes the code.
 - A tutor who is disabled or made a student gets their classes back when they're restored, apart
   from any that were given away. To those they're a stranger, who can join as a student with the
   code until the new tutor changes it.
