@@ -5,6 +5,7 @@ import server/private_rows { Private }
 import ../share/solution { Life, Solution, Written }
 import ./access
 import ./access { Member, Visit }
+import ./averages
 import ./sample
 import ./state { Details, Exercise, Stage, State, Title }
 
@@ -51,7 +52,8 @@ fn progress(db: State, visit: Visit) -> Text {
   }
 
   if access.handed_in_at(db, visit, visit.member.user_id) is not none {
-    return "You've handed this in"
+    mark = averages.mark_on(db, visit, visit.member.user_id) else return "You've handed this in"
+    return "You've handed this in, and got {mark}%"
   }
 
   if visit.exercise.stage is :closed { return "You didn't hand this in" }

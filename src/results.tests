@@ -88,7 +88,7 @@ test "a student sees classmates' work after the close, if it was handed in"
     expect ann.send(eoins) fails e and e.kind is :not_found
     expect new_classroom("Owen").tutor.send(bos) fails e and e.kind is :not_found
     tab = ann.open_tab("/")
-    expect tab.texts(css(".exercises small")) == ["You've handed this in"]
+    expect tab.texts(css(".exercises small")) == ["You've handed this in, and got 54%"]
     tab.click("The Mary Sullivans of Kilbrannock")
     tab.click("Class results")
     expect tab.texts(css(".standings a")) == ["Ann", "Bo", "Cathal", "Deirdre"]

@@ -1,0 +1,88 @@
+import test_tabs { BrowserTab, css }
+import server/scenarios { TestClient, becomes_true }
+import ./classes { Classroom, new_center }
+import ./derreen { open_derreen }
+import ./hand_in { perfect, sort_and_submit }
+import ./main { play }
+import ./stages { change_details, open_sample }
+import ./work { sort }
+
+// Two ways to sort Derreen, and one to sort the sample.
+const derreen_63: List<List<Int>> = [[1, 2], [3, 4, 5, 7, 8, 9], [6, 10, 11]]
+const derreen_100: List<List<Int>> = [[1, 2], [3, 4, 5, 7, 8], [6, 9, 10, 11]]
+const sample_84: List<List<Int>> = [[1, 5, 7, 12, 15], [2, 9, 13], [3, 4, 6, 11, 16], [8, 10, 14]]
+
+// A class with two open exercises. Its lists have Derreen first, since it's the newer.
+data Term {
+  monday: Classroom,
+  thursday: Classroom,
+  sample: Text,
+  derreen: Text,
+  ann: TestClient,
+  bo: TestClient,
+  cathal: TestClient,
+}
+
+fn new_term() -> Term {
+  center = new_center()
+  monday = center.monday
+  (cathal, bo) = (monday.enroll("Cathal"), monday.enroll("Bo"))
+  (sample, derreen) = (open_sample(monday), open_derreen(monday))
+  Term { monday, thursday: center.thursday, sample, derreen, ann: center.ann, bo, cathal }
+}
+
+fn page(room: Classroom, reader: TestClient) -> BrowserTab { reader.open_tab("/classes/{room.id}") }
+
+// Waits for a page that's already open to catch up.
+fn check_shows(tab: BrowserTab, selector: Literal, lines: List<Text>) {
+  _ = becomes_true(15s, () => tab.texts(css(selector)) == lines)
+  expect tab.texts(css(selector)) == lines
+}
+
+// ## Marks in the lists
+
+fn check_lists(tabs: [BrowserTab], derreen: Str, sample: Str) {
+  for tab in tabs { check_shows(tab, ".exercises small", [derreen, sample]) }
+}
+
+test "both of a student's lists gain each mark as they hand in" with scenarios, test_tabs {
+  play(() => {
+    Term { monday, sample, derreen, ann, .. } = new_term()
+    lists = [ann.open_tab("/"), page(monday, ann)]
+    sort(ann, sample, [[1, 5]])
+    check_lists(lists, "11 entries, not handed in yet", "16 entries, not handed in yet")
+
+    sort_and_submit(ann, sample, sample_84)
+    check_lists(lists, "11 entries, not handed in yet", "You've handed this in, and got 84%")
+    check_lists([page(monday, monday.tutor)], "0 of 3 handed in", "1 of 3 handed in")
+
+    sort_and_submit(ann, derreen, derreen_63)
+    check_lists(lists, "You've handed this in, and got 63%", "You've handed this in, and got 84%")
+  })
+}
+
+test "a list has a mark of 0%, and none for work that wasn't handed in" with scenarios, test_tabs {
+  play(() => {
+    Term { monday, sample, derreen, bo, cathal, .. } = new_term()
+    sort_and_submit(bo, sample, [[1, 2]])
+    sort_and_submit(bo, derreen, derreen_100)
+    sort(cathal, sample, perfect)
+    monday.tutor.send(Server.stages.close(sample))
+    bos = [page(monday, bo)]
+    check_lists(bos, "You've handed this in, and got 100%", "You've handed this in, and got 0%")
+    check_lists([page(monday, cathal)], "11 entries, not handed in yet", "You didn't hand this in")
+  })
+}
+
+test "a mark that's kept back isn't in the lists until the close" with scenarios, test_tabs {
+  play(() => {
+    Term { monday, sample, ann, .. } = new_term()
+    change_details(monday, sample, details => { details.holds_marks = true })
+    sort_and_submit(ann, sample, sample_84)
+    lists = [ann.open_tab("/"), page(monday, ann)]
+    check_lists(lists, "11 entries, not handed in yet", "You've handed this in")
+
+    monday.tutor.send(Server.stages.close(sample))
+    check_lists(lists, "11 entries, not handed in yet", "You've handed this in, and got 84%")
+  })
+}
