@@ -1,4 +1,4 @@
-// The marks on a student's handed-in work, as the lists of exercises give them.
+// How a student is doing over the term: the marks on their handed-in work, and their average.
 import ./access
 import ./access { Visit }
 import ./state { State }
@@ -7,4 +7,16 @@ import ./state { State }
 pub fn mark_on(db: State, visit: Visit, student_id: Str) -> Int? {
   if access.handed_in_at(db, visit, student_id) is none { return none }
   access.feedback_on(db, visit, student_id)?.percent
+}
+
+pub data Average { percent: Int, exercise_count: Size }
+
+// Their average over these exercises, from the marks that the viewer may see.
+pub fn of_student(db: State, visits: [Visit], student_id: Str) -> Average? {
+  of_marks(visits.filter_map(visit => mark_on(db, visit, student_id)))
+}
+
+fn of_marks(marks: [Int]) -> Average? {
+  if marks.is_empty() { return none }
+  Average { percent: marks.sum() / marks.size, exercise_count: marks.size }
 }

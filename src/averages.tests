@@ -6,6 +6,7 @@ import ./hand_in { perfect, sort_and_submit }
 import ./main { play }
 import ./stages { change_details, open_sample }
 import ./work { sort }
+import ./exercises
 
 // Two ways to sort Derreen, and one to sort the sample.
 const derreen_63: List<List<Int>> = [[1, 2], [3, 4, 5, 7, 8, 9], [6, 10, 11]]
@@ -84,5 +85,73 @@ test "a mark that's kept back isn't in the lists until the close" with scenarios
 
     monday.tutor.send(Server.stages.close(sample))
     check_lists(lists, "11 entries, not handed in yet", "You've handed this in, and got 84%")
+  })
+}
+
+// ## A student's own average
+
+expect of_marks([]) is none
+expect of_marks([0]) == Average { percent: 0, exercise_count: 1 }
+expect of_marks([100, 99, 100]) == Average { percent: 99, exercise_count: 3 }
+
+fn check_average(tab: BrowserTab, line: Str) { check_shows(tab, "hgroup .average", [line]) }
+
+test "a student's average follows each hand-in, and is rounded down" with scenarios, test_tabs {
+  play(() => {
+    Term { monday, sample, derreen, ann, .. } = new_term()
+    sort(ann, sample, [[1, 5]])
+    tab = page(monday, ann)
+    check_average(tab, "No marks yet")
+    sort_and_submit(ann, sample, sample_84)
+    check_average(tab, "Your average is 84% over 1 exercise")
+    sort_and_submit(ann, derreen, derreen_63)
+    check_average(tab, "Your average is 73% over 2 exercises")
+    expect page(monday, monday.tutor).count(css("hgroup .average")) == 0
+  })
+}
+
+test "a mark of 0% counts, and a classmate's marks change nothing that a student is sent"
+    with scenarios, test_tabs {
+  play(() => {
+    Term { monday, sample, derreen, ann, bo, .. } = new_term()
+    sort_and_submit(ann, sample, sample_84)
+    sort_and_submit(ann, derreen, derreen_63)
+    anns = ann.post_call(Server.classes.one(monday.id)).body
+
+    tab = page(monday, bo)
+    sort_and_submit(bo, sample, [[1, 2]])
+    check_average(tab, "Your average is 0% over 1 exercise")
+    sort_and_submit(bo, derreen, derreen_100)
+    check_average(tab, "Your average is 50% over 2 exercises")
+    expect ann.post_call(Server.classes.one(monday.id)).body == anns
+  })
+}
+
+test "each class has its own average" with scenarios, test_tabs {
+  play(() => {
+    Term { monday, thursday, sample, derreen, ann, .. } = new_term()
+    sort_and_submit(ann, sample, sample_84)
+    sort_and_submit(ann, derreen, derreen_63)
+    copied = monday.tutor.send(Server.exercises.copy_to(derreen, thursday.id))
+    monday.tutor.send(Server.stages.open(copied))
+    _ = ann.send(Server.classes.join(thursday.register().code))
+    sort_and_submit(ann, copied, derreen_100)
+    check_average(page(thursday, ann), "Your average is 100% over 1 exercise")
+    check_average(page(monday, ann), "Your average is 73% over 2 exercises")
+  })
+}
+
+test "a mark that's kept back isn't in a student's average until the close"
+    with scenarios, test_tabs {
+  play(() => {
+    Term { monday, sample, derreen, ann, .. } = new_term()
+    change_details(monday, sample, details => { details.holds_marks = true })
+    sort_and_submit(ann, sample, sample_84)
+    tab = page(monday, ann)
+    check_average(tab, "No marks yet")
+    sort_and_submit(ann, derreen, derreen_63)
+    check_average(tab, "Your average is 63% over 1 exercise")
+    monday.tutor.send(Server.stages.close(sample))
+    check_average(tab, "Your average is 73% over 2 exercises")
   })
 }

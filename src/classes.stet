@@ -6,6 +6,8 @@ import server/rate
 import ./access
 import ./access { Member }
 import ./account
+import ./averages
+import ./averages { Average }
 import ./exercises { ListedExercise }
 import ./join_code
 import ./state { Class, Enrollment, State }
@@ -24,7 +26,9 @@ pub data Student { key id: Text, name: Text }
 
 // Only the tutor sees the code and the students.
 pub data Register { code: Text, students: List<Student> }
-pub data ClassPage { class: ListedClass, register: Register? }
+
+// `average` is the viewer's own, so a tutor has none.
+pub data ClassPage { class: ListedClass, register: Register?, average: Average? }
 
 export query mine(user: User, db: State) -> List<ListedClass> {
   access.memberships(db, user).map(viewer => listed(db, viewer))
@@ -34,7 +38,8 @@ export query one(user: User, db: State, id: Text) -> ClassPage {
   viewer = access.member(db, user, id)
   register = viewer.join_code()
     .map(code => Register { code: join_code.show(code), students: students(db, viewer) })
-  ClassPage { class: listed(db, viewer), register }
+  average = averages.of_student(db, access.visits(db, viewer), user.id)
+  ClassPage { class: listed(db, viewer), register, average }
 }
 
 fn listed(db: State, viewer: Member) -> ListedClass {

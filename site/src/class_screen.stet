@@ -4,6 +4,7 @@ import editing { Draft }
 import icons { Icon }
 import router
 import widgets/dialog
+import ../../src/averages { Average }
 import ../../src/classes { ListedClass, Register, Student }
 import ../../src/exercises
 import ./exercise_list { ExerciseList }
@@ -16,7 +17,13 @@ view ClassScreen(id: Text) at "/classes/{id}" in Shell {
   <title>{@page.class.title}</title>
   <main class="flow">
     <header>
-      <hgroup><h1>{@page.class.title}</h1><p>"Taught by {@page.class.tutor}"</p></hgroup>
+      <hgroup>
+        <h1>{@page.class.title}</h1>
+        <p>"Taught by {@page.class.tutor}"</p>
+        if not @page.class.is_mine {
+          <p class="average">{average_line("Your average is", @page.average)}</p>
+        }
+      </hgroup>
       if @page.class.is_mine {
         <button class="ghost" on.click={@is_renaming = true}>"Rename"</button>
       }
@@ -33,6 +40,11 @@ view ClassScreen(id: Text) at "/classes/{id}" in Shell {
   if @is_renaming {
     <RenameDialog class={@page.class} on.close={@is_renaming = false}/>
   }
+}
+
+fn average_line(opening: Str, average: Average?) -> Text {
+  Average { percent, exercise_count } = average else return "No marks yet"
+  "{opening} {percent}% over {exercise_count.with_noun("exercise", "exercises")}"
 }
 
 view RenameDialog(class: ListedClass, on.close) {
