@@ -54,6 +54,12 @@ fieldset[name=code] { display: contents }
 .join-code code { font-size: 1.75rem; letter-spacing: 0.08em; background: none }
 .exercises a { font-family: var(--font-heading); font-size: 1.15rem; font-weight: 600 }
 
+/* The look would cut off an average, or a mark that's beside a closing time. */
+.students small, .exercises small { white-space: normal }
+.columns > section:has(.students) { min-width: min(100%, 20rem) }
+.exercises li { flex-wrap: wrap }
+.exercises li > div { flex: 1 1 10rem }
+
 /* An exercise's screens use the window's whole width. */
 .desk { display: grid; grid-template-columns: minmax(0, 1fr); gap: 1.25rem; align-content: start; width: 100%; max-width: 100rem; margin-inline: auto; padding: 1.25rem clamp(1rem, 3vw, 2rem) 3rem }
 .shell:has(.desk) > header { padding-inline: max(clamp(1rem, 3vw, 2rem), 50% - 48rem) }

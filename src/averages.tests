@@ -1,8 +1,9 @@
+import tasks
 import test_tabs { BrowserTab, css }
-import server/scenarios { TestClient, becomes_true }
+import server/scenarios { TestClient, becomes_true, kill, start }
 import ./classes { Classroom, new_center }
 import ./derreen { open_derreen }
-import ./hand_in { perfect, sort_and_submit }
+import ./hand_in { perfect, sort_and_submit, submission }
 import ./main { play }
 import ./stages { change_details, open_sample }
 import ./work { sort }
@@ -153,5 +154,106 @@ test "a mark that's kept back isn't in a student's average until the close"
     check_average(tab, "Your average is 63% over 1 exercise")
     monday.tutor.send(Server.stages.close(sample))
     check_average(tab, "Your average is 73% over 2 exercises")
+  })
+}
+
+// ## The tutor's list of students
+
+fn check_register(desk: BrowserTab, ann: Str, bo: Str, cathal: Str) {
+  check_shows(desk, ".students li > div > *", ["Ann", ann, "Bo", bo, "Cathal", cathal])
+}
+
+const no_marks = "No marks yet"
+
+test "the tutor's averages follow each hand-in, and leave out work that wasn't handed in"
+    with scenarios, test_tabs {
+  play(() => {
+    Term { monday, sample, derreen, ann, bo, cathal, .. } = new_term()
+    _ = monday.tutor.send(Server.exercises.create(monday.id, "A draft"))
+    sort(ann, sample, [[1, 5]])
+    desk = page(monday, monday.tutor)
+    check_register(desk, no_marks, no_marks, no_marks)
+    sort_and_submit(ann, sample, sample_84)
+    check_register(desk, "Average 84% over 1 exercise", no_marks, no_marks)
+    sort_and_submit(ann, derreen, derreen_63)
+    sort_and_submit(bo, sample, [[1, 2]])
+    check_register(desk, "Average 73% over 2 exercises", "Average 0% over 1 exercise", no_marks)
+
+    sort_and_submit(bo, derreen, derreen_100)
+    sort(cathal, sample, perfect)
+    monday.tutor.send(Server.stages.close(sample))
+    desk.reload()
+    check_register(desk, "Average 73% over 2 exercises", "Average 50% over 2 exercises", no_marks)
+    check_average(page(monday, cathal), no_marks)
+    check_average(page(monday, ann), "Your average is 73% over 2 exercises")
+    check_average(page(monday, bo), "Your average is 50% over 2 exercises")
+  })
+}
+
+test "the tutor's average has a mark that's kept back from the student" with scenarios, test_tabs {
+  play(() => {
+    Term { monday, sample, bo, .. } = new_term()
+    change_details(monday, sample, details => { details.holds_marks = true })
+    sort_and_submit(bo, sample, sample_84)
+    check_register(page(monday, monday.tutor), no_marks, "Average 84% over 1 exercise", no_marks)
+  })
+}
+
+test "hand-ins that arrive together each count once, for their own student" with scenarios {
+  play(() => {
+    Term { monday, sample, derreen, ann, bo, .. } = new_term()
+    sort(ann, sample, sample_84)
+    sort(ann, derreen, derreen_63)
+    sort(bo, derreen, derreen_100)
+    racers = [(copy ann, sample), (copy ann, derreen), (copy bo, derreen), (copy bo, derreen)].map(
+      ((student, id)) => (copy student, submission(student, id))
+    )
+    simulate(only: [], () => {
+      _ = tasks.map_index(4, i => racers[i].0.post_call(racers[i].1))
+      expect monday.register().students.map(it => it.average) == [
+        Average { percent: 73, exercise_count: 2 },
+        Average { percent: 100, exercise_count: 1 },
+        none,
+      ]
+    })
+  })
+}
+
+test "an average comes back with its student, lasts through a restart, and fits a phone"
+    with scenarios, test_tabs {
+  set_time_limit(2m)
+  play(() => {
+    Term { monday, sample, derreen, ann, .. } = new_term()
+    sort_and_submit(ann, sample, sample_84)
+    sort_and_submit(ann, derreen, derreen_63)
+    monday.tutor.send(Server.classes.remove_student(monday.id, monday.id_of("Ann")))
+    expect monday.register().students.map(it => it.name) == ["Bo", "Cathal"]
+    _ = ann.send(Server.classes.join(monday.register().code))
+    kill()
+    start([])
+
+    (desk, tab) = (page(monday, monday.tutor), page(monday, ann))
+    check_register(desk, "Average 73% over 2 exercises", no_marks, no_marks)
+    check_average(tab, "Your average is 73% over 2 exercises")
+    for phone in [desk, tab] {
+      phone.resize(390, 800)
+      expect not phone.overflows_horizontally(css("html"))
+    }
+  })
+}
+
+test "no average or mark is cut off, at any width" with scenarios, test_tabs {
+  set_time_limit(2m)
+  play(() => {
+    Term { monday, derreen, ann, .. } = new_term()
+    change_details(monday, derreen, details => { details.closes_at = Clock.now() + 24h })
+    sort_and_submit(ann, derreen, derreen_100)
+    (desk, tab) = (page(monday, monday.tutor), ann.open_tab("/"))
+    for width in [320, 390, 720, 1280] {
+      desk.resize(width, 800)
+      expect not desk.overflows_horizontally(css(".students li:first-child small"))
+      tab.resize(width, 800)
+      expect not tab.overflows_horizontally(css(".exercises li:first-child small"))
+    }
   })
 }

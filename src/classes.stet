@@ -24,8 +24,11 @@ pub data ListedClass {
 
 pub data Student { key id: Text, name: Text }
 
-// Only the tutor sees the code and the students.
-pub data Register { code: Text, students: List<Student> }
+// Classmates get each Student in an exercise's results, so the average is kept apart from that.
+pub data RegisteredStudent { key id: Text, name: Text, average: Average? }
+
+// Only the tutor sees the code, the students and their averages.
+pub data Register { code: Text, students: List<RegisteredStudent> }
 
 // `average` is the viewer's own, so a tutor has none.
 pub data ClassPage { class: ListedClass, register: Register?, average: Average? }
@@ -37,7 +40,7 @@ export query mine(user: User, db: State) -> List<ListedClass> {
 export query one(user: User, db: State, id: Text) -> ClassPage {
   viewer = access.member(db, user, id)
   register = viewer.join_code()
-    .map(code => Register { code: join_code.show(code), students: students(db, viewer) })
+    .map(code => Register { code: join_code.show(code), students: registered(db, viewer) })
   average = averages.of_student(db, access.visits(db, viewer), user.id)
   ClassPage { class: listed(db, viewer), register, average }
 }
@@ -50,6 +53,15 @@ fn listed(db: State, viewer: Member) -> ListedClass {
     is_mine: viewer.part is :tutor,
     exercises: exercises.listed(db, viewer),
   }
+}
+
+fn registered(db: State, tutor: Member) -> List<RegisteredStudent> {
+  visits = access.visits(db, tutor)
+  students(db, tutor).map(it => RegisteredStudent {
+    id: it.id,
+    name: it.name,
+    average: averages.of_student(db, visits, it.id),
+  })
 }
 
 // The class's students, in order of name.

@@ -82,7 +82,7 @@ test "a student joins with the code on the tutor's screen" with scenarios, test_
     tab.type("Class code", desk.texts(css(".join-code code"))[0].lower_ascii())
     tab.click("Join the class")
     expect tab.is_visible("Taught by Nora") and not tab.is_visible("Students")
-    expect becomes_true(15s, () => desk.texts(css(".students li > div")) == ["ann", "Bo"])
+    expect becomes_true(15s, () => desk.texts(css(".students li > div > span")) == ["ann", "Bo"])
   })
 }
 

@@ -178,7 +178,10 @@ test "after any run of calls, the results are given, and agree with each student
     for step in steps {
       take_step(room, id, students, step) catch e { expect e.kind is :invalid | :not_found }
       standings = room.tutor.send(Server.results.of_class(id)).standings
-      expect standings.map(it => it.student) == room.register().students
+      registered = room.register().students
+      expect standings.map(it => it.student)
+        == registered.map(it => Student { id: it.id, name: it.name })
+      expect registered.map(it => it.average?.percent) == standings.map(it => it.percent)
       for it in standings {
         page = room.tutor.send(Server.results.of_student(id, it.student.id)).page
         expect it.sorted == page.sorting.sorted_count()

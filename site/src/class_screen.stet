@@ -1,11 +1,11 @@
-// One class. Its tutor also sees its code and its students.
+// One class. A student also sees their average, and its tutor its code, its students and theirs.
 import avatar { Avatar }
 import editing { Draft }
 import icons { Icon }
 import router
 import widgets/dialog
 import ../../src/averages { Average }
-import ../../src/classes { ListedClass, Register, Student }
+import ../../src/classes { ListedClass, Register, RegisteredStudent }
 import ../../src/exercises
 import ./exercise_list { ExerciseList }
 import ./layout { Field, FormDialog, SaveOrCancel, Shell }
@@ -112,7 +112,7 @@ view RegisterPanel(class_id: Str, register: Register) {
   </section>
 }
 
-view StudentRow(class_id: Str, student: Student) {
+view StudentRow(class_id: Str, student: RegisteredStudent) {
   fn remove() {
     question = "Remove {student.name} from the class?"
     detail = "Their work is kept. They can join again unless you change the code."
@@ -123,7 +123,7 @@ view StudentRow(class_id: Str, student: Student) {
 
   <li>
     <Avatar name={student.name}/>
-    <div>{student.name}</div>
+    <div><span>{student.name}</span><small>{average_line("Average", student.average)}</small></div>
     <button class="ghost icon" aria-label="Remove {student.name}" on.click={await remove()}>
       <Icon name={icons.user_minus}/>
     </button>
