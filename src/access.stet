@@ -237,11 +237,43 @@ pub fn tutors_visit(db: State, user: User, id: Str) -> Visit {
 
 // All of a class's exercises that the viewer may see, newest first.
 pub fn visits(db: State, viewer: Member) -> List<Visit> {
-  ids = db.exercises.all_with_key(it => it.class, viewer.class_id).keys()
-  ids.sorted().reversed().filter_map(id => {
-    exercise = try db.exercises.get(id)
-    if viewer.may_see(exercise) { Visit { member: viewer, id, exercise } } else { none }
-  })
+  claim are_the_visits(result, db, viewer.class_id, viewer.part == :tutor)
+  claim every it in result { it.member == viewer }
+
+  keys = db.exercises.all_with_key(it => it.class, viewer.class_id).keys()
+  ids = keys.sorted().reversed()
+  prove ids.all_distinct(id => id)
+  var found = List<Visit>()
+  for done, id in ids {
+    invariant found.all_distinct(it => it.id)
+    invariant every it in found {
+      it.member == viewer and db.exercises.row(it.id) == it.exercise
+    }
+
+    invariant every other: Text {
+      found.any(it => it.id == other)
+        == (ids[..done].has(other) and db.exercises.row(other) is some(it) and viewer.may_see(it))
+    }
+
+    exercise = db.exercises.get(id) else continue
+    if viewer.may_see(exercise) { found.push(Visit { member: viewer, id, exercise }) }
+  }
+
+  found
+}
+
+// Each of the class's exercises is there once, as it's saved, except that only a tutor has drafts.
+pub spec fn are_the_visits(given: [Visit], db: State, class_id: Str, is_tutor: Bool) -> Bool {
+  given.all_distinct(it => it.id)
+    and (every it in given {
+      db.exercises.row(it.id) == it.exercise and it.is_tutor() == is_tutor
+    })
+    and every id: Text {
+      given.any(it => it.id == id)
+        == (db.exercises.row(id) is some(exercise)
+          and exercise.class_id == class_id
+          and (is_tutor or exercise.stage != :draft))
+    }
 }
 
 // The ids of the exercises in all the classes that the user teaches.

@@ -8,6 +8,8 @@ import ./main { play }
 import ./stages { change_details, open_sample }
 import ./work { sort }
 import ./exercises
+import ./people
+import ./handover
 
 // Two ways to sort Derreen, and one to sort the sample.
 const derreen_63: List<List<Int>> = [[1, 2], [3, 4, 5, 7, 8, 9], [6, 10, 11]]
@@ -196,6 +198,25 @@ test "the tutor's average has a mark that's kept back from the student" with sce
     change_details(monday, sample, details => { details.holds_marks = true })
     sort_and_submit(bo, sample, sample_84)
     check_register(page(monday, monday.tutor), no_marks, "Average 84% over 1 exercise", no_marks)
+  })
+}
+
+test "a former student who is given the class gets its averages, and none of their own"
+    with scenarios, test_tabs {
+  play(() => {
+    center = new_center()
+    (monday, ann_id) = (center.monday, center.id_of("Ann"))
+    sample = open_sample(monday)
+    sort_and_submit(center.ann, sample, perfect)
+    sort_and_submit(monday.enroll("Bo"), sample, sample_84)
+    monday.tutor.send(Server.classes.remove_student(monday.id, ann_id))
+    center.admin.send(Server.people.set_role(ann_id, :tutor))
+    center.admin.send(Server.people.set_role(center.id_of("Nora"), :student))
+    center.admin.send(Server.handover.give(monday.id, ann_id))
+
+    expect center.ann.send(Server.classes.one(monday.id)).average is none
+    desk = page(monday, center.ann)
+    check_shows(desk, ".students li > div > *", ["Bo", "Average 84% over 1 exercise"])
   })
 }
 

@@ -4,11 +4,12 @@ import unicode
 import server/backend { After, Staff, Tx, User }
 import server/rate
 import ./access
-import ./access { Member }
+import ./access { Member, Visit }
 import ./account
 import ./averages
 import ./averages { Average }
 import ./exercises { ListedExercise }
+import ./invariants
 import ./join_code
 import ./state { Class, Enrollment, State }
 
@@ -38,11 +39,33 @@ export query mine(user: User, db: State) -> List<ListedClass> {
 }
 
 export query one(user: User, db: State, id: Text) -> ClassPage {
+  claim succeeds == (access.teaches(db, user, id) or access.attends(db, user, id))
+
+  // Nobody but the tutor is sent anyone else's average.
+  claim if succeeds {
+    (result.register is not none) == access.teaches(db, user, id)
+  }
+
+  // Each average is of that student's marks, over all of this class's exercises and no others.
+  claim if succeeds and invariants.hold(db) {
+    last access.visits returned seen
+      and access.are_the_visits(seen, db, id, access.teaches(db, user, id))
+      and if result.register is some(register) {
+        are_registered(register.students, db, id, seen) and result.average is none
+      } else {
+        averages.is_theirs(result.average, db, seen, user.id)
+      }
+  }
+
   viewer = access.member(db, user, id)
+  class = listed(db, viewer)
+  visits = access.visits(db, viewer)
   register = viewer.join_code()
-    .map(code => Register { code: join_code.show(code), students: registered(db, viewer) })
-  average = averages.of_student(db, access.visits(db, viewer), user.id)
-  ClassPage { class: listed(db, viewer), register, average }
+    .map(code => Register { code: join_code.show(code), students: registered(db, viewer, visits) })
+
+  // A tutor may have work here from when they were a student.
+  average = if viewer.part is :student { averages.of_student(db, visits, user.id) } else { none }
+  ClassPage { class, register, average }
 }
 
 fn listed(db: State, viewer: Member) -> ListedClass {
@@ -55,13 +78,27 @@ fn listed(db: State, viewer: Member) -> ListedClass {
   }
 }
 
-fn registered(db: State, tutor: Member) -> List<RegisteredStudent> {
-  visits = access.visits(db, tutor)
+fn registered(db: State, tutor: Member, visits: [Visit]) -> List<RegisteredStudent> {
+  proved require every it in visits { db.exercises.row(it.id) == it.exercise }
+  claim if succeeds and invariants.hold(db) { are_registered(result, db, tutor.class_id, visits) }
+
   students(db, tutor).map(it => RegisteredStudent {
     id: it.id,
     name: it.name,
     average: averages.of_student(db, visits, it.id),
   })
+}
+
+// The class's current students are there, each with their own average.
+spec fn are_registered(
+  given: [RegisteredStudent],
+  db: State,
+  class_id: Str,
+  visits: [Visit],
+) -> Bool {
+  (every it in given { averages.is_theirs(it.average, db, visits, it.id) }) and every id: Text {
+    given.any(it => it.id == id) == (db.enrollments.row((class_id, id)) is not none)
+  }
 }
 
 // The class's students, in order of name.
