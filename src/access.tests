@@ -165,6 +165,32 @@ test "until the close, a student can't tell what a classmate has done" with scen
   })
 }
 
+// The closed exercise shows Ann one of Bo's marks, and his average would give away the other.
+test "a student can't tell what a classmate's average is" with scenarios {
+  set_time_limit(5m)
+  two_worlds.run(play_unlimited, worlds => {
+    room = new_classroom()
+    (closed, id) = (open_sample(room), open_sample(room))
+    (ann, bo, cathal) = (room.enroll("Ann"), room.enroll("Bo"), room.enroll("Cathal"))
+    bo_id = room.id_of("Bo")
+    sort_and_submit(bo, closed, [[1, 2]])
+    room.tutor.send(Server.stages.close(closed))
+    work.sort(bo, id, [[1, 5]])
+    _ = worlds.secretly(owner: bo, outsiders: [ann, cathal], () => bo.post_call(submission(bo, id)))
+
+    sort_and_submit(ann, id, [[1, 2]])
+    for outsider in [ann, cathal] {
+      _ = outsider.send(Server.classes.one(room.id))
+      _ = outsider.send(Server.results.of_class(closed))
+      _ = outsider.send(Server.results.of_student(closed, bo_id))
+      expect outsider.send(Server.results.of_student(id, bo_id)) fails _
+    }
+
+    try_other_calls(ann, id)
+    keep_sorting(cathal, id)
+  })
+}
+
 test "a student can't tell that their exercise has a copy" with scenarios {
   set_time_limit(5m)
   two_worlds.run(play_unlimited, worlds => {
