@@ -6,6 +6,8 @@ An entry shows its person alive in its year, so it can't be from a year after th
 
 Until the exercise closes, a student who has handed in is told that a life is split, but never where the rest of it is. That has a limit: a mark still says something about the solution, and 100% confirms the grouping. A tutor who fears that an early finisher, or a second account, will tell the others can keep all marks back until the close.
 
+A class's page shows the tutor each student's average over the term, and a student their own. A student's lists of exercises have their marks too. A mark that's kept back is in neither their lists nor their average until the close, though it counts in the tutor's figure at once. No student is sent a classmate's average. That has a limit: the results of a closed exercise show classmates' marks, which anyone in the class could average by hand.
+
 Closing an exercise shows its solution to the class, which also answers any copy of it. So the tutor is warned of each of their drafts and open exercises that shares at least two entries with it: when they close it, and at the top of its pages while it has a closing time. That has a limit too: other tutors' exercises, and copies made later, aren't covered.
 
 ## Starting it
@@ -43,6 +45,11 @@ If a class's tutor is disabled or made a student, an admin can give the class to
 - **Before the close,** a student's lines are those in NOTES.md, word for word and in the board's order. How a person's name is spelled out is only tested.
 - **After the close, and for the tutor,** there's one line for each person who mixes lives, and one for each life that's split. Each is made from the right people, lives and entry numbers. Putting those into a sentence, and the order of the lives, are only tested.
 - **The class's results** count each current student's handed-in work once, and no other. They list exactly the entries that were in a wrong pair, with the right counts and the most wrong pairs first, and the six pairs that were most often wrong. How ties are broken, and the figures that the page works out, are only tested. So is that the results never end in a server error, which is proved for a page of work.
+
+### Averages
+- **Each average on a class's page** is of that student's handed-in work in that class, with each exercise once, and of nothing else. Each mark is worked out as on the marked work, and counts equally. The average is rounded down, is never below their worst mark or above their best, and is missing exactly when there's no mark to count.
+- **The tutor gets one for each current student,** and it counts marks that are kept back. **A student gets only their own,** without those marks. Everyone in the class is answered, and nobody else is.
+- The wording, the order of the students, that the lists of exercises show the right marks, and that the page never ends in a server error, are only tested.
 
 ### Saved data
 No change, by any route or job, breaks these:
@@ -87,14 +94,15 @@ The proofs about marks rest on the last two. A new release checks the last three
 - The rest of accounts and roles, and the limits of 60 entries and 100 people.
 - That the other allowed actions succeed, since the rules about changes would also hold if everything were refused.
 - That strangers and removed students get nothing of a class from any route. A removed student may rightly come back with a code, so joining is tried with strangers there, and with a changed code in src/classes.tests.
-- That no route's reply to a student depends on the tutor's notes, the order of writing, a draft copy or a classmate's work before the close, nor on the solution before they get marks, nor on more of it than the marks say afterward. src/access.tests plays each scene with two different secrets, and compares them. Those scenes lift the limit on guessing codes, so that each try at joining gets its real reply. Nothing checks how long a reply takes.
+- That no route's reply to a student depends on the tutor's notes, the order of writing, a draft copy or a classmate's work before the close, nor on the solution before they get marks, nor on more of it than the marks say afterward. Nor does any give away a classmate's average. src/access.tests plays each scene with two different secrets, and compares them. Those scenes lift the limit on guessing codes, so that each try at joining gets its real reply. Nothing checks whether the time that a reply takes gives a secret away.
 - That data from the release before burials opens, with the same entries, numbers, people and mark. test/old_data has files that it wrote.
+- That the built server sends a class's page within a second, with the right averages, when 30 students have each handed in 20 exercises of 60 entries. That's test/full_term.py, which needs Python 3.9 or later.
 - Stale screens, calls that race, lost replies, closing times and restarts.
 
 ## Finding your way
 
 - share/ has what both sides use: records, birth years, warnings and how far a life goes (lifespan.stet), solutions and sortings.
-- src/ is the server. Begin with state.stet, rules.stet, invariants.stet and access.stet, and then marking.stet and mistakes.stet. privacy.stet and replies.stet have only proofs.
+- src/ is the server. Begin with state.stet, rules.stet, invariants.stet and access.stet, and then marking.stet, mistakes.stet and averages.stet. privacy.stet and replies.stet have only proofs.
 - site/ is the page, which starts in site/src/app.stet. The sorting board is board.stet, and Lives at a glance is chart.stet.
 - proofs/ has proofs that took a long search, which `stet prove` keeps so that it's quick elsewhere.
 - Run `stet accept` after changing a saved type, and `stet release` to write a release to out/.
