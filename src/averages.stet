@@ -8,6 +8,7 @@ import ./state { State }
 
 // Returns none if the work wasn't handed in, or if the viewer has to wait for its mark.
 pub fn mark_on(db: State, visit: Visit, student_id: Str) -> Int? {
+  claim if may_ask(db, visit, student_id) { succeeds }
   claim if succeeds and invariants.hold(db) and db.exercises.row(visit.id) == visit.exercise {
     result == shown_mark(db, visit.is_tutor(), visit.id, student_id)
   }
@@ -31,6 +32,7 @@ pub data Average { percent: Int, exercise_count: Size }
 pub fn of_student(db: State, visits: [Visit], student_id: Str) -> Average? {
   proved require every it in visits { db.exercises.row(it.id) == it.exercise }
   claim if succeeds and invariants.hold(db) { is_theirs(result, db, visits, student_id) }
+  claim if every it in visits { may_ask(db, it, student_id) } { succeeds }
 
   var marks = List<Int>()
   for done, visit in visits {
@@ -55,6 +57,12 @@ fn of_marks(marks: [Int]) -> Average? {
 }
 
 // ## What the claims mean
+
+// A current student's marks may be asked for by that student, or by their tutor.
+spec fn may_ask(db: State, visit: Visit, student_id: Str) -> Bool {
+  db.enrollments.row((visit.member.class_id, student_id)) is not none
+    and (visit.is_tutor() or visit.member.user_id == student_id)
+}
 
 // The mark for the student's saved sorting, by that exercise's solution. There's none unless it was
 // handed in, nor for a student while it's kept back.

@@ -69,6 +69,11 @@ export query one(user: User, db: State, id: Text) -> ClassPage {
 }
 
 fn listed(db: State, viewer: Member) -> ListedClass {
+  claim if viewer.part == :tutor
+      or db.enrollments.row((viewer.class_id, viewer.user_id)) is not none {
+    succeeds
+  }
+
   ListedClass {
     id: viewer.class_id,
     title: viewer.class.title,
@@ -80,6 +85,7 @@ fn listed(db: State, viewer: Member) -> ListedClass {
 
 fn registered(db: State, tutor: Member, visits: [Visit]) -> List<RegisteredStudent> {
   proved require every it in visits { db.exercises.row(it.id) == it.exercise }
+  claim if tutor.part == :tutor and visits.all(it => it.member == tutor) { succeeds }
   claim if succeeds and invariants.hold(db) { are_registered(result, db, tutor.class_id, visits) }
 
   students(db, tutor).map(it => RegisteredStudent {
