@@ -1,7 +1,7 @@
 import tasks
 import test_tabs { BrowserTab, css }
 import server/scenarios { TestClient, becomes_true, kill, start }
-import ./classes { Classroom, new_center }
+import ./classes { Classroom, new_center, new_classroom }
 import ./derreen { open_derreen }
 import ./hand_in { perfect, sort_and_submit, submission }
 import ./main { play }
@@ -222,20 +222,19 @@ test "a former student who is given the class gets its averages, and none of the
 
 test "hand-ins that arrive together each count once, for their own student" with scenarios {
   play(() => {
-    Term { monday, sample, derreen, ann, bo, .. } = new_term()
-    sort(ann, sample, sample_84)
-    sort(ann, derreen, derreen_63)
-    sort(bo, derreen, derreen_100)
+    monday = new_classroom()
+    (sample, derreen) = (open_sample(monday), open_derreen(monday))
+    (ann, bo) = (monday.enroll("Ann"), monday.enroll("Bo"))
+    sort(ann, sample, [[1, 5]])      // 4%
+    sort(ann, derreen, [[3, 4, 5]])  // 17%
+    sort(bo, derreen, [[1, 2]])      // 5%
     racers = [(copy ann, sample), (copy ann, derreen), (copy bo, derreen), (copy bo, derreen)].map(
       ((student, id)) => (copy student, submission(student, id))
     )
     simulate(only: [], () => {
       _ = tasks.map_index(4, i => racers[i].0.post_call(racers[i].1))
-      expect monday.register().students.map(it => it.average) == [
-        Average { percent: 73, exercise_count: 2 },
-        Average { percent: 100, exercise_count: 1 },
-        none,
-      ]
+      expect monday.register().students.map(it => it.average)
+        == [Average { percent: 10, exercise_count: 2 }, Average { percent: 5, exercise_count: 1 }]
     })
   })
 }
