@@ -25,37 +25,37 @@ Under People, a tutor sees the names and addresses of their own students, and ca
 If a class's tutor is disabled or made a student, an admin can give the class to any tutor or admin, including themselves, under People. So an admin can come by any class, with its solutions and its students' work, by first demoting its tutor.
 
 ## What's proved
-`stet prove` shows these for every input, and takes Stet's store on trust. The proofs end at what the server's queries and mutations return. What the page draws from that is only tested.
+`stet prove` shows these for every input, and takes Stet's store on trust. The proofs end at the server's answers, and at the rules for birth years and warnings that the page uses. What the page draws from those is only tested. So are signing in and who may change a role, which every rule below about a student, a tutor or an admin relies on.
 
 ### Entries and people
-- **Birth years** are exactly the years that all of a person's entries allow. A person gets a warning exactly when they're impossible, and the two entries that it names really can't go together. That the page hands over each person's own entries is only tested.
+- **Birth years** are exactly the years that all of a person's entries allow. A person gets a warning exactly when they're impossible, and the two entries that it names really can't go together. Which reason a warning gives, other than the two about burials, is only tested. So is that the page uses each person's own entries.
 - **Nobody is buried twice, or shown alive after their burial,** without a warning. Each of those two warnings is given exactly when it applies, and names the lowest numbers. A person's warnings come once each, in the order in NOTES.md, and someone with no burial gets only the first three. Their wording is only tested.
 - **No child's baptism leaves a parent a year of birth** that's fewer than 12 years before it. That rests on the check of each entry as it comes in.
 - **How far a life goes** is worked out for exactly the possible people who have entries. The year is their burial's, or else the last that an entry shows them alive in. The ages are exactly those that they could have been in that year. Putting those into a line is only tested.
 - **The chart's scale** covers every birth year and entry that it's given. The rest of the chart is only tested, including that its entries don't hide each other.
-- **An entry has at most one person,** since a sorting has one place for each. A move that's accepted is saved, is of the very entry that the browser sent, changes no other entry's person, and loses nobody's name or notes. Saving a person's notes changes nothing else in the sorting.
+- **An entry has at most one person** in a student's sorting. A move that's accepted is saved, and moves just the entry that the browser sent. It loses nobody's name or notes. Saving a person's notes changes nothing else in the sorting.
 - **Students get the entries by date.** Any two solutions with the same records give them the same list, whatever order those were written in.
-- **Entries that read alike** can't decide a mark: an exercise opens only if every other entry belongs with both or with neither. What counts as reading alike is only tested, and an exercise that an earlier release opened isn't checked.
+- **If two entries read alike,** an exercise opens only if every other entry belongs with both or with neither. So it can't matter which of the two a student picks, though whether they put the two together still counts. What reads alike is only tested, and it's narrow: a missing space or a different punctuation mark makes two entries different. An exercise that an earlier release opened isn't checked.
 
 ### Marks
 - **The three counts** are the pairs that are rightly together, wrongly together and wrongly apart. **The mark** is the pairs that both sides put together, out of those that either did, rounded down. It's 100% exactly when the grouping is the tutor's, and neither side's labels count.
-- **A page of work** has that student's saved sorting, marked by that exercise's solution. Everyone who may see it is answered, with the marks that they're due, and nobody else is. The tutor's page for trying out an exercise is only tested.
+- **A page of work** has that student's saved sorting, marked by that exercise's solution. Everyone who may see it gets it, with the marks that they're due and never a server error. Nobody else does. The tutor's page for trying out an exercise is only tested.
 - **A hand-in** saves the sorting that the student saw, with its names and notes. It's accepted whenever they may still work, have sorted something, and their screen is up to date.
 - Something is listed as wrongly merged exactly when some pair is wrongly together, and as wrongly split exactly when some pair is wrongly apart.
 - **Before the close,** a student's lines are those in NOTES.md, word for word and in the board's order. How a person's name is spelled out is only tested.
 - **After the close, and for the tutor,** there's one line for each person who mixes lives, and one for each life that's split. Each is made from the right people, lives and entry numbers. Putting those into a sentence, and the order of the lives, are only tested.
-- **The class's results** count each current student's handed-in work once, and no other. They list exactly the entries that were in a wrong pair, with the right counts and the most wrong pairs first, and the six pairs that were most often wrong. How ties are broken, and the figures that the page works out, are only tested. So is that the results never end in a server error, which is proved for a page of work.
+- **The class's results** count each current student's handed-in work once, and no other. They list exactly the entries that were in a wrong pair, with the right counts and the most wrong pairs first, and the six pairs that were most often wrong. How ties are broken, and the figures that the page works out, are only tested. So is that the results never end in a server error.
 
 ### Averages
 - **Each average on a class's page** is of that student's handed-in work in that class, with each exercise once, and of nothing else. Each mark is worked out as on the marked work, and counts equally. The average is rounded down, is never below their worst mark or above their best, and is missing exactly when there's no mark to count.
-- **The tutor gets one for each current student,** and it counts marks that are kept back. **A student gets only their own,** without those marks. Everyone in the class is answered, and nobody else is.
-- The wording, the order of the students, that the lists of exercises show the right marks, and that the page never ends in a server error, are only tested.
+- **The tutor gets each current student's average,** which counts marks that are kept back. **A student gets their own,** without those marks, and not the tutor's list. Nobody outside the class gets the page.
+- These are only tested: that nothing else gives a student a classmate's average; that the lists of exercises show the right marks, and none that's kept back; the wording, and the students' names and order; and that the page never ends in a server error.
 
 ### Saved data
 No change, by any route or job, breaks these:
-- Only a class's tutor changes it, its exercises or their solutions, except that an exercise closes at its time, and that a class can change hands. Students join only by themselves, and only the tutor removes them.
+- Only a class's tutor changes it, its exercises or their solutions, except that an exercise may close by itself once its time has come, and that a class can change hands. Students join only by themselves, and only the tutor removes them.
 - A class changes hands only by an admin, and only while its tutor is disabled or a student. That changes nothing else in the class, and none of its students, exercises, solutions or work, which are all that a mark depends on.
-- An exercise opens only if it has at least two entries, its lives are possible, and no like entries can decide a mark. Its entries and solution are then fixed, unless it goes back to a draft before anyone has begun. Once it's closed, it stays closed.
+- An exercise opens only if it has at least two entries, its lives are possible, and it keeps the rule above about entries that read alike. Its entries and solution are then fixed, unless it goes back to a draft before anyone has begun. Once it's closed, it stays closed.
 - Only a student of the class changes their own work, and only while the exercise is open and its time hasn't come. Work is never deleted, and never changes once it's handed in.
 - A tutor is never a student of their own class.
 - Every exercise has a solution, whose entries are in order and each describe one of its lives. Once it has opened, those are the entries that students have.
@@ -70,7 +70,7 @@ The proofs about marks rest on the last two. A new release checks the last three
 **Deleting a draft or a life, or removing a person,** takes nothing from it but what the browser says was on the screen. Deleting one entry is only tested, and so is that the page says truly what it showed.
 
 ### Copies
-- **The exercises that a close would give away** are exactly the other drafts and open ones, in that tutor's classes, with which at least two of this one's entries read alike. Each has its own title and its class's. Only the exercise's tutor is answered. Their order, what counts as reading alike, and the lines on the page are only tested.
+- **The exercises that a close would give away** are exactly the other drafts and open ones, in that tutor's classes, with which at least two of this one's entries read alike, in the narrow sense above. Each has its own title and its class's. Only the exercise's tutor gets the list. Its order and its wording are only tested.
 
 ### Accounts
 - **Only an admin** disables or enables an account, or deletes an invitation, by any route or job.
@@ -78,10 +78,10 @@ The proofs about marks rest on the last two. A new release checks the last three
 - **The classes chosen as having lost their tutor** are exactly those whose tutor is disabled or a student, and only an admin gets them. That the admin is sent just their titles and their tutors' names is only tested.
 
 ### What stays hidden
-- **Joining** lets someone into a class exactly when they give its current code, and aren't its tutor. That's of a try that's within the limit on guesses. The limit, and ignoring the code's case, spaces and hyphen, are only tested.
-- **Solutions and work are private rows,** which only three functions and the rules above can look inside.
-- **Before the close, a classmate's work** makes no difference to what a student is sent by any query about that exercise, or to how they're refused. **The solution** makes none either, apart from their own marks. The queries are the six in src/privacy.stet. The lists of classes and exercises, and the replies to mutations, are only tested.
-- **Those marks and lines** are the very same under any two solutions that agree on the student's three counts, how many lives each of their people mixes, which of those people have only part of a life, and whether any unsorted entry belongs with another.
+- **Joining** lets someone into a class exactly when they give its current code, and aren't its tutor. A try that's over the limit on guesses is refused first. That limit, and ignoring the code's case, spaces and hyphen, are only tested.
+- **Solutions and students' sortings are sealed.** Only three functions, which check who is asking, and the rules above can look inside them.
+- **Before the close, an exercise's pages tell a student nothing of a classmate's work,** even by how they refuse. **They tell nothing of the solution either,** apart from the student's own marks. That covers the six queries in src/privacy.stet. The first screen, the class's page and the replies to saves are only tested.
+- **Those marks tell the student only** their three counts, how many lives each of their people mixes, which of those people have only part of a life, and whether any unsorted entry belongs with another. Two solutions that agree on that much give them the very same marks and lines.
 
 ## What's checked as it runs
 - Only a tutor or an admin can set someone else's name. A change that breaks this isn't saved.
