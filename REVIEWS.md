@@ -37,3 +37,39 @@ README.md or NOTES.md names most of these gaps. I tried each, and each could hur
 - **An admin can take any class,** by demoting its tutor, taking the class and restoring them. The tutor's list of classes was then empty.
 - **A mark that's kept back makes two averages.** Ann saw 50% over 2 exercises while her tutor saw 66% over 3, and neither page says why. This is the open question in NOTES.md.
 - **A late baptism can't be set.** A life with a burial in 1880 and a child's baptism in 1882 keeps its exercise from opening.
+
+## 2027-01-09, a second review, of 934228f
+
+The code is as it was for the review above, so its bugs stand. I used the built server, by its routes and in Chromium, and looked where that review hadn't. I found three small bugs in the page, and no wrong mark, leak, panic or loss of saved work. These showed nothing wrong:
+- 568 random people on real boards, with all six kinds of entry. Their birth years, warnings and ages agreed with a separate model, as did eight tables of confused entries.
+- 29 students sorting at once, with 30 pages open and 600 earlier hand-ins. The slowest move took 0.1 s. Moves made just after a `kill -9` were saved in order after the restart.
+- Saved files that were cut short, missing, linked, replaced while in use, or opened by a second server. The server either had all the work, or refused to start or to save.
+- Old and withdrawn links, a change of password, two admins demoting each other at once, and a demotion, a removal or a session's end under an open page.
+- The pages that the server draws, as a stranger and as a student, Back after signing out, and markup in a student's notes.
+- Two tabs editing one entry, a change during a drag or a confirmation, sorting by keyboard, a slow network, oddly typed years, and the largest hand-in and deletion.
+
+I couldn't try out/backup, since `stet deploy docker` doesn't run with this copy of Stet.
+
+### Bugs, worst first
+
+1. **On a phone, the class's results show numbers in pieces.**
+   - Input: the sample is open. Ann has begun, and Bo hands in all 16 entries as one person. The tutor opens **Class results** on a phone. For the marks, have Bo hand in the right answer instead.
+   - Right: each count of wrong pairs reads as one number, and each mark can be read. The spec has the tutor see the entries most often confused, and the owner's tickets ask for other pages to work on a phone.
+   - Seen: at widths from 320 to 412, a count of 15 is a "1" with a "5" on the line below. At 360, the Students table also cuts off its marks until it's scrolled sideways, so 100% shows as "10" and a sliver.
+
+2. **On a phone, one long name pushes every "can't fit" out of the Give to… menu.**
+   - Input: in the sample, give entries 1, 2 and 3 to three people. Call the first `Denis Sullivan's daughter from Gortnagree, married twice`, which is within the 60 characters allowed. In a window 390 wide, press **Give to…** on entry 5.
+   - Right: Person C has "can't fit" beside it, and the others have their birth years, as they do when the first is called `The weaver's daughter`.
+   - Seen: the menu shows only the names, even for Persons B and C, until it's scrolled sideways. With a name of 40 characters, it has "born 18" and "can'". The warning still comes after the move.
+
+3. **Details can't be saved once the exercise has closed under a changed closing time.**
+   - Input: shortly before an exercise's closing time, the tutor opens **Details**, types a later time and a new introduction, and presses **Save** just after it has closed. A close from another tab does the same.
+   - Right: the time is refused, and the tutor can then save the introduction, which may be changed at any stage.
+   - Seen: the time's field has gone, so it can't be put back, yet every Save is refused with "It has already closed, so it can't be given more time." Cancel throws away the new introduction.
+
+### For the owner to decide
+
+- **Make admin takes one press, with no question.** On People it's next to Make tutor and Disable. An admin can demote any other, including the one who pressed it. Removing a student does ask first. Should this?
+- **Lives can share a name,** which is likely where everyone is a Mary Sullivan. With all five called that, the exercise opened. After the close, each entry had "Really Mary Sullivan", and a student read "Person A merges Mary Sullivan (entry 1) and Mary Sullivan (entry 2)." The names can't be changed by then. Should opening it warn the tutor?
+- **Nobody can change their name once they've joined.** The first admin is always "Admin", so a class that's started as README.md describes says "Taught by Admin".
+- **Any tutor can read the sample's solution,** by starting from the sample in a class of their own. That includes one who is a student in a class where it's open.
