@@ -2,10 +2,7 @@
 
 ## Open questions about the spec
 
-- Should a mark that's kept back count in the average that the tutor sees? The ticket on averages
-  counts all handed-in work, and doesn't mention keeping marks back. A student can't be given such a
-  mark, even within an average, from which they could work it out. The tutor already sees it, so
-  for now it counts for them, and the two can see different averages until that exercise closes.
+None.
 
 ## Rules that always hold
 
@@ -126,6 +123,8 @@
   - Each mark is the whole percentage on the marked work, and counts equally, whether its exercise
     is open or closed. The average is rounded down.
   - A mark of 0% counts. Work that wasn't handed in doesn't, even after the close.
+  - A mark that's kept back counts in the tutor's figure at once, so the tutor and the student can
+    see different averages until that exercise closes.
   - These lines, and those in the lists, follow each hand-in.
 - The tutor can look at any of their students' work at any time. They see each merged or split life
   by name, with where its entries are, as students do after the close.
