@@ -111,6 +111,24 @@ test "the confirmation of closing warns of a mended copy, and then closes"
   })
 }
 
+test "a copy that has lost its last periods is still warned of" with scenarios, test_tabs {
+  play(() => {
+    room = new_center().monday
+    (baptism, census) = (record(:baptism, 1851, 1851, 1851), record(:census, 1901, 1850, 1855))
+    first = draft_of(room, "First", [
+      Record { ..baptism, details: "Three days old." },
+      Record { ..census, details: "Wife, aged 50." },
+    ])
+    _ = draft_of(room, "Second", [
+      Record { ..baptism, details: "Three days old" },
+      Record { ..census, details: "Wife, aged 50" },
+    ])
+    room.tutor.send(Server.stages.open(first))
+    expect asked_to_close(room.tutor.open_tab("/exercises/{first}"))
+      == ["Closing this gives away the answer to “Second” in Monday, which hasn't closed."]
+  })
+}
+
 test "an exercise can be closed even if the check for copies fails" with scenarios, test_tabs {
   play(() => {
     room = new_center().monday

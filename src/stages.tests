@@ -2,7 +2,7 @@ import calls { Edit, Seen }
 import test_tabs { BrowserTab, css, open_blank_tab }
 import server/scenarios { becomes_true, kill, start, wait }
 import ../share/lifespan { record }
-import ../share/records { Year }
+import ../share/records { Name, Note, Record, Year }
 import ../share/solution { Answer, Portrait }
 import ./account { sign_in_by_form }
 import ./classes { Classroom, new_classroom }
@@ -158,5 +158,53 @@ test "an exercise doesn't open if its mark would hang on which of two like entri
 
     expect room.tutor.send(Server.stages.open(id)) fails e
       and e.message.starts_with("Entries 3 and 4 read alike")
+  })
+}
+
+// Two Marys each have a baptism, and a census with this name and wording. Returns the draft's id.
+fn draft_of_cousins(room: Classroom, elder: (Name, Note), younger: (Name, Note)) -> Text {
+  id = room.tutor.send(Server.exercises.create(room.id, "Two cousins"))
+  for (born, (name, details)) in [(Year(1851), copy elder), (Year(1854), copy younger)] {
+    life_id = room.tutor.send(Server.writing.add_life(id, Portrait { name: "Mary of {born}" }))
+    for it in [
+      Record { ..record(:baptism, born, born, born), place: "Kenmare" },
+      Record { ..record(:census, 1901, 1850, 1855), place: "Kenmare", name, details },
+    ] {
+      room.tutor.send(Server.writing.add_entry(id, Answer { record: it, life_id }))
+    }
+  }
+
+  id
+}
+
+const wife = "Wife, aged 50."
+
+test "spaces and punctuation don't tell two entries apart, so that draft doesn't open"
+    with scenarios {
+  play(() => {
+    room = new_classroom()
+    for id in [
+      draft_of_cousins(room, ("Mary", wife), ("Mary", "Wife,aged 50.")),
+      draft_of_cousins(room, ("Mary", wife), ("Mary", "Wife aged 50")),
+      draft_of_cousins(room, ("Mary McCarthy", wife), ("Mary Mc Carthy", wife)),
+      draft_of_cousins(room, ("Mary O'Shea", wife), ("Mary O’Shea", wife)),
+    ] {
+      expect room.tutor.send(Server.stages.open(id)) fails e
+        and e.message
+          == "Entries 3 and 4 read alike, but describe different lives. Change what one says, so that students can tell them apart."
+    }
+  })
+}
+
+test "a digit or a fada does tell them apart, so that draft opens" with scenarios {
+  play(() => {
+    room = new_classroom()
+    for id in [
+      draft_of_cousins(room, ("Mary", wife), ("Mary", "Wife, aged 51.")),
+      draft_of_cousins(room, ("Máire", wife), ("Maire", wife)),
+    ] {
+      room.tutor.send(Server.stages.open(id))
+      expect stage_of(room, id) is :open
+    }
   })
 }
