@@ -59,8 +59,10 @@ None.
 - An impossible person always gets a warning, which names two entries that can't both be theirs.
   A possible person never gets one.
 - An exercise opens only if the tutor's own lives are all possible.
-- No mark hangs on a toss-up. An exercise doesn't open if two entries read alike, apart from case
-  and spacing, and a third entry belongs with just one of them.
+- No mark hangs on a toss-up. An exercise doesn't open if two entries read alike, and a third entry
+  belongs with just one of them. One that's already open or closed carries on as it is.
+- Two entries read alike if they have the same kind and years, and each name, place and wording is
+  the same as its counterpart, apart from case, spaces and punctuation.
 - While an exercise is open or closed, its entries and its solution don't change.
 - A closed exercise never opens again, since its solution is out.
 - The sample and saved exercises keep their entries, numbers, warnings and marks in a new release.
@@ -89,6 +91,8 @@ None.
   their name. That replaces the name, and mails them a new link in place of the old one.
 - People says which accounts are disabled.
 - Within a year, entries go: baptism, marriage, census, child's baptism, sponsor or witness, burial.
+- In whether two entries read alike, punctuation is what Unicode calls that, and also the marks ʼ, \`
+  and ´, which get typed for an apostrophe. Characters that aren't shown count as spaces.
 - A child's baptism whose latest year of birth isn't at least 12 before its year is refused with "A
   parent must be born at least 12 years before the baptism.", even if that birth is after the entry.
 - A person gets each warning at most once, in this order: no year of birth, two baptisms, one census,

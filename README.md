@@ -4,6 +4,8 @@ A web app for a family history class. A tutor invents several people who share a
 
 An entry shows its person alive in its year, so it can't be from a year after their burial. A child's baptism shows that only for the year before, since a parent may die first. That has a limit: only years are compared. A baptism in the year after a parent's burial always fits, even a mother's. One that's two or more years after it never does, even if the child was baptized late.
 
+An exercise doesn't open if two of its entries read alike and a third belongs with just one of them, since its mark would be a toss-up. Case, spaces and punctuation count for nothing in that, and each name, place and wording is compared with its counterpart. That has a limit: any other difference, even a fada, makes two entries different. The warning about copies, below, goes by the same rule.
+
 Until the exercise closes, a student who has handed in is told that a life is split, but never where the rest of it is. That has a limit: a mark still says something about the solution, and 100% confirms the grouping. A tutor who fears that an early finisher, or a second account, will tell the others can keep all marks back until the close.
 
 A class's page shows the tutor each student's average over the term, and a student their own. A student's lists of exercises have their marks too. A mark that's kept back is in neither their lists nor their average until the close, though it counts in the tutor's figure at once. No student is sent a classmate's average. That has a limit: the results of a closed exercise show classmates' marks, which anyone in the class could average by hand.
@@ -35,7 +37,7 @@ If a class's tutor is disabled or made a student, an admin can give the class to
 - **The chart's scale** covers every birth year and entry that it's given. The rest of the chart is only tested, including that its entries don't hide each other.
 - **An entry has at most one person** in a student's sorting. A move that's accepted is saved, and moves just the entry that the browser sent. It loses nobody's name or notes. Saving a person's notes changes nothing else in the sorting.
 - **Students get the entries by date.** Any two solutions with the same records give them the same list, whatever order those were written in.
-- **If two entries read alike,** an exercise opens only if every other entry belongs with both or with neither. So it can't matter which of the two a student picks, though whether they put the two together still counts. What reads alike is only tested, and it's narrow: a missing space or a different punctuation mark makes two entries different. An exercise that an earlier release opened isn't checked.
+- **If two entries read alike,** an exercise opens only if every other entry belongs with both or with neither. So it can't matter which of the two a student picks, though whether they put the two together still counts. What reads alike is only tested. An exercise that an earlier release opened isn't checked.
 
 ### Marks
 - **The three counts** are the pairs that are rightly together, wrongly together and wrongly apart. **The mark** is the pairs that both sides put together, out of those that either did, rounded down. It's 100% exactly when the grouping is the tutor's, and neither side's labels count.
@@ -70,7 +72,7 @@ The proofs about marks rest on the last two. A new release checks the last three
 **Deleting a draft or a life, or removing a person,** takes nothing from it but what the browser says was on the screen. Deleting one entry is only tested, and so is that the page says truly what it showed.
 
 ### Copies
-- **The exercises that a close would give away** are exactly the other drafts and open ones, in that tutor's classes, with which at least two of this one's entries read alike, in the narrow sense above. Each has its own title and its class's. Only the exercise's tutor gets the list. Its order and its wording are only tested.
+- **The exercises that a close would give away** are exactly the other drafts and open ones, in that tutor's classes, with which at least two of this one's entries read alike. Each has its own title and its class's. Only the exercise's tutor gets the list. Its order, its wording and what reads alike are only tested.
 
 ### Accounts
 - **Only an admin** disables or enables an account, or deletes an invitation, by any route or job.

@@ -38,7 +38,7 @@ pub fn Record.age_text(self) -> Text {
   if least == most { "{least}" } else { "{least} to {most}" }
 }
 
-// All that a record tells a student, which its case and spacing are no part of.
+// All that a record tells a student, which its case, spaces and punctuation are no part of.
 pub data Reading { kind: Kind, year: Year, wording: List<Text>, born: Years }
 
 pub fn Record.reading(self) -> Reading {
@@ -46,7 +46,22 @@ pub fn Record.reading(self) -> Reading {
   Reading { kind, year, wording: [plainly(name), plainly(place), plainly(details)], born }
 }
 
-fn plainly(text: Str) -> Text { unicode.name_key(unicode.words(text).join(" ")) }
+fn plainly(text: Str) -> Text {
+  var kept = ""
+  for c in text.chars {
+    if not is_spacing(c) and not is_punctuation(c) { kept.push_char(c) }
+  }
+
+  unicode.name_key(kept)
+}
+
+// Pasted text can bring spaces and hyphens that aren't shown at all.
+fn is_spacing(c: Char) -> Bool { c.is_space() or unicode.is_default_ignorable(c) }
+
+// Unicode doesn't count the last three, but people type them for an apostrophe.
+fn is_punctuation(c: Char) -> Bool {
+  unicode.category(c).label.starts_with("P") or c is 'ʼ' | '`' | '´'
+}
 
 // A record with the number that the class knows it by. Numbers start at 1.
 pub data Entry { key number: Int, record: Record }
