@@ -1,11 +1,15 @@
 // Scenes run the real main on a simulated network, disk and clock.
 import test_tabs { css }
 import server/rate { Rate, Spent }
-import server/scenarios { anonymous, checkpoint }
+import server/scenarios { TestClient, anonymous, checkpoint }
 import ./account { joined, mailed_code, signed_in }  // `joined` is here so that stet eval has it.
-import ./classes
+import ./classes { Classroom }
+import ./hand_in { sort_and_submit }
 import ./reset
+import ./results
 import ./sample
+import ./stages
+import ./work
 
 // Starts the server and runs a scene.
 pub fn play(scene: fn()) { scenarios.run(main, settings: test_settings(), scene) }
@@ -47,6 +51,14 @@ UnlimitedJoining is rate.Rates {
 
 // ## Data from an earlier release
 
+// A scene doesn't hash passwords as a real server does, so they have to choose theirs again.
+fn returning(name: Str) -> TestClient {
+  since = checkpoint()
+  anonymous().send(Server.reset.send_link("{name}@example.com"))
+  anonymous().send(Server.reset.set_password(mailed_code(name, since), "a-password"))
+  signed_in(name)
+}
+
 // The last release that had only three kinds of entry wrote these files. The admin had opened the
 // sample, and Ann had sorted it rightly, but hadn't handed in.
 const old_start: [u8] = embed "../test/old_data/state.0"
@@ -61,12 +73,7 @@ test "work that an earlier release saved keeps its entries, its people and its m
     ("data/state.end", old_end),
   ]
   scenarios.run(main, settings: test_settings(), files: files, () => {
-    // A scene doesn't hash passwords as a real server does, so Ann has to choose hers again.
-    since = checkpoint()
-    anonymous().send(Server.reset.send_link("ann@example.com"))
-    anonymous().send(Server.reset.set_password(mailed_code("ann", since), "a-password"))
-
-    tab = signed_in("ann").open_tab("/")
+    tab = returning("ann").open_tab("/")
     tab.click(sample.details.title)
     groups = ["A", "B", "C", "D", "E"].map(
       letter => tab.texts(css("[aria-label='Person {letter}'] .entry-number")).join(" ")
@@ -82,5 +89,35 @@ test "work that an earlier release saved keeps its entries, its people and its m
     tab.click("Hand in")
     tab.click("Hand it in")
     expect tab.texts(css(".score strong")) == ["100%"]
+  })
+}
+
+// The last release in which a space told two entries apart wrote these. The admin had opened an
+// exercise whose censuses differ only by one, and Ann had handed it in for 100%.
+const toss_up_start: [u8] = embed "../test/old_toss_up/state.0"
+const toss_up_journal: [u8] = embed "../test/old_toss_up/state.1"
+const toss_up_end: [u8] = embed "../test/old_toss_up/state.end"
+
+test "an exercise that an earlier release opened carries on, though it couldn't open now"
+    with scenarios {
+  files: List<(Str, [u8])> = [
+    ("data/state.0", toss_up_start),
+    ("data/state.1", toss_up_journal),
+    ("data/state.end", toss_up_end),
+  ]
+  scenarios.run(main, settings: test_settings(), files: files, () => {
+    (tutor, ann) = (returning("admin"), returning("ann"))
+    class = ann.send(Server.classes.mine())[0]
+    id = class.exercises[0].id
+    expect class.exercises[0].stage is :open
+    page = ann.send(Server.work.mine(id))
+    expect page.records.map(it => "{it.year} {it.details}")
+      == ["1851 ", "1854 ", "1901 Wife, aged 50.", "1901 Wife,aged 50."]
+    expect page.feedback?.percent == 100
+
+    room = Classroom { tutor, id: class.id }
+    sort_and_submit(room.enroll("Bo"), id, [[1, 4], [2, 3]])
+    room.tutor.send(Server.stages.close(id))
+    expect ann.send(Server.results.of_class(id)).standings.map(it => it.percent) == [100, 0]
   })
 }
