@@ -10,14 +10,19 @@ import ./people { invited }
 // the result, or fails as it would on the page. `post_call` returns the whole reply.
 pub fn joined(name: Str) -> TestClient {
   if not anyone_may_join { return invited(name).0 }
-  since = checkpoint()
-  _ = post_join(name, none)
-  as_user(name).with_login(post_join(name, mailed_code(name, since)))
+  joined_as(name, name)
 }
 
-fn post_join(name: Str, code: Text?) -> Reply {
+// Their address is `mailbox` at example.com.
+pub fn joined_as(name: Str, mailbox: Str) -> TestClient {
+  since = checkpoint()
+  _ = post_join(name, mailbox, none)
+  as_user(mailbox).with_login(post_join(name, mailbox, mailed_code(mailbox, since)))
+}
+
+fn post_join(name: Str, mailbox: Str, code: Text?) -> Reply {
   anonymous()
-    .post_call(Server.account.join(name, "{name.lower_ascii()}@example.com", "a-password", code))
+    .post_call(Server.account.join(name, "{mailbox.lower_ascii()}@example.com", "a-password", code))
 }
 
 // Returns the code in the newest mail to them, which starts with that or with a link that ends in
@@ -74,10 +79,10 @@ test "signing in takes the right password, which its owner can change" with scen
 test "nobody joins without the code that was mailed to their address" with scenarios {
   play(() => {
     since = checkpoint()
-    _ = post_join("ann", none)
+    _ = post_join("ann", "ann", none)
     code = if anyone_may_join { mailed_code("ann", since) } else { "" }
     refusal = if anyone_may_join { "That code is wrong" } else { "You need an invitation" }
-    expect post_join("bo", code).contains(refusal)
+    expect post_join("bo", "bo", code).contains(refusal)
     expect anonymous().send(Server.account.sign_in("bo@example.com", "a-password")) fails _
   })
 }

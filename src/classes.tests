@@ -1,7 +1,7 @@
 import tasks
 import test_tabs { css, open_tab }
 import server/scenarios { TestClient, becomes_true, wait }
-import ./account { join_by_form, joined, signed_in }
+import ./account { join_by_form, joined, joined_as, signed_in }
 import ./main { play }
 import ./people { invited }
 
@@ -21,8 +21,14 @@ pub fn Classroom.register(self) -> Register {
 }
 
 // Has a new student join with the code.
-pub fn Classroom.enroll(self, name: Str) -> TestClient {
-  student = joined(name)
+pub fn Classroom.enroll(self, name: Str) -> TestClient { @admit(joined(name)) }
+
+// For a name that won't do as an address, or that two students have.
+pub fn Classroom.enroll_as(self, name: Str, mailbox: Str) -> TestClient {
+  @admit(joined_as(name, mailbox))
+}
+
+fn Classroom.admit(self, take student: TestClient) -> TestClient {
   _ = student.send(Server.classes.join(@register().code))
   student
 }

@@ -1,5 +1,5 @@
 import calls { Seen }
-import test_tabs { css }
+import test_tabs { BrowserTab, css }
 import server/scenarios { TestClient, becomes_true }
 import ../share/lifespan { record }
 import ../share/records { Year }
@@ -125,6 +125,34 @@ test "the largest exercise can be sorted and marked" with scenarios, test_tabs {
     sort_and_submit(bo, id, List.filled_by(60, i => [i + 1]))
     lines = bo.open_tab("/exercises/{id}").texts(css(".findings li"))
     expect lines.size == 60 and lines[59] == "Person HHH has only part of a life."
+  })
+}
+
+// ## On a phone
+
+test "on a phone, each count of wrong pairs is on one line, and each mark is in view"
+    with scenarios, test_tabs {
+  set_time_limit(3m)
+  play(() => {
+    room = new_classroom()
+    id = open_sample(room)
+    for seat in 1..=7 {
+      sort_and_submit(room.enroll("Bo{seat}"), id, [List.filled_by(16, i => i + 1)])
+    }
+
+    sort_and_submit(room.enroll_as("M".repeat(100), "longest"), id, perfect)
+    sort(room.enroll("Nuala"), id, [[1, 2, 3]])
+    tab = room.tutor.open_tab("/exercises/{id}/results")
+    line = tab.bounding_box(css(".wrong-pairs", text: "105")).height
+    for width in [320, 360, 390, 412] {
+      tab.resize(width, 800)
+      expect tab.texts(css(".confused .entry-number"))[..2] == ["3", "2"]
+      expect tab.texts(css(".wrong-pairs"))[..2] == ["105", "91"]
+      expect tab.bounding_boxes(css(".wrong-pairs")).all(box => box.height < line * 1.5)
+      expect tab.texts(css(".standings td:nth-child(3)"))
+        == List<Text>.filled(7, "18%") + ["100%", "Not handed in"]
+      expect not tab.overflows_horizontally(css("html, .confused, .standings, td"))
+    }
   })
 }
 
