@@ -2,12 +2,13 @@ import calls { Seen }
 import test_tabs { BrowserTab, css }
 import server/scenarios { TestClient, becomes_true }
 import ../share/lifespan { record }
-import ../share/records { Year }
+import ../share/records { Name, Record, Year }
 import ../share/solution { Answer, Portrait }
 import ./classes { Classroom, new_classroom }
 import ./hand_in { muddled, perfect, sort_and_submit, submission, wrong_sister }
 import ./main { play }
 import ./stages { open_sample }
+import ./widths
 import ./work { entries_at, move, sort }
 import ./exercises
 import ./writing
@@ -152,6 +153,38 @@ test "on a phone, each count of wrong pairs is on one line, and each mark is in 
       expect tab.texts(css(".standings td:nth-child(3)"))
         == List<Text>.filled(7, "18%") + ["100%", "Not handed in"]
       expect not tab.overflows_horizontally(css("html, .confused, .standings, td"))
+    }
+  })
+}
+
+// Every name is as long as it may be, with nowhere to break, and each count of wrong pairs has four
+// digits.
+test "at any width, each of the results' counts and marks is whole, on one line and in view"
+    with scenarios, test_tabs {
+  set_time_limit(5m)
+  play(() => {
+    (room, name) = (new_classroom(), Name("W".repeat(80)))
+    id = room.tutor.send(Server.exercises.create(room.id, "Sixty weddings"))
+    life_id = room.tutor.send(Server.writing.add_life(id, Portrait { name }))
+    wedding = Record { ..record(:marriage, 1900, 1850, 1880), name, place: name }
+    for _ in 0..60 {
+      room.tutor.send(Server.writing.add_entry(id, Answer { record: wedding, life_id }))
+    }
+
+    room.tutor.send(Server.stages.open(id))
+    for seat in 0..17 { sort_and_submit(room.enroll("Bo{seat}"), id, [[1]]) }
+    sort_and_submit(room.enroll_as("W".repeat(100), "longest"), id, [
+      List.filled_by(60, i => i + 1),
+    ])
+    _ = room.enroll("Nuala")
+
+    tab = room.tutor.open_tab("/exercises/{id}/results")
+    expect tab.texts(css(".wrong-pairs"))[0] == "1003"
+    for width in widths.from_320_up {
+      tab.resize(width, 800)
+      widths.check_can_be_read(tab, width, css(".figure, .pairs .badge"))
+      widths.check_can_be_read(tab, width, css(".stats dd"), line: 40.0)
+      expect not tab.overflows_horizontally(css(".confused, .standings, td:has(.figure)"))
     }
   })
 }

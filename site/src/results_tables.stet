@@ -52,9 +52,10 @@ pub view EntriesTable(found: Results) {
             <span class="merged" style.width="{row.merged * 100 / @most}%"></span>
             <span class="split" style.width="{row.split * 100 / @most}%"></span>
           </span>
-          "{row.wrong}"
+          <span class="figure">"{row.wrong}"</span>
         </span>
-        else => "{@table.cell_text(row, field)}"
+        "life" => "{row.life}"
+        else => <span class="figure">{@table.cell_text(row, field)}</span>
       }
     }
   </data_table.Table>
@@ -90,11 +91,11 @@ pub view StudentsTable(id: Str, found: Results) {
     view cell(row, field) {
       match field {
         "name" => <a class="row-link" href="/exercises/{id}/results/{row.id}">{row.name}</a>
-        "sorted" => "{row.sorted} of {found.records.size}"
+        "sorted" => <span class="figure">"{row.sorted} of {found.records.size}"</span>
         else => if row.percent is some(mark) {
-          <b>"{mark}%"</b>
+          <b class="figure">"{mark}%"</b>
         } else {
-          <span class="muted">"Not handed in"</span>
+          <span class="figure muted">"Not handed in"</span>
         }
       }
     }
