@@ -162,3 +162,5 @@ None.
 - An exercise has 2 to 60 entries, and its years run from 1600 to 2000. A student has up to 100 people.
 - Entries are ranked as confused by how many wrong pairs they were in, over the whole class. The
   results also show the six pairs that the most students got wrong.
+- At any width from 320 up, each count and mark in Class results is whole, on one line, and in view
+  without scrolling sideways. Long names wrap.

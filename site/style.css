@@ -16,7 +16,7 @@
 }
 
 .brand { font-family: var(--font-heading); font-size: 1.2rem }
-h1, h2, .exercises a, .given-away { overflow-wrap: anywhere }
+h1, h2, .exercises a, .given-away, .back { overflow-wrap: anywhere }
 h1 { font-size: 2rem }
 h2 { font-family: var(--font-heading); font-size: 1.4rem }
 
@@ -67,7 +67,7 @@ fieldset[name=code] { display: contents }
 .exercise-header { display: flex; flex-wrap: wrap; gap: 0.75rem; align-items: end; justify-content: space-between }
 .back { display: inline-flex; gap: 0.25rem; align-items: center; font-size: 0.875rem; color: var(--muted-foreground); text-decoration: none }
 .introduction { max-width: 62rem; white-space: pre-line; color: var(--muted-foreground) }
-.sections { display: flex; gap: 1.5rem; border-bottom: 1px solid var(--border) }
+.sections { display: flex; flex-wrap: wrap; gap: 0 min(1.5rem, 4vw); border-bottom: 1px solid var(--border) }
 .sections a { white-space: nowrap; margin-bottom: -1px; padding-block: 0.4rem; border-bottom: 2px solid transparent; color: var(--muted-foreground); text-decoration: none }
 .sections a[aria-current] { border-color: var(--primary); font-weight: 600; color: var(--foreground) }
 
@@ -88,10 +88,20 @@ fieldset[name=code] { display: contents }
 .entry-line { display: flex; gap: 0.6rem; align-items: center; text-align: start; white-space: normal; line-height: 1.25 }
 .entry-line b { font-family: var(--font-heading) }
 .entry-line small { display: block; color: var(--muted-foreground) }
+
+/* A count or a mark never breaks or gets cut off. Its column fits it, and the names give way. */
+.figure { white-space: nowrap }
+.results table { table-layout: auto; width: 100%; min-width: 0 }
+.results td, .entry-line { overflow-wrap: anywhere }
+.standings td { min-width: 0 }
+.standings :is(th, td):not(:first-child) { padding-left: 0 }
+.standings :is(th, td):not(:last-child) { padding-right: 0.75rem }
+.standings .muted { font-size: 0.875rem }
+
 .confused th:first-child { text-align: start }
 .standings .row-link { color: var(--primary-text); text-decoration: underline }
-.wrong-pairs { display: inline-flex; gap: 0.5rem; align-items: center }
-.meter { display: flex; width: 6rem; height: 0.6rem }
+.wrong-pairs { display: inline-flex; max-width: 100%; gap: 0.5rem; align-items: center }
+.meter { display: flex; width: min(6rem, 14vw); height: 0.6rem }
 .meter .merged { background: var(--destructive) }
 .meter .split { background: #d99a1c }
 .pairs { display: grid; grid-template-columns: repeat(auto-fill, minmax(min(100%, 17rem), 1fr)); gap: 0.75rem; padding: 0 }

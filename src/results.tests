@@ -1,4 +1,4 @@
-import calls { Seen }
+import calls { Edit, Seen }
 import test_tabs { BrowserTab, css }
 import server/scenarios { TestClient, becomes_true }
 import ../share/lifespan { record }
@@ -8,6 +8,7 @@ import ./classes { Classroom, new_classroom }
 import ./hand_in { muddled, perfect, sort_and_submit, submission, wrong_sister }
 import ./main { play }
 import ./stages { open_sample }
+import ./state { Title }
 import ./widths
 import ./work { entries_at, move, sort }
 import ./exercises
@@ -164,7 +165,9 @@ test "at any width, each of the results' counts and marks is whole, on one line 
   set_time_limit(5m)
   play(() => {
     (room, name) = (new_classroom(), Name("W".repeat(80)))
-    id = room.tutor.send(Server.exercises.create(room.id, "Sixty weddings"))
+    title = Title("W".repeat(100))
+    _ = room.tutor.send(Server.classes.rename(room.id, Edit.of("Nora's class", title)))
+    id = room.tutor.send(Server.exercises.create(room.id, title))
     life_id = room.tutor.send(Server.writing.add_life(id, Portrait { name }))
     wedding = Record { ..record(:marriage, 1900, 1850, 1880), name, place: name }
     for _ in 0..60 {

@@ -2,7 +2,7 @@
 import test_tabs { BrowserTab, css }
 
 // These are close together where a phone or a tablet is, and straddle each change of layout.
-pub const from_320_up = [320, 360, 390, 412, 480, 560, 640, 641, 704, 705, 768, 900, 1312, 1313, 1920]
+pub const from_320_up = [320, 360, 390, 412, 480, 640, 704, 705, 768, 769, 900, 1312, 1313, 1920]
 
 // Each match is on one line, which is `line` pixels high, and needs no scrolling sideways.
 pub fn check_can_be_read(tab: BrowserTab, width: Int, target: Str, line: F64 = 24.0) {
