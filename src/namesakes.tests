@@ -1,7 +1,7 @@
 import test_tabs { BrowserTab, css }
 import server/scenarios { TestClient, becomes_true }
 import ./averages { sample_84 }
-import ./classes { Classroom, new_center }
+import ./classes { Center, Classroom, new_center }
 import ./hand_in { perfect, sort_and_submit }
 import ./main { play }
 import ./people
@@ -93,4 +93,75 @@ test "a classmate is sent neither address, though she's a tutor elsewhere"
     expect received.contains("Mary Shea")
     expect not received.contains("mshea@") and not received.contains("mary.s@")
   })
+}
+
+// ## Any class
+
+// Names of one `kind` differ only in case, accents and spacing.
+table Spelling | name: Str          | kind: Int {
+  plain        | "Mary Shea"        | 1
+  shouted      | " MARY  SHEA "     | 1
+  accented     | "Máry Ṡhe\u{301}a" | 1
+  run_together | "Mary\u{200b}Shea" | 1
+  spread_out   | "Ma ry\u{a0}Shea"  | 1
+  one_letter   | "Mary Shee"        | 2
+  hyphenated   | "Mary-Shea"        | 3
+  short        | "Mary"             | 4
+}
+
+// Someone who isn't `here` has been removed, or is in the tutor's other class.
+type Whereabouts = here | removed | elsewhere
+data Pupil { spelling: Spelling, whereabouts: Whereabouts }
+type Pupils = List<Pupil> where 5 <= it.size <= 7  // With fewer, names seldom meet.
+
+// The addresses that show are exactly these, once each.
+fn check_addresses(desk: BrowserTab, due: [Text]) {
+  screen = desk.screen()
+  expect screen.bytes.count(it => it == '@') == due.size and due.all(it => screen.contains(it))
+}
+
+fn check_pages_of(pupils: [Pupil]) {
+  Center { monday, thursday, admin, .. } = new_center()
+  id = open_sample(monday)
+  var current = List<(Text, Text, Spelling)>()
+  for i, pupil in pupils {
+    room = if pupil.whereabouts is :elsewhere { thursday } else { monday }
+    _ = room.enroll_as(pupil.spelling.name, "pupil{i}")
+    account = admin.send(Server.people.list()).last() else never
+    match pupil.whereabouts {
+      :here => current.push((account.id, account.email, pupil.spelling))
+      :removed => monday.tutor.send(Server.classes.remove_student(monday.id, account.id))
+      :elsewhere => {}
+    }
+  }
+
+  due = current
+    .filter(one => current.count(other => other.2.kind == one.2.kind) > 1)
+    .map(it => it.1)
+  desk = monday.tutor.open_tab("/classes/{monday.id}")
+  check_addresses(desk, due)
+  desk.visit("/exercises/{id}/results")
+  check_addresses(desk, due)
+  for (student_id, email, _) in current {
+    desk.visit("/exercises/{id}/results/{student_id}")
+    check_addresses(desk, due.filter(it => it == email))
+  }
+}
+
+test "a tutor's pages have the addresses of just those current students who share a name" (
+  pupils: Pupils,
+) with scenarios, test_tabs {
+  set_time_limit(5m)
+  play(() => check_pages_of(pupils))
+}
+
+test "case, accents and spacing don't make a name different, and a letter or a hyphen does"
+    with scenarios, test_tabs {
+  set_time_limit(2m)
+  gone = [
+    Pupil { spelling: :one_letter, whereabouts: :removed },
+    Pupil { spelling: :short, whereabouts: :elsewhere },
+  ]
+  here = Spelling.all.map(spelling => Pupil { spelling, whereabouts: :here })
+  play(() => check_pages_of(here + gone))
 }
