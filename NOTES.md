@@ -10,7 +10,7 @@ None.
 - Anyone may create an account, and is then a student. Only an admin makes someone a tutor.
 - Nobody but an admin can disable or enable an account, or delete an invitation.
 - An admin sees everyone's email address. A tutor receives only their own, and those of the current
-  students of the classes that they teach.
+  students of the classes that they teach. Nobody else is sent another person's.
 - Only a tutor starts a class, and only its tutor changes it or its exercises. Other tutors and
   admins have no more access to what's in it than a stranger has.
 - A class changes hands only by an admin, and only while its tutor is disabled or a student. That
@@ -130,6 +130,14 @@ None.
   - A mark that's kept back counts in the tutor's figure at once, so the tutor and the student can
     see different averages until that exercise closes.
   - These lines, and those in the lists, follow each hand-in.
+- If current students of a class share a name, apart from case, accents and spacing, its tutor sees
+  each one's email address under that name: on the class's page, in Class results and above their
+  work. The question before removing one is "Remove NAME (ADDRESS) from the class?"
+  - No other student's address is on those pages, and students see classmates by name alone.
+  - A straight and a curly apostrophe count as the same there. Other punctuation makes a name
+    different.
+  - On a page that's already open, an address comes or goes within a few seconds of someone joining
+    or being removed.
 - The tutor can look at any of their students' work at any time. They see each merged or split life
   by name, with where its entries are, as students do after the close.
 - After the close, students see the class's results, and each classmate's mark and notes.

@@ -10,6 +10,8 @@ Until the exercise closes, a student who has handed in is told that a life is sp
 
 A class's page shows the tutor each student's average over the term, and a student their own. A student's lists of exercises have their marks too. A mark that's kept back is in neither their lists nor their average until the close, though it counts in the tutor's figure at once. No student is sent a classmate's average. That has a limit: the results of a closed exercise show classmates' marks, which anyone in the class could average by hand.
 
+If students of a class share a name, its tutor sees each one's email address with that name. No other address is on a class's page or its results, since those are often shown to the room.
+
 Closing an exercise shows its solution to the class, which also answers any copy of it. So the tutor is warned of each of their drafts and open exercises that shares at least two entries with it: when they close it, and at the top of its pages while it has a closing time. That has a limit too: other tutors' exercises, and copies made later, aren't covered.
 
 ## Starting it
@@ -76,13 +78,14 @@ The proofs about marks rest on the last two. A new release checks the last three
 
 ### Accounts
 - **Only an admin** disables or enables an account, or deletes an invitation, by any route or job.
-- **The accounts chosen for a tutor's People list** are exactly their own and those of the current students of their classes, and an admin gets everyone's. That the list is made from those, and that no other route sends an address, are only tested.
+- **The accounts chosen for a tutor's People list** are exactly their own and those of the current students of their classes, and an admin gets everyone's. That the list is made from those is only tested.
+- **The addresses chosen for a class's page and its results** are exactly those of its current students who share a name with another, each under the right student. Only its tutor gets any. Which names count as the same is only tested. So is that the routes pass on that choice, and that no other route but People's sends an address.
 - **The classes chosen as having lost their tutor** are exactly those whose tutor is disabled or a student, and only an admin gets them. That the admin is sent just their titles and their tutors' names is only tested.
 
 ### What stays hidden
 - **Joining** lets someone into a class exactly when they give its current code, and aren't its tutor. A try that's over the limit on guesses is refused first. That limit, and ignoring the code's case, spaces and hyphen, are only tested.
 - **Solutions and students' sortings are sealed.** Only three functions, which check who is asking, and the rules above can look inside them.
-- **Before the close, an exercise's pages tell a student nothing of a classmate's work,** even by how they refuse. **They tell nothing of the solution either,** apart from the student's own marks. That covers the six queries in src/privacy.stet. The first screen, the class's page and the replies to saves are only tested.
+- **Before the close, an exercise's pages tell a student nothing of a classmate's work,** even by how they refuse. **They tell nothing of the solution either,** apart from the student's own marks. That covers the seven queries in src/privacy.stet. The first screen, the class's page and the replies to saves are only tested.
 - **Those marks tell the student only** their three counts, how many lives each of their people mixes, which of those people have only part of a life, and whether any unsorted entry belongs with another. Two solutions that agree on that much give them the very same marks and lines.
 
 ## What's checked as it runs

@@ -56,7 +56,7 @@ fn plainly(text: Str) -> Text {
 }
 
 // Pasted text can bring spaces and hyphens that aren't shown at all.
-fn is_spacing(c: Char) -> Bool { c.is_space() or unicode.is_default_ignorable(c) }
+pub fn is_spacing(c: Char) -> Bool { c.is_space() or unicode.is_default_ignorable(c) }
 
 // Unicode doesn't count the last three, but people type them for an apostrophe.
 fn is_punctuation(c: Char) -> Bool {

@@ -53,6 +53,7 @@ fieldset[name=code] { display: contents }
 .join-code { display: grid; gap: 0.5rem; justify-items: center; text-align: center }
 .join-code code { font-size: 1.75rem; letter-spacing: 0.08em; background: none }
 .exercises a { font-family: var(--font-heading); font-size: 1.15rem; font-weight: 600 }
+.address { display: block; overflow-wrap: anywhere; color: var(--muted-foreground) }
 
 /* The look would cut off an average, or a mark that's beside a closing time. */
 .students small, .exercises small { white-space: normal }

@@ -117,6 +117,11 @@ pub fn student_ids(db: State, viewer: Member) -> List<Text> {
 
 // ## Accounts
 
+// The students of this class whose addresses the viewer may see, which is none unless they teach it.
+pub fn students_taught(db: State, viewer: Member) -> List<Text> {
+  if viewer.part is :tutor { student_ids(db, viewer) } else { [] }
+}
+
 spec fn may_see_account(db: State, user: User, id: Str) -> Bool {
   user.role >= Role.admin.rank() or id == user.id or any class_id: Text {
     teaches(db, user, class_id) and db.enrollments.row((class_id, id)) is not none

@@ -14,7 +14,13 @@ import ./handover
 // Two ways to sort Derreen, and one to sort the sample.
 const derreen_63: List<List<Int>> = [[1, 2], [3, 4, 5, 7, 8, 9], [6, 10, 11]]
 const derreen_100: List<List<Int>> = [[1, 2], [3, 4, 5, 7, 8], [6, 9, 10, 11]]
-pub const sample_84: List<List<Int>> = [[1, 5, 7, 12, 15], [2, 9, 13], [3, 4, 6, 11, 16], [8, 10, 14]]
+
+pub const sample_84: List<List<Int>> = [
+  [1, 5, 7, 12, 15],
+  [2, 9, 13],
+  [3, 4, 6, 11, 16],
+  [8, 10, 14],
+]
 
 // A class with two open exercises. Its lists have Derreen first, since it's the newer.
 data Term {

@@ -48,7 +48,7 @@ test "a tutor sees which Mary Shea has which mark, even on a phone" with scenari
     expect not desk.overflows_horizontally(css(".standings, .standings td"))
 
     desk.click(css(".standings tr[aria-rowindex='3'] a"))
-    expect desk.has_text(css("hgroup"), "Mary Shea's work mshea@example.com")
+    expect desk.texts(css("hgroup :is(h2, small)")) == ["Mary Shea's work", "mshea@example.com"]
     expect desk.texts(css(".score strong")) == ["84%"]
     desk.back()
     desk.click("Ann")
@@ -116,7 +116,7 @@ type Pupils = List<Pupil> where 5 <= it.size <= 7  // With fewer, names seldom m
 
 // The addresses that show are exactly these, once each.
 fn check_addresses(desk: BrowserTab, due: [Text]) {
-  screen = desk.screen()
+  screen = desk.texts(css("main"))[0]
   expect screen.bytes.count(it => it == '@') == due.size and due.all(it => screen.contains(it))
 }
 
@@ -164,4 +164,34 @@ test "case, accents and spacing don't make a name different, and a letter or a h
   ]
   here = Spelling.all.map(spelling => Pupil { spelling, whereabouts: :here })
   play(() => check_pages_of(here + gone))
+}
+
+test "the longest name and address can be read at any width, and hide no mark"
+    with scenarios, test_tabs {
+  set_time_limit(3m)
+  play(() => {
+    room = new_center().monday
+    (id, name) = (open_sample(room), "W".repeat(100))
+    sort_and_submit(room.enroll_as(name, "w".repeat(64)), id, perfect)
+    _ = room.enroll_as(name, "m".repeat(64))
+    desk = room.tutor.open_tab("/")
+    for path in [
+      "/classes/{room.id}",
+      "/exercises/{id}/results",
+      "/exercises/{id}/results/{room.id_of(name)}",
+    ] {
+      desk.visit(path)
+      for width in widths.from_320_up {
+        desk.resize(width, 800)
+        expect not desk.overflows_horizontally(css(".address, .standings, .students li"))
+        widths.check_is_in_view(desk, width, css(".address, .figure, .students button"))
+      }
+    }
+
+    desk.visit("/classes/{room.id}")
+    desk.resize(320, 800)
+    desk.click(css(".students li:last-child button"))
+    expect desk.has_text(css("dialog"), "m".repeat(64))
+    expect not desk.overflows_horizontally(css("dialog"))
+  })
 }

@@ -3,18 +3,27 @@
 import calls { CallError }
 import error
 import server/backend { User }
+import server/members { Members }
 import server/private_rows { Private }
 import ../share/solution { Solution }
 import ./access
 import ./copies { GivenAway }
 import ./exercises { Overview }
 import ./feedback { Feedback }
+import ./namesakes { Addresses }
 import ./results { Results, StudentsWork }
 import ./state { State, Work }
 import ./work { WorkPage }
 import ./writing { SolutionPage }
 
-type Query = overview | solution | own_work | students_work(student_id: Text) | results | copies
+type Query =
+  | overview
+  | solution
+  | own_work
+  | students_work(student_id: Text)
+  | results
+  | copies
+  | namesakes(everyone: Members)
 
 type Reply =
   | overview(Overview)
@@ -23,6 +32,7 @@ type Reply =
   | students_work(StudentsWork)
   | results(Results)
   | copies(List<GivenAway>)
+  | namesakes(Addresses)
   | refusal(CallError)
   | failure(error.Error)
 
@@ -34,6 +44,7 @@ fn ask(db: State, user: User, id: Text, query: Query) -> Reply fails nothing {
     :students_work(student_id) => Reply.students_work(results.of_student(user, db, id, student_id))
     :results => Reply.results(results.of_class(user, db, id))
     :copies => Reply.copies(copies.given_away(user, db, id))
+    :namesakes(everyone) => Reply.namesakes(namesakes.of_exercise(db, everyone, user, id))
   } catch e {
     match e {
       CallError(refusal) => :refusal(refusal)

@@ -9,6 +9,7 @@ import ./copies
 import ./exercises
 import ./hand_in
 import ./handover
+import ./namesakes
 import ./people
 import ./reset
 import ./results
@@ -32,6 +33,7 @@ pub fn add(edit router: backend.Router) {
   exercises.add_routes(edit router)
   hand_in.add_routes(edit router)
   handover.add_routes(edit router)
+  namesakes.add_routes(edit router)
   people.add_routes(edit router)
   reset.add_routes(edit router)
   results.add_routes(edit router)

@@ -7,11 +7,13 @@ import widgets/dialog
 import ../../src/averages { Average }
 import ../../src/classes { ListedClass, Register, RegisteredStudent }
 import ../../src/exercises
+import ../../src/namesakes { Addresses }
 import ./exercise_list { ExerciseList }
-import ./layout { Field, FormDialog, SaveOrCancel, Shell }
+import ./layout { Address, Field, FormDialog, SaveOrCancel, Shell }
 
 view ClassScreen(id: Text) at "/classes/{id}" in Shell {
   live page = await Server.classes.one(id)
+  live addresses = await Server.namesakes.in_class(id)
   var is_renaming = false
 
   <title>{@page.class.title}</title>
@@ -34,7 +36,7 @@ view ClassScreen(id: Text) at "/classes/{id}" in Shell {
         <ExerciseList class={@page.class}/>
         if @page.class.is_mine { <NewExerciseForm class_id={id}/> }
       </section>
-      if @page.register is some(register) { <RegisterPanel class_id={id} register={register}/> }
+      if @page.register is some(register) { <RegisterPanel class_id={id} register={register} addresses={@addresses}/> }
     </div>
   </main>
   if @is_renaming {
@@ -90,7 +92,7 @@ view NewExerciseForm(class_id: Str) {
   </form>
 }
 
-view RegisterPanel(class_id: Str, register: Register) {
+view RegisterPanel(class_id: Str, register: Register, addresses: Addresses) {
   fn change_code() {
     detail = "The old one will stop working. Students who have joined stay in the class."
     if await dialog.confirm("Change the class code?", detail: detail, accept: "Change it") {
@@ -107,14 +109,16 @@ view RegisterPanel(class_id: Str, register: Register) {
     </div>
     if register.students.is_empty() { <p class="empty">"Nobody has joined yet."</p> }
     <ul class="list students" tabindex="-1">
-      for student in register.students { <StudentRow class_id={class_id} student={student}/> }
+      for student in register.students { <StudentRow class_id={class_id} student={student} address={addresses.get(student.id)}/> }
     </ul>
   </section>
 }
 
-view StudentRow(class_id: Str, student: RegisteredStudent) {
+view StudentRow(class_id: Str, student: RegisteredStudent, address: Text?) {
+  live who = if address is some(email) { "{student.name} ({email})" } else { student.name }
+
   fn remove() {
-    question = "Remove {student.name} from the class?"
+    question = "Remove {@who} from the class?"
     detail = "Their work is kept. They can join again unless you change the code."
     if await dialog.confirm(question, detail: detail, accept: "Remove", is_destructive: true) {
       await Server.classes.remove_student(class_id, student.id)
@@ -123,8 +127,12 @@ view StudentRow(class_id: Str, student: RegisteredStudent) {
 
   <li>
     <Avatar name={student.name}/>
-    <div><span>{student.name}</span><small>{average_line("Average", student.average)}</small></div>
-    <button class="ghost icon" aria-label="Remove {student.name}" on.click={await remove()}>
+    <div>
+      <span>{student.name}</span>
+      <Address email={address}/>
+      <small>{average_line("Average", student.average)}</small>
+    </div>
+    <button class="ghost icon" aria-label="Remove {@who}" on.click={await remove()}>
       <Icon name={icons.user_minus}/>
     </button>
   </li>

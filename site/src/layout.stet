@@ -57,6 +57,11 @@ pub view Shell(children: view()) in Layout {
   </div>
 }
 
+// This goes under a student's name. Their tutor has it only if another student shares that name.
+pub view Address(email: Text?) {
+  if email is some(shown) { <small class="address">{shown}</small> }
+}
+
 // An input and its label. If what's typed is refused, Stet puts the reason after the label, inside
 // the div.
 pub view Field(label: Str, ...input) {<div><label>{label} <input .../></label></div>}

@@ -4,15 +4,17 @@ import locale
 import ../../share/records { Record }
 import ../../src/confusion { ConfusedPair }
 import ../../src/exercises
+import ../../src/namesakes
 import ../../src/results { Results }
 import ./exercise_header { ExerciseHeader }
-import ./layout { Shell }
+import ./layout { Address, Shell }
 import ./marks { MarkedWork }
 import ./results_tables { EntriesTable, EntryLine, StudentsTable }
 
 view ResultsScreen(id: Text) at "/exercises/{id}/results" in Shell {
   live exercise = await Server.exercises.overview(id)
   live found = await Server.results.of_class(id)
+  live addresses = await Server.namesakes.in_exercise(id)
   live marks = @found.standings.filter_map(standing => standing.percent)
 
   <main class="desk">
@@ -50,7 +52,7 @@ view ResultsScreen(id: Text) at "/exercises/{id}/results" in Shell {
       </div>
       <section>
         <h2>"Students"</h2>
-        <StudentsTable id={id} found={@found}/>
+        <StudentsTable id={id} found={@found} addresses={@addresses}/>
       </section>
     </div>
   </main>
@@ -98,6 +100,7 @@ view PairCard(pair: ConfusedPair, written: [Record], handed_in: Int) {
 view StudentScreen(id: Text, student_id: Text) at "/exercises/{id}/results/{student_id}" in Shell {
   live exercise = await Server.exercises.overview(id)
   live found = await Server.results.of_student(id, student_id)
+  live addresses = await Server.namesakes.in_exercise(id)
 
   <main class="desk">
     <ExerciseHeader exercise={@exercise}/>
@@ -106,6 +109,7 @@ view StudentScreen(id: Text, student_id: Text) at "/exercises/{id}/results/{stud
         <Icon name={icons.arrow_left}/>"The whole class"
       </a>
       <h2>"{@found.name}'s work"</h2>
+      <Address email={@addresses.get(student_id)}/>
       <p>
         if @found.page.handed_in_at is some(at) {
           "Handed in on {locale.date_time(at)}"

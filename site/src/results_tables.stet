@@ -2,7 +2,9 @@
 import fields
 import extra/data_table
 import ../../share/records { Record }
+import ../../src/namesakes { Addresses }
 import ../../src/results { Results }
+import ./layout { Address }
 
 pub view EntryLine(number: Int, record: Record) {
   <div class="entry-line {record.kind.name}">
@@ -71,7 +73,7 @@ const student_columns = [
   data_table.column("percent", "Mark"),
 ]
 
-pub view StudentsTable(id: Str, found: Results) {
+pub view StudentsTable(id: Str, found: Results, addresses: Addresses) {
   live rows = found.standings.map(it => StudentRow {
     id: it.student.id,
     name: it.student.name,
@@ -90,7 +92,10 @@ pub view StudentsTable(id: Str, found: Results) {
   >
     view cell(row, field) {
       match field {
-        "name" => <a class="row-link" href="/exercises/{id}/results/{row.id}">{row.name}</a>
+        "name" => {
+          <a class="row-link" href="/exercises/{id}/results/{row.id}">{row.name}</a>
+          <Address email={addresses.get(row.id)}/>
+        }
         "sorted" => <span class="figure">"{row.sorted} of {found.records.size}"</span>
         else => if row.percent is some(mark) {
           <b class="figure">"{mark}%"</b>
