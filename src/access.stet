@@ -117,7 +117,8 @@ pub fn student_ids(db: State, viewer: Member) -> List<Text> {
 
 // ## Accounts
 
-// The students of this class whose addresses the viewer may see, which is none unless they teach it.
+// The students of this class whose addresses the viewer may see, which is none unless they teach
+// it.
 pub fn students_taught(db: State, viewer: Member) -> List<Text> {
   if viewer.part is :tutor { student_ids(db, viewer) } else { [] }
 }

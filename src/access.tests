@@ -20,6 +20,7 @@ import ./exercises { Contents }
 import ./writing
 import ./results
 import ./handover
+import ./namesakes
 
 // This fails if a user can see or change what's another's, or use what's only for staff. It finds
 // each export by itself.
@@ -78,6 +79,41 @@ test "only an admin or their own tutor can tell what someone's email address is"
       _ = outsider.post_call(Server.handover.give(room.id, bo_id))
     }
   })
+}
+
+test "classmates can't tell the address of a student who shares a name" with scenarios {
+  set_time_limit(5m)
+  two_worlds.run(
+    play_unlimited,
+    worlds => {
+      (room, elsewhere) = (new_classroom(), new_classroom("Owen"))
+      (id, mary) = (draft_of_two_lives(room), room.enroll_as("Mary Shea", "mary"))
+      room.tutor.send(Server.stages.open(id))
+      _ = elsewhere.tutor.send(Server.classes.join(room.register().code))
+      sort_and_submit(mary, id, [[1, 2]])
+      _ = worlds.secretly_either(
+        owner: room.tutor,
+        outsiders: [mary, elsewhere.tutor],
+        () => second_mary_hands_in(room, id, "mshea"),
+        () => second_mary_hands_in(room, id, "marys"),
+      )
+      room.tutor.send(Server.stages.close(id))
+      (marys, next) = (room.tutor.send(Server.namesakes.in_exercise(id)).keys(), open_sample(room))
+      expect marys.size == 2
+      for outsider in [mary, elsewhere.tutor] {
+        for it in marys { _ = outsider.send(Server.results.of_student(id, it)) }
+        keep_sorting(outsider, next)
+      }
+    },
+    // The test would hand the outsiders the second Mary's own mailed code and password.
+    except: ["POST /_calls/account/join", "POST /_calls/account/sign_in"],
+  )
+}
+
+fn second_mary_hands_in(room: Classroom, id: Str, mailbox: Str) -> Reply {
+  mary = room.enroll_as("Mary Shea", mailbox)
+  work.sort(mary, id, [[1], [2]])
+  mary.post_call(submission(mary, id))
 }
 
 test "until a student gets marks, they can't tell whom an entry describes" with scenarios {
@@ -290,7 +326,7 @@ fn set_up_users(name: Str) -> Customer {
   (room, signed_out, admin) = (new_classroom(name), joined("old-{name}"), signed_in("admin"))
   expect signed_out.post("/_calls/sign_out", "").status() == 204
   (student, leaver) = (room.enroll("student-{name}"), room.enroll("left-{name}"))
-  other = room.enroll("other-{name}")
+  other = room.enroll_as("student-{name}", "other-{name}")  // So the tutor is sent addresses.
   begun = open_sample(room)
   begin_sorting(student, begun, name)
   sort_and_submit(student, open_sample(room), [[1, 2]])
