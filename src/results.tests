@@ -4,6 +4,7 @@ import server/scenarios { TestClient, becomes_true }
 import ../share/lifespan { record }
 import ../share/records { Name, Record, Year }
 import ../share/solution { Answer, Portrait }
+import ./account { signed_in }
 import ./classes { Classroom, new_classroom }
 import ./hand_in { muddled, perfect, sort_and_submit, submission, wrong_sister }
 import ./main { play }
@@ -96,6 +97,29 @@ test "a student sees classmates' work after the close, if it was handed in"
     expect tab.texts(css(".standings a")) == ["Ann", "Bo", "Cathal", "Deirdre"]
     tab.click("Bo")
     expect tab.is_visible("Bo's work") and tab.texts(css(".score strong")) == ["76%"]
+  })
+}
+
+test "a name with a fada is listed where its plain letter goes" with scenarios, test_tabs {
+  set_time_limit(2m)
+  play(() => {
+    room = new_classroom()
+    id = open_sample(room)
+    joiners = ["Zoe", "Úna", "Tom", "Sinéad", "Séamus", "Órla", "Éamon", "bríd", "Ann", "Áine"]
+    for seat, name in joiners {
+      sort_and_submit(room.enroll_as(name, "seat{seat}"), id, [[1]])
+    }
+
+    in_order = "Áine, Ann, bríd, Éamon, Órla, Séamus, Sinéad, Tom, Úna, Zoe"
+
+    desk = room.tutor.open_tab("/classes/{room.id}")
+    expect desk.texts(css(".students li > div > span")).join(", ") == in_order
+    desk.visit("/exercises/{id}/results")
+    expect desk.texts(css(".standings a")).join(", ") == in_order
+
+    room.tutor.send(Server.stages.close(id))
+    tab = signed_in("seat0").open_tab("/exercises/{id}/results")
+    expect tab.texts(css(".standings a")).join(", ") == in_order
   })
 }
 
