@@ -130,6 +130,9 @@ None.
   - A mark that's kept back counts in the tutor's figure at once, so the tutor and the student can
     see different averages until that exercise closes.
   - These lines, and those in the lists, follow each hand-in.
+- Students are listed by name, on the class's page and in Class results. A letter with a fada or
+  another accent goes as the plain letter, and case doesn't count. If names tie, the older account
+  is first.
 - If current students of a class share a name, apart from case, accents and spacing, its tutor sees
   each one's email address under that name: on the class's page, in Class results and above their
   work. The question before removing one is "Remove NAME (ADDRESS) from the class?"

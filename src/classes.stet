@@ -1,6 +1,5 @@
 // Classes, and who is in them.
 import calls { Edit }
-import unicode
 import server/backend { After, Staff, Tx, User }
 import server/rate
 import ./access
@@ -107,7 +106,7 @@ spec fn are_registered(
   }
 }
 
-// The class's students, in order of name.
+// The class's students, in order of name. Those whose names tie stay in the order of their ids.
 pub fn students(db: State, viewer: Member) -> List<Student> {
   claim every id: Text {
     result.any(it => it.id == id) == (db.enrollments.row((viewer.class_id, id)) is not none)
@@ -117,7 +116,7 @@ pub fn students(db: State, viewer: Member) -> List<Student> {
 
   access.student_ids(db, viewer)
     .map(id => Student { id, name: account.name_of(db, id) })
-    .sorted_by(student => unicode.name_key(student.name))
+    .sorted_by(student => account.folded(student.name))
 }
 
 // A transaction can't draw a random code, so this draws it first, and `save` is the transaction.

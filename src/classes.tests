@@ -1,6 +1,6 @@
 import tasks
 import test_tabs { css, open_tab }
-import server/scenarios { TestClient, becomes_true, wait }
+import server/scenarios { TestClient, becomes_true, kill, start, wait }
 import ./account { join_by_form, joined, joined_as, signed_in }
 import ./main { play }
 import ./people { invited }
@@ -89,6 +89,32 @@ test "a student joins with the code on the tutor's screen" with scenarios, test_
     tab.click("Join the class")
     expect tab.is_visible("Taught by Nora") and not tab.is_visible("Students")
     expect becomes_true(15s, () => desk.texts(css(".students li > div > span")) == ["ann", "Bo"])
+  })
+}
+
+test "any accent goes as its plain letter, and names that then tie keep one order" with scenarios {
+  play(() => {
+    room = new_classroom()
+    names = ["Sean", " Zoë", "Seán", "Łucja", "SEAN", "E\u{301}amon", "Mary", "Ṡeamus", "Eoin"]
+    students = List.filled_by(names.size, i => room.enroll_as(names[i], "seat{i}"))
+    in_order: List<Text> = [
+      "E\u{301}amon",
+      "Eoin",
+      "Łucja",
+      "Mary",
+      "Ṡeamus",
+      "Sean",
+      "Seán",
+      "SEAN",
+      " Zoë",
+    ]
+    expect room.register().students.map(it => it.name) == in_order
+
+    room.tutor.send(Server.classes.remove_student(room.id, room.id_of("Sean")))
+    _ = students[0].send(Server.classes.join(room.register().code))
+    kill()
+    start([])
+    expect room.register().students.map(it => it.name) == in_order
   })
 }
 

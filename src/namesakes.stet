@@ -4,8 +4,6 @@
 // Addresses are kept with the accounts, which a query that takes `db` can't read. One that doesn't
 // take it is run every two seconds for each open page, so these are apart from the costly queries
 // of the pages that use them.
-import text_search
-import unicode
 import server/backend { User }
 import server/members { Members }
 import ../share/records
@@ -73,7 +71,7 @@ fn likeness(name: Str) -> Text {
     if not records.is_spacing(c) { letters.push_char(c) }
   }
 
-  text_search.fold(unicode.name_key(letters))
+  account.folded(letters)
 }
 
 // ## What the claims mean
