@@ -174,4 +174,5 @@ None.
 - Entries are ranked as confused by how many wrong pairs they were in, over the whole class. The
   results also show the six pairs that the most students got wrong.
 - At any width from 320 up, each count and mark in Class results is whole, on one line, and in view
-  without scrolling sideways. Long names wrap.
+  without scrolling sideways. So is each "born YEARS" and "can't fit" in an entry's Give to… menu.
+  Long names wrap, there and in the other menus.

@@ -56,7 +56,7 @@
 .would-fit { outline: 2px solid var(--primary) }
 .would-clash { outline: 2px dashed var(--destructive) }
 
-.move-menu small { margin-left: auto; padding-left: 1.5rem }
+.move-menu small { flex: none; margin-left: auto; padding-left: 1.5rem }
 .progress progress { width: 10rem }
 .progress p { margin: 0; font-weight: 600 }
 

@@ -20,6 +20,9 @@ h1, h2, .exercises a, .given-away, .back { overflow-wrap: anywhere }
 h1 { font-size: 2rem }
 h2 { font-family: var(--font-heading); font-size: 1.4rem }
 
+/* The look keeps a menu's items on one line, so a long name would push the rest out of view. */
+[role=menuitem] { white-space: normal; overflow-wrap: anywhere }
+
 /* Signing in */
 .welcome {
   display: grid;

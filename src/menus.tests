@@ -22,6 +22,8 @@ fn check_menu(tab: BrowserTab, button: Str, hint_count: Int) {
     expect tab.count(css("[role=menuitem] small")) == hint_count
     if hint_count > 0 {
       widths.check_can_be_read(tab, width, css("[role=menuitem] small"))
+      parts = tab.bounding_boxes(css("[role=menuitem] > *"))
+      for i, part in parts { expect not parts[..i].any(other => other.overlaps(part)) }
     }
 
     tab.press("escape")
