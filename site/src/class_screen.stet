@@ -36,7 +36,9 @@ view ClassScreen(id: Text) at "/classes/{id}" in Shell {
         <ExerciseList class={@page.class}/>
         if @page.class.is_mine { <NewExerciseForm class_id={id}/> }
       </section>
-      if @page.register is some(register) { <RegisterPanel class_id={id} register={register} addresses={@addresses}/> }
+      if @page.register is some(register) {
+        <RegisterPanel class_id={id} register={register} addresses={@addresses}/>
+      }
     </div>
   </main>
   if @is_renaming {
@@ -109,7 +111,9 @@ view RegisterPanel(class_id: Str, register: Register, addresses: Addresses) {
     </div>
     if register.students.is_empty() { <p class="empty">"Nobody has joined yet."</p> }
     <ul class="list students" tabindex="-1">
-      for student in register.students { <StudentRow class_id={class_id} student={student} address={addresses.get(student.id)}/> }
+      for student in register.students {
+        <StudentRow class_id={class_id} student={student} address={addresses.get(student.id)}/>
+      }
     </ul>
   </section>
 }
