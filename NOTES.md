@@ -137,8 +137,8 @@ None.
   each one's email address under that name: on the class's page, in Class results and above their
   work. The question before removing one is "Remove NAME (ADDRESS) from the class?"
   - No other student's address is on those pages, and students see classmates by name alone.
-  - A straight and a curly apostrophe count as the same there. Other punctuation makes a name
-    different.
+  - Punctuation makes a name different, but straight and curly apostrophes or quotes count as the
+    same, and so do a hyphen and a dash.
   - On a page that's already open, an address comes or goes within a few seconds of someone joining
     or being removed.
 - The tutor can look at any of their students' work at any time. They see each merged or split life

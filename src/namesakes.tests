@@ -106,7 +106,9 @@ table Spelling | name: Str          | kind: Int {
   spread_out   | "Ma ry\u{a0}Shea"  | 1
   one_letter   | "Mary Shee"        | 2
   hyphenated   | "Mary-Shea"        | 3
-  short        | "Mary"             | 4
+  straight     | "Mary O'Shea"      | 4
+  curly        | "Mary O’Shea"      | 4
+  short        | "Mary"             | 5
 }
 
 // Someone who isn't `here` has been removed, or is in the tutor's other class.
