@@ -1,10 +1,10 @@
 import calls { Edit, Seen }
-import test_tabs { BrowserTab, css }
+import test_tabs { css, open_blank_tab }
 import server/scenarios { TestClient, becomes_true }
 import ../share/lifespan { record }
 import ../share/records { Name, Record, Year }
 import ../share/solution { Answer, Portrait }
-import ./account { signed_in }
+import ./account { sign_in_by_form, signed_in }
 import ./classes { Classroom, new_classroom }
 import ./hand_in { muddled, perfect, sort_and_submit, submission, wrong_sister }
 import ./main { play }
@@ -168,7 +168,10 @@ test "on a phone, each count of wrong pairs is on one line, and each mark is in 
 
     sort_and_submit(room.enroll_as("M".repeat(100), "longest"), id, perfect)
     sort(room.enroll("Nuala"), id, [[1, 2, 3]])
-    tab = room.tutor.open_tab("/exercises/{id}/results")
+    tab = open_blank_tab(browser: "phone")
+    tab.add_touch_screen()
+    tab.visit("/exercises/{id}/results")
+    sign_in_by_form(tab, "nora", "a-password")
     line = tab.bounding_box(css(".wrong-pairs", text: "105")).height
     for width in [320, 360, 390, 412] {
       tab.resize(width, 800)
