@@ -49,6 +49,34 @@ const open_to_all: List<access_test.Exception> = [
   :shared("/_calls/people/invite"),  // Any tutor may invite any address.
 ]
 
+test "each refusal gives its own reason, and none says what a classmate has done before the close"
+    with scenarios {
+  play(() => {
+    room = new_classroom()
+    (id, nora, ann) = (open_sample(room), copy room.tutor, room.enroll("Ann"))
+    sort_and_submit(room.enroll("Bo"), id, [[1, 5]])
+    work.sort(room.enroll("Cathal"), id, [[1]])
+    (bo_id, closing) = (room.id_of("Bo"), Server.stages.close(id))
+    nora.send(Server.classes.remove_student(room.id, bo_id))
+
+    expect ann.send(closing) fails e and e.message == "Only the class's tutor can do that."
+    expect signed_in("admin").send(closing) fails e
+      and e.message == "That isn't in any of your classes."
+    expect nora.send(Server.people.set_role(room.id_of("Ann"), :tutor)) fails e
+      and e.message == "You aren't allowed to do that."
+
+    bos = Server.results.of_student(id, bo_id)
+    expect nora.send(bos) fails e and e.message == "That student isn't in this class."
+    expect ann.send(bos) fails e
+      and e.message == "Your classmates' work is hidden until the exercise closes."
+
+    nora.send(closing)
+    expect ann.send(bos) fails e and e.message == "That student isn't in this class."
+    expect ann.send(Server.results.of_student(id, room.id_of("Cathal"))) fails e
+      and e.message == "That wasn't handed in."
+  })
+}
+
 // ## Secrets
 // Each of these plays a scene twice, changing only a secret, and fails if any route then sends an
 // outsider something different.

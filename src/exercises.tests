@@ -2,7 +2,10 @@ import test_tabs { css }
 import server/scenarios
 import ../share/solution { Portrait }
 import ./classes { new_classroom }
+import ./hand_in { perfect, sort_and_submit }
 import ./main { play }
+import ./stages { change_details, open_sample }
+import ./work
 import ./writing
 
 test "a tutor drafts an exercise, edits its details and deletes it" with scenarios, test_tabs {
@@ -55,6 +58,37 @@ test "a tutor starts from the sample, and copies it to another class" with scena
     expect room.tutor.send(Server.writing.read(copied)).entries.size == 16
     expect room.tutor.send(Server.exercises.copy_to(copied, owens.id)) fails _
     expect owens.tutor.send(Server.exercises.copy_to(copied, owens.id)) fails _
+  })
+}
+
+test "a copy has all of an exercise but its closing time and its students' work" with scenarios {
+  play(() => {
+    room = new_classroom()
+    (id, ann) = (open_sample(room), room.enroll("Ann"))
+    change_details(room, id, details => {
+      details.title = "Week one"
+      details.closes_at = Clock.now() + 24h
+      details.holds_marks = true
+    })
+
+    sort_and_submit(ann, id, perfect)
+    room.tutor.send(Server.stages.close(id))
+    copied = room.tutor.send(Server.exercises.copy_to(id, room.id))
+    shown = room.tutor.send(Server.exercises.overview(copied))
+    expect shown.stage is :draft and shown.class_id == room.id
+    expect shown.details == Details {
+      title: "Week one",
+      introduction: sample.details.introduction,
+      closes_at: none,
+      holds_marks: true,
+    }
+
+    expect room.tutor.send(Server.writing.read(copied)) == room.tutor.send(Server.writing.read(id))
+
+    room.tutor.send(Server.stages.open(copied))
+    page = ann.send(Server.work.mine(copied))
+    expect page.sorting.owners == List<Int?>.filled(16, none) and page.sorting.people.is_empty()
+    expect page.handed_in_at is none
   })
 }
 

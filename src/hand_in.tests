@@ -77,6 +77,55 @@ test "a student hands in and sees their mistakes, and the true lives at the clos
   })
 }
 
+test "the question before handing in counts what's unsorted and who is impossible"
+    with scenarios, test_tabs {
+  play(() => {
+    room = new_classroom()
+    (id, ann) = (open_sample(room), room.enroll("Ann"))
+    sort(ann, id, [[1, 2], [3, 4], [5, 7, 12, 15], [9, 13], [6, 11], [8, 10, 14]])
+    tab = ann.open_tab("/exercises/{id}")
+    tab.click("Hand in")
+    expect tab.texts(css("dialog p")) == [
+      "1 entry is unsorted, and an unsorted entry counts as a person by itself. 2 people are impossible. You can't change anything afterward.",
+    ]
+    tab.click("Hand it in")
+    expect tab.texts(css(".score strong, .score dd")) == ["45%", "11", "2", "11"]
+  })
+}
+
+test "a person with no entries is counted and listed, but gets no caution, badge or row"
+    with scenarios, test_tabs {
+  set_time_limit(2m)
+  play(() => {
+    room = new_classroom()
+    tab = room.enroll("Ann").open_tab("/exercises/{open_sample(room)}")
+    move(tab, 3, "Someone new")
+    tab.click("Edit Person A")
+    tab.type("What you call them", "Peg")
+    tab.click("Save")
+    move(tab, 3, "Back to the unsorted")
+    others = ["B", "C", "D", "E", "F"].map(letter => "Person {letter}")
+    for i, group in perfect {
+      move(tab, group[0], "Someone new")
+      for number in group[1..] { move(tab, number, others[i]) }
+    }
+
+    expect tab.is_visible("16 of 16 sorted, into 6 people")
+    tab.click("Hand in")
+    expect tab.texts(css("dialog p")) == ["You can't change anything afterward."]
+    tab.click("Hand it in")
+    expect tab.texts(css(".score strong")) == ["100%"]
+    expect tab.texts(css(".person h3")) == ["Peg"] + others
+    expect tab.texts(css("[aria-label='Peg'] .born")) == ["No entries yet"]
+    expect tab.count(css("[aria-label='Peg'] .badge")) == 0
+    for name in others {
+      expect tab.texts(css("[aria-label='{name}'] .badge")) == ["Right"]
+    }
+
+    expect tab.texts(css(".chart-name")) == others
+  })
+}
+
 // Hands in this sorting of the sample, and opens the student's marks.
 fn marks_for(groups: List<List<Int>>) -> BrowserTab {
   room = new_classroom()

@@ -4,7 +4,6 @@ import test_tabs { BrowserTab, css }
 import server/scenarios
 import ../share/sorting { Nickname, Notes }
 import ./classes { new_center, new_classroom }
-import ./handover
 import ./main { play }
 import ./people
 import ./stages { open_sample }

@@ -1,7 +1,7 @@
 import test_tabs { BrowserTab, css }
 import server/scenarios { TestClient, becomes_true }
 import ./averages { sample_84 }
-import ./classes { Center, Classroom, new_center }
+import ./classes { Center, Classroom, new_center, new_classroom }
 import ./hand_in { perfect, sort_and_submit }
 import ./main { play }
 import ./people
@@ -92,6 +92,34 @@ test "a classmate is sent neither address, though she's a tutor elsewhere"
     received = tab.received_text()
     expect received.contains("Mary Shea")
     expect not received.contains("mshea@") and not received.contains("mary.s@")
+  })
+}
+
+test "a space counts in the order of names, but not in which are the same, and a dash is a hyphen"
+    with scenarios, test_tabs {
+  play(() => {
+    room = new_classroom()
+    for seat, name in ["AnnWalsh", "Anna Byrne", "Ann–Walsh", "Ann-Walsh", "Ann Walsh"] {
+      _ = room.enroll_as(name, "seat{seat}")
+    }
+
+    desk = room.tutor.open_tab("/classes/{room.id}")
+    expect register_of(desk) == [
+      "Ann Walsh seat4@example.com No marks yet",
+      "Ann–Walsh seat2@example.com No marks yet",
+      "Ann-Walsh seat3@example.com No marks yet",
+      "Anna Byrne No marks yet",
+      "AnnWalsh seat0@example.com No marks yet",
+    ]
+
+    desk.click("Remove Ann–Walsh (seat2@example.com)")
+    desk.click("Remove")
+    expect register_of(desk) == [
+      "Ann Walsh seat4@example.com No marks yet",
+      "Ann-Walsh No marks yet",
+      "Anna Byrne No marks yet",
+      "AnnWalsh seat0@example.com No marks yet",
+    ]
   })
 }
 

@@ -78,6 +78,28 @@ test "an exercise can't be taken back once a student has begun" with scenarios {
   })
 }
 
+test "a call to open, to remove a person or to close does no harm if it comes again"
+    with scenarios {
+  play(() => {
+    room = new_classroom()
+    (id, ann) = (open_sample(room), room.enroll("Ann"))
+    sort(ann, id, [[1, 5], [2]])
+    page = ann.send(Server.work.mine(id))
+    room.tutor.send(Server.stages.open(id))
+    expect ann.send(Server.work.mine(id)) == page
+
+    second = page.sorting.group(page.sorting.people[1])
+    for _ in 0..2 { ann.send(Server.work.remove_person(id, Seen.of(second))) }
+    left = ann.send(Server.work.mine(id)).sorting
+    expect left.people.map(it => left.group(it).numbers) == [[1, 5]] and left.sorted_count() == 2
+    naming = Server.work.describe(id, second.person.id, Edit.of(Notes {}, Notes { name: "Peg" }))
+    expect ann.send(naming) fails e and e.message == "You've removed that person."
+
+    for _ in 0..2 { room.tutor.send(Server.stages.close(id)) }
+    expect ann.send(Server.exercises.overview(id)).stage is :closed
+  })
+}
+
 test "a student can't pile up people without end" with scenarios {
   play(() => {
     room = new_classroom()
@@ -178,6 +200,29 @@ test "an entry can be dragged to someone new, to a person, and back" with scenar
     tab.drag(css("[aria-label='Entry 1'] .written"), css("[aria-label='Entry 3'] .written"))
     tab.reload()
     expect numbers_in(tab, "Person A") == "2" and tab.count(css(".person")) == 1
+  })
+}
+
+test "a dragged entry goes to the person it's dropped on, even once another has gone"
+    with scenarios, test_tabs {
+  play(() => {
+    room = new_classroom()
+    (id, ann) = (open_sample(room), room.enroll("Ann"))
+    sort(ann, id, [[1], [2], [3]])
+    tab = ann.open_tab("/exercises/{id}")
+    tab.drag(css("[aria-label='Entry 9'] .written"), css("[aria-label='Person B'] h3"))
+    expect numbers_in(tab, "Person B") == "2 9"
+    expect tab.texts(css("[aria-label='Person B'] .born")) == ["Born 1853–1854"]
+
+    tab.drag(css("[aria-label='Entry 1'] .written"), css("[aria-label='Person C'] h3"))
+    expect tab.texts(css(".person h3")) == ["Person B", "Person C"]
+    expect numbers_in(tab, "Person C") == "1 3"
+    expect tab.count(css("[aria-label='Person C'] .warning-line")) == 2
+
+    tab.drag(css("[aria-label='Entry 1'] .written"), css(".new-person ul"))
+    tab.reload()
+    expect tab.texts(css(".person h3")).map(name => "{name}: {numbers_in(tab, name)}")
+      == ["Person B: 2 9", "Person C: 3", "Person A: 1"]
   })
 }
 

@@ -54,6 +54,17 @@ test "an exercise has room for 60 entries" with scenarios {
   })
 }
 
+test "an exercise has room for 60 lives" with scenarios {
+  play(() => {
+    room = new_classroom()
+    (id, _) = draft_with_a_life(room)
+    adding = Server.writing.add_life(id, Portrait { name: "Another" })
+    for _ in 1..60 { _ = room.tutor.send(adding) }
+    expect room.tutor.send(adding) fails e and e.message == "An exercise can have up to 60 lives."
+    expect room.tutor.send(Server.writing.read(id)).lives.size == 60
+  })
+}
+
 test "neither a student nor another tutor can read or write a draft" with scenarios {
   play(() => {
     room = new_classroom()
