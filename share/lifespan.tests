@@ -1,4 +1,3 @@
-import ./records
 import ./records { Year }
 
 pub fn record(kind: Kind, year: Year, earliest: Year, latest: Year) -> Record {

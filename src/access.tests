@@ -2,25 +2,26 @@ import calls { Edit, Seen }
 import server/access_test { Customer }
 import server/scenarios { Reply, TestClient, anonymous }
 import server/two_worlds
-import ./account { joined, signed_in }
 import ../share/lifespan { record }
 import ../share/records { Entry, Name, Year }
 import ../share/solution { Answer, Biography, Life, Portrait, Written }
 import ../share/sorting { Group, Notes, Person }
-import ./classes { Classroom, new_classroom }
+import ./classes
 import ./copies
-import ./derreen { open_derreen }
-import ./hand_in { sort_and_submit, submission }
-import ./main { play, play_unlimited }
-import ./stages { change_details, open_sample }
-import ./work
-import ./people { invited }
-import ./state { Details }
 import ./exercises { Contents }
-import ./writing
-import ./results
 import ./handover
+import ./main { play, play_unlimited }
 import ./namesakes
+import ./people
+import ./results
+import ./stages
+import ./state { Details }
+import ./work
+import ./writing
+import ./scenes/classrooms { Classroom, new_classroom }
+import ./scenes/drafts { change_details, open_derreen, open_sample }
+import ./scenes/students { sort, sort_and_submit, submission }
+import ./scenes/users { invited, joined, signed_in }
 
 // This fails if a user can see or change what's another's, or use what's only for staff. It finds
 // each export by itself.
@@ -55,7 +56,7 @@ test "each refusal gives its own reason, and none says what a classmate has done
     room = new_classroom()
     (id, nora, ann) = (open_sample(room), copy room.tutor, room.enroll("Ann"))
     sort_and_submit(room.enroll("Bo"), id, [[1, 5]])
-    work.sort(room.enroll("Cathal"), id, [[1]])
+    sort(room.enroll("Cathal"), id, [[1]])
     (bo_id, closing) = (room.id_of("Bo"), Server.stages.close(id))
     nora.send(Server.classes.remove_student(room.id, bo_id))
 
@@ -140,7 +141,7 @@ test "classmates can't tell the address of a student who shares a name" with sce
 
 fn second_mary_hands_in(room: Classroom, id: Str, mailbox: Str) -> Reply {
   mary = room.enroll_as("Mary Shea", mailbox)
-  work.sort(mary, id, [[1], [2]])
+  sort(mary, id, [[1], [2]])
   mary.post_call(submission(mary, id))
 }
 
@@ -160,7 +161,7 @@ test "until a student gets marks, they can't tell whom an entry describes" with 
         () => room.tutor.post_call(Server.writing.add_entry(id, wedding(1875, life_id: 2))),
       )
       room.tutor.send(Server.stages.open(id))
-      if holds_marks { sort_and_submit(ann, id, [[1, 2]]) } else { work.sort(ann, id, [[1, 2]]) }
+      if holds_marks { sort_and_submit(ann, id, [[1, 2]]) } else { sort(ann, id, [[1, 2]]) }
       try_other_calls(ann, id)
       keep_sorting(bo, id)
     },
@@ -218,7 +219,7 @@ test "until the close, a student can't tell what a classmate has done" with scen
     (id, ann, bo) = (open_sample(room), room.enroll("Ann"), room.enroll("Bo"))
     cathal = room.enroll("Cathal")
     _ = worlds.secretly(owner: bo, outsiders: [ann, cathal], () => {
-      work.sort(bo, id, [[1, 5]])
+      sort(bo, id, [[1, 5]])
       bo.post_call(submission(bo, id))
     })
 
@@ -239,7 +240,7 @@ test "a student can't tell what a classmate's average is" with scenarios {
     bo_id = room.id_of("Bo")
     sort_and_submit(bo, closed, [[1, 2]])
     room.tutor.send(Server.stages.close(closed))
-    work.sort(bo, id, [[1, 5]])
+    sort(bo, id, [[1, 5]])
     _ = worlds.secretly(owner: bo, outsiders: [ann, cathal], () => bo.post_call(submission(bo, id)))
 
     sort_and_submit(ann, id, [[1, 2]])
@@ -267,7 +268,7 @@ test "a student can't tell that their exercise has a copy" with scenarios {
       outsiders: [ann],
       () => room.tutor.post_call(Server.exercises.copy_to(id, room.id)),
     )
-    work.sort(ann, id, [[1], [2]])
+    sort(ann, id, [[1], [2]])
     try_other_calls(ann, id)
   })
 }
@@ -330,7 +331,7 @@ fn try_other_calls(outsider: TestClient, id: Str) {
 
 // Someone who has handed in is refused every move, so a scene needs a student who hasn't.
 fn keep_sorting(student: TestClient, id: Str) {
-  work.sort(student, id, [[1], [2], [3]])
+  sort(student, id, [[1], [2], [3]])
   try_other_calls(student, id)
 }
 
@@ -364,7 +365,7 @@ fn set_up_users(name: Str) -> Customer {
 
   // These are the kinds that the sample lacks. Another student sorts them, since the test needs
   // the first to have finished before any entry is written.
-  work.sort(other, open_derreen(room), [[5, 6, 7]])
+  sort(other, open_derreen(room), [[5, 6, 7]])
   Customer {
     people: [copy room.tutor, copy student],
     refused: [
@@ -397,7 +398,7 @@ fn write_a_draft(room: Classroom, name: Str) {
 }
 
 fn begin_sorting(student: TestClient, id: Str, name: Str) {
-  work.sort(student, id, [[1, 5, 12], [2], [3]])  // The first has each of the sample's kinds.
+  sort(student, id, [[1, 5, 12], [2], [3]])  // The first has each of the sample's kinds.
   _ = student.send(Server.work.describe(id, 1, Edit.of(Notes {}, Notes { name })))
 
   // An edit that changes nothing goes on working, whatever the test has saved since.

@@ -1,15 +1,16 @@
 import tasks
 import test_tabs { BrowserTab, css }
 import server/scenarios { TestClient, becomes_true, kill, start }
-import ./classes { Classroom, new_center, new_classroom }
-import ./derreen { open_derreen }
-import ./hand_in { perfect, sort_and_submit, submission }
-import ./main { play }
-import ./stages { change_details, open_sample }
-import ./work { sort }
+import ./classes
 import ./exercises
-import ./people
+import ./hand_in { perfect }
 import ./handover
+import ./main { play }
+import ./people
+import ./stages
+import ./scenes/classrooms { Classroom, new_center, new_classroom }
+import ./scenes/drafts { change_details, open_derreen, open_sample }
+import ./scenes/students { sort, sort_and_submit, submission }
 
 // Two ways to sort Derreen, and one to sort the sample.
 const derreen_63: List<List<Int>> = [[1, 2], [3, 4, 5, 7, 8, 9], [6, 10, 11]]

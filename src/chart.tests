@@ -6,14 +6,13 @@ import ../share/lifespan { record }
 import ../share/records { Kind, Year }
 import ../share/solution { Answer, Portrait }
 import ../share/sorting { Notes }
-import ./classes { new_classroom }
-import ./derreen { board_with }
 import ./exercises
-import ./hand_in
 import ./main { play }
-import ./stages { open_sample }
-import ./work { move, sort }
+import ./work
 import ./writing
+import ./scenes/classrooms { new_classroom }
+import ./scenes/drafts { open_sample }
+import ./scenes/students { derreen_board, move, sort, submission }
 
 test "the chart follows each move, and has a row for each person who has entries"
     with scenarios, test_tabs {
@@ -41,7 +40,7 @@ test "the chart follows each move, and has a row for each person who has entries
 test "there's no chart until someone has an entry, and it stays folded away"
     with scenarios, test_tabs {
   play(() => {
-    tab = board_with([])
+    tab = derreen_board([])
     expect not tab.is_visible("Lives at a glance")
     move(tab, 1, "Someone new")
     tab.click("Lives at a glance")
@@ -59,7 +58,7 @@ fn middle(box: BoundingBox) -> F64 { box.x + box.width / 2.0 }
 test "the chart is drawn to a scale that covers the unsorted entries too"
     with scenarios, test_tabs {
   play(() => {
-    tab = board_with([[3, 8]])
+    tab = derreen_board([[3, 8]])
     tab.resize(each(1366, 390), 900)
     expect tab.is_visible(css(".chart-scale span", text: "1900"))
 
@@ -85,7 +84,7 @@ fn sorted_sample(screen: Screen) -> BrowserTab {
   (id, ann) = (open_sample(room), room.enroll("Ann"))
   if screen is :true_lives { return room.tutor.open_tab("/exercises/{id}/solution") }
   sort(ann, id, [[1, 5, 7, 12, 15], [2, 9, 13], [3], [4, 6, 11, 16], [8, 10, 14]])
-  if screen is :marked_work { ann.send(hand_in.submission(ann, id)) }
+  if screen is :marked_work { ann.send(submission(ann, id)) }
   ann.open_tab("/exercises/{id}")
 }
 

@@ -1,61 +1,10 @@
 import tasks
 import test_tabs { css, open_tab }
 import server/scenarios { TestClient, becomes_true, kill, start, wait }
-import ./account { join_by_form, joined, joined_as, signed_in }
 import ./main { play }
-import ./people { invited }
-
-// A tutor and their class, for scenes to begin with.
-pub data Classroom { tutor: TestClient, id: Text }
-
-pub fn new_classroom(tutor_name: Str = "Nora") -> Classroom {
-  start_class(invited(tutor_name, :tutor).0, "{tutor_name}'s class")
-}
-
-fn start_class(tutor: TestClient, title: Title) -> Classroom {
-  Classroom { id: tutor.send(Server.classes.start(title)), tutor }
-}
-
-pub fn Classroom.register(self) -> Register {
-  @tutor.send(Server.classes.one(@id)).register else panic("the tutor sees it")
-}
-
-// Has a new student join with the code.
-pub fn Classroom.enroll(self, name: Str) -> TestClient { @admit(joined(name)) }
-
-// For a name that won't do as an address, or that two students have.
-pub fn Classroom.enroll_as(self, name: Str, mailbox: Str) -> TestClient {
-  @admit(joined_as(name, mailbox))
-}
-
-fn Classroom.admit(self, take student: TestClient) -> TestClient {
-  _ = student.send(Server.classes.join(@register().code))
-  student
-}
-
-pub fn Classroom.id_of(self, name: Str) -> Text {
-  (@register().students.first_where(student => student.name == name) else panic("not listed")).id
-}
-
-// Nora teaches Monday, where Ann is a student, and Thursday. Owen teaches Friday, where Bob is one.
-pub data Center {
-  admin: TestClient,
-  monday: Classroom,
-  thursday: Classroom,
-  friday: Classroom,
-  ann: TestClient,
-  bob: TestClient,
-}
-
-pub fn new_center() -> Center {
-  ((nora, _), (owen, _)) = (invited("Nora", :tutor), invited("Owen", :tutor))
-  (monday, thursday) = (start_class(nora, "Monday"), start_class(nora, "Thursday"))
-  friday = start_class(owen, "Friday")
-  (ann, bob) = (monday.enroll("Ann"), friday.enroll("Bob"))
-  Center { admin: signed_in("admin"), monday, thursday, friday, ann, bob }
-}
-
-pub fn Center.id_of(self, name: Str) -> Text { people.id_of(@admin, name) }
+import ./people
+import ./scenes/classrooms { new_classroom }
+import ./scenes/users { invited, join_by_form, joined, signed_in }
 
 test "a tutor starts classes, renames one, and sees the newest first" with scenarios, test_tabs {
   play(() => {

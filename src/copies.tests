@@ -4,14 +4,16 @@ import server/scenarios { becomes_true, wait }
 import ../share/lifespan { record }
 import ../share/records { Record, Year }
 import ../share/solution { Answer, Portrait, Written }
-import ./classes { Classroom, new_center }
+import ./classes
 import ./exercises
 import ./handover
 import ./main { play }
 import ./people
-import ./stages { change_details, open_sample }
-import ./writing
+import ./stages
 import ./work
+import ./writing
+import ./scenes/classrooms { Classroom, new_center }
+import ./scenes/drafts { change_details, open_sample }
 
 fn wedding(year: Year) -> Record { record(:marriage, year, 1830, 1840) }
 

@@ -4,52 +4,16 @@ import test_tabs { BrowserTab, css }
 import server/scenarios { Call, kill, start }
 import ../share/lifespan { record }
 import ../share/solution { Answer, Portrait }
-import ./classes { Classroom, new_classroom }
 import ./copies
-import ./exercises
-import ./hand_in { sort_and_submit }
 import ./main { play }
-import ./writing { type_years }
-import ./work { move, sort }
 import ./stages
-
-const lives: List<Text> = ["The infant", "The namesake", "The cousin"]
-
-// These are in the order of their numbers. The lives' ids count from 1.
-const answers: List<Answer> = [
-  Answer { record: record(:baptism, 1857, 1857, 1857), life_id: 1 },
-  Answer { record: record(:burial, 1858, 1856, 1858), life_id: 1 },
-  Answer { record: record(:baptism, 1860, 1859, 1860), life_id: 2 },
-  Answer { record: record(:marriage, 1882, 1845, 1861), life_id: 2 },
-  Answer { record: record(:childs_baptism, 1884, 1840, 1868), life_id: 2 },
-  Answer { record: record(:sponsor, 1884, 1840, 1870), life_id: 3 },
-  Answer { record: record(:burial, 1885, 1855, 1862), life_id: 2 },
-  Answer { record: record(:childs_baptism, 1886, 1840, 1870), life_id: 2 },
-  Answer { record: record(:childs_baptism, 1887, 1845, 1871), life_id: 3 },
-  Answer { record: record(:census, 1901, 1855, 1861), life_id: 3 },
-  Answer { record: record(:burial, 1901, 1850, 1860), life_id: 3 },
-]
-
-fn draft_of_lives(room: Classroom) -> Text {
-  id = room.tutor.send(Server.exercises.create(room.id, "Derreen"))
-  for name in lives {
-    _ = room.tutor.send(Server.writing.add_life(id, Portrait { name }))
-  }
-
-  id
+import ./work
+import ./writing
+import ./scenes/classrooms { new_classroom }
+import ./scenes/drafts {
+  derreen_answers, derreen_lives, draft_derreen, draft_of_lives, open_derreen, type_years,
 }
-
-fn draft_derreen(room: Classroom) -> Text {
-  id = draft_of_lives(room)
-  for answer in answers { room.tutor.send(Server.writing.add_entry(id, answer)) }
-  id
-}
-
-pub fn open_derreen(room: Classroom) -> Text {
-  id = draft_derreen(room)
-  room.tutor.send(Server.stages.open(id))
-  id
-}
+import ./scenes/students { derreen_board, move, sort_and_submit }
 
 // ## The tutor
 
@@ -60,8 +24,8 @@ test "a tutor writes Derreen backward, and it's numbered by date and opens"
     room = new_classroom()
     id = draft_of_lives(room)
     tab = room.tutor.open_tab("/exercises/{id}/solution")
-    for answer in answers.reversed() {
-      tab.click("Add an entry for {lives[answer.life_id - 1]}")
+    for answer in derreen_answers.reversed() {
+      tab.click("Add an entry for {derreen_lives[answer.life_id - 1]}")
       tab.type("Kind of record", answer.record.kind.label)
       tab.type("Name as written", "Mary")
       type_years(tab, answer.record.year, answer.record.born.earliest, answer.record.born.latest)
@@ -75,14 +39,15 @@ test "a tutor writes Derreen backward, and it's numbered by date and opens"
     expect tab.texts(css(".born")) == ["Born 1857", "Born 1859–1860", "Born 1855–1860"]
     expect tab.texts(css(".extent"))
       == ["Buried 1858, aged 0 to 1", "Buried 1885, aged 24 to 26", "Buried 1901, aged 40 to 46"]
-    expect tab.texts(css(".chart-name")) == lives
+    expect tab.texts(css(".chart-name")) == derreen_lives
     expect tab.texts(css(".chart-entry")).join(" ") == "1 2 3 4 5 7 8 6 9 10 11"
     [census, burial] = tab.bounding_boxes(css(".chart-entry[title$='1901']")) else never
     expect census.x == burial.x and not census.overlaps(burial)
 
     tab.click("Open to the class")
     tab.click("Open it")
-    expect room.enroll("Ann").send(Server.work.mine(id)).records == answers.map(it => it.record)
+    expect room.enroll("Ann").send(Server.work.mine(id)).records
+      == derreen_answers.map(it => it.record)
   })
 }
 
@@ -162,19 +127,11 @@ test "a life that goes on after its burial keeps the exercise from opening"
 
 // ## A student
 
-// Opens Ann's board, with Derreen sorted like this.
-pub fn board_with(groups: List<List<Int>>) -> BrowserTab {
-  room = new_classroom()
-  (id, ann) = (open_derreen(room), room.enroll("Ann"))
-  sort(ann, id, groups)
-  ann.open_tab("/exercises/{id}")
-}
-
 fn warnings(tab: BrowserTab) -> List<Text> { tab.texts(css(".warning-line")) }
 
 test "a burial rules out a later marriage" with scenarios, test_tabs {
   play(() => {
-    tab = board_with([[1, 4]])
+    tab = derreen_board([[1, 4]])
     expect tab.texts(css(".extent")) == ["Last known alive in 1882, aged 24 to 25"]
     expect warnings(tab) == []
 
@@ -195,7 +152,7 @@ test "a burial rules out a later marriage" with scenarios, test_tabs {
 test "a child can be baptized in the year after a parent's burial, and no later"
     with scenarios, test_tabs {
   play(() => {
-    tab = board_with([[8]])
+    tab = derreen_board([[8]])
     expect tab.texts(css(".extent")) == ["Last known alive in 1885, aged 14 to 45"]
     move(tab, 7, "Person A")
     expect tab.texts(css(".extent")) == ["Buried 1885, aged 22 to 30"]
@@ -208,12 +165,12 @@ test "a child can be baptized in the year after a parent's burial, and no later"
 const buried_twice = "Entries 2 and 7 are both burials, and nobody is buried twice."
 
 test "two burials get one warning" with scenarios, test_tabs {
-  play(() => { expect warnings(board_with([[2, 7]])) == [buried_twice] })
+  play(() => { expect warnings(derreen_board([[2, 7]])) == [buried_twice] })
 }
 
 test "a person with every entry gets each warning once, in order" with scenarios, test_tabs {
   play(() => {
-    expect warnings(board_with([List.filled_by(11, i => i + 1)])) == [
+    expect warnings(derreen_board([List.filled_by(11, i => i + 1)])) == [
       "No year of birth fits. Entry 1 needs 1857 or earlier, and entry 3 needs 1859 or later.",
       "Entries 1 and 3 are both baptisms, and nobody is baptized twice.",
       buried_twice,
@@ -225,7 +182,7 @@ test "a person with every entry gets each warning once, in order" with scenarios
 test "a student hands in despite a warning, and is marked the same after a restart"
     with scenarios, test_tabs {
   play(() => {
-    tab = board_with([[1, 2], [3, 4, 5, 7, 8, 9], [6, 10, 11]])
+    tab = derreen_board([[1, 2], [3, 4, 5, 7, 8, 9], [6, 10, 11]])
     tab.click("Hand in")
     expect tab.has_text(css("dialog"), "1 person is impossible")
     tab.click("Hand it in")
@@ -242,7 +199,7 @@ test "a student hands in despite a warning, and is marked the same after a resta
       "Person C has only part of a life.",
     ]
     expect tab.texts(css(".chart-name > *")) == ["Person A", "Person B", "Can't fit", "Person C"]
-    for name in lives { expect not tab.received_text().contains(name) }
+    for name in derreen_lives { expect not tab.received_text().contains(name) }
   })
 }
 
@@ -265,7 +222,7 @@ test "two entries of the new kinds make a copy" with scenarios {
     (id, other) = (open_derreen(room), draft_of_lives(room))
     for number in each([5, 6], [6, 7]) {
       expect room.tutor.send(Server.copies.given_away(id)) == []
-      room.tutor.send(Server.writing.add_entry(other, answers[number - 1]))
+      room.tutor.send(Server.writing.add_entry(other, derreen_answers[number - 1]))
     }
 
     expect room.tutor.send(Server.copies.given_away(id)).map(it => it.id) == [other]

@@ -1,12 +1,15 @@
 import test_tabs { css }
 import server/scenarios
 import ../share/solution { Portrait }
-import ./classes { new_classroom }
-import ./hand_in { perfect, sort_and_submit }
+import ./classes
+import ./hand_in { perfect }
 import ./main { play }
-import ./stages { change_details, open_sample }
+import ./stages
 import ./work
 import ./writing
+import ./scenes/classrooms { new_classroom }
+import ./scenes/drafts { change_details, open_sample }
+import ./scenes/students { sort_and_submit }
 
 test "a tutor drafts an exercise, edits its details and deletes it" with scenarios, test_tabs {
   play(() => {

@@ -3,10 +3,13 @@ import tasks
 import test_tabs { BrowserTab, css }
 import server/scenarios { TestClient, becomes_true, kill, start, wait }
 import ../share/sorting { Notes }
-import ./classes { new_classroom }
+import ./classes
 import ./main { play }
-import ./stages { change_details, open_sample }
-import ./work { entries_at, move, sort }
+import ./stages
+import ./work
+import ./scenes/classrooms { new_classroom }
+import ./scenes/drafts { change_details, open_sample }
+import ./scenes/students { entries_at, move, sort, sort_and_submit, submission }
 
 // Three ways to sort the sample, whose lives have 22 pairs between them.
 pub const perfect: List<List<Int>> = [
@@ -28,15 +31,6 @@ pub const wrong_sister: List<List<Int>> = [
 
 // This has 13 pairs right, merges entry 10 with 2 others, and splits 9 pairs.
 pub const muddled: List<List<Int>> = [[1, 5, 10], [7, 12, 15], [2, 9, 13], [3], [4, 6, 11, 16]]
-
-pub fn submission(student: TestClient, id: Str) -> calls.ExportCall<()> {
-  Server.hand_in.submit(id, Seen.of(student.send(Server.work.mine(id)).sorting))
-}
-
-pub fn sort_and_submit(student: TestClient, id: Str, groups: List<List<Int>>) {
-  sort(student, id, groups)
-  student.send(submission(student, id))
-}
 
 test "a student hands in and sees their mistakes, and the true lives at the close"
     with scenarios, test_tabs {

@@ -4,15 +4,18 @@ import test_tabs { BrowserTab, css }
 import server/scenarios { TestClient, becomes_true, kill, start, stored_rows }
 import ../share/lifespan { record }
 import ../share/solution { Answer }
-import ./hand_in { perfect, sort_and_submit }
-import ./classes { Center, new_center }
-import ./main { play }
-import ./people { invited }
-import ./stages { change_details, open_sample }
+import ./classes
 import ./exercises
-import ./writing
-import ./work
+import ./hand_in { perfect }
+import ./main { play }
+import ./people
 import ./results
+import ./stages
+import ./work
+import ./writing
+import ./scenes/classrooms { Center, new_center }
+import ./scenes/drafts { change_details, open_sample }
+import ./scenes/students { sort_and_submit }
 
 fn disable(center: Center, name: Str) {
   center.admin.send(Server.people.set_disabled(center.id_of(name), true))

@@ -2,14 +2,17 @@
 import test_tabs { css }
 import server/rate { Rate, Spent }
 import server/scenarios { TestClient, anonymous, checkpoint }
-import ./account { joined, mailed_code, signed_in }  // `joined` is here so that stet eval has it.
-import ./classes { Classroom }
-import ./hand_in { sort_and_submit }
+import ./classes
 import ./reset
 import ./results
 import ./sample
 import ./stages
 import ./work
+import ./scenes/classrooms { Classroom }
+import ./scenes/students { sort_and_submit }
+
+// `joined` is here so that stet eval has it.
+import ./scenes/users { joined, mailed_code, signed_in }
 
 // Starts the server and runs a scene.
 pub fn play(scene: fn()) { scenarios.run(main, settings: test_settings(), scene) }

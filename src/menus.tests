@@ -3,13 +3,15 @@ import calls { Edit }
 import test_tabs { BrowserTab, css }
 import server/scenarios
 import ../share/sorting { Nickname, Notes }
-import ./classes { new_center, new_classroom }
+import ./classes
 import ./main { play }
 import ./people
-import ./stages { open_sample }
 import ./state { Title }
-import ./widths
-import ./work { sort }
+import ./work
+import ./scenes/classrooms { new_center, new_classroom }
+import ./scenes/drafts { open_sample }
+import ./scenes/students { sort }
+import ./scenes/widths
 
 // At each width, all that's in the menu can be read without scrolling sideways.
 fn check_menu(tab: BrowserTab, button: Str, hint_count: Int) {

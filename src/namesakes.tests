@@ -1,12 +1,15 @@
 import test_tabs { BrowserTab, css }
 import server/scenarios { TestClient, becomes_true }
 import ./averages { sample_84 }
-import ./classes { Center, Classroom, new_center, new_classroom }
-import ./hand_in { perfect, sort_and_submit }
+import ./classes
+import ./hand_in { perfect }
 import ./main { play }
 import ./people
-import ./stages { open_sample }
-import ./widths
+import ./stages
+import ./scenes/classrooms { Center, Classroom, new_center, new_classroom }
+import ./scenes/drafts { open_sample }
+import ./scenes/students { sort_and_submit }
+import ./scenes/widths
 
 // Ann and two Mary Sheas have each handed in the sample. Ann is also the tutor of another class.
 data Marys { room: Classroom, id: Text, ann: TestClient }

@@ -1,24 +1,11 @@
 import test_tabs { css, open_tab }
 import server/scenarios { TestClient, anonymous, becomes_true, checkpoint }
-import ./account { mailed_code, signed_in }
-import ./classes { new_center }
+import ./classes
 import ./main { play }
 import ./people
 import ./reset
-import ./roles { Role }
-
-// Returns someone whom the admin has invited, and their account's id.
-pub fn invited(name: Str, role: Role = :student) -> (TestClient, Text) {
-  (admin, since) = (signed_in("admin"), checkpoint())
-  admin.send(Server.people.invite(name, "{name.lower_ascii()}@example.com", role))
-  anonymous().send(Server.reset.set_password(mailed_code(name, since), "a-password"))
-  (signed_in(name), id_of(admin, name))
-}
-
-pub fn id_of(staff: TestClient, name: Str) -> Text {
-  everyone = staff.send(Server.people.list())
-  copy (everyone.first_where(it => it.name.equals_no_case_ascii(name)) else panic("not listed")).id
-}
+import ./scenes/classrooms { new_center }
+import ./scenes/users { id_of, invited, mailed_code, signed_in }
 
 test "an admin invites someone as a tutor, demotes them, and disables them"
     with scenarios, test_tabs {

@@ -4,19 +4,20 @@ import server/scenarios { TestClient, becomes_true }
 import ../share/lifespan { record }
 import ../share/records { Name, Record, Year }
 import ../share/solution { Answer, Portrait }
-import ./account { sign_in_by_form, signed_in }
-import ./classes { Classroom, new_classroom }
-import ./hand_in { muddled, perfect, sort_and_submit, submission, wrong_sister }
-import ./main { play }
-import ./stages { open_sample }
-import ./state { Title }
-import ./widths
-import ./work { entries_at, move, sort }
 import ./exercises
+import ./hand_in { muddled, perfect, wrong_sister }
+import ./main { play }
+import ./stages
+import ./state { Title }
 import ./writing
+import ./scenes/classrooms { Classroom, new_classroom }
+import ./scenes/drafts { open_sample }
+import ./scenes/students { entries_at, move, sort, sort_and_submit, submission }
+import ./scenes/users { sign_in_by_form, signed_in }
+import ./scenes/widths
 
 // Four students have handed in, Eoin has begun, and Fiona hasn't. Returns Ann.
-pub fn fill_class(room: Classroom, id: Str) -> TestClient {
+fn fill_class(room: Classroom, id: Str) -> TestClient {
   ann = room.enroll("Ann")
   sort_and_submit(ann, id, muddled)
   sort_and_submit(room.enroll("Bo"), id, wrong_sister)

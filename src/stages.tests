@@ -4,27 +4,13 @@ import server/scenarios { becomes_true, kill, start, wait }
 import ../share/lifespan { record }
 import ../share/records { Name, Note, Record, Year }
 import ../share/solution { Answer, Portrait }
-import ./account { sign_in_by_form }
-import ./classes { Classroom, new_classroom }
 import ./exercises
 import ./main { play }
 import ./state { Details, Stage }
 import ./writing
-
-// Opens the sample, and returns its id. Its lives have the entries 1, 5, 7, 12 and 15; 2, 9 and 13;
-// 3; 4, 6, 11 and 16; and 8, 10 and 14.
-pub fn open_sample(room: Classroom) -> Text {
-  id = room.tutor.send(Server.exercises.create_sample(room.id))
-  room.tutor.send(Server.stages.open(id))
-  id
-}
-
-pub fn change_details(room: Classroom, id: Str, change: fn(edit Details)) {
-  seen = room.tutor.send(Server.exercises.overview(id)).details
-  var changed = copy seen
-  change(edit changed)
-  _ = room.tutor.send(Server.exercises.update(id, Edit.of(seen, changed)))
-}
+import ./scenes/classrooms { Classroom, new_classroom }
+import ./scenes/drafts { change_details, open_sample }
+import ./scenes/users { sign_in_by_form }
 
 fn stage_of(room: Classroom, id: Str) -> Stage {
   room.tutor.send(Server.exercises.overview(id)).stage

@@ -3,26 +3,15 @@ import test_tabs { BrowserTab, css }
 import server/scenarios { TestClient, kill, start, wait }
 import ../share/records
 import ../share/sorting { Person }
-import ./classes { new_classroom }
-import ./main { play }
-import ./stages { change_details, open_sample }
+import ./classes
 import ./exercises
-import ./widths
+import ./main { play }
+import ./stages
 import ./writing
-
-pub fn entries_at(student: TestClient, id: Str) -> List<Entry> {
-  records.numbered(student.send(Server.work.mine(id)).records)
-}
-
-// Makes a person of each group of entry numbers. Their ids count from 1.
-pub fn sort(student: TestClient, id: Str, groups: List<List<Int>>) {
-  entries = entries_at(student, id)
-  for i, group in groups {
-    for number in group {
-      student.send(Server.work.place(id, entries[number - 1], i + 1))
-    }
-  }
-}
+import ./scenes/classrooms { new_classroom }
+import ./scenes/drafts { change_details, open_sample }
+import ./scenes/students { entries_at, move, sort }
+import ./scenes/widths
 
 test "each student has their own sorting, which lasts through a restart" with scenarios {
   play(() => {
@@ -116,11 +105,6 @@ test "a student can't pile up people without end" with scenarios {
 }
 
 // ## Through the page
-
-pub fn move(tab: BrowserTab, number: Int, to: Str) {
-  tab.click("Give entry {number} to")
-  tab.click(css("[role=menuitem]", showing: to))
-}
 
 fn numbers_in(tab: BrowserTab, column: Str) -> Text {
   tab.texts(css("section[aria-label='{column}'] .entry-number")).join(" ")

@@ -1,11 +1,12 @@
 import test_tabs { BrowserTab, css }
 import server/scenarios { wait }
 import ../share/lifespan { record }
-import ./classes { Classroom, new_classroom }
-import ./main { play }
-import ./stages { change_details }
-import ./state { Details }
+import ./classes
 import ./exercises
+import ./main { play }
+import ./state { Details }
+import ./scenes/classrooms { Classroom, new_classroom }
+import ./scenes/drafts { change_details, type_years }
 
 // Returns the ids of a new draft, and of its one life.
 fn draft_with_a_life(room: Classroom) -> (Text, Int) {
@@ -78,12 +79,6 @@ test "neither a student nor another tutor can read or write a draft" with scenar
 }
 
 // ## Through the page
-
-pub fn type_years(tab: BrowserTab, year: Int, earliest: Int, latest: Int) {
-  tab.type("Year of the record", "{year}")
-  tab.type("Earliest year of birth", "{earliest}")
-  tab.type("Latest year of birth", "{latest}")
-}
 
 test "a tutor writes a life and its entries, and is told of mistakes" with scenarios, test_tabs {
   play(() => {

@@ -1,0 +1,74 @@
+// What a tutor does in a scene: writing an exercise, and opening it.
+import calls { Edit }
+import test_tabs { BrowserTab }
+import ../../share/lifespan { record }
+import ../../share/solution { Answer, Portrait }
+import ../exercises
+import ../stages
+import ../state { Details }
+import ../writing
+import ./classrooms { Classroom }
+
+pub fn change_details(room: Classroom, id: Str, change: fn(edit Details)) {
+  seen = room.tutor.send(Server.exercises.overview(id)).details
+  var changed = copy seen
+  change(edit changed)
+  _ = room.tutor.send(Server.exercises.update(id, Edit.of(seen, changed)))
+}
+
+// Fills in the years of the form for an entry.
+pub fn type_years(tab: BrowserTab, year: Int, earliest: Int, latest: Int) {
+  tab.type("Year of the record", "{year}")
+  tab.type("Earliest year of birth", "{earliest}")
+  tab.type("Latest year of birth", "{latest}")
+}
+
+// ## The sample
+
+// Opens the sample, and returns its id. Its lives have the entries 1, 5, 7, 12 and 15; 2, 9 and 13;
+// 3; 4, 6, 11 and 16; and 8, 10 and 14.
+pub fn open_sample(room: Classroom) -> Text {
+  id = room.tutor.send(Server.exercises.create_sample(room.id))
+  room.tutor.send(Server.stages.open(id))
+  id
+}
+
+// ## Derreen, which has every kind of entry
+
+pub const derreen_lives: List<Text> = ["The infant", "The namesake", "The cousin"]
+
+// These are in the order of their numbers. The lives' ids count from 1.
+pub const derreen_answers: List<Answer> = [
+  Answer { record: record(:baptism, 1857, 1857, 1857), life_id: 1 },
+  Answer { record: record(:burial, 1858, 1856, 1858), life_id: 1 },
+  Answer { record: record(:baptism, 1860, 1859, 1860), life_id: 2 },
+  Answer { record: record(:marriage, 1882, 1845, 1861), life_id: 2 },
+  Answer { record: record(:childs_baptism, 1884, 1840, 1868), life_id: 2 },
+  Answer { record: record(:sponsor, 1884, 1840, 1870), life_id: 3 },
+  Answer { record: record(:burial, 1885, 1855, 1862), life_id: 2 },
+  Answer { record: record(:childs_baptism, 1886, 1840, 1870), life_id: 2 },
+  Answer { record: record(:childs_baptism, 1887, 1845, 1871), life_id: 3 },
+  Answer { record: record(:census, 1901, 1855, 1861), life_id: 3 },
+  Answer { record: record(:burial, 1901, 1850, 1860), life_id: 3 },
+]
+
+pub fn draft_of_lives(room: Classroom) -> Text {
+  id = room.tutor.send(Server.exercises.create(room.id, "Derreen"))
+  for name in derreen_lives {
+    _ = room.tutor.send(Server.writing.add_life(id, Portrait { name }))
+  }
+
+  id
+}
+
+pub fn draft_derreen(room: Classroom) -> Text {
+  id = draft_of_lives(room)
+  for answer in derreen_answers { room.tutor.send(Server.writing.add_entry(id, answer)) }
+  id
+}
+
+pub fn open_derreen(room: Classroom) -> Text {
+  id = draft_derreen(room)
+  room.tutor.send(Server.stages.open(id))
+  id
+}
