@@ -1,28 +1,24 @@
-import ./records { Year }
+import ./records { Year, record }
 
-pub fn record(kind: Kind, year: Year, earliest: Year, latest: Year) -> Record {
-  Record { kind, year, name: "Mary", place: "", details: "", born: Years { earliest, latest } }
-}
+fn born(given: [Record]) -> Text? { birth_years(records.numbered(given))?.text() }
 
-fn born(written: [Record]) -> Text? { birth_years(records.numbered(written))?.text() }
-
-fn warnings(written: [Record]) -> List<Text> {
-  clashes(records.numbered(written)).map(clash => clash.text())
+fn warnings(given: [Record]) -> List<Text> {
+  clashes(records.numbered(given)).map(clash => clash.text())
 }
 
 test "each entry narrows the years of birth" {
-  (wedding, census) = (record(:marriage, 1880, 1850, 1859), record(:census, 1901, 1856, 1862))
+  (marriage, census) = (record(:marriage, 1880, 1850, 1859), record(:census, 1901, 1856, 1862))
   expect born([]) is none
-  expect born([wedding]) == "1850–1859"
-  expect born([census, wedding]) == "1856–1859"
-  expect born([census, record(:baptism, 1859, 1859, 1859), wedding]) == "1859"
+  expect born([marriage]) == "1850–1859"
+  expect born([census, marriage]) == "1856–1859"
+  expect born([census, record(:baptism, 1859, 1859, 1859), marriage]) == "1859"
 }
 
 test "ranges that share one year fit, and ranges that only touch don't" {
-  wedding = record(:marriage, 1880, 1850, 1859)
-  expect warnings([wedding, record(:census, 1901, 1859, 1862)]) == []
-  expect born([wedding, record(:census, 1901, 1860, 1862)]) is none
-  expect warnings([record(:census, 1901, 1860, 1862), record(:census, 1911, 1855, 1865), wedding])
+  marriage = record(:marriage, 1880, 1850, 1859)
+  expect warnings([marriage, record(:census, 1901, 1859, 1862)]) == []
+  expect born([marriage, record(:census, 1901, 1860, 1862)]) is none
+  expect warnings([record(:census, 1901, 1860, 1862), record(:census, 1911, 1855, 1865), marriage])
     == ["No year of birth fits. Entry 3 needs 1859 or earlier, and entry 1 needs 1860 or later."]
 }
 
@@ -57,7 +53,7 @@ test "only a child's baptism can come after a burial, and only in the next year"
 
 // The board tries out an entry by adding it to the end of a person's.
 test "the warnings about burials name the lowest numbers, whatever order the entries come in" {
-  written = [
+  events = [
     (Kind.burial, 1880),
     (:burial, 1880),
     (:childs_baptism, 1881),
@@ -65,14 +61,14 @@ test "the warnings about burials name the lowest numbers, whatever order the ent
     (:burial, 1890),
     (:census, 1901),
   ]
-  entries = records.numbered(written.map(((kind, year)) => record(kind, Year(year), 1850, 1859)))
+  entries = records.numbered(events.map(((kind, year)) => record(kind, Year(year), 1850, 1859)))
   expect clashes(each(entries, entries.reversed())).map(clash => clash.text()) == [
     "Entries 1 and 2 are both burials, and nobody is buried twice.",
     "Entry 4 is from 1882, but entry 1 has them buried in 1880.",
   ]
 }
 
-fn last_line(written: [Record]) -> Text? { extent(records.numbered(written))?.text() }
+fn last_line(given: [Record]) -> Text? { extent(records.numbered(given))?.text() }
 
 test "a life goes to its burial, or to the last year that an entry shows it in" {
   (baptism, child) = (record(:baptism, 1857, 1857, 1857), record(:childs_baptism, 1886, 1840, 1870))

@@ -1,5 +1,14 @@
-// The claims about toss-ups and copies take `reading` on trust, so these say what reads alike.
-import ./lifespan { record }
+// ## Records for any test to use
+
+pub fn record(kind: Kind, year: Year, earliest: Year, latest: Year) -> Record {
+  Record { kind, year, name: "Mary", place: "", details: "", born: Years { earliest, latest } }
+}
+
+// These all allow the same years of birth, so any number of them can be one person's.
+pub fn wedding(year: Year) -> Record { record(:marriage, year, 1830, 1840) }
+
+// ## What reads alike
+// The claims about toss-ups and copies take `reading` on trust, so these say what it does.
 
 // What counts in a text. Each can be typed in two ways.
 table Sign | one_way: Str | other_way: Str {

@@ -1,5 +1,4 @@
-import ./lifespan { record }
-import ./records { Year, Years }
+import ./records { Year, Years, record }
 
 fn two_lives() -> Solution {
   var solution = Solution {}

@@ -2,8 +2,7 @@ import calls { Edit, Seen }
 import server/access_test { Customer }
 import server/scenarios { Reply, TestClient, anonymous }
 import server/two_worlds
-import ../share/lifespan { record }
-import ../share/records { Entry, Name, Year }
+import ../share/records { Entry, Name, Year, record, wedding }
 import ../share/solution { Answer, Biography, Life, Portrait, Written }
 import ../share/sorting { Group, Notes, Person }
 import ./classes
@@ -19,7 +18,7 @@ import ./state { Details }
 import ./work
 import ./writing
 import ./scenes/classrooms { Classroom, new_classroom }
-import ./scenes/drafts { change_details, open_derreen, open_sample }
+import ./scenes/drafts { add_entries, change_details, new_draft, open_derreen, open_sample }
 import ./scenes/students { sort, sort_and_submit, submission }
 import ./scenes/users { invited, joined, signed_in }
 
@@ -116,7 +115,7 @@ test "classmates can't tell the address of a student who shares a name" with sce
     play_unlimited,
     worlds => {
       (room, elsewhere) = (new_classroom(), new_classroom("Owen"))
-      (id, mary) = (draft_of_two_lives(room), room.enroll_as("Mary Shea", "mary"))
+      (id, mary) = (draft_bridgets(room), room.enroll_as("Mary Shea", "mary"))
       room.tutor.send(Server.stages.open(id))
       _ = elsewhere.tutor.send(Server.classes.join(room.register().code))
       sort_and_submit(mary, id, [[1, 2]])
@@ -152,13 +151,13 @@ test "until a student gets marks, they can't tell whom an entry describes" with 
     play_unlimited,
     worlds => {
       room = new_classroom()
-      (id, ann, bo) = (draft_of_two_lives(room), room.enroll("Ann"), room.enroll("Bo"))
+      (id, ann, bo) = (draft_bridgets(room), room.enroll("Ann"), room.enroll("Bo"))
       change_details(room, id, details => { details.holds_marks = holds_marks })
       _ = worlds.secretly_either(
         owner: room.tutor,
         outsiders: [ann, bo],
-        () => room.tutor.post_call(Server.writing.add_entry(id, wedding(1875, life_id: 1))),
-        () => room.tutor.post_call(Server.writing.add_entry(id, wedding(1875, life_id: 2))),
+        () => room.tutor.post_call(Server.writing.add_entry(id, wedding_of(1, 1875))),
+        () => room.tutor.post_call(Server.writing.add_entry(id, wedding_of(2, 1875))),
       )
       room.tutor.send(Server.stages.open(id))
       if holds_marks { sort_and_submit(ann, id, [[1, 2]]) } else { sort(ann, id, [[1, 2]]) }
@@ -173,7 +172,7 @@ test "students can't tell apart two solutions that earn them the same marks" wit
   set_time_limit(5m)
   two_worlds.run(play_unlimited, worlds => {
     room = new_classroom()
-    id = draft_of_two_lives(room)
+    id = draft_bridgets(room)
     (ann, bo, cathal) = (room.enroll("Ann"), room.enroll("Bo"), room.enroll("Cathal"))
     dara = room.enroll("Dara")
 
@@ -181,8 +180,8 @@ test "students can't tell apart two solutions that earn them the same marks" wit
     _ = worlds.secretly_either(
       owner: room.tutor,
       outsiders: [ann, bo, cathal, dara],
-      () => finish_writing(room, id, [wedding(1860, life_id: 1), wedding(1890, life_id: 2)], "Peg"),
-      () => finish_writing(room, id, [wedding(1860, life_id: 2), wedding(1890, life_id: 1)], "Peg"),
+      () => finish_writing(room, id, [wedding_of(1, 1860), wedding_of(2, 1890)], "Peg"),
+      () => finish_writing(room, id, [wedding_of(2, 1860), wedding_of(1, 1890)], "Peg"),
     )
     room.tutor.send(Server.stages.open(id))
     sort_and_submit(ann, id, [[1], [2], [3], [4]])
@@ -197,8 +196,8 @@ test "marks don't give away the tutor's notes, or the order of writing" with sce
   set_time_limit(5m)
   two_worlds.run(play_unlimited, worlds => {
     room = new_classroom()
-    (id, ann, bo) = (draft_of_two_lives(room), room.enroll("Ann"), room.enroll("Bo"))
-    (early, late) = (wedding(1860, life_id: 1), wedding(1890, life_id: 2))
+    (id, ann, bo) = (draft_bridgets(room), room.enroll("Ann"), room.enroll("Bo"))
+    (early, late) = (wedding_of(1, 1860), wedding_of(2, 1890))
     _ = worlds.secretly_either(
       owner: room.tutor,
       outsiders: [ann, bo],
@@ -260,7 +259,7 @@ test "a student can't tell that their exercise has a copy" with scenarios {
   set_time_limit(5m)
   two_worlds.run(play_unlimited, worlds => {
     room = new_classroom()
-    (id, ann) = (draft_of_two_lives(room), room.enroll("Ann"))
+    (id, ann) = (draft_bridgets(room), room.enroll("Ann"))
     change_details(room, id, details => { details.closes_at = Clock.now() + 24h })
     room.tutor.send(Server.stages.open(id))
     _ = worlds.secretly(
@@ -273,35 +272,24 @@ test "a student can't tell that their exercise has a copy" with scenarios {
   })
 }
 
-fn wedding(year: Year, life_id: Int = 1) -> Answer {
-  Answer { record: record(:marriage, year, 1830, 1840), life_id }
-}
+fn wedding_of(life_id: Int, year: Year) -> Answer { Answer { record: wedding(year), life_id } }
 
-// The lives' ids are 1 and 2, and each has one entry.
-fn draft_of_two_lives(room: Classroom) -> Text {
-  id = room.tutor.send(Server.exercises.create(room.id, "Bridgets"))
-  for name in ["Elder", "Younger"] {
-    _ = room.tutor.send(Server.writing.add_life(id, Portrait { name }))
-  }
-
-  room.tutor.send(Server.writing.add_entry(id, wedding(1870, life_id: 1)))
-  room.tutor.send(Server.writing.add_entry(id, wedding(1880, life_id: 2)))
-  id
+// Each of the two lives has one wedding.
+fn draft_bridgets(room: Classroom) -> Text {
+  weddings = [wedding_of(1, 1870), wedding_of(2, 1880)]
+  new_draft(room, "Bridgets", ["Elder", "Younger"], weddings)
 }
 
 // Adds the entries in this order, and uses `name` for their clues and for the first life.
 fn finish_writing(room: Classroom, id: Str, answers: [Answer], name: Name) -> Reply {
-  for answer in answers {
-    room.tutor.send(Server.writing.add_entry(id, Answer { ..answer, clue: name }))
-  }
-
+  add_entries(room, id, answers.map(it => Answer { ..it, clue: name }))
   renaming = Edit.of(Portrait { name: "Elder" }, Portrait { name, story: name })
   room.tutor.post_call(Server.writing.update_life(id, 1, renaming))
 }
 
 // two_worlds can't make up arguments for these, so outsiders try them in the scene.
 fn try_other_calls(outsider: TestClient, id: Str) {
-  written = Written { id: 3, answer: wedding(1870) }
+  written = Written { id: 3, answer: wedding_of(1, 1870) }
   _ = outsider.post_call(Server.writing.add_entry(id, written.answer))
   _ = outsider.post_call(
     Server.writing.update_entry(id, 3, Edit.of(written.answer, written.answer))
@@ -361,7 +349,7 @@ fn set_up_users(name: Str) -> Customer {
   sort_and_submit(student, open_sample(room), [[1, 2]])
   expect room.tutor.send(Server.copies.given_away(begun)).size == 1
   removal = Server.classes.remove_student(room.id, room.id_of("left-{name}"))
-  write_a_draft(room, name)
+  edit_a_draft(room, name)
 
   // These are the kinds that the sample lacks. Another student sorts them, since the test needs
   // the first to have finished before any entry is written.
@@ -382,19 +370,19 @@ fn set_up_users(name: Str) -> Customer {
 fn set_up_without_leavers(name: Str) -> Customer { Customer { ..set_up_users(name), leavers: [] } }
 
 // The test can't make up a valid entry, so this shows it one of each call that takes one.
-fn write_a_draft(room: Classroom, name: Str) {
-  id = room.tutor.send(Server.exercises.create(room.id, "{name}'s draft"))
-  life_id = room.tutor.send(Server.writing.add_life(id, Portrait { name: "{name}'s Mary" }))
-  answer = Answer { record: record(:census, 1901, 1850, 1855), life_id, clue: "{name}'s clue" }
-  for _ in 0..2 { room.tutor.send(Server.writing.add_entry(id, answer)) }
+fn edit_a_draft(room: Classroom, name: Str) {
+  answer = Answer { record: record(:census, 1901, 1850, 1855), life_id: 1, clue: "{name}'s clue" }
+  id = new_draft(room, "{name}'s draft", ["{name}'s Mary"], [copy answer, copy answer])
   [kept, dropped] = room.tutor.send(Server.writing.read(id)).entries else never
-  _ = room.tutor.send(Server.writing.update_entry(id, kept.id, Edit.of(answer, wedding(1870))))
+  _ = room.tutor.send(
+    Server.writing.update_entry(id, kept.id, Edit.of(answer, wedding_of(1, 1870)))
+  )
   room.tutor.send(Server.writing.remove_entry(id, Seen.of(dropped)))
   portrait = Portrait { name: "{name}'s spare" }
   spare = Life { id: room.tutor.send(Server.writing.add_life(id, portrait)), portrait }
   room.tutor.send(Server.writing.remove_life(id, Seen.of(Biography { life: spare, entries: [] })))
   mary = Portrait { name: "{name}'s Mary" }
-  _ = room.tutor.send(Server.writing.update_life(id, life_id, Edit.of(mary, mary)))
+  _ = room.tutor.send(Server.writing.update_life(id, 1, Edit.of(mary, mary)))
 }
 
 fn begin_sorting(student: TestClient, id: Str, name: Str) {

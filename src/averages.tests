@@ -9,7 +9,7 @@ import ./main { play }
 import ./people
 import ./stages
 import ./scenes/classrooms { Classroom, new_center, new_classroom }
-import ./scenes/drafts { change_details, open_derreen, open_sample }
+import ./scenes/drafts { change_details, new_draft, open_derreen, open_sample }
 import ./scenes/students { sort, sort_and_submit, submission }
 
 // Two ways to sort Derreen, and one to sort the sample.
@@ -178,7 +178,7 @@ test "the tutor's averages follow each hand-in, and leave out work that wasn't h
     with scenarios, test_tabs {
   play(() => {
     Term { monday, sample, derreen, ann, bo, cathal, .. } = new_term()
-    _ = monday.tutor.send(Server.exercises.create(monday.id, "A draft"))
+    _ = new_draft(monday, "A draft", [])
     sort(ann, sample, [[1, 5]])
     desk = page(monday, monday.tutor)
     check_register(desk, no_marks, no_marks, no_marks)

@@ -2,16 +2,12 @@
 import calls { Edit }
 import test_tabs { BoundingBox, BrowserTab, css }
 import server/scenarios { wait }
-import ../share/lifespan { record }
-import ../share/records { Kind, Year }
-import ../share/solution { Answer, Portrait }
+import ../share/records { Year, record }
 import ../share/sorting { Notes }
-import ./exercises
 import ./main { play }
 import ./work
-import ./writing
 import ./scenes/classrooms { new_classroom }
-import ./scenes/drafts { open_sample }
+import ./scenes/drafts { new_draft, of_life, open_sample }
 import ./scenes/students { derreen_board, move, sort, submission }
 
 test "the chart follows each move, and has a row for each person who has entries"
@@ -137,17 +133,15 @@ test "60 crowded entries don't hide each other, at any width" with scenarios, te
   set_time_limit(2m)
   play(() => {
     room = new_classroom()
-    id = room.tutor.send(Server.exercises.create(room.id, "A crowd"))
-    life_id = room.tutor.send(Server.writing.add_life(id, Portrait { name: "M".repeat(80) }))
 
     // These are the longest scale and the shortest, with half the entries in its last year.
     (first, last) = each((1600, 2000), (1890, 1899))
-    for i in 0..60 {
+    crowd = List.filled_by(60, i => {
       year = if i < 30 { first + (last - first) * i * i / 900 } else { last }
-      written = record(:sponsor, Year(year), Year(first), Year(first))
-      room.tutor.send(Server.writing.add_entry(id, Answer { record: written, life_id }))
-    }
+      record(:sponsor, Year(year), Year(first), Year(first))
+    })
 
+    id = new_draft(room, "A crowd", ["M".repeat(80)], of_life(1, crowd))
     tab = room.tutor.open_tab("/exercises/{id}/solution")
     for width in [320, 360, 390, 500, 720, 1000, 1280, 1920] {
       tab.resize(width, 900)

@@ -1,6 +1,6 @@
 import tasks
 import test_tabs { css, open_tab }
-import server/scenarios { TestClient, becomes_true, kill, start, wait }
+import server/scenarios { becomes_true, kill, start, wait }
 import ./main { play }
 import ./people
 import ./scenes/classrooms { new_classroom }

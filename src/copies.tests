@@ -1,9 +1,8 @@
 import calls { Edit }
 import test_tabs { BrowserTab, css }
 import server/scenarios { becomes_true, wait }
-import ../share/lifespan { record }
-import ../share/records { Record, Year }
-import ../share/solution { Answer, Portrait, Written }
+import ../share/records { Record, record, wedding }
+import ../share/solution { Answer, Written }
 import ./classes
 import ./exercises
 import ./handover
@@ -13,20 +12,7 @@ import ./stages
 import ./work
 import ./writing
 import ./scenes/classrooms { Classroom, new_center }
-import ./scenes/drafts { change_details, open_sample }
-
-fn wedding(year: Year) -> Record { record(:marriage, year, 1830, 1840) }
-
-// Returns the id of a draft with one life.
-fn draft_of(room: Classroom, title: Text, written: [Record]) -> Text {
-  id = room.tutor.send(Server.exercises.create(room.id, title))
-  life_id = room.tutor.send(Server.writing.add_life(id, Portrait { name: "Mary" }))
-  for it in written {
-    room.tutor.send(Server.writing.add_entry(id, Answer { record: it, life_id }))
-  }
-
-  id
-}
+import ./scenes/drafts { add_entries, change_details, new_draft, of_life, open_sample }
 
 fn warned_of(room: Classroom, id: Str) -> List<Text> {
   room.tutor.send(Server.copies.given_away(id)).map(it => "{it.title} in {it.class_title}")
@@ -36,11 +22,11 @@ test "copies are listed newest first, whichever class they're in, until they clo
   play(() => {
     center = new_center()
     (monday, thursday) = (copy center.monday, copy center.thursday)
-    written = [wedding(1860), wedding(1870)]
-    id = draft_of(monday, "First", written)
-    second = draft_of(thursday, "Second", written)
-    _ = draft_of(monday, "Third", written)
-    _ = draft_of(thursday, "Fourth", written)
+    weddings = of_life(1, [wedding(1860), wedding(1870)])
+    id = new_draft(monday, "First", ["Mary"], weddings)
+    second = new_draft(thursday, "Second", ["Mary"], weddings)
+    _ = new_draft(monday, "Third", ["Mary"], weddings)
+    _ = new_draft(thursday, "Fourth", ["Mary"], weddings)
     for it in [id, second] { monday.tutor.send(Server.stages.open(it)) }
     expect warned_of(monday, id) == ["Fourth in Thursday", "Third in Monday", "Second in Thursday"]
 
@@ -53,9 +39,10 @@ test "it takes two of this exercise's entries, however many of the other's they 
     with scenarios {
   play(() => {
     room = new_center().monday
-    twins = draft_of(room, "Twins", [wedding(1860), wedding(1860), wedding(1870)])
-    single = draft_of(room, "Single", [wedding(1860), wedding(1880)])
-    _ = draft_of(room, "Empty", [])
+    twins =
+      new_draft(room, "Twins", ["Mary"], of_life(1, [wedding(1860), wedding(1860), wedding(1870)]))
+    single = new_draft(room, "Single", ["Mary"], of_life(1, [wedding(1860), wedding(1880)]))
+    _ = new_draft(room, "Empty", ["Mary"])
     for it in [twins, single] { room.tutor.send(Server.stages.open(it)) }
     expect warned_of(room, twins) == ["Single in Monday"] and warned_of(room, single).is_empty()
   })
@@ -117,14 +104,14 @@ test "a copy that has lost its last periods is still warned of" with scenarios, 
   play(() => {
     room = new_center().monday
     (baptism, census) = (record(:baptism, 1851, 1851, 1851), record(:census, 1901, 1850, 1855))
-    first = draft_of(room, "First", [
+    first = new_draft(room, "First", ["Mary"], of_life(1, [
       Record { ..baptism, details: "Three days old." },
       Record { ..census, details: "Wife, aged 50." },
-    ])
-    _ = draft_of(room, "Second", [
+    ]))
+    _ = new_draft(room, "Second", ["Mary"], of_life(1, [
       Record { ..baptism, details: "Three days old" },
       Record { ..census, details: "Wife, aged 50" },
-    ])
+    ]))
     room.tutor.send(Server.stages.open(first))
     expect asked_to_close(room.tutor.open_tab("/exercises/{first}"))
       == ["Closing this gives away the answer to “Second” in Monday, which hasn't closed."]
@@ -151,16 +138,13 @@ test "while an exercise has a closing time, its tutor's pages warn of copies, an
     center = new_center()
     (monday, id) = (copy center.monday, open_sample(center.monday))
     change_details(monday, id, details => { details.closes_at = Clock.now() + 24h })
-    written = center.ann.send(Server.work.mine(id)).records
-    revision = draft_of(monday, "Revision", [copy written[0]])
+    records = center.ann.send(Server.work.mine(id)).records
+    revision = new_draft(monday, "Revision", ["Mary"], of_life(1, [copy records[0]]))
     (desk, tab) = (monday.tutor.open_tab("/exercises/{id}"), center.ann.open_tab("/exercises/{id}"))
     expect desk.count(css(".given-away")) == 0
 
-    in_capitals = Record { ..written[1], name: written[1].name.upper_ascii() }
-    monday.tutor.send(Server.writing.add_entry(revision, Answer {
-      record: in_capitals,
-      life_id: 1,
-    }))
+    in_capitals = Record { ..records[1], name: records[1].name.upper_ascii() }
+    add_entries(monday, revision, of_life(1, [in_capitals]))
 
     line = "Closing this gives away the answer to “Revision” in Monday, which hasn't closed."
     expect becomes_true(15s, () => desk.is_visible(line))

@@ -2,8 +2,8 @@
 import calls { Edit }
 import test_tabs { BrowserTab, css }
 import server/scenarios { Call, kill, start }
-import ../share/lifespan { record }
-import ../share/solution { Answer, Portrait }
+import ../share/records { record }
+import ../share/solution { Answer }
 import ./copies
 import ./main { play }
 import ./stages
@@ -11,7 +11,7 @@ import ./work
 import ./writing
 import ./scenes/classrooms { new_classroom }
 import ./scenes/drafts {
-  derreen_answers, derreen_lives, draft_derreen, draft_of_lives, open_derreen, type_years,
+  derreen_answers, derreen_lives, draft_derreen, new_draft, open_derreen, type_years,
 }
 import ./scenes/students { derreen_board, move, sort_and_submit }
 
@@ -22,7 +22,7 @@ test "a tutor writes Derreen backward, and it's numbered by date and opens"
   set_time_limit(5m)
   play(() => {
     room = new_classroom()
-    id = draft_of_lives(room)
+    id = new_draft(room, "Derreen", derreen_lives)
     tab = room.tutor.open_tab("/exercises/{id}/solution")
     for answer in derreen_answers.reversed() {
       tab.click("Add an entry for {derreen_lives[answer.life_id - 1]}")
@@ -219,7 +219,7 @@ test "the new kinds are in the class's results" with scenarios, test_tabs {
 test "two entries of the new kinds make a copy" with scenarios {
   play(() => {
     room = new_classroom()
-    (id, other) = (open_derreen(room), draft_of_lives(room))
+    (id, other) = (open_derreen(room), new_draft(room, "Derreen", derreen_lives))
     for number in each([5, 6], [6, 7]) {
       expect room.tutor.send(Server.copies.given_away(id)) == []
       room.tutor.send(Server.writing.add_entry(other, derreen_answers[number - 1]))

@@ -8,7 +8,7 @@ import ./stages
 import ./work
 import ./writing
 import ./scenes/classrooms { new_classroom }
-import ./scenes/drafts { change_details, open_sample }
+import ./scenes/drafts { change_details, new_draft, open_sample }
 import ./scenes/students { sort_and_submit }
 
 test "a tutor drafts an exercise, edits its details and deletes it" with scenarios, test_tabs {
@@ -39,7 +39,7 @@ test "a student can't see a draft, or write one" with scenarios {
   play(() => {
     room = new_classroom()
     ann = room.enroll("Ann")
-    id = room.tutor.send(Server.exercises.create(room.id, "Bridgets"))
+    id = new_draft(room, "Bridgets", [])
     expect room.tutor.send(Server.classes.one(room.id)).class.exercises.size == 1
     expect ann.send(Server.classes.one(room.id)).class.exercises.is_empty()
     expect ann.send(Server.exercises.overview(id)) fails e and e.kind is :not_found
@@ -99,7 +99,7 @@ test "a draft that looked empty isn't deleted once it has been written on anothe
     with scenarios, test_tabs {
   play(() => {
     room = new_classroom()
-    id = room.tutor.send(Server.exercises.create(room.id, "Bridgets"))
+    id = new_draft(room, "Bridgets", [])
     tab = room.tutor.open_tab("/exercises/{id}/solution")
     tab.click("More")
     tab.click("Delete this draft")

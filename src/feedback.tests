@@ -1,5 +1,4 @@
-import ../share/lifespan { record }
-import ../share/records { Year }
+import ../share/records { Year, wedding }
 import ../share/solution { Answer, Portrait }
 import ./sample
 
@@ -142,8 +141,7 @@ test "the lines after the close agree with a plain model" (entries: Entries) {
   var solution = Solution {}, sorting = Sorting.blank(entries.size), lives = List<Label>()
   life_ids = life_names.map(name => solution.add_life(Portrait { name }))
   for i, (owner, life) in entries {
-    wedding = record(:marriage, Year(1870 + i), 1830, 1840)
-    solution.add_entry(Answer { record: wedding, life_id: life_ids[life] })
+    solution.add_entry(Answer { record: wedding(Year(1870 + i)), life_id: life_ids[life] })
     sorting.place(i + 1, owner.map(label => Int(label)))
     if not lives.has(life) { lives.push(life) }
   }

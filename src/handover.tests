@@ -1,8 +1,8 @@
-import calls { CallError }
+import calls
 import tasks
 import test_tabs { BrowserTab, css }
 import server/scenarios { TestClient, becomes_true, kill, start, stored_rows }
-import ../share/lifespan { record }
+import ../share/records { record }
 import ../share/solution { Answer }
 import ./classes
 import ./exercises
@@ -14,7 +14,7 @@ import ./stages
 import ./work
 import ./writing
 import ./scenes/classrooms { Center, new_center }
-import ./scenes/drafts { change_details, open_sample }
+import ./scenes/drafts { change_details, draft_sample, open_sample }
 import ./scenes/students { sort_and_submit }
 
 fn disable(center: Center, name: Str) {
@@ -54,8 +54,7 @@ test "an admin gives a disabled tutor's class to another, who carries on with it
     center = new_center()
     (monday, owen, code) =
       (copy center.monday, copy center.friday.tutor, center.monday.register().code)
-    (draft, id) =
-      (monday.tutor.send(Server.exercises.create_sample(monday.id)), open_sample(monday))
+    (draft, id) = (draft_sample(monday), open_sample(monday))
     change_details(monday, id, details => { details.holds_marks = true })
     sort_and_submit(center.ann, id, perfect)
 
@@ -84,8 +83,8 @@ test "an admin gives a disabled tutor's class to another, who carries on with it
     expect center.ann.send(Server.work.mine(id)).feedback is none
     expect owen.send(Server.classes.one(monday.id)).register?.code == code
     expect owen.send(Server.results.of_class(id)).standings.map(it => it.percent) == [some(100)]
-    wedding = Answer { record: record(:marriage, 1880, 1851, 1851), life_id: 1 }
-    owen.send(Server.writing.add_entry(draft, wedding))
+    answer = Answer { record: record(:marriage, 1880, 1851, 1851), life_id: 1 }
+    owen.send(Server.writing.add_entry(draft, answer))
     expect owen.send(Server.writing.read(draft)).entries.size == 17
 
     owen.send(Server.stages.close(id))

@@ -10,9 +10,7 @@ import ./stages
 import ./work
 import ./scenes/classrooms { Classroom }
 import ./scenes/students { sort_and_submit }
-
-// `joined` is here so that stet eval has it.
-import ./scenes/users { joined, mailed_code, signed_in }
+import ./scenes/users { mailed_code, signed_in }
 
 // Starts the server and runs a scene.
 pub fn play(scene: fn()) { scenarios.run(main, settings: test_settings(), scene) }

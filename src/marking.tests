@@ -1,5 +1,4 @@
-import ../share/lifespan { record }
-import ../share/records { Place, Record }
+import ../share/records { Place, Record, record }
 import ../share/solution { Answer, Portrait, Solution }
 
 test "a worked example" {
@@ -51,8 +50,8 @@ test "an exercise opens just when taking an entry for one that reads alike would
   var solution = Solution {}
   life_ids = List.filled_by(4, _ => solution.add_life(Portrait { name: "Mary" }))
   for (place, spelling, life) in weddings {
-    wedding = Record { ..record(:marriage, 1880, 1850, 1855), place: spellings[place][spelling] }
-    solution.add_entry(Answer { record: wedding, life_id: life_ids[life] })
+    typed = Record { ..record(:marriage, 1880, 1850, 1855), place: spellings[place][spelling] }
+    solution.add_entry(Answer { record: typed, life_id: life_ids[life] })
   }
 
   places = solution.records().map(it => spellings.find_where(row => row.has(it.place)))

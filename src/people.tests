@@ -1,5 +1,5 @@
 import test_tabs { css, open_tab }
-import server/scenarios { TestClient, anonymous, becomes_true, checkpoint }
+import server/scenarios { anonymous, becomes_true, checkpoint }
 import ./classes
 import ./main { play }
 import ./people

@@ -1,17 +1,15 @@
 import calls { Edit, Seen }
 import test_tabs { css, open_blank_tab }
 import server/scenarios { TestClient, becomes_true }
-import ../share/lifespan { record }
-import ../share/records { Name, Record, Year }
-import ../share/solution { Answer, Portrait }
-import ./exercises
+import ../share/records { Name, Record, Year, record }
+import ../share/solution { Answer }
 import ./hand_in { muddled, perfect, wrong_sister }
 import ./main { play }
 import ./stages
 import ./state { Title }
 import ./writing
 import ./scenes/classrooms { Classroom, new_classroom }
-import ./scenes/drafts { open_sample }
+import ./scenes/drafts { draft_sample, new_draft, of_life, open_sample }
 import ./scenes/students { entries_at, move, sort, sort_and_submit, submission }
 import ./scenes/users { sign_in_by_form, signed_in }
 import ./scenes/widths
@@ -62,7 +60,7 @@ test "results follow the class as it hands in, and drop a student who is removed
     with scenarios, test_tabs {
   play(() => {
     room = new_classroom()
-    id = room.tutor.send(Server.exercises.create_sample(room.id))
+    id = draft_sample(room)
     ann = room.enroll("Ann")
     expect room.tutor.send(Server.results.of_student(id, room.id_of("Ann"))).page.feedback is none
     room.tutor.send(Server.stages.open(id))
@@ -128,13 +126,14 @@ test "the largest exercise can be sorted and marked" with scenarios, test_tabs {
   set_time_limit(120s)
   play(() => {
     room = new_classroom()
-    id = room.tutor.send(Server.exercises.create(room.id, "Sixty weddings"))
-    for year in 1981..=2000 {
-      life_id = room.tutor.send(Server.writing.add_life(id, Portrait { name: "Mary" }))
-      answer = Answer { record: record(:marriage, Year(year), 1600, Year(year)), life_id }
-      for _ in 0..3 { room.tutor.send(Server.writing.add_entry(id, answer)) }
-    }
 
+    // Each of 20 lives has three like weddings.
+    weddings = List.filled_by(60, i => {
+      year = Year(1981 + i / 3)
+      Answer { record: record(:marriage, year, 1600, year), life_id: i / 3 + 1 }
+    })
+
+    id = new_draft(room, "Sixty weddings", List<Name>.filled(20, "Mary"), weddings)
     room.tutor.send(Server.stages.open(id))
     ann = room.enroll("Ann")
     sort(ann, id, [List.filled_by(59, i => i + 1)])
@@ -195,13 +194,8 @@ test "at any width, each of the results' counts and marks is whole, on one line 
     (room, name) = (new_classroom(), Name("W".repeat(80)))
     title = Title("W".repeat(100))
     _ = room.tutor.send(Server.classes.rename(room.id, Edit.of("Nora's class", title)))
-    id = room.tutor.send(Server.exercises.create(room.id, title))
-    life_id = room.tutor.send(Server.writing.add_life(id, Portrait { name }))
-    wedding = Record { ..record(:marriage, 1900, 1850, 1880), name, place: name }
-    for _ in 0..60 {
-      room.tutor.send(Server.writing.add_entry(id, Answer { record: wedding, life_id }))
-    }
-
+    longest = Record { ..record(:marriage, 1900, 1850, 1880), name, place: name }
+    id = new_draft(room, title, [name], of_life(1, List.filled(60, longest)))
     room.tutor.send(Server.stages.open(id))
     for seat in 0..17 { sort_and_submit(room.enroll("Bo{seat}"), id, [[1]]) }
     sort_and_submit(room.enroll_as("W".repeat(100), "longest"), id, [

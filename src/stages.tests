@@ -1,15 +1,14 @@
-import calls { Edit, Seen }
+import calls { Seen }
 import test_tabs { BrowserTab, css, open_blank_tab }
 import server/scenarios { becomes_true, kill, start, wait }
-import ../share/lifespan { record }
-import ../share/records { Name, Note, Record, Year }
+import ../share/records { Name, Note, Record, Year, record }
 import ../share/solution { Answer, Portrait }
 import ./exercises
 import ./main { play }
-import ./state { Details, Stage }
+import ./state { Stage }
 import ./writing
 import ./scenes/classrooms { Classroom, new_classroom }
-import ./scenes/drafts { change_details, open_sample }
+import ./scenes/drafts { change_details, draft_sample, new_draft, of_life, open_sample }
 import ./scenes/users { sign_in_by_form }
 
 fn stage_of(room: Classroom, id: Str) -> Stage {
@@ -20,7 +19,7 @@ test "students see an exercise when it opens, and its solution when it closes"
     with scenarios, test_tabs {
   play(() => {
     room = new_classroom()
-    id = room.tutor.send(Server.exercises.create_sample(room.id))
+    id = draft_sample(room)
     (desk, tab) =
       (room.tutor.open_tab("/exercises/{id}/solution"), room.enroll("Ann").open_tab("/"))
     expect tab.is_visible("There are no exercises yet.")
@@ -41,7 +40,7 @@ test "students see an exercise when it opens, and its solution when it closes"
 test "an exercise doesn't open while a life is impossible, or its time has passed" with scenarios {
   play(() => {
     room = new_classroom()
-    id = room.tutor.send(Server.exercises.create_sample(room.id))
+    id = draft_sample(room)
     change_details(room, id, details => { details.closes_at = Clock.now() + 1h })
     wait(2h)
     expect room.tutor.send(Server.stages.open(id)) fails e and e.message.contains("time has passed")
@@ -127,53 +126,51 @@ test "a closing time is typed and shown in the reader's own time zone" with scen
   })
 }
 
+// ## Entries that read alike
+
+// Two Marys were born in 1851 and 1854. Each has a baptism, and a census with this name and
+// wording.
+fn draft_cousins(
+  room: Classroom,
+  elder: (Name, Note),
+  younger: (Name, Note),
+  elder_baptized: Year = 1851,
+) -> Text {
+  answers =
+    of_life(1, cousin(1851, elder_baptized, elder)) + of_life(2, cousin(1854, 1854, younger))
+  new_draft(room, "Two cousins", ["Mary of 1851", "Mary of 1854"], answers)
+}
+
+fn cousin(born: Year, baptized: Year, census: (Name, Note)) -> List<Record> {
+  (name, details) = census
+  [
+    Record { ..record(:baptism, baptized, born, born), place: "Kenmare" },
+    Record { ..record(:census, 1901, 1850, 1855), place: "Kenmare", name, details },
+  ]
+}
+
+const wife = "Wife, aged 50."
+
+// Their baptisms are of one year, but the years of birth tell those apart.
 test "an exercise doesn't open if its mark would hang on which of two like entries is which"
     with scenarios {
   play(() => {
     room = new_classroom()
-    id = room.tutor.send(Server.exercises.create(room.id, "Two cousins"))
-    for born in [1851, 1854] {
-      life_id = room.tutor.send(Server.writing.add_life(id, Portrait { name: "Mary of {born}" }))
-      for it in [
-        record(:baptism, 1854, Year(born), Year(born)),
-        record(:census, 1901, 1850, 1855),
-      ] {
-        room.tutor.send(Server.writing.add_entry(id, Answer { record: it, life_id }))
-      }
-    }
-
+    id = draft_cousins(room, ("Mary", ""), ("Mary", ""), elder_baptized: 1854)
     expect room.tutor.send(Server.stages.open(id)) fails e
       and e.message.starts_with("Entries 3 and 4 read alike")
   })
 }
-
-// Two Marys each have a baptism, and a census with this name and wording. Returns the draft's id.
-fn draft_of_cousins(room: Classroom, elder: (Name, Note), younger: (Name, Note)) -> Text {
-  id = room.tutor.send(Server.exercises.create(room.id, "Two cousins"))
-  for (born, (name, details)) in [(Year(1851), copy elder), (Year(1854), copy younger)] {
-    life_id = room.tutor.send(Server.writing.add_life(id, Portrait { name: "Mary of {born}" }))
-    for it in [
-      Record { ..record(:baptism, born, born, born), place: "Kenmare" },
-      Record { ..record(:census, 1901, 1850, 1855), place: "Kenmare", name, details },
-    ] {
-      room.tutor.send(Server.writing.add_entry(id, Answer { record: it, life_id }))
-    }
-  }
-
-  id
-}
-
-const wife = "Wife, aged 50."
 
 test "spaces and punctuation don't tell two entries apart, so that draft doesn't open"
     with scenarios {
   play(() => {
     room = new_classroom()
     for id in [
-      draft_of_cousins(room, ("Mary", wife), ("Mary", "Wife,aged 50.")),
-      draft_of_cousins(room, ("Mary", wife), ("Mary", "Wife aged 50")),
-      draft_of_cousins(room, ("Mary McCarthy", wife), ("Mary Mc Carthy", wife)),
-      draft_of_cousins(room, ("Mary O'Shea", wife), ("Mary O’Shea", wife)),
+      draft_cousins(room, ("Mary", wife), ("Mary", "Wife,aged 50.")),
+      draft_cousins(room, ("Mary", wife), ("Mary", "Wife aged 50")),
+      draft_cousins(room, ("Mary McCarthy", wife), ("Mary Mc Carthy", wife)),
+      draft_cousins(room, ("Mary O'Shea", wife), ("Mary O’Shea", wife)),
     ] {
       expect room.tutor.send(Server.stages.open(id)) fails e
         and e.message
@@ -186,8 +183,8 @@ test "a digit or a fada does tell them apart, so that draft opens" with scenario
   play(() => {
     room = new_classroom()
     for id in [
-      draft_of_cousins(room, ("Mary", wife), ("Mary", "Wife, aged 51.")),
-      draft_of_cousins(room, ("Máire", wife), ("Maire", wife)),
+      draft_cousins(room, ("Mary", wife), ("Mary", "Wife, aged 51.")),
+      draft_cousins(room, ("Máire", wife), ("Maire", wife)),
     ] {
       room.tutor.send(Server.stages.open(id))
       expect stage_of(room, id) is :open

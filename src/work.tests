@@ -9,7 +9,7 @@ import ./main { play }
 import ./stages
 import ./writing
 import ./scenes/classrooms { new_classroom }
-import ./scenes/drafts { change_details, open_sample }
+import ./scenes/drafts { change_details, draft_sample, open_sample }
 import ./scenes/students { entries_at, move, sort }
 import ./scenes/widths
 
@@ -294,7 +294,7 @@ test "a move from before the exercise was rewritten doesn't land on another entr
 test "a tutor tries out a draft, and nothing is saved" with scenarios, test_tabs {
   play(() => {
     room = new_classroom()
-    id = room.tutor.send(Server.exercises.create_sample(room.id))
+    id = draft_sample(room)
     tab = room.tutor.open_tab("/exercises/{id}/solution")
     tab.click("Try it out")
     move(tab, 2, "Someone new")

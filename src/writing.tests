@@ -1,18 +1,15 @@
 import test_tabs { BrowserTab, css }
 import server/scenarios { wait }
-import ../share/lifespan { record }
+import ../share/records { Name, record }
 import ./classes
 import ./exercises
 import ./main { play }
 import ./state { Details }
 import ./scenes/classrooms { Classroom, new_classroom }
-import ./scenes/drafts { change_details, type_years }
+import ./scenes/drafts { change_details, draft_sample, new_draft, type_years }
 
-// Returns the ids of a new draft, and of its one life.
-fn draft_with_a_life(room: Classroom) -> (Text, Int) {
-  id = room.tutor.send(Server.exercises.create(room.id, "Bridgets"))
-  (copy id, room.tutor.send(Server.writing.add_life(id, Portrait { name: "The weaver" })))
-}
+// The id of a draft's first life.
+const weaver = 1
 
 fn census_for(life_id: Int) -> Answer {
   Answer { record: record(:census, 1901, 1850, 1855), life_id }
@@ -22,7 +19,7 @@ test "a screen that's out of date can't lose an entry, or give one to a life tha
     with scenarios {
   play(() => {
     room = new_classroom()
-    (id, weaver) = draft_with_a_life(room)
+    id = new_draft(room, "Bridgets", ["The weaver"])
     life = room.tutor.send(Server.writing.read(id)).lives[0]
     room.tutor.send(Server.writing.add_entry(id, census_for(weaver)))
     expect room.tutor.send(Server.writing.remove_life(id, Seen.of(Biography {
@@ -45,11 +42,7 @@ test "a screen that's out of date can't lose an entry, or give one to a life tha
 test "an exercise has room for 60 entries" with scenarios {
   play(() => {
     room = new_classroom()
-    (id, weaver) = draft_with_a_life(room)
-    for _ in 0..60 {
-      room.tutor.send(Server.writing.add_entry(id, census_for(weaver)))
-    }
-
+    id = new_draft(room, "Bridgets", ["The weaver"], List.filled(60, census_for(weaver)))
     expect room.tutor.send(Server.writing.add_entry(id, census_for(weaver))) fails e
       and e.message == "An exercise can have up to 60 entries."
   })
@@ -58,9 +51,8 @@ test "an exercise has room for 60 entries" with scenarios {
 test "an exercise has room for 60 lives" with scenarios {
   play(() => {
     room = new_classroom()
-    (id, _) = draft_with_a_life(room)
+    id = new_draft(room, "Bridgets", List<Name>.filled(60, "Bridget"))
     adding = Server.writing.add_life(id, Portrait { name: "Another" })
-    for _ in 1..60 { _ = room.tutor.send(adding) }
     expect room.tutor.send(adding) fails e and e.message == "An exercise can have up to 60 lives."
     expect room.tutor.send(Server.writing.read(id)).lives.size == 60
   })
@@ -69,7 +61,7 @@ test "an exercise has room for 60 lives" with scenarios {
 test "neither a student nor another tutor can read or write a draft" with scenarios {
   play(() => {
     room = new_classroom()
-    (id, weaver) = draft_with_a_life(room)
+    id = new_draft(room, "Bridgets", ["The weaver"])
     for other in [room.enroll("Ann"), new_classroom("Owen").tutor] {
       expect other.send(Server.writing.read(id)) fails e and e.kind is :not_found
       expect other.send(Server.writing.add_entry(id, census_for(weaver))) fails e
@@ -83,7 +75,7 @@ test "neither a student nor another tutor can read or write a draft" with scenar
 test "a tutor writes a life and its entries, and is told of mistakes" with scenarios, test_tabs {
   play(() => {
     room = new_classroom()
-    (id, _) = draft_with_a_life(room)
+    id = new_draft(room, "Bridgets", ["The weaver"])
     tab = room.tutor.open_tab("/exercises/{id}/solution")
     tab.click("Add an entry for The weaver")
     tab.type("Kind of record", "census")
@@ -120,7 +112,7 @@ test "a tutor writes a life and its entries, and is told of mistakes" with scena
 test "a tutor renames and deletes lives and entries" with scenarios, test_tabs {
   play(() => {
     room = new_classroom()
-    id = room.tutor.send(Server.exercises.create_sample(room.id))
+    id = draft_sample(room)
     tab = room.tutor.open_tab("/exercises/{id}/solution")
     tab.click("Delete Mary of Gortnagree")
     expect tab.is_visible("Delete Mary of Gortnagree, and 5 entries?")
@@ -193,7 +185,7 @@ test "no deletion takes a part of a draft that the tutor hadn't seen, and a seco
   set_time_limit(5m)
   play(() => {
     room = new_classroom()
-    id = room.tutor.send(Server.exercises.create_sample(room.id))
+    id = draft_sample(room)
     (tab, shown) = (room.tutor.open_tab("/exercises/{id}/solution"), parts_of(room, id))
     deletion = each(Deletion.all)
     ask_to_delete(tab, deletion)
@@ -215,7 +207,7 @@ test "no deletion takes a part of a draft that the tutor hadn't seen, and a seco
 test "a tutor's own edits never stop them from deleting" with scenarios, test_tabs {
   play(() => {
     room = new_classroom()
-    id = room.tutor.send(Server.exercises.create_sample(room.id))
+    id = draft_sample(room)
     tab = room.tutor.open_tab("/exercises/{id}/solution")
     tab.click("Edit Mary of Gortnagree")
     tab.type("Their story", "She married twice.")

@@ -1,13 +1,33 @@
 // What a tutor does in a scene: writing an exercise, and opening it.
 import calls { Edit }
 import test_tabs { BrowserTab }
-import ../../share/lifespan { record }
+import ../../share/records { Name, Record, record }
 import ../../share/solution { Answer, Portrait }
 import ../exercises
 import ../stages
-import ../state { Details }
+import ../state { Details, Title }
 import ../writing
 import ./classrooms { Classroom }
+
+// Writes a draft, and returns its id. The lives' ids count from 1, in the order given.
+pub fn new_draft(room: Classroom, title: Title, lives: [Name], answers: [Answer] = []) -> Text {
+  id = room.tutor.send(Server.exercises.create(room.id, title))
+  for name in lives {
+    _ = room.tutor.send(Server.writing.add_life(id, Portrait { name }))
+  }
+
+  add_entries(room, id, answers)
+  id
+}
+
+pub fn add_entries(room: Classroom, id: Str, answers: [Answer]) {
+  for answer in answers { room.tutor.send(Server.writing.add_entry(id, answer)) }
+}
+
+// The answers that give all of these records to one life.
+pub fn of_life(life_id: Int, records: [Record]) -> List<Answer> {
+  records.map(it => Answer { record: it, life_id })
+}
 
 pub fn change_details(room: Classroom, id: Str, change: fn(edit Details)) {
   seen = room.tutor.send(Server.exercises.overview(id)).details
@@ -25,17 +45,21 @@ pub fn type_years(tab: BrowserTab, year: Int, earliest: Int, latest: Int) {
 
 // ## The sample
 
+pub fn draft_sample(room: Classroom) -> Text {
+  room.tutor.send(Server.exercises.create_sample(room.id))
+}
+
 // Opens the sample, and returns its id. Its lives have the entries 1, 5, 7, 12 and 15; 2, 9 and 13;
 // 3; 4, 6, 11 and 16; and 8, 10 and 14.
 pub fn open_sample(room: Classroom) -> Text {
-  id = room.tutor.send(Server.exercises.create_sample(room.id))
+  id = draft_sample(room)
   room.tutor.send(Server.stages.open(id))
   id
 }
 
 // ## Derreen, which has every kind of entry
 
-pub const derreen_lives: List<Text> = ["The infant", "The namesake", "The cousin"]
+pub const derreen_lives: List<Name> = ["The infant", "The namesake", "The cousin"]
 
 // These are in the order of their numbers. The lives' ids count from 1.
 pub const derreen_answers: List<Answer> = [
@@ -52,19 +76,8 @@ pub const derreen_answers: List<Answer> = [
   Answer { record: record(:burial, 1901, 1850, 1860), life_id: 3 },
 ]
 
-pub fn draft_of_lives(room: Classroom) -> Text {
-  id = room.tutor.send(Server.exercises.create(room.id, "Derreen"))
-  for name in derreen_lives {
-    _ = room.tutor.send(Server.writing.add_life(id, Portrait { name }))
-  }
-
-  id
-}
-
 pub fn draft_derreen(room: Classroom) -> Text {
-  id = draft_of_lives(room)
-  for answer in derreen_answers { room.tutor.send(Server.writing.add_entry(id, answer)) }
-  id
+  new_draft(room, "Derreen", derreen_lives, derreen_answers)
 }
 
 pub fn open_derreen(room: Classroom) -> Text {
