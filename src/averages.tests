@@ -3,25 +3,14 @@ import test_tabs { BrowserTab, css }
 import server/scenarios { TestClient, becomes_true, kill, start }
 import ./classes
 import ./exercises
-import ./hand_in { perfect }
 import ./handover
 import ./main { play }
 import ./people
 import ./stages
 import ./scenes/classrooms { Classroom, new_center, new_classroom }
 import ./scenes/drafts { change_details, new_draft, open_derreen, open_sample }
+import ./scenes/groupings { derreen_100, derreen_63, sample_100, sample_84 }
 import ./scenes/students { sort, sort_and_submit, submission }
-
-// Two ways to sort Derreen, and one to sort the sample.
-const derreen_63: List<List<Int>> = [[1, 2], [3, 4, 5, 7, 8, 9], [6, 10, 11]]
-const derreen_100: List<List<Int>> = [[1, 2], [3, 4, 5, 7, 8], [6, 9, 10, 11]]
-
-pub const sample_84: List<List<Int>> = [
-  [1, 5, 7, 12, 15],
-  [2, 9, 13],
-  [3, 4, 6, 11, 16],
-  [8, 10, 14],
-]
 
 // A class with two open exercises. Its lists have Derreen first, since it's the newer.
 data Term {
@@ -77,7 +66,7 @@ test "a list has a mark of 0%, and none for work that wasn't handed in" with sce
     Term { monday, sample, derreen, bo, cathal, .. } = new_term()
     sort_and_submit(bo, sample, [[1, 2]])
     sort_and_submit(bo, derreen, derreen_100)
-    sort(cathal, sample, perfect)
+    sort(cathal, sample, sample_100)
     monday.tutor.send(Server.stages.close(sample))
     bos = [page(monday, bo)]
     check_lists(bos, "You've handed this in, and got 100%", "You've handed this in, and got 0%")
@@ -189,7 +178,7 @@ test "the tutor's averages follow each hand-in, and leave out work that wasn't h
     check_register(desk, "Average 73% over 2 exercises", "Average 0% over 1 exercise", no_marks)
 
     sort_and_submit(bo, derreen, derreen_100)
-    sort(cathal, sample, perfect)
+    sort(cathal, sample, sample_100)
     monday.tutor.send(Server.stages.close(sample))
     desk.reload()
     check_register(desk, "Average 73% over 2 exercises", "Average 50% over 2 exercises", no_marks)
@@ -214,7 +203,7 @@ test "a former student who is given the class gets its averages, and none of the
     center = new_center()
     (monday, ann_id) = (center.monday, center.id_of("Ann"))
     sample = open_sample(monday)
-    sort_and_submit(center.ann, sample, perfect)
+    sort_and_submit(center.ann, sample, sample_100)
     sort_and_submit(monday.enroll("Bo"), sample, sample_84)
     monday.tutor.send(Server.classes.remove_student(monday.id, ann_id))
     center.admin.send(Server.people.set_role(ann_id, :tutor))

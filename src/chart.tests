@@ -8,6 +8,7 @@ import ./main { play }
 import ./work
 import ./scenes/classrooms { new_classroom }
 import ./scenes/drafts { new_draft, of_life, open_sample }
+import ./scenes/groupings { sample_100 }
 import ./scenes/students { derreen_board, move, sort, submission }
 
 test "the chart follows each move, and has a row for each person who has entries"
@@ -79,7 +80,7 @@ fn sorted_sample(screen: Screen) -> BrowserTab {
   room = new_classroom()
   (id, ann) = (open_sample(room), room.enroll("Ann"))
   if screen is :true_lives { return room.tutor.open_tab("/exercises/{id}/solution") }
-  sort(ann, id, [[1, 5, 7, 12, 15], [2, 9, 13], [3], [4, 6, 11, 16], [8, 10, 14]])
+  sort(ann, id, sample_100)
   if screen is :marked_work { ann.send(submission(ann, id)) }
   ann.open_tab("/exercises/{id}")
 }

@@ -13,6 +13,7 @@ import ./scenes/classrooms { new_classroom }
 import ./scenes/drafts {
   derreen_answers, derreen_lives, draft_derreen, new_draft, open_derreen, type_years,
 }
+import ./scenes/groupings { derreen_63 }
 import ./scenes/students { derreen_board, move, sort_and_submit }
 
 // ## The tutor
@@ -182,7 +183,7 @@ test "a person with every entry gets each warning once, in order" with scenarios
 test "a student hands in despite a warning, and is marked the same after a restart"
     with scenarios, test_tabs {
   play(() => {
-    tab = derreen_board([[1, 2], [3, 4, 5, 7, 8, 9], [6, 10, 11]])
+    tab = derreen_board(derreen_63)
     tab.click("Hand in")
     expect tab.has_text(css("dialog"), "1 person is impossible")
     tab.click("Hand it in")
@@ -209,7 +210,7 @@ test "the new kinds are in the class's results" with scenarios, test_tabs {
   play(() => {
     room = new_classroom()
     id = open_derreen(room)
-    sort_and_submit(room.enroll("Ann"), id, [[1, 2], [3, 4, 5, 7, 8, 9], [6, 10, 11]])
+    sort_and_submit(room.enroll("Ann"), id, derreen_63)
     tab = room.tutor.open_tab("/exercises/{id}/results")
     expect tab.texts(css(".stats dd")) == ["1 of 1", "63%", "0"]
     expect tab.texts(css(".confused .entry-line small"))[0] == "Child's baptism 1887"

@@ -2,13 +2,13 @@ import test_tabs { css }
 import server/scenarios
 import ../share/solution { Portrait }
 import ./classes
-import ./hand_in { perfect }
 import ./main { play }
 import ./stages
 import ./work
 import ./writing
 import ./scenes/classrooms { new_classroom }
 import ./scenes/drafts { change_details, new_draft, open_sample }
+import ./scenes/groupings { sample_100 }
 import ./scenes/students { sort_and_submit }
 
 test "a tutor drafts an exercise, edits its details and deletes it" with scenarios, test_tabs {
@@ -74,7 +74,7 @@ test "a copy has all of an exercise but its closing time and its students' work"
       details.holds_marks = true
     })
 
-    sort_and_submit(ann, id, perfect)
+    sort_and_submit(ann, id, sample_100)
     room.tutor.send(Server.stages.close(id))
     copied = room.tutor.send(Server.exercises.copy_to(id, room.id))
     shown = room.tutor.send(Server.exercises.overview(copied))

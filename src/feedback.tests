@@ -2,7 +2,7 @@ import ../share/records { Year, wedding }
 import ../share/solution { Answer, Portrait }
 import ./sample
 
-// The sample's lives are 1, 5, 7, 12 and 15; 2, 9 and 13; 3; 4, 6, 11 and 16; and 8, 10 and 14.
+// This sorts the sample, whose true lives are `sample_100` in scenes/groupings.tests.
 fn sorting_of(groups: List<List<Int>>) -> Sorting {
   var sorting = Sorting.blank(16)
   for id, group in groups {

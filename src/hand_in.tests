@@ -9,35 +9,15 @@ import ./stages
 import ./work
 import ./scenes/classrooms { new_classroom }
 import ./scenes/drafts { change_details, open_sample }
+import ./scenes/groupings { sample_100, sample_54, sample_76 }
 import ./scenes/students { entries_at, move, sort, sort_and_submit, submission }
-
-// Three ways to sort the sample, whose lives have 22 pairs between them.
-pub const perfect: List<List<Int>> = [
-  [8, 10, 14],
-  [3],
-  [1, 5, 7, 12, 15],
-  [4, 6, 11, 16],
-  [2, 9, 13],
-]
-
-// This swaps the sisters' baptisms, which merges 3 pairs and splits 3.
-pub const wrong_sister: List<List<Int>> = [
-  [1, 5, 7, 12, 15],
-  [2, 9, 13],
-  [3, 6, 11, 16],
-  [4],
-  [8, 10, 14],
-]
-
-// This has 13 pairs right, merges entry 10 with 2 others, and splits 9 pairs.
-pub const muddled: List<List<Int>> = [[1, 5, 10], [7, 12, 15], [2, 9, 13], [3], [4, 6, 11, 16]]
 
 test "a student hands in and sees their mistakes, and the true lives at the close"
     with scenarios, test_tabs {
   play(() => {
     room = new_classroom()
     (id, ann) = (open_sample(room), room.enroll("Ann"))
-    sort(ann, id, muddled)
+    sort(ann, id, sample_54)
     tab = ann.open_tab("/exercises/{id}")
     tab.click("Hand in")
     expect tab.has_text(css("dialog"), "2 entries are unsorted")
@@ -99,7 +79,7 @@ test "a person with no entries is counted and listed, but gets no caution, badge
     tab.click("Save")
     move(tab, 3, "Back to the unsorted")
     others = ["B", "C", "D", "E", "F"].map(letter => "Person {letter}")
-    for i, group in perfect {
+    for i, group in sample_100 {
       move(tab, group[0], "Someone new")
       for number in group[1..] { move(tab, number, others[i]) }
     }
@@ -152,7 +132,7 @@ test "giving each entry its own person doesn't show which of them are one"
 
 test "a life that's left unsorted gets one line, which names no entry" with scenarios, test_tabs {
   play(() => {
-    tab = marks_for([[1, 5, 7, 12, 15], [2, 9, 13], [3], [4, 6, 11, 16]])
+    tab = marks_for(sample_100.filter(it => it != [8, 10, 14]))
     expect tab.texts(css(".score strong, .score dd")) == ["86%", "19", "0", "3"]
     expect tab.texts(css(".person .badge")) == ["Right", "Right", "Right", "Right"]
     expect tab.texts(css(".findings li")) == ["Some unsorted entries belong with others."]
@@ -161,14 +141,14 @@ test "a life that's left unsorted gets one line, which names no entry" with scen
 
 test "an unsorted entry that's a whole life is no mistake" with scenarios, test_tabs {
   play(() => {
-    tab = marks_for([[1, 5, 7, 12, 15], [2, 9, 13], [4, 6, 11, 16], [8, 10, 14]])
+    tab = marks_for(sample_100.filter(it => it != [3]))
     expect tab.texts(css(".score strong")) == ["100%"] and tab.count(css(".findings li")) == 0
   })
 }
 
 test "the right groups get 100%, in any order" with scenarios, test_tabs {
   play(() => {
-    tab = marks_for(perfect)
+    tab = marks_for([4, 2, 0, 3, 1].map(i => sample_100[i]))
     expect tab.texts(css(".score strong, .score dd")) == ["100%", "22", "0", "0"]
     expect tab.is_visible("Every life is whole, and none is mixed with another.")
   })
@@ -179,14 +159,14 @@ test "there are no marks before hand-in, or before the close if the tutor holds 
   play(() => {
     room = new_classroom()
     (id, ann, bo) = (open_sample(room), room.enroll("Ann"), room.enroll("Bo"))
-    sort(bo, id, muddled)
+    sort(bo, id, sample_54)
     expect bo.send(Server.work.mine(id)).feedback is none
 
     desk = room.tutor.open_tab("/exercises/{id}/solution")
     desk.click("Details")
     desk.click("Keep marks back until it closes")
     desk.click("Save")
-    sort_and_submit(ann, id, wrong_sister)
+    sort_and_submit(ann, id, sample_76)
     tab = ann.open_tab("/exercises/{id}")
     expect tab.has_text(css(".alert"), "Your marks will be here when the exercise closes.")
     expect ann.send(Server.work.mine(id)).feedback is none
@@ -203,7 +183,7 @@ test "a hand-in is final, even after a restart or joining again" with scenarios 
     room = new_classroom()
     (id, ann) = (open_sample(room), room.enroll("Ann"))
     expect ann.send(submission(ann, id)) fails e and e.message.contains("Sort some entries")
-    sort_and_submit(ann, id, muddled)
+    sort_and_submit(ann, id, sample_54)
     kill()
     start([])
     room.tutor.send(Server.classes.remove_student(room.id, room.id_of("Ann")))

@@ -6,7 +6,6 @@ import ../share/records { record }
 import ../share/solution { Answer }
 import ./classes
 import ./exercises
-import ./hand_in { perfect }
 import ./main { play }
 import ./people
 import ./results
@@ -15,6 +14,7 @@ import ./work
 import ./writing
 import ./scenes/classrooms { Center, new_center }
 import ./scenes/drafts { change_details, draft_sample, open_sample }
+import ./scenes/groupings { sample_100 }
 import ./scenes/students { sort_and_submit }
 
 fn disable(center: Center, name: Str) {
@@ -56,7 +56,7 @@ test "an admin gives a disabled tutor's class to another, who carries on with it
       (copy center.monday, copy center.friday.tutor, center.monday.register().code)
     (draft, id) = (draft_sample(monday), open_sample(monday))
     change_details(monday, id, details => { details.holds_marks = true })
-    sort_and_submit(center.ann, id, perfect)
+    sort_and_submit(center.ann, id, sample_100)
 
     office = center.admin.open_tab("/people")
     expect not office.is_visible("Classes whose tutor has gone")

@@ -9,6 +9,7 @@ import ./sample
 import ./stages
 import ./work
 import ./scenes/classrooms { Classroom }
+import ./scenes/groupings { sample_100 }
 import ./scenes/students { sort_and_submit }
 import ./scenes/users { mailed_code, signed_in }
 
@@ -79,7 +80,7 @@ test "work that an earlier release saved keeps its entries, its people and its m
     groups = ["A", "B", "C", "D", "E"].map(
       letter => tab.texts(css("[aria-label='Person {letter}'] .entry-number")).join(" ")
     )
-    expect groups == ["1 5 7 12 15", "2 9 13", "3", "4 6 11 16", "8 10 14"]
+    expect groups == sample_100.map(group => group.map(number => "{number}").join(" "))
     expect tab.texts(css("[aria-label='Person D'] .kind"))
       == ["Baptism 1860", "Marriage 1882", "Census 1901", "Census 1911"]
     expect tab.count(css(".warning-line")) == 0

@@ -1,13 +1,12 @@
 import test_tabs { BrowserTab, css }
 import server/scenarios { TestClient, becomes_true }
-import ./averages { sample_84 }
 import ./classes
-import ./hand_in { perfect }
 import ./main { play }
 import ./people
 import ./stages
 import ./scenes/classrooms { Center, Classroom, new_center, new_classroom }
 import ./scenes/drafts { open_sample }
+import ./scenes/groupings { sample_100, sample_84 }
 import ./scenes/students { sort_and_submit }
 import ./scenes/widths
 
@@ -22,7 +21,7 @@ fn two_marys() -> Marys {
   _ = ann.send(Server.classes.start("Ann's class"))
   sort_and_submit(ann, id, [[1, 2]])
   sort_and_submit(room.enroll_as("Mary Shea", "mshea"), id, sample_84)
-  sort_and_submit(room.enroll_as("Mary Shea", "mary.s"), id, perfect)
+  sort_and_submit(room.enroll_as("Mary Shea", "mary.s"), id, sample_100)
   Marys { room, id, ann }
 }
 
@@ -205,7 +204,7 @@ test "the longest name and address can be read at any width, and hide no mark"
   play(() => {
     room = new_center().monday
     (id, name) = (open_sample(room), "W".repeat(100))
-    sort_and_submit(room.enroll_as(name, "w".repeat(64)), id, perfect)
+    sort_and_submit(room.enroll_as(name, "w".repeat(64)), id, sample_100)
     _ = room.enroll_as(name, "m".repeat(64))
     desk = room.tutor.open_tab("/")
     for path in [

@@ -3,13 +3,13 @@ import test_tabs { css, open_blank_tab }
 import server/scenarios { TestClient, becomes_true }
 import ../share/records { Name, Record, Year, record }
 import ../share/solution { Answer }
-import ./hand_in { muddled, perfect, wrong_sister }
 import ./main { play }
 import ./stages
 import ./state { Title }
 import ./writing
 import ./scenes/classrooms { Classroom, new_classroom }
 import ./scenes/drafts { draft_sample, new_draft, of_life, open_sample }
+import ./scenes/groupings { sample_100, sample_54, sample_76 }
 import ./scenes/students { entries_at, move, sort, sort_and_submit, submission }
 import ./scenes/users { sign_in_by_form, signed_in }
 import ./scenes/widths
@@ -17,10 +17,10 @@ import ./scenes/widths
 // Four students have handed in, Eoin has begun, and Fiona hasn't. Returns Ann.
 fn fill_class(room: Classroom, id: Str) -> TestClient {
   ann = room.enroll("Ann")
-  sort_and_submit(ann, id, muddled)
-  sort_and_submit(room.enroll("Bo"), id, wrong_sister)
-  sort_and_submit(room.enroll("Cathal"), id, wrong_sister)
-  sort_and_submit(room.enroll("Deirdre"), id, perfect)
+  sort_and_submit(ann, id, sample_54)
+  sort_and_submit(room.enroll("Bo"), id, sample_76)
+  sort_and_submit(room.enroll("Cathal"), id, sample_76)
+  sort_and_submit(room.enroll("Deirdre"), id, sample_100)
   sort(room.enroll("Eoin"), id, [[1, 2, 3]])
   _ = room.enroll("Fiona")
   ann
@@ -66,7 +66,7 @@ test "results follow the class as it hands in, and drop a student who is removed
     room.tutor.send(Server.stages.open(id))
     tab = room.tutor.open_tab("/exercises/{id}/results")
     expect tab.texts(css(".stats dd")) == ["0 of 1", "–", "0"]
-    sort_and_submit(ann, id, perfect)
+    sort_and_submit(ann, id, sample_100)
     expect becomes_true(15s, () => tab.is_visible("Nobody who has handed in confused any entries."))
     room.tutor.send(Server.classes.remove_student(room.id, room.id_of("Ann")))
     expect becomes_true(15s, () => tab.texts(css(".stats dd")) == ["0 of 0", "–", "0"])
@@ -166,7 +166,7 @@ test "on a phone, each count of wrong pairs is on one line, and each mark is in 
       sort_and_submit(room.enroll("Bo{seat}"), id, [List.filled_by(16, i => i + 1)])
     }
 
-    sort_and_submit(room.enroll_as("M".repeat(100), "longest"), id, perfect)
+    sort_and_submit(room.enroll_as("M".repeat(100), "longest"), id, sample_100)
     sort(room.enroll("Nuala"), id, [[1, 2, 3]])
     tab = open_blank_tab(browser: "phone")
     tab.add_touch_screen()

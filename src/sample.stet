@@ -213,10 +213,3 @@ fn incomer() -> (Portrait, List<Source>) {
 
   (Portrait { name: "Mary who married in", story }, sources)
 }
-
-test "the sample can be opened, and has the lives that other tests count on" {
-  sample = solution()
-  expect sample.problem() is none
-  expect sample.lives.map(life => sample.entries_of(life.id).map(entry => entry.number))
-    == [[1, 5, 7, 12, 15], [2, 9, 13], [3], [4, 6, 11, 16], [8, 10, 14]]
-}

@@ -44,13 +44,12 @@ pub fn type_years(tab: BrowserTab, year: Int, earliest: Int, latest: Int) {
 }
 
 // ## The sample
+// groupings.tests has its lives, and Derreen's.
 
 pub fn draft_sample(room: Classroom) -> Text {
   room.tutor.send(Server.exercises.create_sample(room.id))
 }
 
-// Opens the sample, and returns its id. Its lives have the entries 1, 5, 7, 12 and 15; 2, 9 and 13;
-// 3; 4, 6, 11 and 16; and 8, 10 and 14.
 pub fn open_sample(room: Classroom) -> Text {
   id = draft_sample(room)
   room.tutor.send(Server.stages.open(id))

@@ -12,7 +12,8 @@ pub fn entries_at(student: TestClient, id: Str) -> List<Entry> {
   records.numbered(student.send(Server.work.mine(id)).records)
 }
 
-// Makes a person of each group of entry numbers. Their ids count from 1.
+// Makes a person of each group of entry numbers. Their ids count from 1. groupings.tests has some
+// whole answers.
 pub fn sort(student: TestClient, id: Str, groups: List<List<Int>>) {
   entries = entries_at(student, id)
   for i, group in groups {
