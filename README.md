@@ -101,8 +101,8 @@ The proofs about marks rest on the last two. A new release checks the last three
 - That the other allowed actions succeed, since the rules about changes would also hold if everything were refused.
 - That strangers and removed students get nothing of a class from any route. A removed student may rightly come back with a code, so joining is tried with strangers there, and with a changed code in src/classes.tests.
 - That no route's reply to a student depends on the tutor's notes, the order of writing, a draft copy or a classmate's work before the close, nor on the solution before they get marks, nor on more of it than the marks say afterward. Nor does any give away a classmate's average. src/access.tests plays each scene with two different secrets, and compares them. Those scenes lift the limit on guessing codes, so that each try at joining gets its real reply. Nothing checks whether the time that a reply takes gives a secret away.
-- That data from the release before burials opens, with the same entries, numbers, people and mark. test/old_data has files that it wrote.
-- That an exercise which an earlier release opened carries on, even if it would now be refused as a toss-up. test/old_toss_up has that release's files.
+- That data from the release before burials opens, with the same entries, numbers, people and mark. test/saved_before_burials has files that it wrote.
+- That an exercise which an earlier release opened carries on, even if it would now be refused as a toss-up. test/saved_with_a_toss_up has that release's files.
 - That the built server sends a class's page within a second, with the right averages, when 30 students have each handed in 20 exercises of 60 entries. That's test/full_term.py, which needs Python 3.9 or later.
 - Stale screens, calls that race, lost replies, closing times and restarts.
 

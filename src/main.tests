@@ -16,7 +16,6 @@ import ./scenes/users { mailed_code, signed_in }
 // Starts the server and runs a scene.
 pub fn play(scene: fn()) { scenarios.run(main, settings: test_settings(), scene) }
 
-// Put any settings that the server needs here, as in "LIMIT=5".
 fn test_settings() -> List<Text> {
   [
     "ADMIN_EMAIL=admin@example.com",
@@ -53,6 +52,13 @@ UnlimitedJoining is rate.Rates {
 
 // ## Data from an earlier release
 
+// Starts the server on the files that an earlier release saved, and runs a scene.
+fn play_on(saved: [(Str, [u8])], scene: fn()) {
+  paths = saved.map(it => "data/{it.0}")
+  files = List<(Str, [u8])>.filled_by(saved.size, i => (paths[i], saved[i].1))
+  scenarios.run(main, settings: test_settings(), files: files, scene)
+}
+
 // A scene doesn't hash passwords as a real server does, so they have to choose theirs again.
 fn returning(name: Str) -> TestClient {
   since = checkpoint()
@@ -63,18 +69,11 @@ fn returning(name: Str) -> TestClient {
 
 // The last release that had only three kinds of entry wrote these files. The admin had opened the
 // sample, and Ann had sorted it rightly, but hadn't handed in.
-const old_start: [u8] = embed "../test/old_data/state.0"
-const old_journal: [u8] = embed "../test/old_data/state.1"
-const old_end: [u8] = embed "../test/old_data/state.end"
+const before_burials = embed "../test/saved_before_burials/"
 
 test "work that an earlier release saved keeps its entries, its people and its mark"
     with scenarios, test_tabs {
-  files: List<(Str, [u8])> = [
-    ("data/state.0", old_start),
-    ("data/state.1", old_journal),
-    ("data/state.end", old_end),
-  ]
-  scenarios.run(main, settings: test_settings(), files: files, () => {
+  play_on(before_burials, () => {
     tab = returning("ann").open_tab("/")
     tab.click(sample.details.title)
     groups = ["A", "B", "C", "D", "E"].map(
@@ -96,18 +95,11 @@ test "work that an earlier release saved keeps its entries, its people and its m
 
 // The last release in which a space told two entries apart wrote these. The admin had opened an
 // exercise whose censuses differ only by one, and Ann had handed it in for 100%.
-const toss_up_start: [u8] = embed "../test/old_toss_up/state.0"
-const toss_up_journal: [u8] = embed "../test/old_toss_up/state.1"
-const toss_up_end: [u8] = embed "../test/old_toss_up/state.end"
+const with_a_toss_up = embed "../test/saved_with_a_toss_up/"
 
 test "an exercise that an earlier release opened carries on, though it couldn't open now"
     with scenarios {
-  files: List<(Str, [u8])> = [
-    ("data/state.0", toss_up_start),
-    ("data/state.1", toss_up_journal),
-    ("data/state.end", toss_up_end),
-  ]
-  scenarios.run(main, settings: test_settings(), files: files, () => {
+  play_on(with_a_toss_up, () => {
     (tutor, ann) = (returning("admin"), returning("ann"))
     class = ann.send(Server.classes.mine())[0]
     id = class.exercises[0].id
