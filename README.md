@@ -96,7 +96,7 @@ The proofs about marks rest on the last two. A new release checks the last three
 `stet test` covers these, mostly by running the real page against the real server.
 
 - Everything on the page, including the badges, and whatever is named as only tested above. The wording of the lines after the close is also compared with a plain model.
-- That each count and mark in Class results, each student's address and each menu can be read without scrolling sideways. That's tried with the longest names, at the widths in src/widths.tests, from 320 to 1920.
+- That each count and mark in Class results, each student's address and each menu can be read without scrolling sideways. That's tried with the longest names, at the widths in src/scenes/widths.tests, from 320 to 1920.
 - The rest of accounts and roles, and the limits of 60 entries and 100 people.
 - That the other allowed actions succeed, since the rules about changes would also hold if everything were refused.
 - That strangers and removed students get nothing of a class from any route. A removed student may rightly come back with a code, so joining is tried with strangers there, and with a changed code in src/classes.tests.

@@ -11,6 +11,7 @@ import ./scenes/classrooms { Classroom, new_center, new_classroom }
 import ./scenes/drafts { change_details, new_draft, open_derreen, open_sample }
 import ./scenes/groupings { derreen_100, derreen_63, sample_100, sample_84 }
 import ./scenes/students { sort, sort_and_submit, submission }
+import ./scenes/widths
 
 // A class with two open exercises. Its lists have Derreen first, since it's the newer.
 data Term {
@@ -252,7 +253,7 @@ test "an average comes back with its student, lasts through a restart, and fits 
     check_register(desk, "Average 73% over 2 exercises", no_marks, no_marks)
     check_average(tab, "Your average is 73% over 2 exercises")
     for phone in [desk, tab] {
-      phone.resize(390, 800)
+      phone.resize(widths.phone, 800)
       expect not phone.overflows_horizontally(css("html"))
     }
   })
@@ -265,7 +266,7 @@ test "no average or mark is cut off, at any width" with scenarios, test_tabs {
     change_details(monday, derreen, details => { details.closes_at = Clock.now() + 24h })
     sort_and_submit(ann, derreen, derreen_100)
     (desk, tab) = (page(monday, monday.tutor), ann.open_tab("/"))
-    for width in [320, 390, 720, 1280] {
+    for width in widths.all {
       desk.resize(width, 800)
       expect not desk.overflows_horizontally(css(".students li:first-child small"))
       tab.resize(width, 800)

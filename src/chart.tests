@@ -10,6 +10,7 @@ import ./scenes/classrooms { new_classroom }
 import ./scenes/drafts { new_draft, of_life, open_sample }
 import ./scenes/groupings { sample_100 }
 import ./scenes/students { derreen_board, move, sort, submission }
+import ./scenes/widths
 
 test "the chart follows each move, and has a row for each person who has entries"
     with scenarios, test_tabs {
@@ -56,7 +57,7 @@ test "the chart is drawn to a scale that covers the unsorted entries too"
     with scenarios, test_tabs {
   play(() => {
     tab = derreen_board([[3, 8]])
-    tab.resize(each(1366, 390), 900)
+    tab.resize(each(widths.laptop, widths.phone), 900)
     expect tab.is_visible(css(".chart-scale span", text: "1900"))
 
     // This reads a place back as a year, by the labels. Each year is as wide as the others.
@@ -70,8 +71,8 @@ test "the chart is drawn to a scale that covers the unsorted entries too"
   })
 }
 
-// The bar along the top of the window is less than 60 pixels high.
-fn is_in_view(box: BoundingBox) -> Bool { box.y >= 60.0 and box.y + box.height <= 900.0 }
+// The window is 900 pixels high, and the bar along its top is less than 60.
+fn fits_top_to_bottom(box: BoundingBox) -> Bool { box.y >= 60.0 and box.y + box.height <= 900.0 }
 
 type Screen = board | marked_work | true_lives
 
@@ -90,27 +91,22 @@ test "on a laptop, the sample's five rows are in view, and the last one leads to
   set_time_limit(2m)
   play(() => {
     tab = sorted_sample(each(Screen.all))
-    tab.resize(1366, 900)
+    tab.resize(widths.laptop, 900)
     rows = tab.bounding_boxes(css(".chart-row"))
-    expect rows.size == 5 and rows.all(is_in_view)
+    expect rows.size == 5 and rows.all(fits_top_to_bottom)
 
     (name, fifth) = (tab.texts(css(".person h3"))[4], css(".person:has([aria-label='Entry 8'])"))
-    expect not is_in_view(tab.bounding_box(fifth))
+    expect not fits_top_to_bottom(tab.bounding_box(fifth))
     tab.click(css(".chart-row:last-child", showing: name))
-    expect is_in_view(tab.bounding_box(fifth)) and tab.is_focused(css("h3", text: name))
+    expect fits_top_to_bottom(tab.bounding_box(fifth)) and tab.is_focused(css("h3", text: name))
   })
 }
 
-// No label or entry covers another, or is outside the chart, and the page doesn't scroll sideways.
-fn check_can_be_read(tab: BrowserTab) {
-  expect not tab.overflows_horizontally(css("html"))
-  chart = tab.bounding_box(css(".chart"))
-  boxes = tab.bounding_boxes(css(".chart-entry, .chart-name > *"))
-  for drawn in [boxes, tab.bounding_boxes(css(".chart-scale span"))] {
-    for i, box in drawn {
-      expect box.x >= chart.x and right(box) <= right(chart)
-      expect not drawn[..i].any(other => other.overlaps(box))
-    }
+// No label or entry covers another, or is outside the chart.
+fn check_chart(tab: BrowserTab, width: Int) {
+  for drawn in [css(".chart-entry, .chart-name > *"), css(".chart-scale span")] {
+    widths.check_fits_within(tab, width, drawn, css(".chart"))
+    widths.check_are_apart(tab, drawn)
   }
 }
 
@@ -119,14 +115,14 @@ test "on a phone, the sample's chart can be read, and a row leads to its person"
   set_time_limit(2m)
   play(() => {
     tab = sorted_sample(each(Screen.all))
-    tab.resize(390, 900)
-    check_can_be_read(tab)
+    tab.resize(widths.phone, 900)
+    check_chart(tab, widths.phone)
     expect tab.texts(css(".chart-scale span")) == ["1830", "1850", "1870", "1890", "1910"]
     expect tab.count(css(".chart-entry")) == 16
 
     name = tab.texts(css(".person h3"))[1]
     tab.click(css(".chart-row", showing: name))
-    expect is_in_view(tab.bounding_box(css(".person:has([aria-label='Entry 2'])")))
+    expect fits_top_to_bottom(tab.bounding_box(css(".person:has([aria-label='Entry 2'])")))
   })
 }
 
@@ -144,9 +140,9 @@ test "60 crowded entries don't hide each other, at any width" with scenarios, te
 
     id = new_draft(room, "A crowd", ["M".repeat(80)], of_life(1, crowd))
     tab = room.tutor.open_tab("/exercises/{id}/solution")
-    for width in [320, 360, 390, 500, 720, 1000, 1280, 1920] {
+    for width in widths.all {
       tab.resize(width, 900)
-      check_can_be_read(tab)
+      check_chart(tab, width)
     }
 
     expect tab.count(css(".chart-entry")) == 60

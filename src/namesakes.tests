@@ -32,7 +32,7 @@ test "a tutor sees which Mary Shea has which mark, even on a phone" with scenari
   play(() => {
     Marys { room, id, .. } = two_marys()
     desk = room.tutor.open_tab("/classes/{room.id}")
-    desk.resize(320, 800)
+    desk.resize(widths.narrowest, 800)
     expect register_of(desk) == [
       "Ann Average 0% over 1 exercise",
       "Mary Shea mshea@example.com Average 84% over 1 exercise",
@@ -46,7 +46,7 @@ test "a tutor sees which Mary Shea has which mark, even on a phone" with scenari
       "Mary Shea mshea@example.com 16 of 16 84%",
       "Mary Shea mary.s@example.com 16 of 16 100%",
     ]
-    widths.check_can_be_read(desk, 320, css(".standings .figure"))
+    widths.check_fits_one_line(desk, widths.narrowest, css(".standings .figure"))
     expect not desk.overflows_horizontally(css(".standings, .standings td"))
 
     desk.click(css(".standings tr[aria-rowindex='3'] a"))
@@ -213,15 +213,15 @@ test "the longest name and address can be read at any width, and hide no mark"
       "/exercises/{id}/results/{room.id_of(name)}",
     ] {
       desk.visit(path)
-      for width in widths.from_320_up {
+      for width in widths.all {
         desk.resize(width, 800)
         expect not desk.overflows_horizontally(css(".address, .standings, .students li"))
-        widths.check_is_in_view(desk, width, css(".address, .figure, .students button"))
+        widths.check_fits_across(desk, width, css(".address, .figure, .students button"))
       }
     }
 
     desk.visit("/classes/{room.id}")
-    desk.resize(320, 800)
+    desk.resize(widths.narrowest, 800)
     desk.click(css(".students li:last-child button"))
     expect desk.has_text(css("dialog"), "m".repeat(64))
     expect not desk.overflows_horizontally(css("dialog"))

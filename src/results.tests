@@ -173,7 +173,7 @@ test "on a phone, each count of wrong pairs is on one line, and each mark is in 
     tab.visit("/exercises/{id}/results")
     sign_in_by_form(tab, "nora", "a-password")
     line = tab.bounding_box(css(".wrong-pairs", text: "105")).height
-    for width in [320, 360, 390, 412] {
+    for width in widths.of_phones {
       tab.resize(width, 800)
       expect tab.texts(css(".confused .entry-number"))[..2] == ["3", "2"]
       expect tab.texts(css(".wrong-pairs"))[..2] == ["105", "91"]
@@ -205,10 +205,10 @@ test "at any width, each of the results' counts and marks is whole, on one line 
 
     tab = room.tutor.open_tab("/exercises/{id}/results")
     expect tab.texts(css(".wrong-pairs"))[0] == "1003"
-    for width in widths.from_320_up {
+    for width in widths.all {
       tab.resize(width, 800)
-      widths.check_can_be_read(tab, width, css(".figure, .pairs .badge"))
-      widths.check_can_be_read(tab, width, css(".stats dd"), line: 40.0)
+      widths.check_fits_one_line(tab, width, css(".figure, .pairs .badge"))
+      widths.check_fits_one_line(tab, width, css(".stats dd"), line: 40.0)
       expect not tab.overflows_horizontally(css(".confused, .standings, td:has(.figure)"))
     }
   })

@@ -11,7 +11,6 @@ import ./writing
 import ./scenes/classrooms { new_classroom }
 import ./scenes/drafts { change_details, draft_sample, open_sample }
 import ./scenes/students { entries_at, move, sort }
-import ./scenes/widths
 
 test "each student has their own sorting, which lasts through a restart" with scenarios {
   play(() => {
@@ -134,28 +133,6 @@ test "each move narrows a person's years, and an impossible one is warned of"
     expect numbers_in(tab, "Person A") == "6 16" and numbers_in(tab, "Person B") == "3"
     expect numbers_in(tab, "Unsorted") == "1 2 4 5 7 8 9 10 11 12 13 14 15"
     expect tab.is_visible("3 of 16 sorted, into 2 people")
-  })
-}
-
-test "on a phone, a long name doesn't push anyone's years out of an entry's menu"
-    with scenarios, test_tabs {
-  set_time_limit(2m)
-  name = each("Denis Sullivan's daughter from Gortnagree, married twice", "M".repeat(60))
-  play(() => {
-    room = new_classroom()
-    (id, ann) = (open_sample(room), room.enroll("Ann"))
-    sort(ann, id, [[1], [2], [3]])
-    _ = ann.send(Server.work.describe(id, 1, Edit.of(Notes {}, Notes { name })))
-    tab = ann.open_tab("/exercises/{id}")
-    for width in [320, 390] {
-      tab.resize(width, 800)
-      tab.click("Give entry 5 to")
-      expect tab.texts(css("[role=menuitem]"))
-        == ["{name} born 1851", "Person B born 1853", "Person C can't fit", "Someone new"]
-      widths.check_can_be_read(tab, width, css("[role=menuitem] small"))
-      expect not tab.overflows_horizontally(css(".move-menu"))
-      tab.press("escape")
-    }
   })
 }
 
