@@ -3,8 +3,8 @@ import calls
 import text_search
 import unicode
 import server/backend { Password, Session, User }
+import ./access
 import ./account_mail
-import ./roles { Role }
 import ./state { database, State }
 
 pub type UserName = state.UserName
@@ -16,8 +16,8 @@ pub fn folded(name: Str) -> Text { text_search.fold(unicode.name_key(name)) }
 
 export query my_name(user: User, db: State) -> Text { name_of(db, user.id) }
 
-export query is_tutor(user: User) -> Bool { user.role >= Role.tutor.rank() }
-export query is_admin(user: User) -> Bool { user.role >= Role.admin.rank() }
+export query is_tutor(user: User) -> Bool { access.is_tutor(user) }
+export query is_admin(user: User) -> Bool { access.is_admin(user) }
 
 // The page calls this twice: the first call mails a code, and the second brings it. Without that, a
 // stranger could take someone's address, and be given their records by staff who go by it. The

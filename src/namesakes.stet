@@ -42,7 +42,7 @@ fn of_class(db: State, everyone: Members, user: User, id: Str) -> Addresses {
     }
   }
 
-  ids = access.students_taught(db, access.member(db, user, id))
+  ids = access.whose_addresses_may_be_seen(db, access.member(db, user, id))
   names = ids.map(student_id => likeness(account.name_of(db, student_id)))
   var found = Addresses()
   for i, student_id in ids {

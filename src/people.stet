@@ -1,5 +1,4 @@
-// What tutors and admins do to other people's accounts. A tutor can only invite a student. Admins
-// can change anyone's, including each other's, but not their own, so an admin is always left.
+// What tutors and admins do to other people's accounts. access/accounts.stet says who may do which.
 //
 // Nothing here sets a password or an address, since whoever can do that can sign in as anyone, and
 // read what's private to them. People choose their own passwords, by a link that's mailed to them.
@@ -47,7 +46,7 @@ export query list(staff: Staff) -> List<Person> {
     is_invited: member.invited,
     is_disabled: member.disabled,
     can_take_a_class: access.can_take_a_class(member),
-    may_change: staff.role >= Role.admin.rank() and member.id != staff.id,
+    may_change: access.may_change_account(staff, member.id),
   })
 }
 
@@ -63,7 +62,7 @@ data Invitation { name: UserName, email: Text, role: Role }
 
 Invitation is backend.Change {
   fn save(self, staff: Staff, edit db: State, edit tx: Tx) {
-    if @role is not :student { roles.check_at_least(staff.role, :admin) }
+    access.check_may_invite(staff, @role)
     member = password_reset.invite(edit tx, @email, members.as_staff(staff), database)
     members.set_role(edit tx, member.id, @role.rank(), members.as_staff(staff), database)
     db.names.put(member.id, @name)
@@ -74,13 +73,13 @@ Invitation is backend.Change {
 export mutation withdraw(staff: Staff, edit db: State, edit tx: Tx, id: Text) {
   claim if succeeds { staff.role >= Role.admin.rank() }
 
-  roles.check_at_least(staff.role, :admin)
+  access.check_may_change_accounts(staff)
   members.withdraw_invitation(edit tx, id, members.as_staff(staff), database)
   db.names.remove(id)
 }
 
 export mutation set_role(staff: Staff, edit _db: State, edit tx: Tx, id: Text, role: Role) {
-  roles.check_at_least(staff.role, :admin)
+  access.check_may_change_accounts(staff)
   members.set_role(edit tx, id, role.rank(), members.as_staff(staff), database)
 }
 
@@ -94,7 +93,7 @@ export mutation set_disabled(
 ) {
   claim if succeeds { staff.role >= Role.admin.rank() }
 
-  roles.check_at_least(staff.role, :admin)
+  access.check_may_change_accounts(staff)
   if is_disabled {
     members.disable(edit tx, id, members.as_staff(staff), database)
   } else {

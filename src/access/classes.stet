@@ -57,7 +57,7 @@ pub fn memberships(db: State, user: User) -> List<Member> {
 }
 
 // The ids of the classes that the user teaches.
-fn taught(db: State, user: User) -> List<Text> {
+fn classes_taught(db: State, user: User) -> List<Text> {
   claim every id: Text { result.has(id) == teaches(db, user, id) }
 
   ids = db.classes.all_with_key(it => it.tutor, user.id).keys()

@@ -68,7 +68,7 @@ pub fn exercises_taught(db: State, user: User) -> List<Text> {
     result.has(id) == (db.exercises.row(id) is some(it) and teaches(db, user, it.class_id))
   }
 
-  class_ids = taught(db, user)
+  class_ids = classes_taught(db, user)
   var ids = List<Text>()
   for done, class_id in class_ids {
     invariant every id: Text {
