@@ -1,5 +1,5 @@
 // What an entry says. A form shows the message after each `where`.
-import unicode
+import ./text_keys
 
 pub type Year = Int where 1600 <= it <= 2000, "Enter a year from 1600 to 2000."
 
@@ -43,24 +43,13 @@ pub data Reading { kind: Kind, year: Year, wording: List<Text>, born: Years }
 
 pub fn Record.reading(self) -> Reading {
   Record { kind, year, name, place, details, born } = self
-  Reading { kind, year, wording: [plainly(name), plainly(place), plainly(details)], born }
-}
+  wording: List<Text> = [
+    text_keys.of_wording(name),
+    text_keys.of_wording(place),
+    text_keys.of_wording(details),
+  ]
 
-fn plainly(text: Str) -> Text {
-  var kept = ""
-  for c in text.chars {
-    if not is_spacing(c) and not is_punctuation(c) { kept.push_char(c) }
-  }
-
-  unicode.name_key(kept)
-}
-
-// Pasted text can bring spaces and hyphens that aren't shown at all.
-pub fn is_spacing(c: Char) -> Bool { c.is_space() or unicode.is_default_ignorable(c) }
-
-// Unicode doesn't count the last three, but people type them for an apostrophe.
-fn is_punctuation(c: Char) -> Bool {
-  unicode.category(c).label.starts_with("P") or c is 'ʼ' | '`' | '´'
+  Reading { kind, year, wording, born }
 }
 
 // A record with the number that the class knows it by. Numbers start at 1.

@@ -1,7 +1,5 @@
 // Joining, signing in, and a user's own account.
 import calls
-import text_search
-import unicode
 import server/backend { Password, Session, User }
 import ./access
 import ./account_mail
@@ -10,9 +8,6 @@ import ./state { database, State }
 pub type UserName = state.UserName
 
 pub fn name_of(db: State, user_id: Str) -> Text { db.names.get(user_id) else "" }
-
-// A name without its case, its accents or any spaces around it.
-pub fn folded(name: Str) -> Text { text_search.fold(unicode.name_key(name)) }
 
 export query my_name(user: User, db: State) -> Text { name_of(db, user.id) }
 

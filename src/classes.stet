@@ -2,6 +2,7 @@
 import calls { Edit }
 import server/backend { After, Staff, Tx, User }
 import server/rate
+import ../share/text_keys
 import ./access
 import ./access { Member, Visit }
 import ./account
@@ -116,7 +117,7 @@ pub fn students(db: State, viewer: Member) -> List<Student> {
 
   access.student_ids(db, viewer)
     .map(id => Student { id, name: account.name_of(db, id) })
-    .sorted_by(student => account.folded(student.name))
+    .sorted_by(student => text_keys.for_order(student.name))
 }
 
 // A transaction can't draw a random code, so this draws it first, and `save` is the transaction.

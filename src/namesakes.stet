@@ -6,7 +6,7 @@
 // of the pages that use them.
 import server/backend { User }
 import server/members { Members }
-import ../share/records
+import ../share/text_keys
 import ./access
 import ./account
 import ./state { database, State }
@@ -43,7 +43,7 @@ fn of_class(db: State, everyone: Members, user: User, id: Str) -> Addresses {
   }
 
   ids = access.whose_addresses_may_be_seen(db, access.member(db, user, id))
-  names = ids.map(student_id => likeness(account.name_of(db, student_id)))
+  names = ids.map(student_id => text_keys.of_name(account.name_of(db, student_id)))
   var found = Addresses()
   for i, student_id in ids {
     invariant every it: Text {
@@ -64,16 +64,6 @@ fn of_class(db: State, everyone: Members, user: User, id: Str) -> Addresses {
   found
 }
 
-// Two names have the same likeness if they differ only in case, accents and spacing.
-fn likeness(name: Str) -> Text {
-  var letters = ""
-  for c in name.chars {
-    if not records.is_spacing(c) { letters.push_char(c) }
-  }
-
-  account.folded(letters)
-}
-
 // ## What the claims mean
 
 // The class's tutor gets the address of each student who shares a name, and nobody gets any other.
@@ -91,6 +81,7 @@ spec fn shares_a_name(db: State, class_id: Str, id: Str) -> Bool {
   db.enrollments.row((class_id, id)) is not none and any other: Text {
     other != id
       and db.enrollments.row((class_id, other)) is not none
-      and likeness(account.name_of(db, other)) == likeness(account.name_of(db, id))
+      and text_keys.of_name(account.name_of(db, other))
+        == text_keys.of_name(account.name_of(db, id))
   }
 }

@@ -127,7 +127,7 @@ test "a space counts in the order of names, but not in which are the same, and a
 
 // ## Any class
 
-// Names of one `kind` differ only in case, accents and spacing.
+// Names of one `kind` differ only in case, accents, spacing and the kind of apostrophe.
 table Spelling | name: Str          | kind: Int {
   plain        | "Mary Shea"        | 1
   shouted      | " MARY  SHEA "     | 1

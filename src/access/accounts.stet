@@ -36,8 +36,8 @@ pub fn check_may_invite(staff: Staff, role: Role) {
 // Only an admin gives a role, disables or enables an account, or deletes an invitation.
 pub fn check_may_change_accounts(staff: Staff) { roles.check_at_least(staff.role, :admin) }
 
-// Admins can change each other's accounts. server/members refuses a change to their own, so an admin
-// is always left.
+// Admins can change each other's accounts. server/members refuses a change to their own, so an
+// admin is always left.
 pub fn may_change_account(staff: Staff, id: Str) -> Bool {
   staff.role >= Role.admin.rank() and id != staff.id
 }
