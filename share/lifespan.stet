@@ -120,6 +120,13 @@ pub fn clashes(entries: [Entry]) -> List<Clash> {
   found
 }
 
+// They get no warning.
+pub fn can_be_one_person(entries: [Entry]) -> Bool {
+  claim result == is_possible(entries)
+
+  clashes(entries).is_empty()
+}
+
 fn birth_clash(entries: [Entry]) -> Clash? {
   claim (result is none) == any year: Int { all_allow(entries, year) }
 
@@ -217,7 +224,7 @@ pub fn extent(entries: [Entry]) -> Extent? {
       }
   }
 
-  if not clashes(entries).is_empty() { return none }
+  if not can_be_one_person(entries) { return none }
 
   // Nothing shows a possible person alive after their burial, so that gives the last year too.
   last = try entries.max_by(it => year_alive(it.record))

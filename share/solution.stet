@@ -156,7 +156,7 @@ pub fn Solution.problem(self) -> Text? {
       and @treats_like_entries_alike())
 
   if @entries.size < 2 { return "Write at least two entries." }
-  if @lives.first_where(it => not lifespan.clashes(@entries_of(it.id)).is_empty()) is some(life) {
+  if @lives.first_where(it => not lifespan.can_be_one_person(@entries_of(it.id))) is some(life) {
     return "The entries for “{life.portrait.name}” can't all be one person's."
   }
 

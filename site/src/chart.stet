@@ -2,24 +2,20 @@
 import ../../share/lifespan
 import ../../share/lifespan { Extent }
 import ../../share/records { Entry, Record }
-import ../../share/sorting { Sorting }
+import ./arrangement { Arrangement }
 import ./cards { KindIcon, heading_id }
 import ./timeline { Scale, Span }
 
 // `id` is the one that the person's PersonSummary has.
 pub data Row { key id: Int, name: Text, entries: List<Entry> }
 
-pub fn rows_of(written: [Record], sorting: Sorting) -> List<Row> {
-  sorting.people.map(person => Row {
-    id: person.id,
-    name: person.name(),
-    entries: records.owned_by(written, sorting.owners, person.id),
-  })
+pub fn rows_of(arranged: Arrangement) -> List<Row> {
+  arranged.holders.map(it => Row { id: it.id, name: it.person.name(), entries: it.entries })
 }
 
-// `written` has all the exercise's records, so that the scale stays still while they're sorted.
-pub view LivesChart(written: [Record], rows: [Row]) {
-  live scale = timeline.scale_for_lives(written)
+// `records` are all of the exercise's, so that the scale stays still while they're sorted.
+pub view LivesChart(records: [Record], rows: [Row]) {
+  live scale = timeline.scale_for_lives(records)
 
   // This is hidden and not removed, so that it stays folded if it's emptied and filled again.
   <details class="chart" open hidden={rows.all(row => row.entries.is_empty())}>

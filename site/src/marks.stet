@@ -3,18 +3,19 @@ import icons { Icon }
 import ../../share/records { Entry }
 import ../../src/feedback { Feedback, Finding }
 import ../../src/work { WorkPage }
+import ./arrangement { Arrangement, Holder }
 import ./cards { EntryCard, PersonSummary }
 import ./chart { LivesChart }
 import ./timeline
 
 pub view MarkedWork(page: WorkPage) {
-  live unsorted = records.owned_by(page.records, page.sorting.owners, none)
+  live arranged = Arrangement.of(page.records, page.sorting)
 
   if page.feedback is some(given) { <Marks given={given}/> }
   <div class="people">
-    <LivesChart written={page.records} rows={chart.rows_of(page.records, page.sorting)}/>
-    for person in page.sorting.people {
-      entries = records.owned_by(page.records, page.sorting.owners, person.id)
+    <LivesChart records={page.records} rows={chart.rows_of(@arranged)}/>
+    for holder in @arranged.holders {
+      Holder { person, entries, .. } = holder
       <section class="person" aria-label={person.name()}>
         <PersonSummary
           id={person.id}
@@ -34,12 +35,12 @@ pub view MarkedWork(page: WorkPage) {
         }
       </section>
     }
-    if not @unsorted.is_empty() {
+    if not @arranged.unsorted.is_empty() {
       <section class="person" aria-label="Unsorted">
         <div class="summary">
           <h3>"Unsorted"</h3><p class="note">"Each counts as a person by itself."</p>
         </div>
-        for entry in @unsorted { <MarkedEntry page={page} entry={entry} among={[]}/> }
+        for entry in @arranged.unsorted { <MarkedEntry page={page} entry={entry} among={[]}/> }
       </section>
     }
   </div>

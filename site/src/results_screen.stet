@@ -74,13 +74,13 @@ view Confusions(found: Results, handed_in: Int) {
     <h2>"Pairs to go over in class"</h2>
     <ul class="pairs">
       for pair in found.pairs key (pair.first, pair.second) {
-        <PairCard pair={pair} written={found.records} handed_in={handed_in}/>
+        <PairCard pair={pair} records={found.records} handed_in={handed_in}/>
       }
     </ul>
   </section>
 }
 
-view PairCard(pair: ConfusedPair, written: [Record], handed_in: Int) {
+view PairCard(pair: ConfusedPair, records: [Record], handed_in: Int) {
   <li class="card">
     <p class="row">
       if pair.is_one_life {
@@ -92,7 +92,7 @@ view PairCard(pair: ConfusedPair, written: [Record], handed_in: Int) {
       }
     </p>
     for number in [pair.first, pair.second] {
-      <EntryLine number={number} record={written[number - 1]}/>
+      <EntryLine number={number} record={records[number - 1]}/>
     }
   </li>
 }

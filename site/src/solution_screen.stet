@@ -48,7 +48,7 @@ view SolutionScreen(id: Text) at "/exercises/{id}/solution" in Shell {
       </p>
     }
     <div class="people">
-      <LivesChart written={@solution.records()} rows={@rows}/>
+      <LivesChart records={@solution.records()} rows={@rows}/>
       for life in @page.lives {
         <LifeColumn
           id={id}

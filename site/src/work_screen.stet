@@ -10,6 +10,7 @@ import ../../src/exercises
 import ../../src/hand_in
 import ../../src/state { Stage }
 import ../../src/work { WorkPage }
+import ./arrangement { Arrangement }
 import ./board { Board }
 import ./cards { EditAndDelete }
 import ./exercise_header { ExerciseHeader, Introduction }
@@ -24,7 +25,7 @@ view WorkScreen(id: Text) at "/exercises/{id}" in Shell {
     <ExerciseHeader exercise={@exercise}/>
     <Introduction exercise={@exercise}/>
     if @exercise.is_mine {
-      <TryOut written={@page.records} key={@page.records.size}/>
+      <TryOut records={@page.records} key={@page.records.size}/>
     } else if @exercise.stage is :open and @page.handed_in_at is none {
       <Sorter id={id} page={@page}/>
     } else {
@@ -48,14 +49,14 @@ fn standing(page: WorkPage, stage: Stage) -> Text {
   "You handed this in on {locale.date_time(at)}.{next}"
 }
 
-view TryOut(written: [Record]) {
-  var sorting = Sorting.blank(written.size)
+view TryOut(records: [Record]) {
+  var sorting = Sorting.blank(records.size)
 
   <p class="alert">
     "This is what your students get. Try it out: nothing that you do here is saved."
   </p>
   <Board
-    written={written}
+    records={records}
     sorting={@sorting}
     on.place={@sorting.place(value.entry.number, value.person_id)}
   />
@@ -87,7 +88,7 @@ view Sorter(id: Str, page: WorkPage) {
     <HandInButton id={id} page={page} is_saving={not @moves.is_empty()}/>
   </div>
   <Board
-    written={page.records}
+    records={page.records}
     sorting={@sorting}
     on.place={Server.work.place(id, value.entry, value.person_id)}
   >
@@ -112,11 +113,9 @@ view HandInButton(id: Str, page: WorkPage, is_saving: Bool) {
 }
 
 fn cautions(page: WorkPage) -> Text {
-  unsorted = page.records.size - page.sorting.sorted_count()
-  impossible = page.sorting.people.count(person => {
-    not lifespan.clashes(records.owned_by(page.records, page.sorting.owners, person.id)).is_empty()
-  })
-
+  arranged = Arrangement.of(page.records, page.sorting)
+  unsorted = arranged.unsorted.size
+  impossible = arranged.holders.count(it => not lifespan.can_be_one_person(it.entries))
   var text = ""
   if unsorted > 0 {
     text.add(
