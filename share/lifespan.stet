@@ -270,8 +270,8 @@ pub proof fn no_parent_is_a_child(entries: [Entry], baptism: Entry) {
   claim if birth_years(entries) is some(born) { baptism.record.year - born.latest >= 12 }
 }
 
-// An exercise that has no burials, as none from an earlier release has, gets no new warnings.
-pub proof fn only_the_buried_get_new_warnings(entries: [Entry]) {
+// Someone who has no burial is never warned about one.
+pub proof fn only_the_buried_get_warnings_about_burials(entries: [Entry]) {
   require every entry in entries { entry.record.kind != :burial }
   claim every clash in clashes(entries) {
     clash.reason is :no_birth_year | :two_baptisms | :one_census

@@ -64,12 +64,17 @@ export query one(user: User, db: State, id: Text) -> ClassPage {
     .map(code => Register { code: join_code.show(code), students: registered(db, viewer, visits) })
 
   // A tutor may have work here from when they were a student.
-  average = if viewer.part is :student { averages.of_student(db, visits, user.id) } else { none }
+  average = if viewer.class_role is :student {
+    averages.of_student(db, visits, user.id)
+  } else {
+    none
+  }
+
   ClassPage { class, register, average }
 }
 
 fn listed(db: State, viewer: Member) -> ListedClass {
-  claim if viewer.part == :tutor
+  claim if viewer.class_role == :tutor
       or db.enrollments.row((viewer.class_id, viewer.user_id)) is not none {
     succeeds
   }
@@ -78,14 +83,14 @@ fn listed(db: State, viewer: Member) -> ListedClass {
     id: viewer.class_id,
     title: viewer.class.title,
     tutor: account.name_of(db, viewer.class.tutor_id),
-    is_mine: viewer.part is :tutor,
+    is_mine: viewer.class_role is :tutor,
     exercises: exercises.listed(db, viewer),
   }
 }
 
 fn registered(db: State, tutor: Member, visits: [Visit]) -> List<RegisteredStudent> {
   proved require every it in visits { db.exercises.row(it.id) == it.exercise }
-  claim if tutor.part == :tutor and visits.all(it => it.member == tutor) { succeeds }
+  claim if tutor.class_role == :tutor and visits.all(it => it.member == tutor) { succeeds }
   claim if succeeds and invariants.hold(db) { are_registered(result, db, tutor.class_id, visits) }
 
   students(db, tutor).map(it => RegisteredStudent {

@@ -13,7 +13,7 @@ export query given_away(user: User, db: State, id: Text) -> List<GivenAway> {
     == (db.exercises.row(id) is some(exercise) and access.teaches(db, user, exercise.class_id))
   claim if succeeds {
     every other_id: Text {
-      result.any(it => it.id == other_id) == counts(db, user, id, other_id)
+      result.any(it => it.id == other_id) == is_given_away(db, user, id, other_id)
     }
   }
 
@@ -29,7 +29,7 @@ fn copies_of(db: State, user: User, this: Visit) -> List<GivenAway> {
   claim succeeds
   claim if succeeds {
     every id: Text {
-      result.any(it => it.id == id) == counts(db, user, this.id, id)
+      result.any(it => it.id == id) == is_given_away(db, user, this.id, id)
     }
   }
 
@@ -41,9 +41,12 @@ fn copies_of(db: State, user: User, this: Visit) -> List<GivenAway> {
   ids = access.exercises_taught(db, user).sorted().reversed()
   var found = List<GivenAway>()
   for done, id in ids {
-    invariant every it in found { counts(db, user, this.id, it.id) and it.is_named_rightly(db) }
+    invariant every it in found {
+      is_given_away(db, user, this.id, it.id) and it.is_named_rightly(db)
+    }
+
     invariant every seen in ids[..done] {
-      if counts(db, user, this.id, seen) { found.any(it => it.id == seen) }
+      if is_given_away(db, user, this.id, seen) { found.any(it => it.id == seen) }
     }
 
     other = access.tutors_visit(db, user, id)
@@ -69,7 +72,7 @@ fn shared_count(readings: [Reading], other: Solution) -> Int {
 
 // ## What the claims mean
 
-spec fn counts(db: State, user: User, id: Str, other_id: Str) -> Bool {
+spec fn is_given_away(db: State, user: User, id: Str, other_id: Str) -> Bool {
   (some(this), some(other), some(solution)) = (
     db.exercises.row(id),
     db.exercises.row(other_id),

@@ -206,7 +206,7 @@ test "a student hands in despite a warning, and is marked the same after a resta
 
 // ## Results and copies
 
-test "the new kinds are in the class's results" with scenarios, test_tabs {
+test "a child's baptism is named by its kind in the class's results" with scenarios, test_tabs {
   play(() => {
     room = new_classroom()
     id = open_derreen(room)
@@ -217,7 +217,7 @@ test "the new kinds are in the class's results" with scenarios, test_tabs {
   })
 }
 
-test "two entries of the new kinds make a copy" with scenarios {
+test "a sponsor, a child's baptism and a burial each count toward a copy" with scenarios {
   play(() => {
     room = new_classroom()
     (id, other) = (open_derreen(room), new_draft(room, "Derreen", derreen_lives))

@@ -25,7 +25,7 @@ pub fn add_first_admin() {
   )
 }
 
-pub data Person {
+pub data ListedAccount {
   key id: Text,
   name: Text,
   email: Text,
@@ -36,9 +36,9 @@ pub data Person {
   may_change: Bool,
 }
 
-export query list(staff: Staff) -> List<Person> {
+export query list(staff: Staff) -> List<ListedAccount> {
   shown = access.accounts(database.state(), User.of_staff(staff), database.members().list().items)
-  shown.map(member => Person {
+  shown.map(member => ListedAccount {
     id: member.id,
     name: account.name_of(database.state(), member.id),
     email: member.name,

@@ -32,8 +32,8 @@ test "a tutor can't give a role, or change their equals or an admin" with scenar
     ((ann, _), _) = (invited("ann", :tutor), invited("bo", :tutor))
     inviting = Server.people.invite("cy", "cy@example.com", :tutor)
     expect ann.send(inviting) fails e and e.kind is :forbidden
-    for person in signed_in("admin").send(Server.people.list()) {
-      expect ann.send(Server.people.set_disabled(person.id, true)) fails e and e.kind is :forbidden
+    for account in signed_in("admin").send(Server.people.list()) {
+      expect ann.send(Server.people.set_disabled(account.id, true)) fails e and e.kind is :forbidden
     }
   })
 }

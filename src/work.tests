@@ -298,16 +298,16 @@ fn edit_work(student: TestClient, id: Str, change: WorkEdit) {
   }
 }
 
-type Part = person(Person) | placing(index: Int, person_id: Int)
+type Piece = person(Person) | placing(index: Int, person_id: Int)
 
-fn parts_of(student: TestClient, id: Str) -> List<Part> {
+fn pieces_of(student: TestClient, id: Str) -> List<Piece> {
   saved = student.send(Server.work.mine(id)).sorting
-  var parts = saved.people.map(it => Part.person(it))
+  var pieces = saved.people.map(it => Piece.person(it))
   for index, owner in saved.owners {
-    if owner is some(person_id) { parts.push(:placing(index, person_id)) }
+    if owner is some(person_id) { pieces.push(:placing(index, person_id)) }
   }
 
-  parts
+  pieces
 }
 
 test "no removal or hand-in takes a part of the work that the student hadn't seen"
@@ -317,14 +317,14 @@ test "no removal or hand-in takes a part of the work that the student hadn't see
     room = new_classroom()
     (id, ann) = (open_sample(room), room.enroll("Ann"))
     sort(ann, id, [[1, 5], [2]])
-    (tab, shown) = (ann.open_tab("/exercises/{id}"), parts_of(ann, id))
+    (tab, shown) = (ann.open_tab("/exercises/{id}"), pieces_of(ann, id))
     is_hand_in = each(false, true)
     tab.click(if is_hand_in { "Hand in" } else { "Delete Person A" })
     edit_work(ann, id, each(WorkEdit.all))
-    unseen = parts_of(ann, id).filter(part => not shown.has(part))
+    unseen = pieces_of(ann, id).filter(piece => not shown.has(piece))
     tab.click(if is_hand_in { "Hand it in" } else { "Remove" })
-    left = parts_of(ann, id)
-    expect not unseen.is_empty() and unseen.filter(part => not left.has(part)) == []
+    left = pieces_of(ann, id)
+    expect not unseen.is_empty() and unseen.filter(piece => not left.has(piece)) == []
     expect ann.send(Server.work.mine(id)).handed_in_at is none
   })
 }

@@ -159,14 +159,14 @@ fn edit_sample(room: Classroom, id: Str, change: DraftEdit) {
   }
 }
 
-type Part = details(Details) | life(Life) | entry(Written)
+type Piece = details(Details) | life(Life) | entry(Written)
 
-fn parts_of(room: Classroom, id: Str) -> List<Part> {
+fn pieces_of(room: Classroom, id: Str) -> List<Piece> {
   if room.tutor.send(Server.classes.one(room.id)).class.exercises.is_empty() { return [] }
   page = room.tutor.send(Server.writing.read(id))
-  [Part.details(room.tutor.send(Server.exercises.overview(id)).details)]
-    + page.lives.map(it => Part.life(it))
-    + page.entries.map(it => Part.entry(it))
+  [Piece.details(room.tutor.send(Server.exercises.overview(id)).details)]
+    + page.lives.map(it => Piece.life(it))
+    + page.entries.map(it => Piece.entry(it))
 }
 
 fn ask_to_delete(tab: BrowserTab, deletion: Deletion) {
@@ -186,20 +186,20 @@ test "no deletion takes a part of a draft that the tutor hadn't seen, and a seco
   play(() => {
     room = new_classroom()
     id = draft_sample(room)
-    (tab, shown) = (room.tutor.open_tab("/exercises/{id}/solution"), parts_of(room, id))
+    (tab, shown) = (room.tutor.open_tab("/exercises/{id}/solution"), pieces_of(room, id))
     deletion = each(Deletion.all)
     ask_to_delete(tab, deletion)
     edit_sample(room, id, each(DraftEdit.all))
-    saved = parts_of(room, id)
+    saved = pieces_of(room, id)
     tab.click("Delete")
-    left = parts_of(room, id)
-    expect saved.filter(part => not left.has(part) and not shown.has(part)) == []
+    left = pieces_of(room, id)
+    expect saved.filter(piece => not left.has(piece) and not shown.has(piece)) == []
 
     if left == saved {
       wait(15s)
       ask_to_delete(tab, deletion)
       tab.click("Delete")
-      expect parts_of(room, id).size < saved.size
+      expect pieces_of(room, id).size < saved.size
     }
   })
 }
@@ -216,7 +216,7 @@ test "a tutor's own edits never stop them from deleting" with scenarios, test_ta
     for deletion in Deletion.all.reversed() {
       ask_to_delete(tab, deletion)
       tab.click("Delete")
-      sizes.push(parts_of(room, id).size)
+      sizes.push(pieces_of(room, id).size)
     }
 
     expect sizes == [21, 16, 0]

@@ -2,7 +2,7 @@
 // the error page.
 import widgets/toasts
 import ../../src/account
-import ../../src/people { Person }
+import ../../src/people { ListedAccount }
 import ../../src/roles { Role }
 import ./layout { Field, Shell }
 import ./tutorless_classes { TutorlessClasses }
@@ -15,7 +15,7 @@ view PeopleScreen() at "/people" in Shell {
   <main class="flow">
     <h1>"People"</h1>
     <ul class="list">
-      for person in @listed { <PersonRow person={person}/> }
+      for account in @listed { <AccountRow account={account}/> }
     </ul>
     if @is_admin { <TutorlessClasses everyone={@listed}/> }
     <h2>"Invite someone"</h2>
@@ -45,36 +45,36 @@ view PeopleScreen() at "/people" in Shell {
   </main>
 }
 
-view PersonRow(person: Person) {
+view AccountRow(account: ListedAccount) {
   <li tabindex="-1">
     <div>
-      "{person.name} ({person.email})"
+      "{account.name} ({account.email})"
       <small>
-        {person.role.name}
-        if person.is_invited { ", invited" }
-        if person.is_disabled { ", disabled" }
+        {account.role.name}
+        if account.is_invited { ", invited" }
+        if account.is_disabled { ", disabled" }
       </small>
     </div>
-    if person.may_change {
-      for role in Role.all.filter(it => it != person.role) key role {
+    if account.may_change {
+      for role in Role.all.filter(it => it != account.role) key role {
         <button
-          aria-label="Make {person.email} {role.name}"
-          on.click={await Server.people.set_role(person.id, role)}
+          aria-label="Make {account.email} {role.name}"
+          on.click={await Server.people.set_role(account.id, role)}
         >
           "Make {role.name}"
         </button>
       }
-      verb = if person.is_disabled { "Enable" } else { "Disable" }
+      verb = if account.is_disabled { "Enable" } else { "Disable" }
       <button
-        aria-label="{verb} {person.email}"
-        on.click={await Server.people.set_disabled(person.id, not person.is_disabled)}
+        aria-label="{verb} {account.email}"
+        on.click={await Server.people.set_disabled(account.id, not account.is_disabled)}
       >
         {verb}
       </button>
-      if person.is_invited {
+      if account.is_invited {
         <button
-          aria-label="Delete {person.email}"
-          on.click={await Server.people.withdraw(person.id)}
+          aria-label="Delete {account.email}"
+          on.click={await Server.people.withdraw(account.id)}
         >
           "Delete"
         </button>

@@ -3,9 +3,9 @@ import widgets/dialog
 import widgets/menus
 import widgets/toasts
 import ../../src/handover { Tutorless }
-import ../../src/people { Person }
+import ../../src/people { ListedAccount }
 
-pub view TutorlessClasses(everyone: [Person]) {
+pub view TutorlessClasses(everyone: [ListedAccount]) {
   live listed = Server.handover.tutorless()
 
   if @listed is some(classes) and not classes.is_empty() {
@@ -16,14 +16,14 @@ pub view TutorlessClasses(everyone: [Person]) {
   }
 }
 
-view TutorlessRow(class: Tutorless, everyone: [Person]) {
+view TutorlessRow(class: Tutorless, everyone: [ListedAccount]) {
   <li>
     <div>{class.title}<small>"Was taught by {class.tutor}"</small></div>
     <menus.Menu aria-label="Give {class.title} to…">
       view label() { "Give to…" }
-      for person in everyone if person.can_take_a_class {
-        <menus.MenuItem on.click={give(class, person)}>
-          "{person.name} ({person.email})"
+      for account in everyone if account.can_take_a_class {
+        <menus.MenuItem on.click={give(class, account)}>
+          "{account.name} ({account.email})"
         </menus.MenuItem>
       }
     </menus.Menu>
@@ -31,13 +31,13 @@ view TutorlessRow(class: Tutorless, everyone: [Person]) {
 }
 
 // This is outside the row, which goes if another admin gives the class away during the question.
-action give(class: Tutorless, person: Person) {
+action give(class: Tutorless, account: ListedAccount) {
   overlap if running
 
-  question = "Give {class.title} to {person.name}?"
+  question = "Give {class.title} to {account.name}?"
   detail = "They'll have its students, drafts and solutions. {class.tutor} won't get it back, even as a tutor again."
   if await dialog.confirm(question, detail: detail, accept: "Give it") {
-    await Server.handover.give(class.id, person.id)
-    toasts.show("{person.name} now teaches {class.title}.", kind: :success)
+    await Server.handover.give(class.id, account.id)
+    toasts.show("{account.name} now teaches {class.title}.", kind: :success)
   }
 }

@@ -9,7 +9,7 @@ pub fn is_admin(user: User) -> Bool { user.role >= Role.admin.rank() }
 
 // A class's tutor may see its students' addresses, and a student may see nobody's.
 pub fn whose_addresses_may_be_seen(db: State, viewer: Member) -> List<Text> {
-  if viewer.part is :tutor { student_ids(db, viewer) } else { [] }
+  if viewer.class_role is :tutor { student_ids(db, viewer) } else { [] }
 }
 
 // An admin sees everyone's account, and a tutor only their own and their current students'.

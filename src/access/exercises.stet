@@ -8,10 +8,10 @@ pub check Visit {
   pub readonly exercise: Exercise,
 }
 
-pub fn Visit.is_tutor(self) -> Bool { @member.part is :tutor }
+pub fn Visit.is_tutor(self) -> Bool { @member.class_role is :tutor }
 
 fn Member.may_see(self, exercise: Exercise) -> Bool {
-  @part is :tutor or exercise.stage is not :draft
+  @class_role is :tutor or exercise.stage is not :draft
 }
 
 pub fn visit(db: State, user: User, id: Str) -> Visit {
@@ -21,7 +21,7 @@ pub fn visit(db: State, user: User, id: Str) -> Visit {
     result.member.is_really(db, user) and result.member.class_id == result.exercise.class_id
   }
 
-  claim if succeeds and result.member.part == :student { result.exercise.stage != :draft }
+  claim if succeeds and result.member.class_role == :student { result.exercise.stage != :draft }
 
   exercise = db.exercises.get(id) else fail calls.not_found(not_theirs)
   viewer = member(db, user, exercise.class_id)
@@ -37,7 +37,7 @@ pub fn tutors_visit(db: State, user: User, id: Str) -> Visit {
 
 // All of a class's exercises that the viewer may see, newest first.
 pub fn visits(db: State, viewer: Member) -> List<Visit> {
-  claim are_the_visits(result, db, viewer.class_id, viewer.part == :tutor)
+  claim are_the_visits(result, db, viewer.class_id, viewer.class_role == :tutor)
   claim every it in result { it.member == viewer }
 
   keys = db.exercises.all_with_key(it => it.class, viewer.class_id).keys()

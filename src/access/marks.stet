@@ -15,7 +15,7 @@ pub fn feedback_on(db: State, visit: Visit, student_id: Str) -> Feedback? {
   }
 
   // Before the close, a student only gets marks for their own final answer, and no life is named.
-  claim if succeeds and visit.member.part == :student and visit.exercise.stage != :closed {
+  claim if succeeds and visit.member.class_role == :student and visit.exercise.stage != :closed {
     if result is some(given) {
       student_id == visit.member.user_id
         and db.works.row((visit.id, student_id))?.handed_in_at is not none
@@ -25,7 +25,7 @@ pub fn feedback_on(db: State, visit: Visit, student_id: Str) -> Feedback? {
   }
 
   // They get just what `sealed` gave, and `feedback.sealed_tells_no_more` limits that.
-  claim if succeeds and visit.member.part == :student and visit.exercise.stage != :closed {
+  claim if succeeds and visit.member.class_role == :student and visit.exercise.stage != :closed {
     if result is some(given) { last feedback.sealed returned marks and marks == given }
   }
 

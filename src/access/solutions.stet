@@ -2,7 +2,7 @@
 part of access
 
 pub fn solution(db: State, visit: Visit) -> Solution {
-  claim succeeds == (visit.member.part == :tutor or visit.exercise.stage == :closed)
+  claim succeeds == (visit.member.class_role == :tutor or visit.exercise.stage == :closed)
   claim if succeeds { saved_solution(db, visit.id) == result }
 
   if not visit.is_tutor() and visit.exercise.stage is not :closed {

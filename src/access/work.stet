@@ -13,7 +13,7 @@ pub fn may_see_work(db: State, visit: Visit, student_id: Str) -> Bool {
 
 pub fn sorting(db: State, visit: Visit, student_id: Str) -> Sorting {
   claim if succeeds { is_their_sorting(result, db, visit.id, student_id) }
-  claim if succeeds and visit.member.part == :student and student_id != visit.member.user_id {
+  claim if succeeds and visit.member.class_role == :student and student_id != visit.member.user_id {
     visit.exercise.stage == :closed
       and db.works.row((visit.id, student_id))?.handed_in_at is not none
   }
