@@ -325,7 +325,7 @@ fn keep_sorting(student: TestClient, id: Str) {
 
 // ## Setting up the first two tests
 
-// List what a lower role may use after `except`, so that a route that's added later is refused too.
+// These name what a lower role may use after `except`, so a new route is expected to refuse it.
 const only_for_admins = """
   /_calls/people/* /_calls/handover/* except /_calls/people/list /_calls/people/invite
   """
@@ -337,8 +337,7 @@ const only_for_tutors = """
   /_calls/classes/join /_calls/exercises/overview
   """
 
-// This is called for each of two classes, on one server. If the test can't make an export work, it
-// prints a line to add here, and a release waits for that.
+// This is called for each of two classes, on one server, and shows the test each call working.
 fn set_up_users(name: Str) -> Customer {
   (room, signed_out, admin) = (new_classroom(name), joined("old-{name}"), signed_in("admin"))
   expect signed_out.post("/_calls/sign_out", "").status() == 204

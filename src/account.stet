@@ -15,9 +15,7 @@ export query is_tutor(user: User) -> Bool { access.is_tutor(user) }
 export query is_admin(user: User) -> Bool { access.is_admin(user) }
 
 // The page calls this twice: the first call mails a code, and the second brings it. Without that, a
-// stranger could take someone's address, and be given their records by staff who go by it. The
-// function that's passed last runs in the transaction that adds the user. It can refuse them or
-// save rows.
+// stranger could take someone's address, and be mistaken for them by a tutor or an admin.
 export mutation join(
   edit session: Session,
   name: UserName,

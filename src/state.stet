@@ -75,7 +75,7 @@ pub ExerciseIndexes is store.Indexes<Text, Exercise> {
 pub data Work { sorting: Private<Sorting>, handed_in_at: Moment? = none }
 
 pub type State {
-  // By user id. Show these to others, and not email addresses.
+  // By user id. Email addresses are kept with the accounts, outside this State.
   pub names: store.Table<Text, UserName> = store.Table(),
   pub classes: store.Table<Text, Class, store.InMemory, ClassIndexes> = store.Table(),  // by id
 

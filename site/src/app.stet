@@ -1,5 +1,4 @@
-// The page. Each screen is a view with an address. To add one, write it in a file of its own and
-// import that file here.
+// The page. Each screen is a view with an address, and is there only if its file is imported here.
 import calls { CallError }
 import site
 import ./layout { Layout }
@@ -13,7 +12,7 @@ import ./solution_screen
 import ./welcome { Welcome }
 import ./work_screen
 
-// The page's settings, which an ordinary app leaves as they are.
+// The page is built with Stet's default settings.
 const config = site.Config {}
 
 // This takes a screen's place if there's no such address, or if a query that the screen awaits is
