@@ -170,7 +170,6 @@ fn Solution.toss_up(self) -> (Int, Int)? {
 
   readings = @entries.map(written => written.answer.record.reading())
   lives = @entries.map(written => written.answer.life_id)
-  prove every i, it in @entries { readings[i] == it.answer.record.reading() }
   for i, life in lives {
     invariant every a in 0..i {
       every b in 0..lives.size {

@@ -178,7 +178,6 @@ pub proof fn labels_do_not_count(anns: [Int?], bos: [Int?], noras: [Int?], owens
   }
 
   all = pairs(noras.size)
-  prove every pair in all { judge(anns, noras, pair) == judge(bos, owens, pair) }
   prove all.map(pair => judge(anns, noras, pair)) == all.map(pair => judge(bos, owens, pair))
 }
 

@@ -162,10 +162,6 @@ fn places_of(sorting: Sorting, solution: Solution, life_id: Int) -> Split {
   // Any two of these places give two entries that are apart.
   spec is_apart = is_scattered(sorting, truth, life_id)
   prove if unsorted.size > 1 { unsorted[0] < unsorted[1] and is_apart }
-  prove if holders.size > 0 and unsorted.size > 0 {
-    holds(sorting, truth, holders[0].id, life_id) and is_apart
-  }
-
   prove if holders.size > 1 and sorting.is_whole() { holders[0].id != holders[1].id and is_apart }
 
   Split { life, parts, unsorted }

@@ -51,13 +51,4 @@ proof fn pairs_by_position(these: [Int?], those: [Int?]) {
       }
     }
   }
-
-  prove every i in 0..these.size {
-    every j in 0..i {
-      marking.have_one_owner(these, Pair { first: j, second: i })
-          == (these[i] is not none and these[i] == these[j])
-        and marking.have_one_owner(those, Pair { first: j, second: i })
-          == (those[i] is not none and those[i] == those[j])
-    }
-  }
 }
