@@ -11,7 +11,7 @@ import ./work
 import ./scenes/classrooms { Classroom }
 import ./scenes/groupings { sample_100 }
 import ./scenes/students { sort_and_submit }
-import ./scenes/users { mailed_code, signed_in }
+import ./scenes/users { joined, mailed_code, signed_in }  // `joined` is here for stet eval.
 
 // Starts the server and runs a scene.
 pub fn play(scene: fn()) { scenarios.run(main, settings: test_settings(), scene) }
